@@ -1,0 +1,23 @@
+# Notes
+
+## Open questions about the spec
+- **What if the blocker isn't one of the given processes?** The spec keeps only their entries, but
+  dropping an outsider's lock would put its share on the watched holders. So an outsider keeps its
+  share, which is marked unexplained, and neither it nor its range is named.
+- **Who owns an open file description (OFD) lock?** The kernel's table gives no pid for one, and
+  several processes can share it. Its owner counts as unidentifiable: the range is charged, and no
+  process is. A waiter that can't be identified is kept, since it may be one of the given processes.
+- **How is a delay divided?** The spec doesn't say. Each blocking process gets an equal part, which
+  is then divided equally among its conflicting ranges. A lock with no identifiable owner counts as
+  a blocker of its own.
+- **When is a crowd of readers "changing"?** When a writer is blocked by readers alone, sample after
+  sample, and is still waiting after all the readers that it first met have let go.
+
+## Rules that must always hold
+1. Two shared locks never conflict.
+2. Byte ranges that don't overlap never conflict.
+3. Every bit of a waiter's sampled delay is charged to a blocker or marked unexplained, exactly once.
+4. A process is charged only for a lock that it held and that was in the waiter's way.
+5. A lock with no identifiable owner is never blamed on a guess.
+6. The report names only the given processes, and only files in the given folders.
+7. The profiler only looks. It takes no lock and changes no file.
