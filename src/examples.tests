@@ -1,5 +1,6 @@
-// Short ways for tests to write locks.
+// Short ways for tests to write locks and samples.
 import ./locks { Device, FileId, Lock, Offset, Pid, Range }
+import ./sample { Contest, Entry, Process }
 
 pub fn file(inode: u64) -> FileId { FileId { device: Device { major: 8, minor: 1 }, inode } }
 
@@ -13,4 +14,17 @@ pub fn writing(pid: Pid?, first: Offset, last: Offset) -> Lock {
   require first <= last
 
   Lock { ..reading(pid, first, last), mode: :exclusive }
+}
+
+pub fn process(pid: Pid) -> Process { Process { pid, started: 1, name: "job" } }
+
+pub fn watched(lock: Lock) -> Entry {
+  Entry { lock, owner: :watched(process(lock.pid else panic("a watched lock has a pid"))) }
+}
+
+pub fn unwatched(lock: Lock) -> Entry { Entry { lock, owner: :unwatched } }
+pub fn unidentified(lock: Lock) -> Entry { Entry { lock, owner: :unidentified } }
+
+pub fn story(held: List<Entry>, waiting: List<Entry> = []) -> Contest {
+  Contest { path: "story", held, waiting }
 }

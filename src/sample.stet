@@ -1,0 +1,19 @@
+// What one look at the lock table found, once its files and owners have been worked out.
+import ./locks { Lock, Pid }
+
+// Pids are reused over a day, so a process is also known by when it started, in ticks since boot.
+pub data Process { pid: Pid, started: u64, name: Text }
+
+pub type Owner =
+  | watched(Process)
+  | unwatched  // a known process, but not one of the given ones
+  | unidentified
+
+pub data Entry { lock: Lock, owner: Owner }
+
+// A watched file on which somebody is waiting. A sample is a list of these.
+pub data Contest { path: Text, held: List<Entry>, waiting: List<Entry> }
+
+pub fn Contest.blockers(self, wanted: Lock) -> List<Entry> {
+  @held.filter(held => locks.conflicts(wanted, held.lock))
+}
