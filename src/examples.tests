@@ -28,3 +28,8 @@ pub fn unidentified(lock: Lock) -> Entry { Entry { lock, owner: :unidentified } 
 pub fn story(held: List<Entry>, waiting: List<Entry> = []) -> Contest {
   Contest { path: "story", held, waiting }
 }
+
+// The text of /proc/PID/stat.
+pub fn stat_text(pid: Pid, name: Str, started: Int = 1) -> Text {
+  "{pid} ({name}) S 1 1 1 0 -1 4194368 237 0 0 0 0 0 0 0 20 0 1 0 {started} 17207296 2613\n"
+}

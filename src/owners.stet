@@ -1,0 +1,101 @@
+// Works out, from /proc, which process is behind an entry in the lock table.
+import io
+import system
+import ./lock_table
+import ./locks { Lock, Pid }
+import ./sample { Owner, Process }
+
+// The kernel cuts a process's name to this size.
+const max_name_bytes = 15
+
+// The processes to watch. If both lists are empty, that's all of them.
+pub data Selection { processes: List<Process> = [], names: List<Text> = [] }
+
+fn has_name(process: Process, name: Str) -> Bool {
+  system.raw_name_bytes(process.name) == system.raw_name_bytes(name).first_items(max_name_bytes)
+}
+
+fn Selection.has(self, process: Process) -> Bool {
+  (@processes.is_empty() and @names.is_empty())
+    or @processes.any(given => given.pid == process.pid and given.started == process.started)
+    or @names.any(name => has_name(process, name))
+}
+
+// The name is in parentheses, and may hold any bytes, including more of those.
+fn parse_stat(pid: Pid, stat: [u8]) -> Process? {
+  claim if result is some(process) { process.pid == pid }
+
+  (before, fields) = stat.cut_last(')')
+  (_, name) = before.cut('(')
+  started = try (try fields).words().get(19)
+  Process { pid, started: try started.to_u64(), name: system.decode_file_name(try name) }
+}
+
+// Returns none if the process has gone, or is hidden from this user.
+pub fn find_process(pid: Pid) -> Process? {
+  claim if result is some(process) { process.pid == pid }
+
+  stat = io.read("/proc/{pid}/stat") catch _ { return none }
+  parse_stat(pid, stat)
+}
+
+// Returns the locks that can be seen on the process's open files. Files close at any moment, and
+// another user's can't be looked at. Either way there's no evidence of a lock, so nobody is blamed.
+fn locks_on_open_files(pid: Pid) -> Set<Lock> {
+  var found = Set<Lock>()
+  descriptors = io.list_names("/proc/{pid}/fdinfo") catch _ { return found }
+  for descriptor in descriptors {
+    info = io.read("/proc/{pid}/fdinfo/{descriptor}") catch _ { continue }
+    for line in info.utf8_lossy().lines() {
+      if line.strip_prefix("lock:") is some(entry) and lock_table.parse_line(entry) is :held(lock) {
+        found.add(lock)
+      }
+    }
+  }
+
+  found
+}
+
+// Remembers what it has read, so it's good for one sample only.
+pub type Lookup {
+  selection: Selection,
+  processes: Map<Pid, Process?>,
+  open_locks: Map<Pid, Set<Lock>>,
+}
+  claim every pid, found in @processes {
+    if found is some(process) { process.pid == pid }
+  }
+
+pub fn Lookup.new(selection: Selection) -> Lookup {
+  Lookup { selection, processes: Map(), open_locks: Map() }
+}
+
+// Returns the process that has the lock's pid now. That's enough for a waiter, which is in the
+// middle of a system call, so that its pid can't be stale.
+pub fn Lookup.by_pid(edit self, lock: Lock) -> Owner {
+  claim if lock.pid is none { result is :unidentified }
+  claim if result is :watched(process) { lock.pid == process.pid and @selection.has(process) }
+
+  pid = lock.pid else return :unidentified
+  process = @processes.get_or_insert_by(pid, () => find_process(pid)) else return :unidentified
+  if @selection.has(process) { :watched(process) } else { :unwatched }
+}
+
+// A POSIX lock ends with its process. The other kinds last as long as anybody has the file open,
+// and the table keeps the pid that first took them, which may have passed to an innocent process.
+// So that process has to be seen to have the lock still.
+pub fn Lookup.holder(edit self, lock: Lock) -> Owner {
+  claim if lock.pid is none { result is :unidentified }
+  claim if result is :watched(process) { lock.pid == process.pid and @selection.has(process) }
+  claim if result is :watched(process) and lock.kind is not :posix {
+    @open_locks.get(process.pid) is some(seen) and seen.has(lock)
+  }
+
+  pid = lock.pid else return :unidentified
+  if lock.kind is not :posix
+      and not @open_locks.get_or_insert_by(pid, () => locks_on_open_files(pid)).has(lock) {
+    return :unidentified
+  }
+
+  @by_pid(lock)
+}

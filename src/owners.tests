@@ -1,0 +1,65 @@
+import system { FakeDisk }
+import ./examples { process, reading, stat_text, writing }
+
+with Fs, Disk, FileInfo, FileControl = FakeDisk.new()
+
+fn start(pid: Pid, name: Str = "job", started: Int = 1) {
+  Fs.files["/proc/{pid}/stat"] = stat_text(pid, name, started).into_bytes()
+}
+
+fn holder_of(lock: Lock, selection: Selection = Selection {}) -> Owner {
+  var lookup = Lookup.new(selection)
+  lookup.holder(lock)
+}
+
+fn flock_by(pid: Pid) -> Lock { Lock { ..writing(pid, 0, locks.end_of_file), kind: :flock } }
+
+fn give_open_flock(pid: Pid, inode: Int) {
+  Fs.files["/proc/{pid}/fdinfo/0"] = copy "pos:\t0\n".bytes
+  Fs.files["/proc/{pid}/fdinfo/9"] =
+    concat(["pos:\t0\nlock:\t1: FLOCK  ADVISORY  WRITE {pid} 08:01:{inode} 0 EOF\n"])
+}
+
+test "a name can't pass itself off as the other fields" {
+  name = each("a b", ") S 1 (", "two\nlines", "")
+  start(5, name, 77)
+  expect find_process(5) == Process { pid: 5, started: 77, name }
+}
+
+test "a POSIX lock belongs to the process with its pid, if there still is one" {
+  start(5)
+  expect holder_of(reading(5, 0, 9)) == :watched(process(5))
+  expect holder_of(reading(6, 0, 9)) == :unidentified
+  expect holder_of(reading(none, 0, 9)) == :unidentified
+}
+
+test "an flock is blamed only on a process that's seen to have it" {
+  start(5)
+  expect holder_of(flock_by(5)) == :unidentified
+  give_open_flock(5, 8)
+  expect holder_of(flock_by(5)) == :unidentified
+  give_open_flock(5, 7)
+  expect holder_of(flock_by(5)) == :watched(process(5))
+  Fs.denied = ["/proc/5/fdinfo"]
+  expect holder_of(flock_by(5)) == :unidentified
+}
+
+test "a given pid stops being watched once it's reused" {
+  selection = Selection { processes: [process(5)] }
+  start(5, "renamed")
+  start(6)
+  expect holder_of(reading(5, 0, 9), selection) is :watched(_)
+  expect holder_of(reading(6, 0, 9), selection) == :unwatched
+  start(5, "job", 2)
+  expect holder_of(reading(5, 0, 9), selection) == :unwatched
+}
+
+test "a given name is matched whole, or as far as the kernel keeps it" {
+  selection = Selection { names: ["render", "publish-front-page"] }
+  start(5, "render")
+  start(6, "renderer")
+  start(7, "publish-front-p")
+  expect holder_of(reading(5, 0, 9), selection) is :watched(_)
+  expect holder_of(reading(6, 0, 9), selection) == :unwatched
+  expect holder_of(reading(7, 0, 9), selection) is :watched(_)
+}
