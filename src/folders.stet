@@ -1,0 +1,153 @@
+// Finds where a locked file is in the watched folders. The lock table gives only its device and
+// inode.
+import file_details
+import io
+import system { FileTime }
+import unix { Metadata }
+import ./locks { Device, FileId }
+import ./mounts { Mounts }
+
+// A folder that changes twice within one tick of the disk's clock keeps its time, so a listing
+// that's made this soon after a change may go stale unnoticed. FAT has the longest tick.
+const longest_tick = 2s
+
+// `real_path` is absolute and has no links in it. It's what the report shows.
+data Folder { path: Path, real_path: Text }
+
+fn Folder.real_path_of(self, name: Str) -> Text { "{@real_path.trim_suffix("/")}/{name}" }
+
+type Listing {
+  folder: Folder,
+  id: FileId,
+  changed: FileTime?,  // when the folder had last changed, or none if that's too recent to rely on
+  files: Map<FileId, Text> = Map(),
+  subfolders: List<Text> = [],
+  unreadable: List<Text> = [],
+}
+
+fn id_of(device: Device, inode: Int) -> FileId {
+  FileId { device, inode: u64.wrap(inode) }  // Stat gives an inode's 64 bits as a signed number.
+}
+
+// Looks up each name by itself, because with `io.list` one bad entry, such as a dead mount, would
+// hide the whole folder.
+fn list(folder: Folder, id: FileId, metadata: Metadata, mounted: Mounts) -> Listing {
+  is_settled = metadata.changed < FileTime.of(Clock.now() - longest_tick)
+  var listing = Listing { folder, id, changed: if is_settled { metadata.changed } else { none } }
+  var devices = Map<Int, Device>()
+  for name in io.list_names(folder.path) {
+    found = io.stat_no_follow("{folder.path}/{name}") catch _ {
+      listing.unreadable.push(name)
+      continue
+    }
+
+    stat = found else continue
+    if stat.kind is :folder { listing.subfolders.push(name) }
+    if stat.kind is :file {
+      device = devices.get_or_insert_by(
+        stat.device,
+        () => mounted.lock_device(stat.device, folder.real_path),
+      )
+      listing.files[id_of(device, stat.inode)] = name
+    }
+  }
+
+  listing
+}
+
+fn has_inode(path: Path, id: FileId) -> Bool {
+  stat = io.stat(path) catch _ { return false }  // A refresh notes what can't be read.
+  stat is some(found) and id_of(id.device, found.inode) == id
+}
+
+// Inodes are reused, so a name that was listed counts only if it still leads to that inode.
+fn Listing.find(self, id: FileId) -> Text? {
+  if @id == id and has_inode(@folder.path, id) { return @folder.real_path }
+  name = try @files.get(id)
+  if has_inode("{@folder.path}/{name}", id) { @folder.real_path_of(name) } else { none }
+}
+
+pub type Folders {
+  roots: List<Folder>,
+  listings: Map<Text, Listing> = Map(),
+  last_answers: Map<FileId, Text?> = Map(),
+  pub readonly unreadable: Set<Text> = Set(),  // every path that a search had to pass over
+}
+
+// Fails unless each path is a folder that can be listed.
+pub fn Folders.open(paths: [Path]) -> Folders {
+  var roots = List<Folder>()
+  for path in paths {
+    _ = io.list_names(path)
+    roots.push(Folder { path, real_path: io.real_path(path) })
+  }
+
+  var folders = Folders { roots }
+  folders.refresh()
+  folders
+}
+
+// Returns none if the folder has gone.
+fn current_listing(folder: Folder, take known: Listing?, mounted: Mounts) -> Listing? {
+  metadata = try file_details.metadata(folder.path, follow: true)
+  id = id_of(mounted.lock_device(metadata.device, folder.real_path), metadata.inode)
+  if known is some(listing) and listing.id == id and listing.changed == metadata.changed {
+    return known
+  }
+
+  list(folder, id, metadata, mounted) catch io.Error { reason: :missing | :not_folder, .. } {
+    return none
+  }
+}
+
+// Lists again only the folders that have changed, since no samples are taken meanwhile.
+fn Folders.refresh(edit self) {
+  mounted = mounts.parse(io.read("/proc/self/mountinfo"))
+  var known = replace(edit @listings, Map()), to_visit = copy @roots
+  while to_visit.pop() is some(folder) {
+    if @listings.has(folder.real_path) { continue }
+    current = current_listing(folder, known.swap_remove(folder.real_path), mounted) catch _ {
+      @unreadable.add(folder.real_path)
+      continue
+    }
+
+    listing = current else continue
+    for name in listing.unreadable { @unreadable.add(folder.real_path_of(name)) }
+    for name in listing.subfolders {
+      to_visit.push(Folder { path: "{folder.path}/{name}", real_path: folder.real_path_of(name) })
+    }
+
+    @listings[folder.real_path] = listing
+  }
+}
+
+fn Folders.find(self, id: FileId) -> Text? {
+  for _, listing in @listings {
+    if listing.find(id) is some(path) { return path }
+  }
+
+  none
+}
+
+// Returns the paths of those files that are in the folders. Call it once for each sample. While a
+// file is asked about every time, one that's outside isn't searched for again, and one that's
+// inside keeps its path if it's removed, as it is by a save that renames a new file over it.
+pub fn Folders.locate(edit self, ids: [FileId]) -> Map<FileId, Text> {
+  var answers = Map<FileId, Text?>(), paths = Map<FileId, Text>(), is_refreshed = false
+  for id in ids {
+    var answer = @find(id)
+    is_known_outside = @last_answers.get(id) is some(none)
+    if answer is none and not is_known_outside and not is_refreshed {
+      @refresh()
+      is_refreshed = true
+      answer = @find(id)
+    }
+
+    if answer is none and @last_answers.get(id) is some(last) { answer = last }
+    if answer is some(path) { paths[id] = path }
+    answers[id] = answer
+  }
+
+  @last_answers = answers
+  paths
+}
