@@ -1,4 +1,5 @@
 // Short ways for tests to write locks and samples.
+import io
 import ./locks { Device, FileId, Lock, Offset, Pid, Range }
 import ./sample { Contest, Entry, Process }
 
@@ -32,4 +33,10 @@ pub fn story(held: List<Entry>, waiting: List<Entry> = []) -> Contest {
 // The text of /proc/PID/stat.
 pub fn stat_text(pid: Pid, name: Str, started: Int = 1) -> Text {
   "{pid} ({name}) S 1 1 1 0 -1 4194368 237 0 0 0 0 0 0 0 20 0 1 0 {started} 17207296 2613\n"
+}
+
+// How the lock table names a file. The fake disk's device numbers are small enough for this.
+pub fn table_name(path: Path) -> Text {
+  stat = io.stat(path) else panic("the test made this file")
+  "{(stat.device >> 8).hex(2)}:{(stat.device & 0xff).hex(2)}:{stat.inode}"
 }

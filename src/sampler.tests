@@ -1,0 +1,67 @@
+import system { FakeDisk }
+import ./examples { process, stat_text, table_name }
+import ./sample { Owner }
+
+// Pids 1 to 3 are named job, and 4 is named backup.
+fn newsroom() -> FakeDisk {
+  var disk = FakeDisk.new()
+  for path in ["/proc/self/mountinfo", "/news/front", "/news/back", "/other/ledger"] {
+    disk.files[path] = []
+  }
+
+  for pid in 1..=4 {
+    name = if pid == 4 { "backup" } else { "job" }
+    disk.files["/proc/{pid}/stat"] = stat_text(pid, name).into_bytes()
+  }
+
+  disk
+}
+
+with Fs, Disk, FileInfo, FileControl = newsroom()
+
+// Returns each contest's path, holders and waiters.
+fn sample_jobs(lines: Str) -> List<(Text, List<Owner>, List<Owner>)> {
+  Fs.files["/proc/locks"] = copy lines.bytes
+  var sampler = Sampler.new(Selection { names: ["job"] }, Folders.open(["/news"]))
+  sampler.take_sample().map(
+    contest => (
+      contest.path,
+      contest.held.map(entry => entry.owner),
+      contest.waiting.map(entry => entry.owner),
+    )
+  )
+}
+
+test "only waits by the given processes, in the given folders, are kept" {
+  lines = """
+    1: POSIX ADVISORY WRITE 1 {table_name("/other/ledger")} 0 9
+    1: -> POSIX ADVISORY WRITE 2 {table_name("/other/ledger")} 0 9
+    2: POSIX ADVISORY WRITE 1 {table_name("/news/back")} 0 9
+    2: -> POSIX ADVISORY WRITE 4 {table_name("/news/back")} 0 9
+    3: POSIX ADVISORY WRITE 3 {table_name("/news/front")} 10 19
+    4: POSIX ADVISORY WRITE 1 {table_name("/news/front")} 0 9
+    4: -> POSIX ADVISORY WRITE 2 {table_name("/news/front")} 0 9
+    4:  -> POSIX ADVISORY WRITE 4 {table_name("/news/front")} 0 9
+    """
+
+  expect sample_jobs(lines) == [("/news/front", [:watched(process(1))], [:watched(process(2))])]
+}
+
+test "outsiders and strangers who are in the way are kept, without names" {
+  front = table_name("/news/front")
+  lines = """
+    1: POSIX ADVISORY READ 4 {front} 0 9
+    1: -> OFDLCK ADVISORY WRITE -1 {front} 0 9
+    2: OFDLCK ADVISORY READ -1 {front} 0 9
+    3: POSIX ADVISORY READ 99 {front} 0 9
+    """
+
+  expect sample_jobs(lines)
+    == [("/news/front", [:unwatched, :unidentified, :unidentified], [:unidentified])]
+}
+
+test "an flock's pid isn't taken on trust" {
+  front = table_name("/news/front")
+  lines = "1: FLOCK ADVISORY WRITE 1 {front} 0 EOF\n1: -> FLOCK ADVISORY WRITE 2 {front} 0 EOF\n"
+  expect sample_jobs(lines) == [("/news/front", [:unidentified], [:watched(process(2))])]
+}
