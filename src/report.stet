@@ -1,0 +1,163 @@
+// Words a profile for people to read.
+import unicode { Align }
+import ./blame { Cause, Region }
+import ./crowds { Crowds }
+import ./locks
+import ./profile { Profile }
+import ./sample { Owner, Process }
+
+// To the nearest millisecond.
+pub fn seconds(micros: Int) -> Text {
+  millis = (micros + 500) / 1000
+  "{millis / 1000}.{(millis % 1000).zero_pad(3)}s"
+}
+
+fn percent(part: Int, whole: Int) -> Text { "{(100.0 * F64(part) / F64(whole)).to_fixed(1)}%" }
+
+fn bytes_text(region: Region) -> Text {
+  if region.is_flock { return "flock" }
+  range = region.range
+  if range.last == locks.end_of_file { "{range.first}-end" } else { "{range.first}-{range.last}" }
+}
+
+// A pid and a name.
+fn owner_cells(owner: Owner) -> List<Text> {
+  match owner {
+    :watched(process) => ["{process.pid}", process.name]
+    :unwatched => ["-", "(not watched)"]
+    :unidentified => ["-", "(unidentified)"]
+  }
+}
+
+fn holder_of(cause: Cause) -> Process? {
+  if cause is :holder(process, _) { process } else { none }
+}
+
+fn region_of(cause: Cause) -> Region? {
+  match cause {
+    :holder(_, region) | :unidentified_holder(region) => region
+    :unwatched_holder | :no_conflict => none
+  }
+}
+
+table Outcome         | label: Str {
+  charged             | "charged to holders"
+  unidentified_holder | "unexplained: the lock has no identifiable owner"
+  unwatched_holder    | "unexplained: the holder isn't one of the given processes"
+  no_conflict         | "unexplained: no conflicting lock was seen"
+}
+
+table outcome_of(cause: Cause) -> Outcome {
+  :holder(_, _)           => :charged
+  :unidentified_holder(_) => :unidentified_holder
+  :unwatched_holder       => :unwatched_holder
+  :no_conflict            => :no_conflict
+}
+
+// `delay` is shown first, with its share of all the delay, and then the other cells.
+data Row { delay: Int, cells: List<Text> }
+
+data Section { title: Text, columns: List<(Text, Align)>, rows: List<Row> }
+
+// The rows after the first `top` are added up in one, so that no delay drops out of sight.
+fn Section.text(self, top: Size, total: Int) -> Text {
+  if @rows.is_empty() { return "{@title}: none\n" }
+  var rows = copy @rows.first_items(top)
+  if @rows.size > top {
+    rest = @rows[top..]
+    cells = List.filled(@columns.size - 1, copy "") + ["({rest.size} more)"]
+    rows.push(Row { delay: rest.sum(row => row.delay), cells })
+  }
+
+  columns: List<(Text, Align)> = [("DELAY", :right), ("SHARE", :right)] + @columns
+  lines = [columns.map(((heading, _)) => heading)]
+    + rows.map(row => [seconds(row.delay), percent(row.delay, total)] + row.cells)
+  "{@title}\n{unicode.format_table(lines, columns.map(((_, align)) => align))}"
+}
+
+fn overview(totals: Profile) -> Section {
+  Section {
+    title: "Sampled delay: {seconds(totals.total)}",
+    columns: [("OUTCOME", :left)],
+    rows: totals
+      .totals_by(cause => outcome_of(cause))
+      .map(((outcome, delay)) => Row { delay, cells: [outcome.label] }),
+  }
+}
+
+fn ranges(totals: Profile) -> Section {
+  Section {
+    title: "Hottest ranges",
+    columns: [("BYTES", :left), ("FILE", :left)],
+    rows: totals.totals_by(region_of)
+      .map(((region, delay)) => Row { delay, cells: [bytes_text(region), region.path] }),
+  }
+}
+
+fn holders(totals: Profile) -> Section {
+  // The largest total comes first, so a holder's first region is its worst.
+  var worst = Map<Process, Region>()
+  for (cause, _) in profile.largest_first(totals.by_cause) {
+    if cause is :holder(process, region) and not worst.has(process) { worst[process] = region }
+  }
+
+  rows = totals.totals_by(holder_of).map(((process, delay)) => {
+    region = worst.get(process) else panic("a holder was charged for some region")
+    Row { delay, cells: owner_cells(:watched(process)) + [bytes_text(region), region.path] }
+  })
+
+  Section {
+    title: "Costliest holders",
+    columns: [("PID", :right), ("NAME", :left), ("WORST BYTES", :left), ("FILE", :left)],
+    rows,
+  }
+}
+
+// A job that starts a process for each story is spread thinly over the list of holders.
+fn programs(totals: Profile) -> Section {
+  Section {
+    title: "Costliest holders, by name",
+    columns: [("NAME", :left)],
+    rows: totals
+      .totals_by(cause => holder_of(cause)?.name)
+      .map(((name, delay)) => Row { delay, cells: [name] }),
+  }
+}
+
+fn waiters(totals: Profile) -> Section {
+  Section {
+    title: "Most delayed waiters",
+    columns: [("PID", :right), ("NAME", :left)],
+    rows: profile.largest_first(totals.by_waiter)
+      .map(((owner, delay)) => Row { delay, cells: owner_cells(owner) }),
+  }
+}
+
+fn starved(stalls: Crowds) -> Section {
+  Section {
+    title: "Writers kept waiting by a changing crowd of readers",
+    columns: [
+      ("STALLS", :right),
+      ("LONGEST", :right),
+      ("READERS", :right),
+      ("PID", :right),
+      ("NAME", :left),
+      ("BYTES", :left),
+      ("FILE", :left),
+    ],
+    rows: stalls.starved_writers().map(((writer, total)) => Row {
+      delay: total.waited,
+      cells: ["{total.stalls}", seconds(total.longest), "{total.most_readers}"]
+        + owner_cells(writer.owner)
+        + [bytes_text(writer.wanted), writer.wanted.path],
+    }),
+  }
+}
+
+pub fn text(totals: Profile, stalls: Crowds, top: Size) -> Text {
+  if totals.total == 0 { return "Nobody was seen waiting for a lock.\n" }
+  rankings = [ranges(totals), holders(totals), programs(totals), waiters(totals), starved(stalls)]
+  parts = [overview(totals).text(Outcome.all.size, totals.total)]
+    + rankings.map(section => section.text(top, totals.total))
+  parts.join("\n")
+}

@@ -1,0 +1,83 @@
+import ./examples { process, reading, story, unidentified, unwatched, watched, writing }
+import ./locks { Lock }
+import ./sample { Contest, Entry }
+
+// Each sample stands for a second.
+fn report_on(samples: [Contest], top: Size = 10) -> Text {
+  var totals = Profile.new(), stalls = Crowds.new()
+  for contest in samples {
+    totals.add_sample([contest], 1_000_000)
+    stalls.add_sample([contest], 1_000_000)
+  }
+
+  text(totals, stalls, top)
+}
+
+fn busy_day() -> List<Contest> {
+  writer = watched(writing(9, 0, 99))
+  flock = Lock { ..writing(8, 0, locks.end_of_file), kind: :flock }
+  [
+    story([watched(reading(1, 0, 9)), unwatched(reading(4, 20, 29))], [writer]),
+    story([watched(reading(2, 0, 9))], [writer]),
+    story([watched(reading(2, 0, 9)), watched(reading(2, 50, locks.end_of_file))], [writer]),
+    story([unidentified(flock)], [watched(flock)]),
+    story([], [unidentified(reading(none, 0, 9))]),
+  ]
+}
+
+test "the whole report" {
+  expect report_on(busy_day()) == """
+    Sampled delay: 5.000s
+     DELAY  SHARE  OUTCOME
+    2.500s  50.0%  charged to holders
+    1.000s  20.0%  unexplained: the lock has no identifiable owner
+    1.000s  20.0%  unexplained: no conflicting lock was seen
+    0.500s  10.0%  unexplained: the holder isn't one of the given processes
+
+    Hottest ranges
+     DELAY  SHARE  BYTES   FILE
+    2.000s  40.0%  0-9     story
+    1.000s  20.0%  flock   story
+    0.500s  10.0%  50-end  story
+
+    Costliest holders
+     DELAY  SHARE  PID  NAME  WORST BYTES  FILE
+    2.000s  40.0%    2  job   0-9          story
+    0.500s  10.0%    1  job   0-9          story
+
+    Costliest holders, by name
+     DELAY  SHARE  NAME
+    2.500s  50.0%  job
+
+    Most delayed waiters
+     DELAY  SHARE  PID  NAME
+    3.000s  60.0%    9  job
+    1.000s  20.0%    8  job
+    1.000s  20.0%    -  (unidentified)
+
+    Writers kept waiting by a changing crowd of readers
+     DELAY  SHARE  STALLS  LONGEST  READERS  PID  NAME  BYTES  FILE
+    3.000s  60.0%       1   3.000s        3    9  job   0-99   story
+
+    """
+}
+
+test "rows past the top are added up, and the overview is never cut" {
+  short = report_on(busy_day(), top: 1)
+  expect short.contains("2.000s  40.0%  0-9    story\n1.500s  30.0%         (2 more)\n")
+  expect short.count("unexplained") == 3
+}
+
+test "a quiet day" {
+  expect report_on([]) == "Nobody was seen waiting for a lock.\n"
+}
+
+test "a name can't forge a row or send the terminal an escape" {
+  holder = Entry { lock: writing(1, 0, 9), owner: :watched(Process { ..process(1), name: "a\nb" }) }
+  shown =
+    report_on([Contest { path: "c\u{1b}d", held: [holder], waiting: [watched(writing(9, 0, 9))] }])
+  expect shown.contains("a\u{fffd}b") and shown.contains("c\u{fffd}d")
+  expect not shown.contains("a\nb") and not shown.contains("\u{1b}")
+}
+
+expect seconds(1_999_500) == "2.000s"
