@@ -60,7 +60,9 @@ data Row { delay: Int, cells: List<Text> }
 data Section { title: Text, columns: List<(Text, Align)>, rows: List<Row> }
 
 // The rows after the first `top` are added up in one, so that no delay drops out of sight.
-fn Section.text(self, top: Size, total: Int) -> Text {
+fn Section.text(self, top: Int, total: Int) -> Text {
+  require top > 0
+
   if @rows.is_empty() { return "{@title}: none\n" }
   var rows = copy @rows.first_items(top)
   if @rows.size > top {
@@ -154,7 +156,7 @@ fn starved(stalls: Crowds) -> Section {
   }
 }
 
-pub fn text(totals: Profile, stalls: Crowds, top: Size) -> Text {
+pub fn text(totals: Profile, stalls: Crowds, top: Int) -> Text {
   if totals.total == 0 { return "Nobody was seen waiting for a lock.\n" }
   rankings = [ranges(totals), holders(totals), programs(totals), waiters(totals), starved(stalls)]
   parts = [overview(totals).text(Outcome.all.size, totals.total)]
