@@ -1,0 +1,175 @@
+#!/usr/bin/env python3
+"""Runs the built program, $PROGRAM, against real processes that take real locks.
+
+Each test has a folder of its own, and arranges its locks before the profiler starts or between two
+of its reports, so that the shares are exact however slow the machine is.
+"""
+import contextlib
+import fcntl
+import os
+import signal
+import struct
+import subprocess
+import tempfile
+import time
+import unittest
+
+READ, WRITE = fcntl.F_RDLCK, fcntl.F_WRLCK
+
+
+def posix(mode, first, last, command=fcntl.F_SETLKW):
+    request = struct.pack("hhqqi4x", mode, os.SEEK_SET, first, last - first + 1, 0)
+    return lambda fd: fcntl.fcntl(fd, command, request)
+
+
+def ofd(mode, first, last):
+    return posix(mode, first, last, fcntl.F_OFD_SETLKW)
+
+
+def flock(fd):
+    fcntl.flock(fd, fcntl.LOCK_EX)
+
+
+def entries(path):
+    with open("/proc/locks") as table:
+        return table.read().count(f":{os.stat(path).st_ino} ")
+
+
+def section(report, title):
+    """Returns the rows under a title, as lists of words, without their first cell, the delay."""
+    (part,) = [part for part in report.split("\n\n") if part.startswith(title)]
+    return [line.split()[1:] for line in part.splitlines()[2:]]
+
+
+class RealLocks(unittest.TestCase):
+    def setUp(self):
+        self.folder = os.path.realpath(tempfile.mkdtemp(dir="."))
+        self.story = self.create("story")
+
+    def create(self, name):
+        path = os.path.join(self.folder, name)
+        os.makedirs(os.path.dirname(path), exist_ok=True)
+        open(path, "w").close()
+        return path
+
+    def start(self, take_lock, path=None):
+        """Starts a process that takes a lock, and returns its pid once it holds it or is queued."""
+        path = path or self.story
+        before = entries(path)
+        pid = os.fork()
+        if pid == 0:
+            try:
+                signal.alarm(120)
+                take_lock(os.open(path, os.O_RDWR))
+                signal.pause()
+            finally:
+                os._exit(1)
+        self.addCleanup(self.stop, pid)
+        deadline = time.monotonic() + 30
+        while entries(path) == before:
+            self.assertLess(time.monotonic(), deadline, "the lock never reached the table")
+            time.sleep(0.005)
+        return pid
+
+    def stop(self, pid):
+        with contextlib.suppress(ChildProcessError):
+            if os.waitpid(pid, os.WNOHANG)[0] == 0:
+                os.kill(pid, signal.SIGKILL)
+                os.waitpid(pid, 0)
+
+    def profile(self, *options, folder=None):
+        command = [os.environ["PROGRAM"], folder or self.folder, "-d", "200ms", "-i", "20ms"]
+        return subprocess.check_output([*command, *options], text=True, stderr=subprocess.DEVNULL)
+
+    def start_profiler(self):
+        command = [os.environ["PROGRAM"], self.folder, "-d", "120s", "-i", "20ms"]
+        profiler = subprocess.Popen(command, text=True, stdout=-1, stderr=-1)
+        self.addCleanup(profiler.kill)
+        self.assertIn("watching", profiler.stderr.readline())
+        return profiler
+
+    def finish(self, profiler):
+        profiler.send_signal(signal.SIGINT)
+        report, _ = profiler.communicate()
+        self.assertEqual(profiler.returncode, 0)
+        return report
+
+    def holders(self, report):
+        return {int(row[1]): row[0] for row in section(report, "Costliest holders\n")}
+
+    def test_every_reader_in_the_way_is_charged_and_no_other(self):
+        first = self.start(posix(READ, 0, 99))
+        second = self.start(posix(READ, 50, 149))
+        self.start(posix(READ, 100, 199))
+        self.start(flock)
+        self.start(posix(WRITE, 60, 99))
+        report = self.profile()
+        self.assertEqual(self.holders(report), {first: "50.0%", second: "50.0%"})
+        self.assertCountEqual(
+            section(report, "Hottest"),
+            [["50.0%", "0-99", self.story], ["50.0%", "50-149", self.story]],
+        )
+
+    def test_a_reader_who_upgrades_does_not_block_itself(self):
+        other = self.start(posix(READ, 0, 9))
+        self.start(lambda fd: (posix(READ, 0, 9)(fd), posix(WRITE, 0, 9)(fd)))
+        self.assertEqual(self.holders(self.profile()), {other: "100.0%"})
+
+    def test_an_ofd_lock_is_charged_to_its_range_and_to_no_process(self):
+        self.start(ofd(WRITE, 0, 9))
+        self.start(posix(READ, 5, 5))
+        report = self.profile()
+        self.assertIn("100.0%  unexplained: the lock has no identifiable owner", report)
+        self.assertEqual(section(report, "Hottest"), [["100.0%", "0-9", self.story]])
+        self.assertIn("Costliest holders: none", report)
+
+    def test_an_flock_is_charged_to_its_holder(self):
+        holder = self.start(flock)
+        self.start(flock)
+        self.assertEqual(self.holders(self.profile()), {holder: "100.0%"})
+
+    def test_an_flock_is_not_charged_to_a_process_that_has_passed_it_on(self):
+        with open(self.story) as kept:
+            closed, done = os.pipe()
+
+            def take_and_leave(_):
+                flock(kept)
+                kept.close()
+                os.write(done, b".")
+
+            self.start(take_and_leave)
+            os.read(closed, 1)
+            self.start(lambda fd: (kept.close(), flock(fd)))
+            report = self.profile()
+        self.assertIn("100.0%  unexplained: the lock has no identifiable owner", report)
+
+    def test_other_processes_and_folders_are_left_out(self):
+        given = self.start(posix(READ, 0, 9))
+        self.start(posix(READ, 0, 9))
+        writer = self.start(posix(WRITE, 0, 9))
+        report = self.profile("-p", str(given), "-p", str(writer))
+        self.assertEqual(self.holders(report), {given: "50.0%"})
+        self.assertIn("Nobody was seen waiting", self.profile("-p", str(given)))
+        elsewhere = os.path.dirname(self.create("other/page"))
+        self.assertIn("Nobody was seen waiting", self.profile(folder=elsewhere))
+
+    def test_a_file_that_is_made_during_the_watch_is_found(self):
+        profiler = self.start_profiler()
+        late = self.create("late/extra")
+        self.start(posix(WRITE, 0, 9), late)
+        self.start(posix(WRITE, 0, 9), late)
+        self.assertEqual(section(self.finish(profiler), "Hottest"), [["100.0%", "0-9", late]])
+
+    def test_a_writer_is_starved_by_readers_who_overlap(self):
+        reader = self.start(posix(READ, 0, 99))
+        writer = self.start(posix(WRITE, 0, 9))
+        profiler = self.start_profiler()
+        for _ in range(6):
+            time.sleep(0.2)
+            earlier, reader = reader, self.start(posix(READ, 0, 99))
+            self.stop(earlier)
+        (row,) = section(self.finish(profiler), "Writers kept waiting")
+        self.assertEqual((row[4], row[-2:]), (str(writer), ["0-9", self.story]))
+
+
+unittest.main()
