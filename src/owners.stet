@@ -21,6 +21,11 @@ fn Selection.has(self, process: Process) -> Bool {
     or @names.any(name => has_name(process, name))
 }
 
+// Returns true if no process with this pid can be watched, whatever else is known of it.
+fn Selection.rules_out(self, pid: Pid) -> Bool {
+  @names.is_empty() and not @processes.is_empty() and @processes.all(given => given.pid != pid)
+}
+
 // The name is in parentheses, and may hold any bytes, including more of those.
 fn parse_stat(pid: Pid, stat: [u8]) -> Process? {
   claim if result is some(process) { process.pid == pid }
@@ -77,6 +82,7 @@ pub fn Lookup.by_pid(edit self, lock: Lock) -> Owner {
   claim if result is :watched(process) { lock.pid == process.pid and @selection.has(process) }
 
   pid = lock.pid else return :unidentified
+  if @selection.rules_out(pid) { return :unwatched }
   process = @processes.get_or_insert_by(pid, () => find_process(pid)) else return :unidentified
   if @selection.has(process) { :watched(process) } else { :unwatched }
 }

@@ -63,3 +63,10 @@ test "a given name is matched whole, or as far as the kernel keeps it" {
   expect holder_of(reading(6, 0, 9), selection) == :unwatched
   expect holder_of(reading(7, 0, 9), selection) is :watched(_)
 }
+
+test "a process that has gone is still ruled out by its pid, unless a name might have matched" {
+  gone = reading(6, 0, 9)
+  expect holder_of(gone, Selection { processes: [process(5)] }) == :unwatched
+  expect holder_of(gone, Selection { processes: [process(6)] }) == :unidentified
+  expect holder_of(gone, Selection { processes: [process(5)], names: ["job"] }) == :unidentified
+}
