@@ -81,3 +81,13 @@ test "a name can't forge a row or send the terminal an escape" {
 }
 
 expect seconds(1_999_500) == "2.000s"
+
+test "a working day, with a new reader every second" {
+  set_time_limit(120s)
+  writer = watched(writing(100_000, 0, 9))
+  shown =
+    report_on(List.filled_by(8 * 3600, at => story([watched(reading(at + 1, 0, 9))], [writer])))
+  expect shown.contains("28800.000s  100.0%  charged to holders")
+  expect shown.contains("(28790 more)")
+  expect shown.contains("1  28800.000s    28800  100000  job")
+}

@@ -171,5 +171,15 @@ class RealLocks(unittest.TestCase):
         (row,) = section(self.finish(profiler), "Writers kept waiting")
         self.assertEqual((row[4], row[-2:]), (str(writer), ["0-9", self.story]))
 
+    def test_a_table_of_many_pages(self):
+        readers = [self.start(posix(READ, 0, 99)) for _ in range(60)]
+        writers = [self.start(posix(WRITE, byte, byte)) for byte in range(60)]
+        with open(self.create("index"), "w") as index:
+            for byte in range(0, 6000, 2):
+                posix(WRITE, byte, byte)(index)
+            report = self.profile("--top", "100", "-d", "1s")
+        self.assertCountEqual(self.holders(report), readers)
+        self.assertCountEqual([int(row[1]) for row in section(report, "Most delayed")], writers)
+
 
 unittest.main()
