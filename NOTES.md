@@ -21,3 +21,22 @@
 5. A lock with no identifiable owner is never blamed on a guess.
 6. The report names only the given processes, and only files in the given folders.
 7. The profiler only looks. It takes no lock and changes no file.
+
+## Other rules
+- A lock conflicts as it does in Linux: flocks meet only flocks, POSIX and OFD locks meet each other,
+  and a process never waits for its own POSIX lock.
+- A holder is named under the name that it had at the time, and a reused pid is a new process. A
+  `--pid` means the process that has it at the start, and there has to be one.
+- A `--name` is compared by its first 15 bytes, which is all that the kernel keeps.
+- Each pause is random, from half the interval to one and a half, and one last sample is taken at the
+  end. The interval is at least 1ms.
+- If more than two intervals and a second pass between samples, the late one stands for one interval.
+  The rest is reported as unobserved, as is the time of a sample that fails, and it ends any stall.
+- The table can shift while it's read. Equal requests that are queued behind different locks count
+  once, and equal requests in one queue count separately.
+- Paths are shown absolute, with links resolved. Links below a watched folder aren't followed, and a
+  file with several names is shown under one of them.
+- A file that's removed or replaced keeps its path for as long as somebody is waiting for it in every
+  sample. One that was gone before any wait was seen isn't in any folder.
+- Readers with no pid count as one reader in a crowd. Readers that aren't watched count, unnamed.
+- Times are added up in microseconds, and rounded to milliseconds only to be shown.
