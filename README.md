@@ -68,10 +68,10 @@ A warning at the top says if time went unobserved, or a folder couldn't be searc
 - A lock whose owner is unidentified is never charged to a process. A lock with no pid is always
   unidentified, and a holder is named only if it has the lock's pid and is one of the given
   processes. For an flock, that lock also has to be among those found on its open files.
-- The program changes no file.
+- The program changes no file, and takes no lock of its own. The compiler checks this.
 
 These are only tested: reading /proc, dropping the entries that a shifting table lists twice, finding
-files in the folders, matching the given processes, which kinds of lock meet, that the parts are
-equal, how much time a sample stands for, finding crowds, and the report's rankings and wording. The
-tests use a plain model, a simulated machine, and real processes with real locks. Devices on btrfs
-and overlays are tested only against a made-up mount table.
+files in the folders, matching the given processes, putting those together into a sample, which kinds
+of lock meet, that the parts are equal, how much time a sample stands for, finding crowds, and the
+report's rankings and wording. The tests use a plain model, a simulated machine, and real processes
+with real locks. Devices on btrfs and overlays are tested only against a made-up mount table.
