@@ -29,6 +29,13 @@ spec fn share_a_byte(a: Range, b: Range) -> Bool {
   any byte: Int { covers(a, byte) and covers(b, byte) }
 }
 
+spec fn are_one_process_posix_locks(a: Lock, b: Lock) -> Bool {
+  (a.kind, b.kind) is (:posix, :posix)
+    and a.pid is some(one)
+    and b.pid is some(other)
+    and one == other
+}
+
 fn Range.overlaps(self, other: Range) -> Bool {
   claim result == share_a_byte(self, other)
 
@@ -59,13 +66,16 @@ pub fn conflicts(wanted: Lock, held: Lock) -> Bool {
   claim if wanted.mode is :shared and held.mode is :shared { not result }
   claim if not share_a_byte(wanted.range, held.range) { not result }
   claim if wanted.file != held.file { not result }
+  claim if (wanted.kind is :flock) != (held.kind is :flock) { not result }
+  claim if are_one_process_posix_locks(wanted, held) { not result }
 
-  // A writer and another process's lock of the same kind, on the same byte, always conflict.
+  // There's no other exception. POSIX and OFD locks meet in every pairing, and so do two locks that
+  // have no pid.
   claim if wanted.file == held.file
-      and wanted.kind == held.kind
-      and wanted.pid != held.pid
       and (wanted.mode is :exclusive or held.mode is :exclusive)
-      and share_a_byte(wanted.range, held.range) {
+      and share_a_byte(wanted.range, held.range)
+      and (wanted.kind is :flock) == (held.kind is :flock)
+      and not are_one_process_posix_locks(wanted, held) {
     result
   }
 
