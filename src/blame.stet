@@ -1,5 +1,7 @@
 // Divides one waiter's delay among the locks that are in its way.
-import ./locks { Lock, Range }
+part proofs/blame
+
+import ./locks { Lock, Pid, Range }
 import ./sample { Contest, Entry, Process }
 
 pub type Micros = Int where it >= 0
@@ -32,19 +34,69 @@ fn cause_of(path: Str, blocker: Entry) -> Cause {
 spec fn describes(cause: Cause, path: Str, held: Entry) -> Bool {
   match cause {
     :holder(process, region) =>
-      held.owner == :watched(process) and region.path == path and region.range == held.lock.range
+      held.owner == :watched(process) and is_region(region, path, held.lock)
     :unidentified_holder(region) =>
-      held.owner is :unidentified and region.path == path and region.range == held.lock.range
+      held.owner is :unidentified and is_region(region, path, held.lock)
     :unwatched_holder => held.owner is :unwatched
     :no_conflict => false
   }
+}
+
+spec fn is_region(region: Region, path: Str, lock: Lock) -> Bool {
+  region.path == path and region.range == lock.range and region.is_flock == (lock.kind is :flock)
+}
+
+// An unidentified lock shares its holder with no other.
+spec fn holder_pid(held: Entry) -> Pid? {
+  if held.owner is :unidentified { none } else { held.lock.pid }
+}
+
+spec fn count_holders(blockers: [Entry]) -> Int {
+  claim result >= min(blockers.size, 1)
+
+  last = blockers.last() else return 0
+  earlier = blockers[..blockers.size - 1]
+  is_known = holder_pid(last) is some(pid) and earlier.any(other => holder_pid(other) == pid)
+  count_holders(earlier) + if is_known { 0 } else { 1 }
+}
+
+// How many of the blockers belong to the holder of this one.
+spec fn count_locks(blockers: [Entry], held: Entry) -> Int {
+  pid = holder_pid(held) else return 1
+  max(blockers.count(other => holder_pid(other) == pid), 1)
+}
+
+// One wait, and the locks that were in its way.
+spec data Wait { path: Text, delay: Int, blockers: List<Entry> }
+
+// What `cause` owes for one of the blockers. Each holder owes an equal part of the delay, and each
+// of its locks an equal part of that.
+spec fn Wait.owed_for(self, held: Entry, cause: Cause, rounding: Int) -> Int {
+  if not describes(cause, @path, held) { return 0 }
+  @delay / max(count_holders(@blockers), 1) / count_locks(@blockers, held) + rounding
+}
+
+// What `cause` owes for a wait. Each lock's part is rounded down and has `rounding` added to it, so
+// 0 gives the least that may be charged, and 1 gives the most.
+pub spec fn owed(cause: Cause, delay: Int, wanted: Lock, contest: Contest, rounding: Int) -> Int {
+  blockers = contest.held.filter(held => locks.conflicts(wanted, held.lock))
+  if blockers.size == 0 {
+    return if cause is :no_conflict { delay } else { 0 }
+  }
+
+  wait = Wait { path: contest.path, delay, blockers }
+  blockers.sum(held => wait.owed_for(held, cause, rounding))
+}
+
+pub spec fn charged(cause: Cause, charges: [Charge]) -> Int {
+  charges.sum(charge => if charge.cause == cause { charge.delay } else { 0 })
 }
 
 // Returns `count` parts that differ by at most a microsecond.
 fn split_evenly(delay: Micros, count: Size) -> List<Micros> {
   require count > 0
   claim result.size == count and result.sum() == delay
-  claim every part in result { delay / count <= part <= delay / count + 1 }
+  claim every part in result { delay / count <= part <= (delay + count - 1) / count }
 
   var parts = List<Micros>()
   for at in 0..count {
@@ -68,8 +120,45 @@ fn group_by_holder(blockers: [Entry]) -> List<List<Entry>> {
     any group in result { group.has(entry) }
   }
 
-  var groups = List<List<Entry>>(), positions = Map<locks.Pid, Size>()
-  for blocker in blockers {
+  claim is_permutation(result.flat_map(group => group), blockers)
+  claim result.size == count_holders(blockers)
+  claim every group in result {
+    every entry in group { group.size == count_locks(blockers, entry) }
+  }
+
+  var groups = List<List<Entry>>(), positions = Map<Pid, Size>()
+  for at, blocker in blockers {
+    invariant every entry: Entry {
+      groups.sum(group => group.count_of(entry)) == blockers[..at].count_of(entry)
+    }
+
+    invariant every pid, position in positions {
+      position < groups.size
+        and groups[position].size > 0
+        and holder_pid(groups[position][0]) == pid
+    }
+
+    invariant every position, group in groups {
+      group.size > 0
+        and if holder_pid(group[0]) is some(pid) {
+          positions.get(pid) == position
+        } else {
+          group.size == 1
+        }
+    }
+
+    invariant every group in groups {
+      every entry in group { holder_pid(entry) == holder_pid(group[0]) }
+    }
+
+    invariant every pid: Pid {
+      blockers[..at].count(entry => holder_pid(entry) == pid)
+        == if positions.get(pid) is some(position) { groups[position].size } else { 0 }
+    }
+
+    invariant groups.size == count_holders(blockers[..at])
+
+    proof count_one_more(blockers, at)
     pid = if blocker.owner is :unidentified { none } else { blocker.lock.pid }
     if pid is some(known) and positions.get(known) is some(position) {
       groups[position].push(blocker)
@@ -77,6 +166,12 @@ fn group_by_holder(blockers: [Entry]) -> List<List<Entry>> {
       if pid is some(known) { positions[known] = groups.size }
       groups.push([blocker])
     }
+  }
+
+  prove every entry: Entry {
+    groups.flat_map(group => group).count_of(entry) == blockers.count_of(entry)
+  } by {
+    count_by_groups(groups, entry)
   }
 
   groups
@@ -105,9 +200,18 @@ pub fn divide(delay: Micros, wanted: Lock, contest: Contest) -> List<Charge> {
     }
   }
 
-  holders = group_by_holder(contest.blockers(wanted))
+  // Each cause gets the fair parts of its locks, to within a microsecond for each.
+  claim every cause: Cause {
+    owed(cause, delay, wanted, contest, 0)
+      <= charged(cause, result)
+      <= owed(cause, delay, wanted, contest, 1)
+  }
+
+  blockers = contest.blockers(wanted)
+  holders = group_by_holder(blockers)
   if holders.is_empty() { return [Charge { cause: :no_conflict, delay }] }
 
+  spec wait = Wait { path: contest.path, delay, blockers }
   parts = split_evenly(delay, holders.size)
   var charges = List<Charge>()
   for at, holder in holders {
@@ -117,7 +221,27 @@ pub fn divide(delay: Micros, wanted: Lock, contest: Contest) -> List<Charge> {
       }
     }
 
-    charges.append(charge_holder(parts[at], contest.path, holder))
+    invariant every cause: Cause { wait.is_paid_by(charges, holders[..at], cause) }
+
+    more = charge_holder(parts[at], contest.path, holder)
+    prove every cause: Cause {
+      wait.owed_for_all(holder, cause, 0)
+        <= charged(cause, more)
+        <= wait.owed_for_all(holder, cause, 1)
+    } by {
+      holder_pays_its_part(wait, holder, parts[at], more, cause)
+    }
+
+    charges.append(more)
+  }
+
+  prove every cause: Cause {
+    wait.owed_for_all(blockers, cause, 0)
+      <= charged(cause, charges)
+      <= wait.owed_for_all(blockers, cause, 1)
+  } by {
+    adds_up_by_holder(wait, holders, cause, 0)
+    adds_up_by_holder(wait, holders, cause, 1)
   }
 
   charges
@@ -128,6 +252,9 @@ fn charge_holder(delay: Micros, path: Str, blockers: [Entry]) -> List<Charge> {
   claim result.sum(charge => charge.delay) == delay
   claim result.size == blockers.size
   claim every at in 0..blockers.size { describes(result[at].cause, path, blockers[at]) }
+  claim every charge in result {
+    delay / blockers.size <= charge.delay <= (delay + blockers.size - 1) / blockers.size
+  }
 
   parts = split_evenly(delay, blockers.size)
   List.filled_by(blockers.size, at => Charge {

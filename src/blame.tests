@@ -49,3 +49,15 @@ test "a watched holder doesn't pay for outsiders or for locks with no owner" {
     Charge { cause: :unidentified_holder(bytes(0, 9)), delay: 25 },
   ]
 }
+
+test "a delay that's too short to go around is still all charged" {
+  contest = story([1, 2, 3].map(pid => watched(reading(pid, 0, 9))))
+  expect divide(2, writing(9, 0, 9), contest).map(charge => charge.delay) == [1, 1, 0]
+  expect divide(0, writing(9, 0, 9), contest).map(charge => charge.delay) == [0, 0, 0]
+}
+
+test "a stale pid doesn't put an unidentified lock in the group of the process that has that pid" {
+  contest =
+    story([watched(reading(1, 0, 9)), unidentified(reading(1, 0, 9)), watched(reading(2, 0, 9))])
+  expect divide(90, writing(9, 0, 9), contest).map(charge => charge.delay) == [30, 30, 30]
+}

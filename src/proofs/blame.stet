@@ -1,0 +1,74 @@
+// Lemmas for the proof that a delay is divided in equal parts.
+part of blame
+
+spec fn Wait.owed_for_all(self, some_blockers: [Entry], cause: Cause, rounding: Int) -> Int {
+  some_blockers.sum(held => @owed_for(held, cause, rounding))
+}
+
+// Says that the charges to `cause` are what it owes for these holders' locks.
+spec fn Wait.is_paid_by(self, charges: [Charge], holders: [List<Entry>], cause: Cause) -> Bool {
+  holders.sum(holder => @owed_for_all(holder, cause, 0))
+    <= charged(cause, charges)
+    <= holders.sum(holder => @owed_for_all(holder, cause, 1))
+}
+
+proof fn count_one_more(blockers: [Entry], at: Int) {
+  require 0 <= at < blockers.size
+  claim count_holders(blockers[..at + 1])
+    == count_holders(blockers[..at])
+      + if holder_pid(blockers[at]) is some(pid)
+          and blockers[..at].count(entry => holder_pid(entry) == pid) > 0 {
+            0
+          } else {
+            1
+          }
+}
+
+proof fn count_by_groups(groups: [List<Entry>], entry: Entry) {
+  claim groups.flat_map(group => group).count_of(entry)
+    == groups.sum(group => group.count_of(entry))
+}
+
+proof fn adds_up_by_holder(wait: Wait, holders: [List<Entry>], cause: Cause, rounding: Int) {
+  require is_permutation(holders.flat_map(holder => holder), wait.blockers)
+  claim holders.sum(holder => wait.owed_for_all(holder, cause, rounding))
+    == wait.owed_for_all(wait.blockers, cause, rounding)
+
+  regrouped = holders.flat_map(holder => holder)
+  sum_by_pieces(regrouped, holders, held => wait.owed_for(held, cause, rounding))
+  permutation_sum(regrouped, wait.blockers, held => wait.owed_for(held, cause, rounding))
+}
+
+// The delay is rounded twice, once for the holder and once for the lock, but is still off by no
+// more than a microsecond.
+proof fn holder_pays_its_part(
+  wait: Wait,
+  holder: [Entry],
+  part: Int,
+  charges: [Charge],
+  cause: Cause,
+) {
+  require wait.delay >= 0,
+    count_holders(wait.blockers) > 0,
+    holder.size > 0,
+    charges.size == holder.size
+  require wait.delay / count_holders(wait.blockers)
+    <= part
+    <= wait.delay / count_holders(wait.blockers) + 1
+  require every held in holder { count_locks(wait.blockers, held) == holder.size }
+  require every at in 0..holder.size { describes(charges[at].cause, wait.path, holder[at]) }
+  require every charge in charges {
+    part / holder.size <= charge.delay <= (part + holder.size - 1) / holder.size
+  }
+
+  claim wait.owed_for_all(holder, cause, 0)
+    <= charged(cause, charges)
+    <= wait.owed_for_all(holder, cause, 1)
+
+  least = wait.delay / count_holders(wait.blockers) / holder.size
+  prove least <= part / holder.size
+  prove (part + holder.size - 1) / holder.size <= least + 1
+  prove every at in 0..holder.size {
+    (charges[at].cause == cause) == describes(cause, wait.path, holder[at])
+  }
+}
