@@ -13,9 +13,21 @@ pub type Profile {
   claim @by_waiter.values().sum() == @total
 
 pub fn Profile.new() -> Profile {
-  claim result.total == 0
+  claim result.total == 0 and result.by_cause.is_empty() and result.by_waiter.is_empty()
 
   Profile {}
+}
+
+pub spec fn Profile.booked_to(self, cause: Cause) -> Int { @by_cause.get(cause) else 0 }
+pub spec fn Profile.suffered_by(self, owner: Owner) -> Int { @by_waiter.get(owner) else 0 }
+
+// What `cause` owes to all of a file's waiters.
+spec fn owed_on(contest: Contest, cause: Cause, span: Int, rounding: Int) -> Int {
+  contest.waiting.sum(waiter => blame.owed(cause, span, waiter.lock, contest, rounding))
+}
+
+spec fn waited_on(contest: Contest, owner: Owner, span: Int) -> Int {
+  contest.waiting.sum(waiter => if waiter.owner == owner { span } else { 0 })
 }
 
 // Each waiter in the sample is taken to have waited for all of `span`, which is the time that the
@@ -23,17 +35,48 @@ pub fn Profile.new() -> Profile {
 pub fn Profile.add_sample(edit self, contests: [Contest], span: Micros) {
   claim @total == old @total + contests.sum(contest => contest.waiting.size * span)
 
+  // Each wait is booked to its own waiter, and each part of it to its own cause.
+  claim every owner: Owner {
+    @suffered_by(owner)
+      == (old self).suffered_by(owner) + contests.sum(contest => waited_on(contest, owner, span))
+  }
+
+  claim every cause: Cause {
+    contests.sum(contest => owed_on(contest, cause, span, 0))
+      <= @booked_to(cause) - (old self).booked_to(cause)
+      <= contests.sum(contest => owed_on(contest, cause, span, 1))
+  }
+
   for contest in contests { @add_contest(contest, span) }
 }
 
 fn Profile.add_contest(edit self, contest: Contest, span: Micros) {
   claim @total == old @total + contest.waiting.size * span
+  claim every owner: Owner {
+    @suffered_by(owner) == (old self).suffered_by(owner) + waited_on(contest, owner, span)
+  }
+
+  claim every cause: Cause {
+    owed_on(contest, cause, span, 0)
+      <= @booked_to(cause) - (old self).booked_to(cause)
+      <= owed_on(contest, cause, span, 1)
+  }
 
   for waiter in contest.waiting { @add_wait(waiter, contest, span) }
 }
 
 fn Profile.add_wait(edit self, waiter: Entry, contest: Contest, delay: Micros) {
   claim @total == old @total + delay
+  claim every owner: Owner {
+    @suffered_by(owner)
+      == (old self).suffered_by(owner) + if owner == waiter.owner { delay } else { 0 }
+  }
+
+  claim every cause: Cause {
+    blame.owed(cause, delay, waiter.lock, contest, 0)
+      <= @booked_to(cause) - (old self).booked_to(cause)
+      <= blame.owed(cause, delay, waiter.lock, contest, 1)
+  }
 
   // A process's bill grows only if it holds a lock that's in this waiter's way.
   claim every cause: Cause {
@@ -44,7 +87,12 @@ fn Profile.add_wait(edit self, waiter: Entry, contest: Contest, delay: Micros) {
     }
   }
 
-  for charge in blame.divide(delay, waiter.lock, contest) {
+  charges = blame.divide(delay, waiter.lock, contest)
+  for at, charge in charges {
+    invariant every cause: Cause {
+      @booked_to(cause) == (old self).booked_to(cause) + blame.charged(cause, charges[..at])
+    }
+
     @by_cause.get_or_insert(charge.cause, 0) += charge.delay
   }
 
