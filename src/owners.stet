@@ -16,6 +16,20 @@ fn has_name(process: Process, name: Str) -> Bool {
 }
 
 fn Selection.has(self, process: Process) -> Bool {
+  // A given process is matched even if it's renamed, and a later one with its pid isn't.
+  claim if any given in @processes {
+    (given.pid, given.started) == (process.pid, process.started)
+  } {
+    result
+  }
+
+  claim if any name in @names { has_name(process, name) } { result }
+  claim if @processes.size + @names.size == 0 { result }
+  claim if result and @processes.size + @names.size > 0 {
+    (any given in @processes { (given.pid, given.started) == (process.pid, process.started) })
+      or any name in @names { has_name(process, name) }
+  }
+
   (@processes.is_empty() and @names.is_empty())
     or @processes.any(given => given.pid == process.pid and given.started == process.started)
     or @names.any(name => has_name(process, name))
@@ -23,6 +37,10 @@ fn Selection.has(self, process: Process) -> Bool {
 
 // Returns true if no process with this pid can be watched, whatever else is known of it.
 fn Selection.rules_out(self, pid: Pid) -> Bool {
+  claim every process: Process {
+    if result and process.pid == pid { not @has(process) }
+  }
+
   @names.is_empty() and not @processes.is_empty() and @processes.all(given => given.pid != pid)
 }
 
@@ -63,7 +81,7 @@ fn locks_on_open_files(pid: Pid) -> Set<Lock> {
 
 // Remembers what it has read, so it's good for one sample only.
 pub type Lookup {
-  selection: Selection,
+  pub readonly selection: Selection,
   processes: Map<Pid, Process?>,
   open_locks: Map<Pid, Set<Lock>>,
 }
@@ -71,7 +89,43 @@ pub type Lookup {
     if found is some(process) { process.pid == pid }
   }
 
+// Who has the lock's pid, according to what has been read, or none if that hasn't been looked up.
+pub spec fn Lookup.pid_on_record(self, lock: Lock) -> Owner? {
+  pid = lock.pid else return :unidentified
+  if @selection.rules_out(pid) { return :unwatched }
+  match try @processes.get(pid) {
+    none => :unidentified
+    some(process) => if @selection.has(process) { :watched(process) } else { :unwatched }
+  }
+}
+
+// The same for a lock that's held, whose pid counts only if it's a POSIX lock or it's confirmed.
+pub spec fn Lookup.holder_on_record(self, lock: Lock) -> Owner? {
+  if lock.kind is not :posix
+      and lock.pid is some(pid)
+      and not (try @open_locks.get(pid)).has(lock) {
+    return :unidentified
+  }
+
+  @pid_on_record(lock)
+}
+
+// Says that nothing has been forgotten or changed, so that one sample has one answer for each lock.
+pub spec fn Lookup.extends(self, earlier: Lookup) -> Bool {
+  identical(@selection, earlier.selection)
+    and every lock: Lock {
+      if earlier.pid_on_record(lock) is some(owner) { @pid_on_record(lock) == owner }
+    }
+    and every lock: Lock {
+      if earlier.holder_on_record(lock) is some(owner) { @holder_on_record(lock) == owner }
+    }
+}
+
 pub fn Lookup.new(selection: Selection) -> Lookup {
+  claim identical(result.selection, selection)
+    and result.processes.is_empty()
+    and result.open_locks.is_empty()
+
   Lookup { selection, processes: Map(), open_locks: Map() }
 }
 
@@ -80,6 +134,14 @@ pub fn Lookup.new(selection: Selection) -> Lookup {
 pub fn Lookup.by_pid(edit self, lock: Lock) -> Owner {
   claim if lock.pid is none { result is :unidentified }
   claim if result is :watched(process) { lock.pid == process.pid and @selection.has(process) }
+  claim @pid_on_record(lock) == result and @extends(old self)
+
+  // Only what's read from /proc goes on record.
+  claim identical(@open_locks, old @open_locks)
+  claim every pid, found in @processes {
+    (old @processes).has(pid)
+      or any find_process(asked) returned answer { asked == pid and answer == found }
+  }
 
   pid = lock.pid else return :unidentified
   if @selection.rules_out(pid) { return :unwatched }
@@ -95,6 +157,19 @@ pub fn Lookup.holder(edit self, lock: Lock) -> Owner {
   claim if result is :watched(process) { lock.pid == process.pid and @selection.has(process) }
   claim if result is :watched(process) and lock.kind is not :posix {
     @open_locks.get(process.pid) is some(seen) and seen.has(lock)
+  }
+
+  claim @holder_on_record(lock) == result and @extends(old self)
+
+  // Only what's read from /proc goes on record.
+  claim every pid, found in @processes {
+    (old @processes).has(pid)
+      or any find_process(asked) returned answer { asked == pid and answer == found }
+  }
+
+  claim every pid, seen in @open_locks {
+    (old @open_locks).has(pid)
+      or any locks_on_open_files(asked) returned answer { asked == pid and identical(answer, seen) }
   }
 
   pid = lock.pid else return :unidentified

@@ -70,3 +70,19 @@ test "a process that has gone is still ruled out by its pid, unless a name might
   expect holder_of(gone, Selection { processes: [process(6)] }) == :unidentified
   expect holder_of(gone, Selection { processes: [process(5)], names: ["job"] }) == :unidentified
 }
+
+test "an flock is confirmed on any of the process's files, even if another can't be read" {
+  start(5)
+  give_open_flock(5, 7)
+  Fs.denied = ["/proc/5/fdinfo/0"]
+  expect holder_of(flock_by(5)) == :watched(process(5))
+}
+
+test "another process's flock, on a file that was inherited, confirms nothing" {
+  start(5)
+  start(6)
+  give_open_flock(5, 7)
+  Fs.files["/proc/6/fdinfo/9"] = Fs.files["/proc/5/fdinfo/9"]
+  expect holder_of(flock_by(6)) == :unidentified
+  expect holder_of(Lock { ..flock_by(5), mode: :shared }) == :unidentified
+}
