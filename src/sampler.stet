@@ -1,8 +1,10 @@
 // Takes one sample of the kernel's lock table, and keeps the part that's being watched.
+part proofs/sampler
+
 import io
 import ./folders { Folders }
 import ./lock_table { LockTable }
-import ./locks { FileId }
+import ./locks { FileId, Lock }
 import ./owners { Lookup, Selection }
 import ./sample { Contest, Entry }
 
@@ -10,24 +12,91 @@ pub type Sampler {
   selection: Selection,
   pub readonly folders: Folders,
   pub readonly unreadable_lines: Int = 0,
+  last_lookup: ProofOnly<Lookup?> = proof_only(none),  // what the latest sample read of processes
 }
 
 pub fn Sampler.new(selection: Selection, take watched: Folders) -> Sampler {
+  claim identical(result.selection, selection)
+
   Sampler { selection, folders: watched }
+}
+
+// A waiter is left out only if it's known not to be one of the given processes.
+spec fn is_kept(waiter: Lock, lookup: Lookup) -> Bool { lookup.pid_on_record(waiter) != :unwatched }
+
+spec fn times_in(entries: [Entry], lock: Lock) -> Int { entries.count(entry => entry.lock == lock) }
+
+// Says that the contest has each of the file's kept waiters as often as the table does, and no
+// other.
+spec fn has_its_waiters(contest: Contest, file: FileId, waiting: [Lock], lookup: Lookup) -> Bool {
+  contest.waiting.size > 0
+    and every waiter in contest.waiting {
+      waiter.lock.file == file and lookup.pid_on_record(waiter.lock) == waiter.owner
+    }
+    and every lock: Lock {
+      times_in(contest.waiting, lock)
+        == if lock.file == file and is_kept(lock, lookup) { waiting.count_of(lock) } else { 0 }
+    }
+}
+
+// Says that the contest has each lock that's in a waiter's way as often as the table does, and no
+// other, and that its owner is the one that the lookup confirmed.
+spec fn has_its_blockers(contest: Contest, held: [Lock], lookup: Lookup) -> Bool {
+  (every blocker in contest.held { lookup.holder_on_record(blocker.lock) == blocker.owner })
+    and every lock: Lock {
+      times_in(contest.held, lock)
+        == if contest.waiting.any(waiter => locks.conflicts(waiter.lock, lock)) {
+          held.count_of(lock)
+        } else {
+          0
+        }
+    }
+}
+
+spec fn file_of(contest: Contest) -> FileId? { contest.waiting.first()?.lock.file }
+
+// Says that there's one contest for each file that has a kept waiter and a path, and no other.
+spec fn is_sample_of(
+  contests: [Contest],
+  listed: LockTable,
+  lookup: Lookup,
+  paths: Map<FileId, Text>,
+) -> Bool {
+  (every contest in contests {
+    file_of(contest) is some(file)
+      and paths.get(file) == contest.path
+      and has_its_waiters(contest, file, listed.waiting, lookup)
+      and has_its_blockers(contest, listed.held, lookup)
+  })
+    and contests.all_distinct(contest => file_of(contest))
+    and every lock in listed.waiting {
+      if is_kept(lock, lookup) and paths.has(lock.file) {
+        any contest in contests { file_of(contest) == lock.file }
+      }
+    }
 }
 
 // The contests have no paths yet. An unwatched holder is kept, without its name, so that its part
 // of the delay doesn't fall on the watched ones.
-fn find_contests(listed: LockTable, selection: Selection) -> Map<FileId, Contest> {
-  var lookup = Lookup.new(selection), contests = Map<FileId, Contest>()
-  for lock in listed.waiting {
+fn find_contests(listed: LockTable, edit lookup: Lookup) -> Map<FileId, Contest> {
+  claim are_contests_of(result, listed.waiting, listed.held, lookup)
+  claim lookup.extends(old lookup)
+
+  var contests = Map<FileId, Contest>()
+  for at, lock in listed.waiting {
+    invariant are_contests_of(contests, listed.waiting[..at], [], lookup)
+    invariant lookup.extends(old lookup)
+
     owner = lookup.by_pid(lock)
     if owner is :unwatched { continue }
     edit contest = contests.get_or_insert(lock.file, Contest { path: "", held: [], waiting: [] })
     contest.waiting.push(Entry { lock, owner })
   }
 
-  for lock in listed.held {
+  for at, lock in listed.held {
+    invariant are_contests_of(contests, listed.waiting, listed.held[..at], lookup)
+    invariant lookup.extends(old lookup)
+
     edit contest = contests.get(lock.file) else continue
     if contest.waiting.any(waiter => locks.conflicts(waiter.lock, lock)) {
       contest.held.push(Entry { lock, owner: lookup.holder(lock) })
@@ -37,12 +106,60 @@ fn find_contests(listed: LockTable, selection: Selection) -> Map<FileId, Contest
   contests
 }
 
+// Leaves out the files that have no path.
+fn with_paths(contests: Map<FileId, Contest>, paths: Map<FileId, Text>) -> List<Contest> {
+  proved require every file, contest in contests { file_of(contest) == file }
+  claim are_located(result, contests, paths)
+  claim every file, _ in contests {
+    if paths.has(file) {
+      any contest in result { file_of(contest) == file }
+    }
+  }
+
+  var found = List<Contest>()
+  for id, contest in contests {
+    invariant every done in found { file_of(done) is some(file) and not _rest.has(file) }
+    invariant are_located(found, contests, paths)
+
+    if paths.get(id) is some(path) { found.push(Contest { ..contest, path }) }
+  }
+
+  found
+}
+
 pub fn Sampler.take_sample(edit self) -> List<Contest> {
+  claim identical(@selection, old @selection)
+
+  // Every kept waiter's file is searched for, and the sample is true to the table, to what was read
+  // of its processes and to the paths that were found.
+  claim if succeeds {
+    @last_lookup is some(lookup)
+      and identical(lookup.selection, @selection)
+      and any lock_table.parse(_) returned listed {
+        any Folders.locate(_, files) returned paths {
+          is_sample_of(result, listed, lookup, paths) and every lock in listed.waiting {
+            if is_kept(lock, lookup) { files.has(lock.file) }
+          }
+        }
+      }
+  }
+
   listed = lock_table.parse(io.read_text("/proc/locks"))
   @unreadable_lines += listed.unreadable_lines
 
   // Owners come before paths, because a process may exit while the folders are being searched.
-  contests = find_contests(listed, @selection)
+  var lookup = Lookup.new(@selection)
+  contests = find_contests(listed, edit lookup)
+  @last_lookup = proof_only(lookup)
   paths = @folders.locate(contests.keys())
-  contests.filter_map((id, contest) => Contest { ..contest, path: try paths.get(id) })
+  found = with_paths(contests, paths)
+  prove is_sample_of(found, listed, lookup, paths) by {
+    paths_make_a_sample(found, contests, listed, lookup, paths)
+  }
+
+  prove every lock in listed.waiting {
+    if is_kept(lock, lookup) { contests.keys().has(lock.file) }
+  }
+
+  found
 }

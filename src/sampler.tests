@@ -65,3 +65,34 @@ test "an flock's pid isn't taken on trust" {
   lines = "1: FLOCK ADVISORY WRITE 1 {front} 0 EOF\n1: -> FLOCK ADVISORY WRITE 2 {front} 0 EOF\n"
   expect sample_jobs(lines) == [("/news/front", [:unidentified], [:watched(process(2))])]
 }
+
+test "each file has one contest, however its entries are mixed with another's" {
+  (front, back) = (table_name("/news/front"), table_name("/news/back"))
+  lines = """
+    1: POSIX ADVISORY READ 1 {front} 0 9
+    1: -> POSIX ADVISORY WRITE 3 {front} 0 99
+    2: POSIX ADVISORY WRITE 2 {back} 0 9
+    2: -> POSIX ADVISORY READ 1 {back} 0 9
+    3: POSIX ADVISORY READ 2 {front} 50 59
+    3: -> POSIX ADVISORY WRITE 1 {front} 55 55
+    """
+
+  [one, two, three] =
+    [1, 2, 3].map(pid => Owner.watched(process(pid))) else panic("there are three")
+  expect sample_jobs(lines)
+    == [("/news/front", [one, two], [three, one]), ("/news/back", [two], [one])]
+}
+
+test "an owner that was confirmed in one sample has to be confirmed again in the next" {
+  front = table_name("/news/front")
+  flock = "1: FLOCK ADVISORY WRITE 1 {front} 0 EOF\n"
+  Fs.files["/proc/locks"] = concat([flock, "1: -> FLOCK ADVISORY WRITE 2 {front} 0 EOF\n"])
+  Fs.files["/proc/1/fdinfo/9"] = concat(["lock:\t", flock])
+  var sampler = Sampler.new(Selection {}, Folders.open(["/news"]))
+  expect sampler.take_sample()[0].held[0].owner == :watched(process(1))
+
+  // The flock has been passed on, and its first taker's pid has been reused.
+  Fs.files["/proc/1/fdinfo/9"] = []
+  Fs.files["/proc/1/stat"] = stat_text(1, "job", started: 2).into_bytes()
+  expect sampler.take_sample()[0].held[0].owner == :unidentified
+}
