@@ -110,6 +110,39 @@ test "time in which the profiler was stopped is charged to nobody" with scenario
   })
 }
 
+// The milliseconds in a time such as 1.250s, which comes just after `before` in the report.
+fn millis_after(report: Str, before: Str) -> Int {
+  (_, some(rest)) = report.cut_text(before) else panic("the report has no {before}")
+  rest.cut('s').0.replace(".", "").to_int() else panic("that isn't a time")
+}
+
+type Gap = stopped | failing
+
+fn leave_gap(profiler: HostProcess, gap: Gap, next_readers: [Int]) {
+  if gap is :stopped { profiler.signal(:stop) } else { remove_file("/proc/locks") }
+  wait(3s)
+  set_readers(next_readers)
+  if gap is :stopped { profiler.signal(:cont) }
+}
+
+test "a steady wait and a gap add up to the time watched, and the gap ends a stall" with scenarios {
+  use_exact_times()
+  in_newsroom(() => {
+    set_readers([11])
+    profiler = start_command("/news -d 10s")
+    wait(2s)
+    leave_gap(profiler, each(Gap.all), next_readers: [12])
+    shown = finish(profiler)
+    unobserved = millis_after(shown, "Warning: ")
+    expect millis_after(shown, "Watched for ") == 10_000
+    expect millis_after(shown, "Sampled delay: ") + unobserved == 10_000
+
+    // Each end of the gap can be off by one pause.
+    expect 2850 <= unobserved <= 3150
+    expect has_row(shown, "Writers kept waiting by a changing crowd of readers: none")
+  })
+}
+
 test "samples that fail or make no sense are owned up to, and the watch goes on" with scenarios {
   in_newsroom(() => {
     profiler = start_command("/news -d 10s")

@@ -4,6 +4,7 @@ import ./locks
 import ./sample { Contest, Entry, Owner }
 
 pub type Profile {
+  pub readonly observed: Micros = 0,  // the time that the samples stand for
   pub readonly total: Int = 0,
   pub readonly by_cause: Map<Cause, Int> = Map(),
   pub readonly by_waiter: Map<Owner, Int> = Map(),
@@ -13,7 +14,8 @@ pub type Profile {
   claim @by_waiter.values().sum() == @total
 
 pub fn Profile.new() -> Profile {
-  claim result.total == 0 and result.by_cause.is_empty() and result.by_waiter.is_empty()
+  claim result.observed == 0 and result.total == 0
+  claim result.by_cause.is_empty() and result.by_waiter.is_empty()
 
   Profile {}
 }
@@ -33,6 +35,7 @@ spec fn waited_on(contest: Contest, owner: Owner, span: Int) -> Int {
 // Each waiter in the sample is taken to have waited for all of `span`, which is the time that the
 // sample stands for.
 pub fn Profile.add_sample(edit self, contests: [Contest], span: Micros) {
+  claim @observed == old @observed + span
   claim @total == old @total + contests.sum(contest => contest.waiting.size * span)
 
   // Each wait is booked to its own waiter, and each part of it to its own cause.
@@ -48,6 +51,7 @@ pub fn Profile.add_sample(edit self, contests: [Contest], span: Micros) {
   }
 
   for contest in contests { @add_contest(contest, span) }
+  @observed += span
 }
 
 fn Profile.add_contest(edit self, contest: Contest, span: Micros) {

@@ -22,6 +22,9 @@ pub type Session {
   unobserved: Duration = 0s,
   last_failure: Text? = none,
 }
+  // Each moment of the watch is either counted or owned up to as unobserved.
+  claim @totals.observed + @unobserved.micros() == (@last_sample - @started).micros()
+  claim @unobserved >= 0s
 
 pub fn Session.start(take sampler: Sampler, interval: Interval) -> Session {
   now = Clock.monotonic()
@@ -39,6 +42,8 @@ pub fn Session.time_until(self, length: Duration) -> Duration {
 // The pause is random, or the samples could fall in step with a periodic job, and always or never
 // see its lock.
 pub fn Session.next_pause(self) -> Duration {
+  claim @interval / 2 <= result <= @interval / 2 + @interval
+
   @interval / 2 + Random.below(@interval.micros()) * 1us
 }
 
@@ -46,29 +51,57 @@ pub fn Session.next_pause(self) -> Duration {
 // waiting when it resumes mustn't be charged for the whole gap.
 fn span_of(elapsed: Duration, interval: Interval) -> Duration {
   claim result <= elapsed
+  claim if elapsed.micros() <= 2 * interval.micros() + 1_000_000 {
+    result == elapsed
+  } else {
+    result == interval
+  }
 
   if elapsed > interval * 2 + max_lateness { interval } else { elapsed }
 }
 
 // A sample that fails counts as a gap, so that a passing fault doesn't end a day's profile.
 pub fn Session.take_sample(edit self) {
+  claim any Clock.monotonic() returned now { @last_sample == now }
+  claim @started == old @started and @interval == old @interval
+
+  // A sample that succeeds is added once, as it was found, and one that fails adds nothing.
+  claim Sampler.take_sample.calls.size == 1
+  claim if Sampler.take_sample returned _ {
+    Profile.add_sample.calls.size == 1
+  } else {
+    identical(@totals, old @totals)
+  }
+
+  claim before Profile.add_sample(_, contests, span) {
+    last Sampler.take_sample returned found
+      and identical(found, contests)
+      and any Clock.monotonic() returned now {
+        span == span_of(now - old @last_sample, old @interval).micros()
+      }
+  }
+
   now = Clock.monotonic()
-  elapsed = now - replace(edit @last_sample, now)
   contests = @sampler.take_sample() catch e {
     @last_failure = "{e}"
-    @note_gap(elapsed)
+    @note_gap(until: now)
     return
   }
 
+  elapsed = now - @last_sample
   span = span_of(elapsed, @interval)
-  if span < elapsed { @note_gap(elapsed - span) }
+  if span < elapsed { @note_gap(until: now - span) }
   @totals.add_sample(contests, span.micros())
   @stalls.add_sample(contests, span.micros())
+  @last_sample = now
   @samples += 1
 }
 
-fn Session.note_gap(edit self, length: Duration) {
-  @unobserved += length
+fn Session.note_gap(edit self, until: MonotonicTime) {
+  require until >= @last_sample
+
+  @unobserved += until - @last_sample
+  @last_sample = until
   @stalls.end_stalls()
 }
 
