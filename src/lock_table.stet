@@ -64,8 +64,11 @@ pub fn parse_line(line: Str) -> Line {
   if is_waiting { :waiting(lock) } else { :held(lock) }
 }
 
-// Only shared locks that belong to open files can be held twice and look the same.
-fn can_have_twin(held: Lock) -> Bool { held.mode is :shared and held.kind is not :posix }
+// Only shared locks can be held twice and look the same, and only if no pid tells their owners
+// apart.
+fn can_have_twin(held: Lock) -> Bool {
+  held.mode is :shared and (held.kind is not :posix or held.pid is none)
+}
 
 // The kernel hands over a lock and its queue in one piece, but lets the table change between
 // pieces, so an entry can be listed twice. Equal requests in one queue are different threads. Equal

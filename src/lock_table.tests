@@ -78,3 +78,9 @@ test "damage to one byte never adds a waiter" (position: u16, new_byte: u8) {
   damaged[Int(position) % damaged.size] = new_byte
   expect parse(damaged.utf8_lossy()).waiting.size <= 2
 }
+
+test "two remote clients who read the same range are two blockers" {
+  clients =
+    parse("1: POSIX ADVISORY READ -4021 08:01:7 0 9\n2: POSIX ADVISORY READ -4022 08:01:7 0 9\n")
+  expect clients.held == [reading(none, 0, 9), reading(none, 0, 9)]
+}
