@@ -74,9 +74,32 @@ fn can_have_twin(held: Lock) -> Bool {
 // pieces, so an entry can be listed twice. Equal requests in one queue are different threads. Equal
 // requests in different queues are taken to be repeats, so that no waiter's delay is doubled.
 pub fn parse(text: Str) -> LockTable {
+  // Dropping repeats never loses a lock or a request altogether, and none is made up.
+  claim every line in text.lines() {
+    match parse_line(line) {
+      :held(lock) => result.held.has(lock)
+      :waiting(lock) => result.waiting.has(lock)
+      :lease => true
+      :unreadable => result.unreadable_lines > 0
+    }
+  }
+
+  claim every lock in result.held {
+    any line in text.lines() { parse_line(line) == :held(lock) }
+  }
+
+  claim every lock in result.waiting {
+    any line in text.lines() { parse_line(line) == :waiting(lock) }
+  }
+
   var parsed = LockTable {}, seen_held = Set<Lock>()
   var in_this_queue = Map<Lock, Int>(), kept_waiting = Map<Lock, Int>()
   for line in text.lines() {
+    invariant every lock in seen_held { parsed.held.has(lock) }
+    invariant every lock, _ in kept_waiting { parsed.waiting.has(lock) }
+    invariant every _, count in in_this_queue { count > 0 }
+    invariant parsed.unreadable_lines >= 0
+
     match parse_line(line) {
       :held(lock) => {
         in_this_queue = Map()

@@ -84,3 +84,12 @@ test "two remote clients who read the same range are two blockers" {
     parse("1: POSIX ADVISORY READ -4021 08:01:7 0 9\n2: POSIX ADVISORY READ -4022 08:01:7 0 9\n")
   expect clients.held == [reading(none, 0, 9), reading(none, 0, 9)]
 }
+
+type Request = Int where 1 <= it <= 3
+
+test "a queue is read whole, and no waiter is doubled if it's listed again" (pids: List<Request>) {
+  queue = "1: POSIX ADVISORY WRITE 9 08:01:7 0 9\n"
+    + pids.map(pid => "1: -> POSIX ADVISORY WRITE {pid} 08:01:7 0 9\n").join("")
+  expect parse(queue.repeat(each(1..=3)))
+    == LockTable { held: [writing(9, 0, 9)], waiting: pids.map(pid => writing(pid, 0, 9)) }
+}
