@@ -1,7 +1,198 @@
+import sim
+import system { FakeDisk }
+import tasks
+import ./examples { stat_text, table_name }
+import ./folders { Folders }
+import ./owners { Selection }
+
 test span_of {
   0s, 100ms           => 0s
   130ms, 100ms        => 130ms
   1200ms, 100ms       => 1200ms
   1200ms + 1us, 100ms => 100ms
   24h, 1ms            => 1ms
+}
+
+// A small newsroom, in which locks often meet. The profiler is given /news, and the names of the
+// first two processes.
+table Job | pid: Int | program: Str | is_given: Bool {
+  layout  | 1        | "layout"     | true
+  render  | 2        | "render"     | true
+  backup  | 3        | "backup"     | false
+  gone    | 4        | ""           | false
+}
+
+table Story | path: Str {
+  front     | "/news/front"
+  scores    | "/news/sport/scores"
+  ledger    | "/other/ledger"
+}
+
+table Method | word: Str {
+  posix      | "POSIX"
+  ofd        | "OFDLCK"
+  flock      | "FLOCK"
+  passed_on  | "FLOCK"  // an flock whose file the process has closed
+}
+
+table Part | first: Int | last: Int {
+  low      | 0          | 9
+  middle   | 9          | 10
+  high     | 10         | 19
+}
+
+data Taken { job: Job, file: Story, method: Method, is_write: Bool, bytes: Part }
+
+fn Taken.is_flock(self) -> Bool { @method.word == "FLOCK" }
+
+fn Taken.line(self) -> Text {
+  mode = if @is_write { "WRITE" } else { "READ" }
+  pid = if @method is :ofd { -1 } else { @job.pid }
+  range = if @is_flock() { "0 EOF" } else { "{@bytes.first} {@bytes.last}" }
+  "{@method.word}  ADVISORY  {mode} {pid} {table_name(system.any_path(@file.path))} {range}\n"
+}
+
+// Each sample's locks look different in the table, or they'd be taken for repeats.
+type Few = List<Taken> where it.size <= 4
+data Scene { held: Few, waiting: Few }
+
+fn Scene.distinct_held(self) -> List<Taken> {
+  @held.group_by(lock => lock.line()).map((_, equal) => equal[0])
+}
+
+fn newsroom() -> FakeDisk {
+  var disk = FakeDisk.new()
+  disk.files["/proc/self/mountinfo"] = []
+  for file in Story.all { disk.files[file.path] = [] }
+  for job in [Job.layout, :render, :backup] {
+    disk.files["/proc/{job.pid}/stat"] = stat_text(job.pid, job.program).into_bytes()
+  }
+
+  disk
+}
+
+with Fs, Disk, FileInfo, FileControl = newsroom()
+
+fn Scene.write_to_proc(self) {
+  held = @distinct_held()
+  lines = held.map(lock => "1: {lock.line()}") + @waiting.map(lock => "1: -> {lock.line()}")
+  Fs.files["/proc/locks"] = lines.join("").into_bytes()
+  for job in [Job.layout, :render, :backup] {
+    open = held.filter(lock => lock.job == job and lock.method is not :passed_on)
+    Fs.files["/proc/{job.pid}/fdinfo/3"] =
+      open.map(lock => "lock:\t1: {lock.line()}").join("").into_bytes()
+  }
+}
+
+// The rest is a plain model, written from SPEC.md and NOTES.md.
+fn is_in_the_way(held: Taken, wanted: Taken) -> Bool {
+  if held.file != wanted.file or not (held.is_write or wanted.is_write) { return false }
+  if held.is_flock() or wanted.is_flock() { return held.is_flock() and wanted.is_flock() }
+  if held.method is :posix and wanted.method is :posix and held.job == wanted.job { return false }
+  (held.bytes, wanted.bytes) is not (:low, :high) | (:high, :low)
+}
+
+fn Taken.known_holder(self) -> Job? {
+  if @method is :ofd | :passed_on or @job is :gone { none } else { @job }
+}
+
+// Each sample stands for this many seconds, which four locks can share in any way with no
+// remainder.
+const span = 12
+
+// The seconds in each row of the report, by its section's title and its cells.
+type Rows = Map<(Text, Text), Int>
+
+fn charge(edit rows: Rows, held: Taken, part: Int) {
+  holder = held.known_holder()
+  if holder is some(job) and not job.is_given {
+    rows.get_or_insert(
+      ("Sampled delay", "unexplained: the holder isn't one of the given processes"),
+      0,
+    ) += part
+    return
+  }
+
+  bytes = if held.is_flock() { "flock" } else { "{held.bytes.first}-{held.bytes.last}" }
+  rows.get_or_insert(("Hottest ranges", "{bytes} {held.file.path}"), 0) += part
+  if holder is some(job) {
+    rows.get_or_insert(("Sampled delay", "charged to holders"), 0) += part
+    rows.get_or_insert(("Costliest holders", "{job.pid} {job.program}"), 0) += part
+    rows.get_or_insert(("Costliest holders, by name", job.program), 0) += part
+  } else {
+    rows.get_or_insert(
+      ("Sampled delay", "unexplained: the lock has no identifiable owner"),
+      0,
+    ) += part
+  }
+}
+
+fn add_wait(edit rows: Rows, wanted: Taken, held: [Taken]) {
+  is_unidentified = wanted.method is :ofd or wanted.job is :gone
+  if wanted.file is :ledger or not (wanted.job.is_given or is_unidentified) { return }
+  waiter = if is_unidentified {
+    "- (unidentified)"
+  } else {
+    "{wanted.job.pid} {wanted.job.program}"
+  }
+
+  rows.get_or_insert(("Most delayed waiters", waiter), 0) += span
+
+  blockers = held.filter(lock => is_in_the_way(lock, wanted))
+  if blockers.is_empty() {
+    rows.get_or_insert(("Sampled delay", "unexplained: no conflicting lock was seen"), 0) += span
+  }
+
+  holders = Job.all.count(job => blockers.any(lock => lock.known_holder() == job))
+    + blockers.count(lock => lock.known_holder() is none)
+  for lock in blockers {
+    holder = lock.known_holder()
+    ranges = if holder is none {
+      1
+    } else {
+      blockers.count(other => other.known_holder() == holder)
+    }
+
+    charge(edit rows, lock, span / holders / ranges)
+  }
+}
+
+// Reads every section but the crowds, and checks that each has its largest delay first.
+fn rows_in(shown: Str) -> Rows {
+  var rows = Rows()
+  for section in shown.split_text("\n\n") {
+    [heading, _, ..] = section.lines() else continue
+    title = heading.cut(':').0
+    if title.starts_with("Writers kept waiting") { continue }
+    var above = Int.max_value()
+    for line in section.lines()[2..] {
+      words = line.words().list()
+      seconds = words[0].trim_suffix(".000s").to_int() else panic("{line} isn't in whole seconds")
+      expect seconds <= above
+      above = seconds
+      cells = if title == "Costliest holders" { words[2..4] } else { words[2..] }
+      expect not rows.has((title, cells.join(" ")))
+      rows[(title, cells.join(" "))] = seconds
+    }
+  }
+
+  rows
+}
+
+test "from /proc to the report, every row matches a plain model" (scenes: List<Scene>) {
+  sim.set_max_delay(0ms)
+  sampler = Sampler.new(Selection { names: ["layout", "render"] }, Folders.open(["/news"]))
+  var run = Session.start(sampler, span * 1s), expected = Rows()
+  for scene in scenes {
+    scene.write_to_proc()
+    _ = tasks.sleep(span * 1s)
+    run.take_sample()
+    for wanted in scene.waiting { add_wait(edit expected, wanted, scene.distinct_held()) }
+  }
+
+  shown = run.report(top: 100)
+  expect rows_in(shown) == expected
+  expect not shown.contains("backup")
+    and not shown.contains("/other")
+    and not shown.contains("Warning")
 }
