@@ -1,4 +1,5 @@
-import ./examples { reading, story, unidentified, watched, writing }
+import ./examples { process, reading, story, unidentified, watched, writing }
+import ./sample { Entry }
 
 // Each word is a sample of 10 microseconds, and lists who holds the bytes that a writer wants. A
 // digit is a reader's pid, ? is a reader with none, and W is another writer. In - the writer isn't
@@ -61,4 +62,97 @@ test "readers of other bytes don't starve a writer" {
   }
 
   expect crowds.starved_writers() == []
+}
+
+// README.md gives this limit. The two readers may each have let go between the samples.
+test "readers who are there in every sample aren't seen to change" {
+  expect starvation_in("12 21 12 21") == []
+}
+
+// What one sample shows of a writer: the readers in its way, and whether another writer is too.
+type Reader = Int where 0 <= it <= 3  // 0 has no pid.
+type Look = not_waiting | behind(readers: List<Reader>, is_behind_writer: Bool)
+type Span = Int where 0 <= it <= 9
+type Step = sample(first: Look, second: Look, span: Span) | gap
+
+// The first writer is process 30 and wants bytes 0 to 99. The second wants the next 100.
+fn Look.entries(self, writer: Int) -> (List<Entry>, List<Entry>) {
+  :behind(readers, is_behind_writer) = self else return ([], [])
+  start = 100 * writer
+  var held = readers.map(reader => if reader == 0 {
+    unidentified(reading(none, start, start + 9))
+  } else {
+    watched(reading(reader, start, start + 9))
+  })
+
+  if is_behind_writer { held.push(watched(writing(20, start + 50, start + 59))) }
+  (held, [watched(writing(30 + writer, start, start + 99))])
+}
+
+// Cuts the writer's whole history into stalls, and then judges each one.
+fn model_starvation(steps: [Step], writer: Int) -> Starvation {
+  var stalls: List<List<(List<Reader>, Span)>> = [[]]
+  for step in steps {
+    if step is :sample(first, second, span)
+        and [first, second][writer] is :behind(readers, false)
+        and not readers.is_empty() {
+      stalls[stalls.size - 1].push((readers, span))
+    } else {
+      stalls.push([])
+    }
+  }
+
+  starved = stalls.filter(
+    stall => not stall.is_empty()
+      and stall[0].0.all(reader => stall.any(((readers, _)) => not readers.has(reader)))
+  )
+
+  lengths = starved.map(stall => stall.sum(((_, span)) => span))
+  crowds = starved.map(
+    stall => [0, 1, 2, 3].count(reader => stall.any(((readers, _)) => readers.has(reader)))
+  )
+  Starvation {
+    stalls: starved.size,
+    waited: lengths.sum(),
+    longest: lengths.max() else 0,
+    most_readers: crowds.max() else 0,
+  }
+}
+
+fn expect_model_agrees(steps: [Step]) {
+  var crowds = Crowds.new()
+  for step in steps {
+    match step {
+      :gap => crowds.end_stalls()
+      :sample(first, second, span) => {
+        (one, other) = (first.entries(0), second.entries(1))
+        crowds.add_sample([story(one.0 + other.0, one.1 + other.1)], span)
+      }
+    }
+  }
+
+  found = crowds.starved_writers()
+  expect found.map(((_, total)) => -total.waited).is_sorted()
+  for writer in 0..2 {
+    expected = model_starvation(steps, writer)
+    own = found.filter(((who, _)) => who.owner == :watched(process(30 + writer)))
+    expect own.map(((_, total)) => total) == if expected.stalls == 0 { [] } else { [expected] }
+  }
+}
+
+test "two writers' stalls match a plain model" (steps: List<Step>) { expect_model_agrees(steps) }
+
+// Generated steps seldom make a long stall.
+test "every five samples of two readers match the model" {
+  looks: List<Look> = [
+    :not_waiting,
+    :behind([1], false),
+    :behind([2], false),
+    :behind([1, 2], false),
+    :behind([1], true),
+  ]
+  for number in 0..looks.size.pow(5) {
+    history = List.filled_by(5, at => looks[number / looks.size.pow(at) % looks.size])
+    expect_model_agrees(List.filled_by(5, at => :sample(history[at], history[4 - at], at + 1)))
+  }
 }
