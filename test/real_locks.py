@@ -7,6 +7,7 @@ of its reports, so that the shares are exact however slow the machine is.
 import contextlib
 import fcntl
 import os
+import re
 import signal
 import struct
 import subprocess
@@ -15,6 +16,9 @@ import time
 import unittest
 
 READ, WRITE = fcntl.F_RDLCK, fcntl.F_WRLCK
+
+# How far a time in the report can be from the true one, in seconds.
+ROUNDING = 0.0005
 
 
 def posix(mode, first, last, command=fcntl.F_SETLKW):
@@ -35,10 +39,26 @@ def entries(path):
         return table.read().count(f":{os.stat(path).st_ino} ")
 
 
-def section(report, title):
-    """Returns the rows under a title, as lists of words, without their first cell, the delay."""
+def rows(report, title):
+    """Returns the rows under a title, as lists of words."""
     (part,) = [part for part in report.split("\n\n") if part.startswith(title)]
-    return [line.split()[1:] for line in part.splitlines()[2:]]
+    return [line.split() for line in part.splitlines()[2:]]
+
+
+def section(report, title):
+    """Returns the rows without their first cell, the delay."""
+    return [row[1:] for row in rows(report, title)]
+
+
+def delays(report, title):
+    """Returns the seconds in each row, by the cell after its share."""
+    return {row[2]: float(row[0].rstrip("s")) for row in rows(report, title)}
+
+
+def seconds(report, pattern):
+    """Returns the time that stands where `pattern` has {}, or 0 if the report has no such line."""
+    found = re.search(pattern.format(r"(\d+\.\d{3})s"), report)
+    return float(found[1]) if found else 0
 
 
 class RealLocks(unittest.TestCase):
@@ -92,10 +112,56 @@ class RealLocks(unittest.TestCase):
         profiler.send_signal(signal.SIGINT)
         report, _ = profiler.communicate()
         self.assertEqual(profiler.returncode, 0)
-        return report
+        return report[report.rindex("Watched for") :]
+
+    def sample_now(self, profiler):
+        """Returns once the profiler has taken another sample, which SIGUSR1 makes it do."""
+        profiler.send_signal(signal.SIGUSR1)
+        self.assertTrue(any(line.startswith("Watched for") for line in profiler.stdout))
 
     def holders(self, report):
         return {int(row[1]): row[0] for row in section(report, "Costliest holders\n")}
+
+    def test_a_wait_of_known_length_is_reported_in_seconds(self):
+        holder = self.start(posix(WRITE, 0, 9))
+        profiler = self.start_profiler()
+        time.sleep(0.5)
+
+        # A sample just outside the wait's start and one just inside its end make the limits exact.
+        before_start = time.monotonic()
+        self.sample_now(profiler)
+        waiter = self.start(posix(WRITE, 5, 5))
+        after_start = time.monotonic()
+        time.sleep(2)
+        before_end = time.monotonic()
+        self.sample_now(profiler)
+        self.stop(waiter)
+        after_end = time.monotonic()
+
+        time.sleep(0.5)
+        report = self.finish(profiler)
+        delay = seconds(report, "Sampled delay: {}")
+        unobserved = seconds(report, "{} went unobserved")
+        self.assertGreaterEqual(delay + unobserved, before_end - after_start - 2 * ROUNDING)
+        self.assertLessEqual(delay, after_end - before_start + ROUNDING)
+        self.assertEqual(delays(report, "Hottest"), {"0-9": delay})
+        self.assertEqual(delays(report, "Costliest holders\n"), {str(holder): delay})
+        self.assertEqual(delays(report, "Most delayed"), {str(waiter): delay})
+
+    def test_each_steady_waiter_is_delayed_for_all_the_time_that_was_observed(self):
+        holder = self.start(posix(WRITE, 0, 9))
+        waiters = [self.start(posix(READ, 0, 9)) for _ in range(3)]
+        began = time.monotonic()
+        report = self.profile("-d", "1s")
+        watched = seconds(report, "Watched for {}")
+        self.assertTrue(1 <= watched <= time.monotonic() - began + ROUNDING, report)
+        observed = watched - seconds(report, "{} went unobserved")
+        suffered = delays(report, "Most delayed")
+        self.assertCountEqual(suffered, map(str, waiters))
+        for delay in suffered.values():
+            self.assertAlmostEqual(delay, observed, delta=3 * ROUNDING)
+        charged = delays(report, "Costliest holders\n")[str(holder)]
+        self.assertAlmostEqual(charged, 3 * observed, delta=7 * ROUNDING)
 
     def test_every_reader_in_the_way_is_charged_and_no_other(self):
         first = self.start(posix(READ, 0, 99))
