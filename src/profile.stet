@@ -116,5 +116,9 @@ pub fn Profile.totals_by<K: Key + Copy>(self, key_of: fn(Cause) -> K?) -> List<(
 }
 
 pub fn largest_first<K: Key + Copy>(totals: Map<K, Int>) -> List<(K, Int)> {
+  claim result.size == totals.size and result.sum(row => row.1) == totals.values().sum()
+  claim every row in result { totals.get(row.0) == row.1 }
+  claim every at in 1..result.size { result[at - 1].1 >= result[at].1 }
+
   totals.map((key, delay) => (key, delay)).sorted_by(((_, delay)) => -delay)
 }
