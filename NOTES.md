@@ -33,10 +33,13 @@
 - If more than two intervals and a second pass between samples, the late one stands for one interval.
   The rest is reported as unobserved, as is the time of a sample that fails, and it ends any stall.
 - The table can shift while it's read. Equal requests that are queued behind different locks count
-  once, and equal requests in one queue count separately.
+  once, and equal requests in one queue count separately. Equal held locks count once, unless they're
+  shared and could have different owners: flocks, OFD locks, and POSIX locks with no pid.
 - Paths are shown absolute, with links resolved. Links below a watched folder aren't followed, and a
-  file with several names is shown under one of them.
-- A file that's removed or replaced keeps its path for as long as somebody is waiting for it in every
-  sample. One that was gone before any wait was seen isn't in any folder.
+  file with several names is shown under one of them. If a folder is given by a link that's later
+  pointed elsewhere, the watch follows it.
+- A file that's removed, replaced or moved out keeps its path for as long as somebody is waiting for
+  it in every sample. One that was gone before any wait was seen isn't in any folder. One that's
+  moved in during a wait may not be found until a sample has passed with nobody waiting for it.
 - Readers with no pid count as one reader in a crowd. Readers that aren't watched count, unnamed.
 - Times are added up in microseconds, and rounded to milliseconds only to be shown.

@@ -55,16 +55,19 @@ fn list(folder: Folder, id: FileId, metadata: Metadata, mounted: Mounts) -> List
   listing
 }
 
-fn has_inode(path: Path, id: FileId) -> Bool {
+// Inodes are reused, and a link can take the place of a file or of a folder above it. So a name
+// that was listed counts only if it still leads to that inode, and is still its real path.
+fn is_still_there(id: FileId, path: Path, real_path: Str) -> Bool {
   stat = io.stat(path) catch _ { return false }  // A refresh notes what can't be read.
-  stat is some(found) and id_of(id.device, found.inode) == id
+  resolved = io.real_path(path) catch _ { return false }
+  stat is some(found) and id_of(id.device, found.inode) == id and resolved == real_path
 }
 
-// Inodes are reused, so a name that was listed counts only if it still leads to that inode.
 fn Listing.find(self, id: FileId) -> Text? {
-  if @id == id and has_inode(@folder.path, id) { return @folder.real_path }
+  if @id == id and is_still_there(id, @folder.path, @folder.real_path) { return @folder.real_path }
   name = try @files.get(id)
-  if has_inode("{@folder.path}/{name}", id) { @folder.real_path_of(name) } else { none }
+  real_path = @folder.real_path_of(name)
+  if is_still_there(id, "{@folder.path}/{name}", real_path) { real_path } else { none }
 }
 
 pub type Folders {
@@ -92,7 +95,7 @@ fn current_listing(folder: Folder, take known: Listing?, mounted: Mounts) -> Lis
   metadata = try file_details.metadata(folder.path, follow: true)
   id = id_of(mounted.lock_device(metadata.device, folder.real_path), metadata.inode)
   if known is some(listing) and listing.id == id and listing.changed == metadata.changed {
-    return known
+    return Listing { ..listing, folder }
   }
 
   list(folder, id, metadata, mounted) catch io.Error { reason: :missing | :not_folder, .. } {
@@ -103,6 +106,12 @@ fn current_listing(folder: Folder, take known: Listing?, mounted: Mounts) -> Lis
 // Lists again only the folders that have changed, since no samples are taken meanwhile.
 fn Folders.refresh(edit self) {
   mounted = mounts.parse(io.read("/proc/self/mountinfo"))
+
+  // A given link may have been pointed elsewhere. One that can't be followed is dealt with below.
+  for edit root in @roots {
+    root.real_path = io.real_path(root.path) catch _ { continue }
+  }
+
   var known = replace(edit @listings, Map()), to_visit = copy @roots
   while to_visit.pop() is some(folder) {
     if @listings.has(folder.real_path) { continue }

@@ -1,4 +1,5 @@
 import system { FakeDisk }
+import tasks
 
 fn newsroom() -> FakeDisk {
   var disk = FakeDisk.new()
@@ -85,4 +86,107 @@ test "a folder that can't be listed is noted, and the rest are still watched" {
   var folders = Folders.open(["/news"])
   expect folders.unreadable.keys() == ["/news/sport"]
   expect folders.path_of(id_at("/news/front")) == "/news/front"
+}
+
+test "a name that has become a link isn't shown for the file that it leads to" {
+  var folders = Folders.open(["/news"])
+  (front, scores) = (id_at("/news/front"), id_at("/news/sport/scores"))
+  io.rename("/news/front", "/other/front")
+  file_details.make_symlink("/other/front", "/news/front")
+  expect folders.path_of(front) is none
+  io.rename("/news/sport", "/news/archive")
+  file_details.make_symlink("/news/archive", "/news/sport")
+  expect folders.path_of(scores) == "/news/archive/scores"
+}
+
+test "a given link that's pointed elsewhere is followed, and the other folders stay watched" {
+  Fs.time = 0
+  io.make_folders("/monday")
+  io.save("/monday/front", "")
+  file_details.make_symlink("/monday", "/today")
+  var folders = Folders.open(["/monday", "/today"])
+  io.remove("/today")
+  file_details.make_symlink("/other", "/today")
+  expect folders.path_of(id_at("/other/ledger")) == "/other/ledger"
+  expect folders.path_of(id_at("/monday/front")) == "/monday/front"
+}
+
+test "a watched folder that's removed is found again when it comes back" {
+  var folders = Folders.open(["/news"])
+  io.remove_tree("/news")
+  expect folders.path_of(id_at("/other/ledger")) is none
+  io.make_folders("/news")
+  io.save("/news/front", "")
+  expect folders.path_of(id_at("/news/front")) == "/news/front"
+  expect folders.unreadable.is_empty()
+}
+
+table Place | path: Path           | shown: Str? {
+  front     | "/news/front"        | "/news/front"
+  scores    | "/news/sport/scores" | "/news/sport/scores"
+  extra     | "/news/late/extra"   | "/news/late/extra"
+  ledger    | "/other/ledger"      | none
+  lookalike | "/newsletter/front"  | none
+}
+
+type Step =
+  | save(Place)  // by renaming a new file over the old one
+  | move(from: Place, to: Place)
+  | link(from: Place, to: Place)  // leaves a symbolic link to the file's new place
+  | remove(Place)
+  | pause  // for long enough that a listing is relied on
+  | sample(skipped: Place?)
+
+type Steps = List<Step> where it.size <= 16
+
+fn take_step(step: Step, edit files: Map<Place, FileId>) {
+  match step {
+    :save(place) => {
+      io.remove(place.path)
+      io.save(place.path, "")
+      files[place] = id_at(place.path)
+    }
+    :move(from, to) | :link(from, to) => if from != to and files.swap_remove(from) is some(id) {
+      io.rename(from.path, to.path)
+      if step is :link(_, _) { file_details.make_symlink(to.path, from.path) }
+      files[to] = id
+    }
+    :remove(place) => {
+      io.remove(place.path)
+      _ = files.swap_remove(place)
+    }
+    :pause => {
+      _ = tasks.sleep(3s)
+      Fs.time += 3_000_000_000
+    }
+    :sample(_) => {}
+  }
+}
+
+test "a file is named by its place in the folders, or the last that it had while waited for" (
+  steps: Steps,
+) {
+  io.make_folders("/news/late")
+  io.make_folders("/newsletter")
+  var files = Map.of([Place.front, :scores, :ledger], place => (place, id_at(place.path)))
+  var folders = Folders.open(["/news"]), ever = Set.of(files.values()), last = Map<FileId, Text?>()
+  for step in steps + [:sample(none)] {
+    take_step(step, edit files)
+    ever.extend(files.values())
+    :sample(skipped) = step else continue
+    asked = ever.keys().filter(id => skipped is not some(place) or files.get(place) != id)
+    paths = folders.locate(asked)
+    expect paths.all((id, _) => asked.has(id))
+    for id in asked {
+      now = files.filter_map((place, file) => if file == id { place.shown } else { none }).first()
+      match last.get(id) {
+        none => expect paths.get(id) == now
+        some(some(before)) => expect paths.get(id) == (now else before)
+        // One that was outside in the last sample may not have been searched for again.
+        some(none) => expect paths.get(id) is none or paths.get(id) == now
+      }
+    }
+
+    last = Map.of(asked, id => (id, paths.get(id)))
+  }
 }
