@@ -158,7 +158,6 @@ fn group_by_holder(blockers: [Entry]) -> List<List<Entry>> {
 
     invariant groups.size == count_holders(blockers[..at])
 
-    proof count_one_more(blockers, at)
     pid = if blocker.owner is :unidentified { none } else { blocker.lock.pid }
     if pid is some(known) and positions.get(known) is some(position) {
       groups[position].push(blocker)

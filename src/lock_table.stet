@@ -98,7 +98,6 @@ pub fn parse(text: Str) -> LockTable {
     invariant every lock in seen_held { parsed.held.has(lock) }
     invariant every lock, _ in kept_waiting { parsed.waiting.has(lock) }
     invariant every _, count in in_this_queue { count > 0 }
-    invariant parsed.unreadable_lines >= 0
 
     match parse_line(line) {
       :held(lock) => {

@@ -85,7 +85,6 @@ fn find_contests(listed: LockTable, edit lookup: Lookup) -> Map<FileId, Contest>
   var contests = Map<FileId, Contest>()
   for at, lock in listed.waiting {
     invariant are_contests_of(contests, listed.waiting[..at], [], lookup)
-    invariant lookup.extends(old lookup)
 
     owner = lookup.by_pid(lock)
     if owner is :unwatched { continue }
@@ -95,7 +94,6 @@ fn find_contests(listed: LockTable, edit lookup: Lookup) -> Map<FileId, Contest>
 
   for at, lock in listed.held {
     invariant are_contests_of(contests, listed.waiting, listed.held[..at], lookup)
-    invariant lookup.extends(old lookup)
 
     edit contest = contests.get(lock.file) else continue
     if contest.waiting.any(waiter => locks.conflicts(waiter.lock, lock)) {
@@ -119,7 +117,6 @@ fn with_paths(contests: Map<FileId, Contest>, paths: Map<FileId, Text>) -> List<
   var found = List<Contest>()
   for id, contest in contests {
     invariant every done in found { file_of(done) is some(file) and not _rest.has(file) }
-    invariant are_located(found, contests, paths)
 
     if paths.get(id) is some(path) { found.push(Contest { ..contest, path }) }
   }

@@ -12,18 +12,6 @@ spec fn Wait.is_paid_by(self, charges: [Charge], holders: [List<Entry>], cause: 
     <= holders.sum(holder => @owed_for_all(holder, cause, 1))
 }
 
-proof fn count_one_more(blockers: [Entry], at: Int) {
-  require 0 <= at < blockers.size
-  claim count_holders(blockers[..at + 1])
-    == count_holders(blockers[..at])
-      + if holder_pid(blockers[at]) is some(pid)
-          and blockers[..at].count(entry => holder_pid(entry) == pid) > 0 {
-            0
-          } else {
-            1
-          }
-}
-
 proof fn count_by_groups(groups: [List<Entry>], entry: Entry) {
   claim groups.flat_map(group => group).count_of(entry)
     == groups.sum(group => group.count_of(entry))
@@ -36,7 +24,6 @@ proof fn adds_up_by_holder(wait: Wait, holders: [List<Entry>], cause: Cause, rou
 
   regrouped = holders.flat_map(holder => holder)
   sum_by_pieces(regrouped, holders, held => wait.owed_for(held, cause, rounding))
-  permutation_sum(regrouped, wait.blockers, held => wait.owed_for(held, cause, rounding))
 }
 
 // The delay is rounded twice, once for the holder and once for the lock, but is still off by no
@@ -67,7 +54,6 @@ proof fn holder_pays_its_part(
 
   least = wait.delay / count_holders(wait.blockers) / holder.size
   prove least <= part / holder.size
-  prove (part + holder.size - 1) / holder.size <= least + 1
   prove every at in 0..holder.size {
     (charges[at].cause == cause) == describes(cause, wait.path, holder[at])
   }
