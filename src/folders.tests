@@ -81,6 +81,15 @@ test "a search lists only the folders that have changed" {
   expect Fs.list.calls.size == listed + 1
 }
 
+test "a folder that had only just changed is listed again, since its time may hide another change" {
+  Fs.time = Clock.now().micros() * 1000
+  io.make_folders("/archive")
+  var folders = Folders.open(["/archive"])
+  listed = Fs.list.calls.size
+  expect folders.path_of(id_at("/other/ledger")) is none
+  expect Fs.list.calls.size == listed + 1
+}
+
 test "a folder that can't be listed is noted, and the rest are still watched" {
   Fs.denied = ["/news/sport"]
   var folders = Folders.open(["/news"])

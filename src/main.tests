@@ -143,6 +143,37 @@ test "a steady wait and a gap add up to the time watched, and the gap ends a sta
   })
 }
 
+test "a stall that's first seen after a gap doesn't include the gap" with scenarios {
+  use_exact_times()
+  in_newsroom(() => {
+    profiler = start_command("/news")
+    wait(1s)
+    leave_gap(profiler, :stopped, next_readers: [11])
+    wait(1s)
+    set_readers([12])
+    profiler.signal(:int)
+    expect has_row(finish(profiler), "1.100s 100.0% 1 1.100s 2 20 save 50-50 /news/front")
+  })
+}
+
+// Samples that were evenly spaced would see this job's lock always, or never.
+test "a job that runs once in each interval is charged about what it costs" with scenarios {
+  use_exact_times()
+  in_newsroom(() => {
+    profiler = start_command("/news -d 30s -i 100ms")
+    for _ in 0..300 {
+      wait(10ms)
+      set_readers([11])
+      wait(30ms)
+      write_file("/proc/locks", "")
+      wait(60ms)
+    }
+
+    // The true delay is 9s, and the estimate's standard deviation is under 1s.
+    expect 5000 <= millis_after(finish(profiler), "Sampled delay: ") <= 13_000
+  })
+}
+
 test "samples that fail or make no sense are owned up to, and the watch goes on" with scenarios {
   in_newsroom(() => {
     profiler = start_command("/news -d 10s")

@@ -192,6 +192,8 @@ test "from /proc to the report, every row matches a plain model" (scenes: List<S
 
   shown = run.report(top: 100)
   expect rows_in(shown) == expected
+  expect shown.starts_with("Watched for {span * scenes.size}.000s")
+    and shown.contains(", in {scenes.size} sample")
   expect not shown.contains("backup")
     and not shown.contains("/other")
     and not shown.contains("Warning")
