@@ -12,6 +12,11 @@
   a blocker of its own.
 - **When is a crowd of readers "changing"?** When a writer is blocked by readers alone, sample after
   sample, and is still waiting after all the readers that it first met have let go.
+- **Should a reader who lets go between two samples count as having left?** Today it has to be missing
+  from a sample, so a crowd that lets go only briefly can be missed (README.md has a case). The table
+  also shows which lock a writer is queued behind, and that changed all the time in that case. It
+  isn't used, because a writer that gives up and asks again can move too, and one slow reader would
+  then be reported as a crowd.
 
 ## Rules that must always hold
 1. Two shared locks never conflict.

@@ -55,23 +55,56 @@ A warning at the top says if time went unobserved, or a folder couldn't be searc
 - It sees only this machine's table. In a container, that leaves out locks that are held outside,
   along with their waiters. Leases, and programs that poll for a lock, aren't counted.
 - A writer who is found waiting in two samples running is taken to have waited in between.
+- A crowd is seen to change only if each of its first readers is missing from some sample, so readers
+  who let go briefly and come back can be missed. Two readers who each let go for 2 ms in every
+  200 ms, at different moments, kept a writer out for all of 5 s, and about half of such runs listed
+  no changing crowd. The delay is still charged to the readers. A shorter `--interval` helps: at
+  `10ms`, three runs out of three listed it.
+- When the reader that a writer is queued behind lets go, the writer leaves the table for a moment. A
+  sample that's taken just then splits its stall in two.
+- Equal shared locks can't be told apart if they're flocks or have no pid. One that a shifting table
+  lists twice gets two locks' parts of that sample. If a process took two equal flocks and passed one
+  on, both are put down to it.
 - The table doesn't tell apart files with one inode number in different btrfs subvolumes.
 
 ## What's proved
 
-- Two shared locks never conflict, and neither do ranges with no byte in common, or locks on
-  different files. A writer and another process's lock of the same kind on the same byte always do.
-- The parts of a waiter's delay add up to exactly that delay. Every lock of the sample that's in its
-  way gets a part, and no other lock does. If none is, the delay is marked unexplained.
-- Each sample adds its time once for each of its waiters. The totals by cause and by waiter both add
-  up to all the delay.
-- A lock whose owner is unidentified is never charged to a process. A lock with no pid is always
-  unidentified, and a holder is named only if it has the lock's pid and is one of the given
-  processes. For an flock, that lock also has to be among those found on its open files.
-- The program changes no file, and takes no lock of its own. The compiler checks this.
+- **Conflicts.** Two shared locks never conflict, and neither do ranges with no byte in common, locks
+  on different files, an flock and a range lock, or one process's POSIX locks. Every other pair does.
+- **The table.** Dropping the entries that a shifting table lists twice never loses a lock or a
+  request altogether, and never makes one up. Reading each line, and how many of several equal
+  entries are kept, are only tested.
+- **A sample.** For each file whose path was found, it has every waiter exactly as often as the
+  parsed table does, except those known not to be among the given processes. It has every lock in
+  their way just as often, and no other. Finding the paths, and that they lie in the given folders,
+  are only tested.
+- **Owners.** A process is named only if it has the lock's pid and is one of the given processes. For
+  an flock, that lock also has to be among those found on its open files. A process that passes
+  those checks is always named, and a lock with no pid is always unidentified. Reading a process and
+  its open files from /proc, doing so afresh for each sample, and comparing names are only tested.
+- **Dividing a delay.** The parts add up to exactly the delay. Each holder in the way gets an equal
+  part, shared equally among its locks, to within a microsecond for each lock. No other lock gets
+  any, and an unidentified one is never charged to a process. If nothing is in the way, the delay is
+  marked unexplained.
+- **The totals.** Each sample adds its time once for each of its waiters. That's booked to the waiter
+  itself, and each part to its own holder and range, or its own reason for being unexplained. The
+  totals by cause and by waiter both add up to all the delay.
+- **Time.** A sample stands for exactly the time since the one before, or for one interval if more
+  than two intervals and a second have passed. One that fails adds no delay. The time that's counted
+  and the time that's unobserved add up to the time watched. That the clock never runs backward is
+  checked at run time.
+- **Crowds.** A writer is listed as starved exactly when, in a run of samples with only readers in
+  its way, none of those readers was in every sample. That's about what the samples show, and the
+  limits above apply. The figures in its row, that each sample is passed on to this search, and that
+  a gap ends a stall, are only tested.
+- **It only looks.** The program changes no file, and takes no lock of its own. The compiler checks
+  this.
 
-These are only tested: reading /proc, dropping the entries that a shifting table lists twice, finding
-files in the folders, matching the given processes, putting those together into a sample, which kinds
-of lock meet, that the parts are equal, how much time a sample stands for, finding crowds, and the
-report's rankings and wording. The tests use a plain model, a simulated machine, and real processes
-with real locks. Devices on btrfs and overlays are tested only against a made-up mount table.
+The proofs stop at the totals. Sorting them is proved to keep each one and put the largest first, but
+adding them up into the report's rows, the wording, the command line and signals are only tested.
+Nothing is proved about crashes: a total that overflowed would stop the program.
+
+The tests compare the path from /proc to the report's rows, the crowds and the search for paths with
+plain models. They also run the command on a simulated machine, and against real processes with real
+locks, where the reported seconds are set beside waits of known length. Devices on btrfs and overlays
+are tested only against a made-up mount table.
