@@ -93,3 +93,16 @@ test "a queue is read whole, and no waiter is doubled if it's listed again" (pid
   expect parse(queue.repeat(each(1..=3)))
     == LockTable { held: [writing(9, 0, 9)], waiting: pids.map(pid => writing(pid, 0, 9)) }
 }
+
+// From a real table. The first reader took bytes 0 to 9 between the two writers' arrivals.
+test "equal requests in different queues both count, if the table hasn't shifted" {
+  steady = parse("""
+    1: POSIX  ADVISORY  READ 2650 fe:00:9977975 0 9
+    1: -> OFDLCK ADVISORY  WRITE -1 fe:00:9977975 0 9
+    2: POSIX  ADVISORY  READ 2650 fe:00:9977975 100 109
+    3: POSIX  ADVISORY  READ 2651 fe:00:9977975 0 9
+    3: -> OFDLCK ADVISORY  WRITE -1 fe:00:9977975 0 9
+    """)
+
+  expect steady.waiting.size == 2
+}
