@@ -70,6 +70,17 @@ fn can_have_twin(held: Lock) -> Bool {
   held.mode is :shared and (held.kind is not :posix or held.pid is none)
 }
 
+spec fn times_listed(lines: [Str], entry: Line) -> Int {
+  lines.count(line => parse_line(line) == entry)
+}
+
+// Says that the table shows no sign of having shifted under this file's locks.
+spec fn is_steady(lines: [Str], file: FileId) -> Bool {
+  every lock: Lock {
+    if lock.file == file { times_listed(lines, :held(lock)) <= 1 }
+  }
+}
+
 // The kernel hands over a lock and its queue in one piece, but lets the table change between
 // pieces, so an entry can be listed twice. Equal requests in one queue are different threads. Equal
 // requests in different queues are taken to be repeats, so that no waiter's delay is doubled.
@@ -90,6 +101,13 @@ pub fn parse(text: Str) -> LockTable {
 
   claim every lock in result.waiting {
     any line in text.lines() { parse_line(line) == :waiting(lock) }
+  }
+
+  // Unless one of a file's locks is listed twice, each of its requests counts exactly once.
+  claim every lock: Lock {
+    if is_steady(text.lines(), lock.file) {
+      result.waiting.count_of(lock) == times_listed(text.lines(), :waiting(lock))
+    }
   }
 
   var parsed = LockTable {}, seen_held = Set<Lock>()
