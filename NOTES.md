@@ -37,9 +37,11 @@
   end. The interval is at least 1ms.
 - If more than two intervals and a second pass between samples, the late one stands for one interval.
   The rest is reported as unobserved, as is the time of a sample that fails, and it ends any stall.
-- The table can shift while it's read. Equal requests that are queued behind different locks count
-  once, and equal requests in one queue count separately. Equal held locks count once, unless they're
-  shared and could have different owners: flocks, OFD locks, and POSIX locks with no pid.
+- The table can shift while it's read. Equal requests in one queue count separately. If they're in
+  different queues, the table is read once more, and then they do too. But once a lock on their file
+  has been listed twice, those in a later queue are taken for repeats. Equal held locks count once,
+  unless they're shared and could have different owners: flocks, OFD locks, and POSIX locks with no
+  pid.
 - Paths are shown absolute, with links resolved. Links below a watched folder aren't followed, and a
   file with several names is shown under one of them. If a folder is given by a link that's later
   pointed elsewhere, the watch follows it.

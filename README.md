@@ -72,8 +72,9 @@ A warning at the top says if time went unobserved, or a folder couldn't be searc
 - **Conflicts.** Two shared locks never conflict, and neither do ranges with no byte in common, locks
   on different files, an flock and a range lock, or one process's POSIX locks. Every other pair does.
 - **The table.** Dropping the entries that a shifting table lists twice never loses a lock or a
-  request altogether, and never makes one up. Reading each line, and how many of several equal
-  entries are kept, are only tested.
+  request altogether, and never makes one up. If no two of a file's held locks look the same, each
+  request for it counts exactly as often as it's listed. Reading each line, and how many of several
+  equal entries are kept otherwise, are only tested.
 - **A sample.** For each file whose path was found, it has every waiter exactly as often as the
   parsed table does, except those known not to be among the given processes. It has every lock in
   their way just as often, and no other. Finding the paths, and that they lie in the given folders,

@@ -7,7 +7,12 @@
 // A request is listed under just one lock, however many are in its way, so that link isn't kept.
 import ./locks { Device, FileId, Kind, Lock, Mode, Offset, Pid, Range }
 
-pub data LockTable { held: List<Lock> = [], waiting: List<Lock> = [], unreadable_lines: Int = 0 }
+pub data LockTable {
+  held: List<Lock> = [],
+  waiting: List<Lock> = [],
+  unreadable_lines: Int = 0,
+  may_have_double: Bool = false,  // two of the requests may be one that moved to another queue
+}
 
 pub type Line = held(Lock) | waiting(Lock) | lease | unreadable
 
@@ -70,65 +75,73 @@ fn can_have_twin(held: Lock) -> Bool {
   held.mode is :shared and (held.kind is not :posix or held.pid is none)
 }
 
-spec fn times_listed(lines: [Str], entry: Line) -> Int {
-  lines.count(line => parse_line(line) == entry)
+spec fn LockTable.accounts_for(self, entry: Line) -> Bool {
+  match entry {
+    :held(lock) => @held.has(lock)
+    :waiting(lock) => @waiting.has(lock)
+    :lease => true
+    :unreadable => @unreadable_lines > 0
+  }
 }
 
 // Says that the table shows no sign of having shifted under this file's locks.
-spec fn is_steady(lines: [Str], file: FileId) -> Bool {
+spec fn is_steady(lines: [Line], file: FileId) -> Bool {
   every lock: Lock {
-    if lock.file == file { times_listed(lines, :held(lock)) <= 1 }
+    if lock.file == file { lines.count_of(:held(lock)) <= 1 }
   }
 }
 
+// Says that no lock or request is lost altogether, and none is made up. Unless one of a file's
+// locks is listed twice, each of its requests counts exactly once.
+spec fn LockTable.is_true_to(self, lines: [Line]) -> Bool {
+  (every line in lines { @accounts_for(line) })
+    and every lock in @held { lines.has(:held(lock)) }
+    and every lock in @waiting { lines.has(:waiting(lock)) }
+    and every lock: Lock {
+      if is_steady(lines, lock.file) { @waiting.count_of(lock) == lines.count_of(:waiting(lock)) }
+    }
+}
+
 // The kernel hands over a lock and its queue in one piece, but lets the table change between
-// pieces, so an entry can be listed twice. Equal requests in one queue are different threads. Equal
-// requests in different queues are taken to be repeats, so that no waiter's delay is doubled.
-pub fn parse(text: Str) -> LockTable {
-  // Dropping repeats never loses a lock or a request altogether, and none is made up.
-  claim every line in text.lines() {
-    match parse_line(line) {
-      :held(lock) => result.held.has(lock)
-      :waiting(lock) => result.waiting.has(lock)
-      :lease => true
-      :unreadable => result.unreadable_lines > 0
-    }
-  }
+// pieces, so an entry can be listed twice. Equal requests are different threads or open files. But
+// once one of a file's locks has been listed again, those in a later queue are taken to be repeats,
+// so that no waiter's delay is doubled.
+fn drop_repeats(lines: [Line]) -> LockTable {
+  claim result.is_true_to(lines)
 
-  claim every lock in result.held {
-    any line in text.lines() { parse_line(line) == :held(lock) }
-  }
-
-  claim every lock in result.waiting {
-    any line in text.lines() { parse_line(line) == :waiting(lock) }
-  }
-
-  // Unless one of a file's locks is listed twice, each of its requests counts exactly once.
-  claim every lock: Lock {
-    if is_steady(text.lines(), lock.file) {
-      result.waiting.count_of(lock) == times_listed(text.lines(), :waiting(lock))
-    }
-  }
-
-  var parsed = LockTable {}, seen_held = Set<Lock>()
+  var parsed = LockTable {}, seen_held = Set<Lock>(), shifted = Set<FileId>()
   var in_this_queue = Map<Lock, Int>(), kept_waiting = Map<Lock, Int>()
-  for line in text.lines() {
-    invariant every lock in seen_held { parsed.held.has(lock) }
+  for at, line in lines {
+    invariant parsed.unreadable_lines >= 0
+    invariant every done in lines[..at] { parsed.accounts_for(done) }
+    invariant every lock in seen_held { parsed.held.has(lock) and lines[..at].has(:held(lock)) }
     invariant every lock, _ in kept_waiting { parsed.waiting.has(lock) }
     invariant every _, count in in_this_queue { count > 0 }
+    invariant every file in shifted {
+      any lock in seen_held { lock.file == file and lines[..at].count_of(:held(lock)) > 1 }
+    }
 
-    match parse_line(line) {
+    invariant every lock: Lock {
+      shifted.has(lock.file)
+        or parsed.waiting.count_of(lock) == lines[..at].count_of(:waiting(lock))
+    }
+
+    match line {
       :held(lock) => {
         in_this_queue = Map()
         if can_have_twin(lock) or not seen_held.has(lock) { parsed.held.push(lock) }
+        if seen_held.has(lock) { shifted.add(lock.file) }
         seen_held.add(lock)
       }
       :waiting(lock) => {
         in_this_queue.increment(lock)
-        if (in_this_queue.get(lock) else 0) > (kept_waiting.get(lock) else 0) {
-          kept_waiting.increment(lock)
-          parsed.waiting.push(lock)
+        if (in_this_queue.get(lock) else 0) <= (kept_waiting.get(lock) else 0) {
+          if shifted.has(lock.file) { continue }
+          parsed.may_have_double = true
         }
+
+        kept_waiting.increment(lock)
+        parsed.waiting.push(lock)
       }
       :lease => {}
       :unreadable => parsed.unreadable_lines += 1
@@ -136,4 +149,10 @@ pub fn parse(text: Str) -> LockTable {
   }
 
   parsed
+}
+
+pub fn parse(text: Str) -> LockTable {
+  claim result.is_true_to(text.lines().map(parse_line))
+
+  drop_repeats(text.lines().map(parse_line))
 }

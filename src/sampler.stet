@@ -141,7 +141,9 @@ pub fn Sampler.take_sample(edit self) -> List<Contest> {
       }
   }
 
-  listed = lock_table.parse(io.read_text("/proc/locks"))
+  // Two waiters will still be there at a second look, but one is seldom caught moving twice.
+  var listed = lock_table.parse(io.read_text("/proc/locks"))
+  if listed.may_have_double { listed = lock_table.parse(io.read_text("/proc/locks")) }
   @unreadable_lines += listed.unreadable_lines
 
   // Owners come before paths, because a process may exit while the folders are being searched.

@@ -96,3 +96,16 @@ test "an owner that was confirmed in one sample has to be confirmed again in the
   Fs.files["/proc/1/stat"] = stat_text(1, "job", started: 2).into_bytes()
   expect sampler.take_sample()[0].held[0].owner == :unidentified
 }
+
+test "a request in two queues counts twice only if a second look finds it there again" {
+  front = table_name("/news/front")
+  queues = [1, 2].map(
+    pid => "1: POSIX ADVISORY READ {pid} {front} 0 9\n1: -> POSIX ADVISORY WRITE 3 {front} 0 9\n"
+  )
+  expect sample_jobs(queues.join(""))[0].2.size == 2
+
+  var sampler = Sampler.new(Selection {}, Folders.open(["/news"]))
+  Fs.files["/proc/locks"] = copy queues[1].bytes
+  Fs.read.answer_next(:ok(queues.join("").into_bytes()))
+  expect sampler.take_sample()[0].waiting.size == 1
+}
