@@ -86,3 +86,10 @@ test "another process's flock, on a file that was inherited, confirms nothing" {
   expect holder_of(flock_by(6)) == :unidentified
   expect holder_of(Lock { ..flock_by(5), mode: :shared }) == :unidentified
 }
+
+// Its taker shared its open files with another process, and exited. The table still has its pid.
+test "a POSIX lock isn't blamed on a process that only has its taker's pid" {
+  start(5, "innocent", started: 2)
+  Fs.files["/proc/5/fdinfo/0"] = copy "pos:\t0\n".bytes
+  expect holder_of(writing(5, 0, 9)) == :unidentified
+}
