@@ -99,13 +99,9 @@ pub spec fn Lookup.pid_on_record(self, lock: Lock) -> Owner? {
   }
 }
 
-// The same for a lock that's held, whose pid counts only if it's a POSIX lock or it's confirmed.
+// The same for a lock that's held, whose pid counts only if it's confirmed.
 pub spec fn Lookup.holder_on_record(self, lock: Lock) -> Owner? {
-  if lock.kind is not :posix
-      and lock.pid is some(pid)
-      and not (try @open_locks.get(pid)).has(lock) {
-    return :unidentified
-  }
+  if lock.pid is some(pid) and not (try @open_locks.get(pid)).has(lock) { return :unidentified }
 
   @pid_on_record(lock)
 }
@@ -155,7 +151,7 @@ pub fn Lookup.by_pid(edit self, lock: Lock) -> Owner {
 pub fn Lookup.holder(edit self, lock: Lock) -> Owner {
   claim if lock.pid is none { result is :unidentified }
   claim if result is :watched(process) { lock.pid == process.pid and @selection.has(process) }
-  claim if result is :watched(process) and lock.kind is not :posix {
+  claim if result is :watched(process) {
     @open_locks.get(process.pid) is some(seen) and seen.has(lock)
   }
 
