@@ -1,6 +1,10 @@
 # Notes
 
 ## Open questions about the spec
+- **Is "never blamed on a guess" worth losing the names of very brief holders?** Today even a POSIX
+  lock has to be found on its process's open files, at the cost that README.md gives. Trusting its pid
+  would name them all. But it would blame an innocent process in one rare case: the taker shared its
+  open files with another process (`CLONE_FILES`) and exited, and its pid has been reused.
 - **What if the blocker isn't one of the given processes?** The spec keeps only their entries, but
   dropping an outsider's lock would put its share on the watched holders. So an outsider keeps its
   share, which is marked unexplained, and neither it nor its range is named.

@@ -49,9 +49,12 @@ A warning at the top says if time went unobserved, or a folder couldn't be searc
 
 ## What it can't see
 
-- The kernel names no owner for an OFD lock, and keeps a stale pid for an flock that was passed on,
-  as by a shell's `flock 9`. Their ranges are charged, and the delay is marked unexplained. So is an
-  flock that's released before its owner can be confirmed, a moment after the sample.
+- The kernel names no owner for an OFD lock, and keeps a stale pid for a lock that was passed on,
+  as by a shell's `flock 9`. Their ranges are charged, and the delay is marked unexplained.
+- So is any lock that can't be confirmed on its process's open files, a moment after the sample.
+  Another user's can't, unless you're root, and neither can one that's just been released. That was
+  about half of the delay behind locks held for 1 ms, up to 8% at 10 ms and up to 3% at 100 ms.
+  Confirming takes about 8 ms for each thousand files that the holders have open.
 - It sees only this machine's table. In a container, that leaves out locks that are held outside,
   along with their waiters. Leases, and programs that poll for a lock, aren't counted.
 - A writer who is found waiting in two samples running is taken to have waited in between.
@@ -80,7 +83,7 @@ A warning at the top says if time went unobserved, or a folder couldn't be searc
   their way just as often, and no other. Finding the paths, and that they lie in the given folders,
   are only tested.
 - **Owners.** A process is named only if it has the lock's pid and is one of the given processes. For
-  an flock, that lock also has to be among those found on its open files. A process that passes
+  a holder, that lock also has to be among those found on its open files. A process that passes
   those checks is always named, and a lock with no pid is always unidentified. Reading a process and
   its open files from /proc, doing so afresh for each sample, and comparing names are only tested.
 - **Dividing a delay.** The parts add up to exactly the delay. Each holder in the way gets an equal

@@ -40,3 +40,11 @@ pub fn table_name(path: Path) -> Text {
   stat = io.stat(path) else panic("the test made this file")
   "{(stat.device >> 8).hex(2)}:{(stat.device & 0xff).hex(2)}:{stat.inode}"
 }
+
+// The text of a file in /proc/PID/fdinfo that shows all of the process's POSIX locks in the table.
+pub fn fdinfo_text(pid: Pid, lock_table: Str) -> Text {
+  lock_table.lines()
+    .filter(line => line.words().get(1) == "POSIX" and line.words().get(4) == "{pid}")
+    .map(line => "lock:\t{line}\n")
+    .join("")
+}

@@ -3,7 +3,7 @@ import sim
 import server/scenarios {
   CommandResult, HostProcess, main_host, remove_file, run_command, start_command, wait, write_file,
 }
-import ./examples { stat_text, table_name }
+import ./examples { fdinfo_text, stat_text, table_name }
 
 fn in_newsroom(scene: fn()) {
   files: List<(Str, [u8])> = [
@@ -28,6 +28,10 @@ fn set_readers(pids: [Int]) {
   front = main_host().run_function(() => table_name("/news/front"))
   var lines = pids.map(pid => "1: POSIX ADVISORY READ {pid} {front} 0 99\n")
   lines.insert(1, "1: -> POSIX ADVISORY WRITE 20 {front} 50 50\n")
+  for pid in pids {
+    write_file("/proc/{pid}/fdinfo/3", fdinfo_text(pid, lines.join("")))
+  }
+
   write_file("/proc/locks", lines.join(""))
 }
 

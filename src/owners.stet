@@ -99,8 +99,12 @@ pub spec fn Lookup.pid_on_record(self, lock: Lock) -> Owner? {
   }
 }
 
-// The same for a lock that's held, whose pid counts only if it's confirmed.
+// The same for a lock that's held, whose pid names a process only if it's confirmed.
 pub spec fn Lookup.holder_on_record(self, lock: Lock) -> Owner? {
+  if lock.kind is :posix and lock.pid is some(pid) and @selection.rules_out(pid) {
+    return :unwatched
+  }
+
   if lock.pid is some(pid) and not (try @open_locks.get(pid)).has(lock) { return :unidentified }
 
   @pid_on_record(lock)
@@ -145,9 +149,9 @@ pub fn Lookup.by_pid(edit self, lock: Lock) -> Owner {
   if @selection.has(process) { :watched(process) } else { :unwatched }
 }
 
-// A POSIX lock ends with its process. The other kinds last as long as anybody has the file open,
-// and the table keeps the pid that first took them, which may have passed to an innocent process.
-// So that process has to be seen to have the lock still.
+// A lock outlives its taker if another process shares the open file, or for a POSIX lock, the whole
+// table of open files. It keeps its first pid, which may have passed to an innocent process. So
+// that process has to be seen to have the lock still.
 pub fn Lookup.holder(edit self, lock: Lock) -> Owner {
   claim if lock.pid is none { result is :unidentified }
   claim if result is :watched(process) { lock.pid == process.pid and @selection.has(process) }
@@ -169,8 +173,8 @@ pub fn Lookup.holder(edit self, lock: Lock) -> Owner {
   }
 
   pid = lock.pid else return :unidentified
-  if lock.kind is not :posix
-      and not @open_locks.get_or_insert_by(pid, () => locks_on_open_files(pid)).has(lock) {
+  if lock.kind is :posix and @selection.rules_out(pid) { return :unwatched }  // Nobody is blamed.
+  if not @open_locks.get_or_insert_by(pid, () => locks_on_open_files(pid)).has(lock) {
     return :unidentified
   }
 

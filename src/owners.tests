@@ -3,7 +3,9 @@ import ./examples { process, reading, stat_text, writing }
 
 with Fs, Disk, FileInfo, FileControl = FakeDisk.new()
 
+// The process reads bytes 0 to 9.
 fn start(pid: Pid, name: Str = "job", started: Int = 1) {
+  Fs.files["/proc/{pid}/fdinfo/3"] = concat(["lock:\t1: POSIX  ADVISORY  READ {pid} 08:01:7 0 9\n"])
   Fs.files["/proc/{pid}/stat"] = stat_text(pid, name, started).into_bytes()
 }
 
@@ -90,6 +92,5 @@ test "another process's flock, on a file that was inherited, confirms nothing" {
 // Its taker shared its open files with another process, and exited. The table still has its pid.
 test "a POSIX lock isn't blamed on a process that only has its taker's pid" {
   start(5, "innocent", started: 2)
-  Fs.files["/proc/5/fdinfo/0"] = copy "pos:\t0\n".bytes
   expect holder_of(writing(5, 0, 9)) == :unidentified
 }

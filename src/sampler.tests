@@ -1,5 +1,5 @@
 import system { FakeDisk }
-import ./examples { process, stat_text, table_name }
+import ./examples { fdinfo_text, process, stat_text, table_name }
 import ./sample { Owner }
 
 // Pids 1 to 3 are named job, and 4 is named backup.
@@ -22,6 +22,10 @@ with Fs, Disk, FileInfo, FileControl = newsroom()
 // Returns each contest's path, holders and waiters.
 fn sample_jobs(lines: Str) -> List<(Text, List<Owner>, List<Owner>)> {
   Fs.files["/proc/locks"] = copy lines.bytes
+  for pid in 1..=4 {
+    Fs.files["/proc/{pid}/fdinfo/3"] = fdinfo_text(pid, lines).into_bytes()
+  }
+
   var sampler = Sampler.new(Selection { names: ["job"] }, Folders.open(["/news"]))
   sampler.take_sample().map(
     contest => (

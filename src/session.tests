@@ -33,6 +33,7 @@ table Method | word: Str {
   ofd        | "OFDLCK"
   flock      | "FLOCK"
   passed_on  | "FLOCK"  // an flock whose file the process has closed
+  orphaned   | "POSIX"  // a POSIX lock that an earlier process with this pid took
 }
 
 table Part | first: Int | last: Int {
@@ -44,6 +45,7 @@ table Part | first: Int | last: Int {
 data Taken { job: Job, file: Story, method: Method, is_write: Bool, bytes: Part }
 
 fn Taken.is_flock(self) -> Bool { @method.word == "FLOCK" }
+fn Taken.is_posix(self) -> Bool { @method.word == "POSIX" }
 
 fn Taken.line(self) -> Text {
   mode = if @is_write { "WRITE" } else { "READ" }
@@ -78,7 +80,7 @@ fn Scene.write_to_proc(self) {
   lines = held.map(lock => "1: {lock.line()}") + @waiting.map(lock => "1: -> {lock.line()}")
   Fs.files["/proc/locks"] = lines.join("").into_bytes()
   for job in [Job.layout, :render, :backup] {
-    open = held.filter(lock => lock.job == job and lock.method is not :passed_on)
+    open = held.filter(lock => lock.job == job and lock.method is not :passed_on | :orphaned)
     Fs.files["/proc/{job.pid}/fdinfo/3"] =
       open.map(lock => "lock:\t1: {lock.line()}").join("").into_bytes()
   }
@@ -88,12 +90,12 @@ fn Scene.write_to_proc(self) {
 fn is_in_the_way(held: Taken, wanted: Taken) -> Bool {
   if held.file != wanted.file or not (held.is_write or wanted.is_write) { return false }
   if held.is_flock() or wanted.is_flock() { return held.is_flock() and wanted.is_flock() }
-  if held.method is :posix and wanted.method is :posix and held.job == wanted.job { return false }
+  if held.is_posix() and wanted.is_posix() and held.job == wanted.job { return false }
   (held.bytes, wanted.bytes) is not (:low, :high) | (:high, :low)
 }
 
 fn Taken.known_holder(self) -> Job? {
-  if @method is :ofd | :passed_on or @job is :gone { none } else { @job }
+  if @method is :ofd | :passed_on | :orphaned or @job is :gone { none } else { @job }
 }
 
 // Each sample stands for this many seconds, which four locks can share in any way with no
