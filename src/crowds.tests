@@ -1,4 +1,5 @@
 import ./examples { process, reading, story, unidentified, watched, writing }
+import ./locks { Lock }
 import ./sample { Entry }
 
 // Each word is a sample of 10 microseconds, and lists who holds the bytes that a writer wants. A
@@ -45,6 +46,17 @@ test "readers with no pid aren't guessed to have changed" { expect starvation_in
 test "a writer's stalls add up" {
   expect starvation_in("1 2 3 - 4 4 - 5 6")
     == [Starvation { stalls: 2, waited: 50, longest: 30, most_readers: 3 }]
+}
+
+test "writers who share a row each add their own delay" {
+  var crowds = Crowds.new()
+  writers = List.filled(3, unidentified(Lock { ..writing(none, 0, 9), kind: :open_file }))
+  for pid in 1..=2 {
+    crowds.add_sample([story([watched(reading(pid, 0, 9))], writers)], 10)
+  }
+
+  expect crowds.starved_writers().map(((_, total)) => total)
+    == [Starvation { stalls: 1, waited: 60, longest: 20, most_readers: 2 }]
 }
 
 test "a gap in the samples ends a stall" {
