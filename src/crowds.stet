@@ -46,6 +46,15 @@ spec fn is_held_off(contests: [Contest], writer: Writer) -> Bool {
   any reader: Pid? { holds_off(contests, writer, reader) }
 }
 
+// Threads of one process are one writer, and so are all the writers that can't be identified.
+spec fn requests_held_off(contest: Contest, waiters: [Entry], writer: Writer) -> Int {
+  waiters.count(waiter => any reader: Pid? { is_behind_reader(contest, waiter, writer, reader) })
+}
+
+spec fn times_held_off(contests: [Contest], writer: Writer) -> Int {
+  contests.sum(contest => requests_held_off(contest, contest.waiting, writer))
+}
+
 spec fn lists(writers: Map<Writer, Readers>, writer: Writer, reader: Pid?) -> Bool {
   writers.get(writer) is some(readers) and readers.has(reader)
 }
@@ -115,10 +124,16 @@ pub fn Crowds.add_sample(edit self, contests: [Contest], span: Micros) {
   claim every writer: Writer { @ongoing.has(writer) == is_held_off(contests, writer) }
 
   claim every writer, stall in @ongoing {
-    stall.waited == ((old @ongoing).get(writer)?.waited else 0) + span and every reader: Pid? {
+    every reader: Pid? {
       stall.first_readers_left.has(reader)
         == (holds_off(contests, writer, reader) and has_stayed(old @ongoing, writer, reader))
     }
+  }
+
+  // Each request that's held off adds its own delay, as it does to the totals.
+  claim every writer, stall in @ongoing {
+    stall.waited
+      == ((old @ongoing).get(writer)?.waited else 0) + span * times_held_off(contests, writer)
   }
 
   // The stalls that have ended starved are remembered, and no others are.
