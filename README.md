@@ -43,7 +43,8 @@ before. Two waiters in one second make two seconds of delay. SHARE is a row's pa
 - **Most delayed waiters** says who suffered.
 - **Writers kept waiting by a changing crowd of readers** lists writers who were still waiting after
   all the readers that they first met had let go. READERS is the most that took part in one stall.
-  This is a part of the delay above, and not more of it.
+  This is a part of the delay above, and not more of it. One process's threads share a row if they
+  want the same bytes, and so do unidentified writers. Each adds its own DELAY.
 
 A warning at the top says if time went unobserved, or a folder couldn't be searched.
 
@@ -99,8 +100,9 @@ A warning at the top says if time went unobserved, or a folder couldn't be searc
   checked at run time.
 - **Crowds.** A writer is listed as starved exactly when, in a run of samples with only readers in
   its way, none of those readers was in every sample. That's about what the samples show, and the
-  limits above apply. The figures in its row, that each sample is passed on to this search, and that
-  a gap ends a stall, are only tested.
+  limits above apply. Each sample adds its time to a stall's delay once for each request that's held
+  off. Adding up a writer's stalls into its row, that each sample is passed on to this search, and
+  that a gap ends a stall, are only tested.
 - **It only looks.** The program changes no file, and takes no lock of its own. The compiler checks
   this.
 

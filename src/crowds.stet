@@ -14,7 +14,15 @@ pub data Starvation { stalls: Int = 0, waited: Int = 0, longest: Int = 0, most_r
 type Readers = Set<Pid?>
 
 // An unbroken run of samples in which a writer was blocked by readers alone.
-type Stall { waited: Int, first_readers_left: Readers, all_readers: Readers }
+type Stall {
+  length: Int,
+  waited: Int,  // by all of the writer's requests together
+  first_readers_left: Readers,
+  all_readers: Readers,
+}
+
+// What one sample shows of a writer who is blocked by readers alone.
+type Blocked { requests: Int = 0, readers: Readers = Set() }
 
 // If no newcomer had been let in, the writer would have its lock by now.
 fn Stall.is_starved(self) -> Bool { @first_readers_left.is_empty() }
@@ -55,11 +63,11 @@ spec fn times_held_off(contests: [Contest], writer: Writer) -> Int {
   contests.sum(contest => requests_held_off(contest, contest.waiting, writer))
 }
 
-spec fn lists(writers: Map<Writer, Readers>, writer: Writer, reader: Pid?) -> Bool {
-  writers.get(writer) is some(readers) and readers.has(reader)
+spec fn lists(writers: Map<Writer, Blocked>, writer: Writer, reader: Pid?) -> Bool {
+  writers.get(writer) is some(blocked) and blocked.readers.has(reader)
 }
 
-fn writers_behind_readers(contests: [Contest]) -> Map<Writer, Readers> {
+fn writers_behind_readers(contests: [Contest]) -> Map<Writer, Blocked> {
   claim every writer, _ in result {
     any reader: Pid? { lists(result, writer, reader) }
   }
@@ -70,7 +78,11 @@ fn writers_behind_readers(contests: [Contest]) -> Map<Writer, Readers> {
     }
   }
 
-  var writers = Map<Writer, Readers>()
+  claim every writer: Writer {
+    (result.get(writer)?.requests else 0) == times_held_off(contests, writer)
+  }
+
+  var writers = Map<Writer, Blocked>()
   for at, contest in contests {
     invariant every writer: Writer {
       every reader: Pid? {
@@ -78,7 +90,17 @@ fn writers_behind_readers(contests: [Contest]) -> Map<Writer, Readers> {
       }
     }
 
+    invariant every writer: Writer {
+      (writers.get(writer)?.requests else 0) == times_held_off(contests[..at], writer)
+    }
+
     for done, waiter in contest.waiting {
+      invariant every writer: Writer {
+        (writers.get(writer)?.requests else 0)
+          == times_held_off(contests[..at], writer)
+            + requests_held_off(contest, contest.waiting[..done], writer)
+      }
+
       invariant every writer: Writer {
         every reader: Pid? {
           lists(writers, writer, reader)
@@ -92,7 +114,9 @@ fn writers_behind_readers(contests: [Contest]) -> Map<Writer, Readers> {
       blockers = contest.blockers(waiter.lock)
       if blockers.is_empty() or blockers.any(held => held.lock.mode is :exclusive) { continue }
       writer = Writer { owner: waiter.owner, wanted: blame.region_of(contest.path, waiter.lock) }
-      writers.get_or_insert(writer, Set()).extend(blockers.map(held => held.lock.pid))
+      edit blocked = writers.get_or_insert(writer, Blocked {})
+      blocked.requests += 1
+      blocked.readers.extend(blockers.map(held => held.lock.pid))
     }
   }
 
@@ -104,7 +128,7 @@ fn count_if_starved(edit totals: Map<Writer, Starvation>, writer: Writer, stall:
   edit total = totals.get_or_insert(writer, Starvation {})
   total.stalls += 1
   total.waited += stall.waited
-  total.longest = max(total.longest, stall.waited)
+  total.longest = max(total.longest, stall.length)
   total.most_readers = max(total.most_readers, stall.all_readers.size)
 }
 
@@ -124,7 +148,7 @@ pub fn Crowds.add_sample(edit self, contests: [Contest], span: Micros) {
   claim every writer: Writer { @ongoing.has(writer) == is_held_off(contests, writer) }
 
   claim every writer, stall in @ongoing {
-    every reader: Pid? {
+    stall.length == ((old @ongoing).get(writer)?.length else 0) + span and every reader: Pid? {
       stall.first_readers_left.has(reader)
         == (holds_off(contests, writer, reader) and has_stayed(old @ongoing, writer, reader))
     }
@@ -156,7 +180,7 @@ pub fn Crowds.add_sample(edit self, contests: [Contest], span: Micros) {
   }
 
   @ongoing.retain((writer, _) => blocked.has(writer))
-  for writer, readers in blocked {
+  for writer, seen in blocked {
     invariant every other: Writer {
       if _rest.has(other) {
         identical(@ongoing.get(other), (old @ongoing).get(other))
@@ -167,7 +191,9 @@ pub fn Crowds.add_sample(edit self, contests: [Contest], span: Micros) {
 
     invariant every other, stall in @ongoing {
       _rest.has(other)
-        or (stall.waited == ((old @ongoing).get(other)?.waited else 0) + span
+        or (stall.length == ((old @ongoing).get(other)?.length else 0) + span
+          and stall.waited
+            == ((old @ongoing).get(other)?.waited else 0) + span * times_held_off(contests, other)
           and every reader: Pid? {
             stall.first_readers_left.has(reader)
               == (lists(blocked, other, reader) and has_stayed(old @ongoing, other, reader))
@@ -175,14 +201,16 @@ pub fn Crowds.add_sample(edit self, contests: [Contest], span: Micros) {
     }
 
     edit stall = @ongoing.get_or_insert_by(writer, () => Stall {
+      length: 0,
       waited: 0,
-      first_readers_left: readers,
+      first_readers_left: seen.readers,
       all_readers: Set(),
     })
 
-    stall.waited += span
-    stall.first_readers_left.retain(reader => readers.has(reader))
-    stall.all_readers.add_all(readers)
+    stall.length += span
+    stall.waited += span * seen.requests
+    stall.first_readers_left.retain(reader => seen.readers.has(reader))
+    stall.all_readers.add_all(seen.readers)
   }
 }
 
