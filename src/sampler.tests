@@ -1,3 +1,4 @@
+import sim
 import system { FakeDisk }
 import ./examples { fdinfo_text, process, stat_text, table_name }
 import ./sample { Owner }
@@ -112,4 +113,28 @@ test "a request in two queues counts twice only if a second look finds it there 
   Fs.files["/proc/locks"] = copy queues[1].bytes
   Fs.read.answer_next(:ok(queues.join("").into_bytes()))
   expect sampler.take_sample()[0].waiting.size == 1
+}
+
+// Takes a sample in which these processes wait for the file, and returns the paths that it shows.
+fn Sampler.paths_with(edit self, file: Str, waiters: [Int]) -> List<Text> {
+  lines = waiters.map(pid => "1: -> POSIX ADVISORY WRITE {pid} {file} 0 9\n")
+  Fs.files["/proc/locks"] = lines.join("").into_bytes()
+  @take_sample().map(contest => contest.path)
+}
+
+test "a removed file's path isn't given to the next file that has its inode" {
+  inode = table_name("/news/front")
+  var sampler = Sampler.new(Selection {}, Folders.open(["/news"]))
+  expect sampler.paths_with(inode, waiters: [1]) == ["/news/front"]
+  io.remove("/news/front")
+  expect sampler.paths_with(inode, waiters: [2]) == []
+}
+
+test "a file that's moved in is found, though somebody is waiting for it all the time" {
+  sim.set_max_delay(0ms)
+  inode = table_name("/other/ledger")
+  var sampler = Sampler.new(Selection {}, Folders.open(["/news"]))
+  expect sampler.paths_with(inode, waiters: [1]) == []
+  io.rename("/other/ledger", "/news/ledger")
+  expect sampler.paths_with(inode, waiters: [1]) == ["/news/ledger"]
 }
