@@ -138,3 +138,24 @@ test "a file that's moved in is found, though somebody is waiting for it all the
   io.rename("/other/ledger", "/news/ledger")
   expect sampler.paths_with(inode, waiters: [1]) == ["/news/ledger"]
 }
+
+// Moving the file while its waiters change is just how a reused inode looks.
+type Waiter = Int where 1 <= it <= 3
+data Sighting { is_inside: Bool, waiters: List<Waiter> }
+
+test "a wait is shown just if its file is in the folders, or it goes on from one that was shown" (
+  sightings: List<Sighting>,
+) {
+  sim.set_max_delay(0ms)
+  inode = table_name("/news/front")
+  var sampler = Sampler.new(Selection {}, Folders.open(["/news"]))
+  var was_inside = true, shown = List<Waiter>()
+  for now in sightings {
+    if was_inside and not now.is_inside { io.rename("/news/front", "/other/front") }
+    if now.is_inside and not was_inside { io.rename("/other/front", "/news/front") }
+    is_shown = now.waiters.any(pid => now.is_inside or shown.has(pid))
+    expect sampler.paths_with(inode, now.waiters) == if is_shown { ["/news/front"] } else { [] }
+    was_inside = now.is_inside
+    shown = if is_shown { now.waiters } else { [] }
+  }
+}
