@@ -49,8 +49,8 @@
 - Paths are shown absolute, with links resolved. Links below a watched folder aren't followed, and a
   file with several names is shown under one of them. If a folder is given by a link that's later
   pointed elsewhere, the watch follows it.
-- A file that's removed, replaced or moved out keeps its path for as long as somebody is waiting for
-  it in every sample. One that was gone before any wait was seen isn't in any folder. One that's
-  moved in during a wait may not be found until a sample has passed with nobody waiting for it.
+- A file that's removed, replaced or moved out keeps its path for as long as some request for it lasts
+  from each sample to the next. One that's moved in during a wait is found by the next search, which
+  is put off for at most 20 times as long as the last one took.
 - Readers with no pid count as one reader in a crowd. Readers that aren't watched count, unnamed.
 - Times are added up in microseconds, and rounded to milliseconds only to be shown.

@@ -4,12 +4,16 @@ import file_details
 import io
 import system { FileTime }
 import unix { Metadata }
-import ./locks { Device, FileId }
+import ./locks { Device, FileId, Lock }
 import ./mounts { Mounts }
 
 // A folder that changes twice within one tick of the disk's clock keeps its time, so a listing
 // that's made this soon after a change may go stale unnoticed. FAT has the longest tick.
 const longest_tick = 2s
+
+// A wait outside the folders can last all day, and its file may yet be moved in. Searching for it
+// again takes at most one part in this many of the time.
+const search_spacing = 20
 
 // `real_path` is absolute and has no links in it. It's what the report shows.
 data Folder { path: Path, real_path: Text }
@@ -73,7 +77,8 @@ fn Listing.find(self, id: FileId) -> Text? {
 pub type Folders {
   roots: List<Folder>,
   listings: Map<Text, Listing> = Map(),
-  last_answers: Map<FileId, Text?> = Map(),
+  last_answers: Map<Lock, Text?> = Map(),  // for each request in the last sample
+  rest_until: MonotonicTime,  // a file that was outside isn't searched for before this
   pub readonly unreadable: Set<Text> = Set(),  // every path that a search had to pass over
 }
 
@@ -85,7 +90,7 @@ pub fn Folders.open(paths: [Path]) -> Folders {
     roots.push(Folder { path, real_path: io.real_path(path) })
   }
 
-  var folders = Folders { roots }
+  var folders = Folders { roots, rest_until: Clock.monotonic() }
   folders.refresh()
   folders
 }
@@ -138,25 +143,27 @@ fn Folders.find(self, id: FileId) -> Text? {
   none
 }
 
-// Returns the paths of those files that are in the folders. Call it once for each sample. While a
-// file is asked about every time, one that's outside isn't searched for again, and one that's
-// inside keeps its path if it's removed, as it is by a save that renames a new file over it.
-pub fn Folders.locate(edit self, ids: [FileId]) -> Map<FileId, Text> {
-  var answers = Map<FileId, Text?>(), paths = Map<FileId, Text>(), is_refreshed = false
-  for id in ids {
+// Returns the paths of the wanted files that are in the folders. Call it once for each sample. A
+// file that's removed, as by a save that renames a new file over it, keeps its path only while one
+// of its requests lasts from each sample to the next. Otherwise its inode may have been reused.
+pub fn Folders.locate(edit self, requests: [Lock]) -> Map<FileId, Text> {
+  var paths = Map<FileId, Text>(), is_refreshed = false
+  for id, waiting in requests.group_by(request => request.file) {
+    earlier = waiting.filter_map(request => @last_answers.get(request))
+    is_resting = earlier.has(none) and Clock.monotonic() < @rest_until
     var answer = @find(id)
-    is_known_outside = @last_answers.get(id) is some(none)
-    if answer is none and not is_known_outside and not is_refreshed {
+    if answer is none and not is_resting and not is_refreshed {
+      began = Clock.monotonic()
       @refresh()
+      @rest_until = began + (Clock.monotonic() - began) * search_spacing
       is_refreshed = true
       answer = @find(id)
     }
 
-    if answer is none and @last_answers.get(id) is some(last) { answer = last }
+    if answer is none and earlier.first() is some(last) { answer = last }
     if answer is some(path) { paths[id] = path }
-    answers[id] = answer
   }
 
-  @last_answers = answers
+  @last_answers = Map.of(requests, request => (request, paths.get(request.file)))
   paths
 }

@@ -1,5 +1,7 @@
+import sim
 import system { FakeDisk }
 import tasks
+import ./examples { writing }
 
 fn newsroom() -> FakeDisk {
   var disk = FakeDisk.new()
@@ -17,7 +19,9 @@ fn id_at(path: Path) -> FileId {
   id_of(mounts.parse("").lock_device(stat.device, "/"), stat.inode)
 }
 
-fn Folders.path_of(edit self, id: FileId) -> Text? { @locate([id]).get(id) }
+fn request_for(file: FileId) -> Lock { Lock { ..writing(1, 0, 9), file } }
+
+fn Folders.path_of(edit self, id: FileId) -> Text? { @locate([request_for(id)]).get(id) }
 
 test "files and folders below a watched folder are found, and others aren't" {
   file_details.make_symlink("/other", "/news/shortcut")
@@ -130,6 +134,21 @@ test "a watched folder that's removed is found again when it comes back" {
   expect folders.unreadable.is_empty()
 }
 
+test "a rest after a slow search puts off only the search for a file that was outside" {
+  var folders = Folders.open(["/news"])
+  ledger = id_at("/other/ledger")
+  expect folders.path_of(ledger) is none
+  folders.rest_until = Clock.monotonic() + 1m
+  io.rename("/other/ledger", "/news/ledger")
+  expect folders.path_of(ledger) is none
+  _ = tasks.sleep(1m)
+  expect folders.path_of(ledger) == "/news/ledger"
+
+  folders.rest_until = Clock.monotonic() + 1m
+  io.save("/news/extra", "")
+  expect folders.path_of(id_at("/news/extra")) == "/news/extra"
+}
+
 table Place | path: Path           | shown: Str? {
   front     | "/news/front"        | "/news/front"
   scores    | "/news/sport/scores" | "/news/sport/scores"
@@ -175,6 +194,7 @@ fn take_step(step: Step, edit files: Map<Place, FileId>) {
 test "a file is named by its place in the folders, or the last that it had while waited for" (
   steps: Steps,
 ) {
+  sim.set_max_delay(0ms)  // A search that takes no time needs no rest after it.
   io.make_folders("/news/late")
   io.make_folders("/newsletter")
   var files = Map.of([Place.front, :scores, :ledger], place => (place, id_at(place.path)))
@@ -184,15 +204,13 @@ test "a file is named by its place in the folders, or the last that it had while
     ever.extend(files.values())
     :sample(skipped) = step else continue
     asked = ever.keys().filter(id => skipped is not some(place) or files.get(place) != id)
-    paths = folders.locate(asked)
+    paths = folders.locate(asked.map(request_for))
     expect paths.all((id, _) => asked.has(id))
     for id in asked {
       now = files.filter_map((place, file) => if file == id { place.shown } else { none }).first()
       match last.get(id) {
-        none => expect paths.get(id) == now
+        none | some(none) => expect paths.get(id) == now
         some(some(before)) => expect paths.get(id) == (now else before)
-        // One that was outside in the last sample may not have been searched for again.
-        some(none) => expect paths.get(id) is none or paths.get(id) == now
       }
     }
 

@@ -133,9 +133,9 @@ pub fn Sampler.take_sample(edit self) -> List<Contest> {
     @last_lookup is some(lookup)
       and identical(lookup.selection, @selection)
       and any lock_table.parse(_) returned listed {
-        any Folders.locate(_, files) returned paths {
+        any Folders.locate(_, requests) returned paths {
           is_sample_of(result, listed, lookup, paths) and every lock in listed.waiting {
-            if is_kept(lock, lookup) { files.has(lock.file) }
+            if is_kept(lock, lookup) { requests.has(lock) }
           }
         }
       }
@@ -150,14 +150,15 @@ pub fn Sampler.take_sample(edit self) -> List<Contest> {
   var lookup = Lookup.new(@selection)
   contests = find_contests(listed, edit lookup)
   @last_lookup = proof_only(lookup)
-  paths = @folders.locate(contests.keys())
+  wanted = listed.waiting.filter(lock => contests.has(lock.file))
+  paths = @folders.locate(wanted)
   found = with_paths(contests, paths)
   prove is_sample_of(found, listed, lookup, paths) by {
     paths_make_a_sample(found, contests, listed, lookup, paths)
   }
 
   prove every lock in listed.waiting {
-    if is_kept(lock, lookup) { contests.keys().has(lock.file) }
+    if is_kept(lock, lookup) { wanted.has(lock) }
   }
 
   found
