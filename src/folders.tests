@@ -34,6 +34,12 @@ test "files and folders below a watched folder are found, and others aren't" {
     is none
 }
 
+test "a named pipe is found" {
+  file_details.make_pipe("/news/queue", 0o600)
+  var folders = Folders.open(["/news"])
+  expect folders.path_of(id_at("/news/queue")) == "/news/queue"
+}
+
 test "a folder may be given by a link, or twice" {
   file_details.make_symlink("/news", "/desk")
   var folders = Folders.open(["/desk", "/news/sport"])
