@@ -80,7 +80,7 @@ class RealLocks(unittest.TestCase):
         if pid == 0:
             try:
                 signal.alarm(120)
-                take_lock(os.open(path, os.O_RDWR))
+                take_lock(os.open(path, os.O_RDONLY if os.path.isdir(path) else os.O_RDWR))
                 signal.pause()
             finally:
                 os._exit(1)
@@ -225,6 +225,15 @@ class RealLocks(unittest.TestCase):
         self.start(posix(WRITE, 0, 9), late)
         self.start(posix(WRITE, 0, 9), late)
         self.assertEqual(section(self.finish(profiler), "Hottest"), [["100.0%", "0-9", late]])
+
+    def test_a_wait_is_reported_whatever_kind_of_file_it_is_for(self):
+        for make in [os.mknod, os.mkdir, os.mkfifo]:
+            folder = tempfile.mkdtemp(dir=self.folder)
+            path = os.path.join(folder, make.__name__)
+            make(path)
+            self.start(flock, path)
+            self.start(flock, path)
+            self.assertIn(f"100.0%  flock  {path}", self.profile(folder=folder))
 
     def test_a_writer_is_starved_by_readers_who_overlap(self):
         reader = self.start(posix(READ, 0, 99))
