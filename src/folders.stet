@@ -47,7 +47,7 @@ fn list(folder: Folder, id: FileId, metadata: Metadata, mounted: Mounts) -> List
 
     stat = found else continue
     if stat.kind is :folder { listing.subfolders.push(name) }
-    if stat.kind is :file {
+    if stat.kind is not :folder | :link {  // Pipes and devices can be locked too.
       device = devices.get_or_insert_by(
         stat.device,
         () => mounted.lock_device(stat.device, folder.real_path),
@@ -60,18 +60,28 @@ fn list(folder: Folder, id: FileId, metadata: Metadata, mounted: Mounts) -> List
 }
 
 // Inodes are reused, and a link can take the place of a file or of a folder above it. So a name
-// that was listed counts only if it still leads to that inode, and is still its real path.
-fn is_still_there(id: FileId, path: Path, real_path: Str) -> Bool {
-  stat = io.stat(path) catch _ { return false }  // A refresh notes what can't be read.
-  resolved = io.real_path(path) catch _ { return false }
-  stat is some(found) and id_of(id.device, found.inode) == id and resolved == real_path
+// that was listed counts only if it still has that inode, and its folder the same real path. With
+// no name, this asks about the folder itself. A refresh notes what can't be read.
+fn Folder.still_has(self, id: FileId, name: Str?) -> Bool {
+  stat = (if name is some(file) {
+    io.stat_no_follow("{@path}/{file}")
+  } else {
+    io.stat(@path)
+  }) catch _ {
+    return false
+  }
+
+  resolved = io.real_path(@path) catch _ { return false }
+  stat is some(found)
+    and found.kind is not :link
+    and id_of(id.device, found.inode) == id
+    and resolved == @real_path
 }
 
 fn Listing.find(self, id: FileId) -> Text? {
-  if @id == id and is_still_there(id, @folder.path, @folder.real_path) { return @folder.real_path }
+  if @id == id and @folder.still_has(id, none) { return @folder.real_path }
   name = try @files.get(id)
-  real_path = @folder.real_path_of(name)
-  if is_still_there(id, "{@folder.path}/{name}", real_path) { real_path } else { none }
+  if @folder.still_has(id, name) { @folder.real_path_of(name) } else { none }
 }
 
 pub type Folders {

@@ -118,6 +118,15 @@ test "a name that has become a link isn't shown for the file that it leads to" {
   expect folders.path_of(scores) == "/news/archive/scores"
 }
 
+test "a link that has a removed file's name and inode isn't that file" {
+  var folders = Folders.open(["/news"])
+  id = id_at("/news/front")
+  io.remove("/news/front")
+  file_details.make_symlink("/other/ledger", "/news/front")
+  expect io.stat_no_follow("/news/front") is some(link) and id_of(id.device, link.inode) == id
+  expect folders.path_of(id) is none
+}
+
 test "a given link that's pointed elsewhere is followed, and the other folders stay watched" {
   Fs.time = 0
   io.make_folders("/monday")
