@@ -94,3 +94,14 @@ test "a POSIX lock isn't blamed on a process that only has its taker's pid" {
   start(5, "innocent", started: 2)
   expect holder_of(writing(5, 0, 9)) == :unidentified
 }
+
+test "a thread isn't a process" {
+  Fs.files["/proc/6531/stat"] = concat([
+    "6531 (python3) R 6152 6152 1557 0 -1 4194368 2859 6571 0 0 4 2 3 1 20 0 2 0 118105 92483584 ",
+    "3337 18446744073709551615 94776811008000 94776811008341 140734034594704 0 0 0 0 16781312 2 ",
+    "0 0 0 -1 2 0 0 0 0 0 94776811019696 94776811020312 94776997916672 140734034601849 ",
+    "140734034602057 140734034602057 140734034603983 0\n",
+  ])
+
+  expect find_process(6531) is none
+}
