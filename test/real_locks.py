@@ -12,6 +12,7 @@ import signal
 import struct
 import subprocess
 import tempfile
+import threading
 import time
 import unittest
 
@@ -218,6 +219,16 @@ class RealLocks(unittest.TestCase):
         self.assertIn("Nobody was seen waiting", self.profile("-p", str(given)))
         elsewhere = os.path.dirname(self.create("other/page"))
         self.assertIn("Nobody was seen waiting", self.profile(folder=elsewhere))
+
+    def test_only_a_pid_that_the_table_can_name_is_accepted(self):
+        self.start(flock)
+        waiter = self.start(lambda fd: threading.Thread(target=flock, args=[fd]).start())
+        for task in os.listdir(f"/proc/{waiter}/task"):
+            if task == str(waiter):
+                self.assertCountEqual(delays(self.profile("-p", task), "Most delayed"), [task])
+            else:
+                with self.assertRaisesRegex(subprocess.CalledProcessError, "exit status 2"):
+                    self.profile("-p", task)
 
     def test_a_file_that_is_made_during_the_watch_is_found(self):
         profiler = self.start_profiler()
