@@ -35,7 +35,8 @@
 - A lock conflicts as it does in Linux: flocks meet only flocks, POSIX and OFD locks meet each other,
   and a process never waits for its own POSIX lock.
 - A holder is named under the name that it had at the time, and a reused pid is a new process. A
-  `--pid` means the process that has it at the start, and there has to be one.
+  `--pid` means the process that has it at the start, and there has to be one. A thread's id is
+  refused.
 - A `--name` is compared by its first 15 bytes, which is all that the kernel keeps.
 - Each pause is random, from half the interval to one and a half, and one last sample is taken at the
   end. The interval is at least 1ms.

@@ -50,11 +50,15 @@ fn parse_stat(pid: Pid, stat: [u8]) -> Process? {
 
   (before, fields) = stat.cut_last(')')
   (_, name) = before.cut('(')
-  started = try (try fields).words().get(19)
+  words = (try fields).words().list()
+  (started, exit_signal) = (try words.get(19), words.get(35))
+
+  // A thread has no exit signal. Its locks are listed under its process's pid.
+  if exit_signal is some(signal) and signal.to_int() == -1 { return none }
   Process { pid, started: try started.to_u64(), name: system.decode_file_name(try name) }
 }
 
-// Returns none if the process has gone, or is hidden from this user.
+// Returns none if the process has gone or is hidden from this user, or if this is a thread's id.
 pub fn find_process(pid: Pid) -> Process? {
   claim if result is some(process) { process.pid == pid }
 
