@@ -195,6 +195,24 @@ test "samples that fail or make no sense are owned up to, and the watch goes on"
   })
 }
 
+// A wait is seen, and ends while the profiler is still looking for its file.
+fn report_after_slow_search(length: Duration) -> Text {
+  profiler = start_command("/news -d 10s")
+  wait(1s)
+  set_readers([11])
+  main_host().edit_disk(disk => { _ = disk.stall("/news") })
+  profiler.signal(:usr1)
+  wait(length)
+  main_host().edit_disk(disk => { _ = disk.stall(none) })
+  write_file("/proc/locks", "")
+  finish(profiler).split_text("Watched for").last() else panic("a split has a part")
+}
+
+test "a search that hides most of a wait is owned up to" with scenarios {
+  use_exact_times()
+  in_newsroom(() => { expect report_after_slow_search(500ms).contains("Warning") })
+}
+
 test "a folder that can't be searched is owned up to" with scenarios {
   in_newsroom(() => {
     write_file("/news/legal/memo", "")
