@@ -213,6 +213,25 @@ test "a search that hides most of a wait is owned up to" with scenarios {
   in_newsroom(() => { expect report_after_slow_search(500ms).contains("Warning") })
 }
 
+test "however slow a search is, a wait is right to one pause, or else warned of" with scenarios {
+  use_exact_times()
+  in_newsroom(() => {
+    millis = each(0..=30) * 50
+    shown = report_after_slow_search(millis * 1ms)
+
+    // The fake disk tries a stalled call again only at these times.
+    searched = [70, 150, 310, 630, 1270, 2270].filter(retry => retry >= millis)[0]
+    if millis == 0 {
+      expect shown.ends_with(" samples.\n\nNobody was seen waiting for a lock.\n")
+    } else if searched <= 100 {
+      expect (millis_after(shown, "Sampled delay: ") - millis).abs() <= 150
+      expect not shown.contains("Warning")
+    } else {
+      expect millis_after(shown, "Warning: slow samples took ") == searched
+    }
+  })
+}
+
 test "a folder that can't be searched is owned up to" with scenarios {
   in_newsroom(() => {
     write_file("/news/legal/memo", "")
