@@ -42,6 +42,7 @@
   end. The interval is at least 1ms.
 - If more than two intervals and a second pass between samples, the late one stands for one interval.
   The rest is reported as unobserved, as is the time of a sample that fails, and it ends any stall.
+- A sample is slow if it takes longer than both the interval and 100ms. Its time still counts.
 - The table can shift while it's read. Equal requests in one queue count separately. If they're in
   different queues, the table is read once more, and then they do too. But once a lock on their file
   has been listed twice, those in a later queue are taken for repeats. Equal held locks count once,

@@ -46,7 +46,9 @@ before. Two waiters in one second make two seconds of delay. SHARE is a row's pa
   This is a part of the delay above, and not more of it. One process's threads share a row if they
   want the same bytes, and so do unidentified writers. Each adds its own DELAY.
 
-A warning at the top says if time went unobserved, or a folder couldn't be searched.
+A warning at the top says if time went unobserved, a folder couldn't be searched, or samples were
+slow. A wait for a new file makes the profiler list its folder again, which takes about 0.4 s for
+100,000 files, and a wait that ends meanwhile loses that time.
 
 ## What it can't see
 

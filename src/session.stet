@@ -8,6 +8,9 @@ import ./sampler { Sampler }
 // The time between samples is a gap if it's this much more than two intervals.
 const max_lateness = 1s
 
+// A sample is slow if it takes longer than this, and than the interval.
+const max_sample_time = 100ms
+
 pub type Interval = Duration where it >= 1ms, "has to be at least 1ms"
 
 pub type Session {
@@ -20,6 +23,7 @@ pub type Session {
   stalls: Crowds = Crowds.new(),
   samples: Int = 0,
   unobserved: Duration = 0s,
+  in_slow_samples: Duration = 0s,
   last_failure: Text? = none,
 }
   // Each moment of the watch is either counted or owned up to as unobserved.
@@ -95,6 +99,10 @@ pub fn Session.take_sample(edit self) {
   @stalls.add_sample(contests, span.micros())
   @last_sample = now
   @samples += 1
+
+  // It's seeing a wait that makes a sample slow, so the time that it hides isn't a fair draw.
+  took = Clock.monotonic() - now
+  if took > max(@interval, max_sample_time) { @in_slow_samples += took }
 }
 
 fn Session.note_gap(edit self, until: MonotonicTime) {
@@ -110,6 +118,11 @@ fn Session.warnings(self) -> List<Text> {
   var warnings = List<Text>()
   if @unobserved > 0s {
     warnings.push("{report.seconds(@unobserved.micros())} went unobserved, and isn't counted")
+  }
+
+  if @in_slow_samples > 0s {
+    took = report.seconds(@in_slow_samples.micros())
+    warnings.push("slow samples took {took}, so waits that ended meanwhile are undercounted")
   }
 
   if @last_failure is some(failure) { warnings.push("a sample failed: {failure}") }
