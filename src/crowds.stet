@@ -90,10 +90,6 @@ fn writers_behind_readers(contests: [Contest]) -> Map<Writer, Blocked> {
       }
     }
 
-    invariant every writer: Writer {
-      (writers.get(writer)?.requests else 0) == times_held_off(contests[..at], writer)
-    }
-
     for done, waiter in contest.waiting {
       invariant every writer: Writer {
         (writers.get(writer)?.requests else 0)

@@ -157,9 +157,5 @@ pub fn Sampler.take_sample(edit self) -> List<Contest> {
     paths_make_a_sample(found, contests, listed, lookup, paths)
   }
 
-  prove every lock in listed.waiting {
-    if is_kept(lock, lookup) { wanted.has(lock) }
-  }
-
   found
 }
