@@ -103,8 +103,8 @@ slow. A wait for a new file makes the profiler list its folder again, which take
 - **Crowds.** A writer is listed as starved exactly when, in a run of samples with only readers in
   its way, none of those readers was in every sample. That's about what the samples show, and the
   limits above apply. Each sample adds its time to a stall's delay once for each request that's held
-  off. Adding up a writer's stalls into its row, that each sample is passed on to this search, and
-  that a gap ends a stall, are only tested.
+  off. Adding up a writer's stalls into its row, that no sample is added twice, and that a gap ends a
+  stall, are only tested.
 - **It only looks.** The program changes no file, and takes no lock of its own. The compiler checks
   this.
 

@@ -85,6 +85,13 @@ pub fn Session.take_sample(edit self) {
       }
   }
 
+  // The search for crowds is given all of each sample that's counted.
+  claim after Profile.add_sample(_, contests, span) returned _ {
+    any Crowds.add_sample(_, given, length) returned _ {
+      identical(given, contests) and length == span
+    }
+  }
+
   now = Clock.monotonic()
   contests = @sampler.take_sample() catch e {
     @last_failure = "{e}"
