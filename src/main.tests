@@ -232,6 +232,26 @@ test "however slow a search is, a wait is right to one pause, or else warned of"
   })
 }
 
+test "a slow search for an outside file puts off the next by 20 times as long" with scenarios {
+  use_exact_times()
+  in_newsroom(() => {
+    set_readers([11])
+    main_host().run_function(() => io.rename("/news/front", "/front"))
+    profiler = start_command("/news -d 10s")
+    wait(1s)
+    main_host().edit_disk(disk => { _ = disk.stall("/news") })
+    profiler.signal(:usr1)
+    wait(150ms)
+    main_host().edit_disk(disk => { _ = disk.stall(none) })
+    wait(1s)
+    main_host().run_function(() => io.rename("/front", "/news/front"))
+
+    // It's found by the first sample after 4s, which also stands for the pause before it.
+    shown = finish(profiler)
+    expect 6000 <= millis_after(shown, "Sampled delay: ") <= 6150
+  })
+}
+
 test "a folder that can't be searched is owned up to" with scenarios {
   in_newsroom(() => {
     write_file("/news/legal/memo", "")
