@@ -21,6 +21,16 @@
   also shows which lock a writer is queued behind, and that changed all the time in that case. It
   isn't used, because a writer that gives up and asks again can move too, and one slow reader would
   then be reported as a crowd.
+- **Should a crowd count only if its readers are seen to overlap?** Today they needn't, so a writer
+  who saves many times between samples can be listed wrongly (README.md has a case). Asking for an
+  overlap would spare that case, but would miss readers who overlap only briefly.
+- **Should OFD readers with different ranges count as different readers?** Today they're one, so their
+  crowds are missed. Telling them apart could take one reader who moves along a file for a crowd.
+- **Is a file that has been removed or replaced still in its folder?** Today only for a wait that was
+  seen before then. Remembering its inode would catch later waits, but inodes are reused at once, so
+  it would also bring in files from outside the folders.
+- **Should the watch go on if a SIGUSR1 report can't be written?** Today it exits with 1, so a disk
+  that's full just then loses the day's totals. It could warn, and try again at the end.
 
 ## Rules that must always hold
 1. Two shared locks never conflict.

@@ -60,7 +60,10 @@ slow. A wait for a new file makes the profiler list its folder again, which take
   Confirming takes about 8 ms for each thousand files that the holders have open.
 - It sees only this machine's table. In a container, that leaves out locks that are held outside,
   along with their waiters. Leases, and programs that poll for a lock, aren't counted.
-- A writer who is found waiting in two samples running is taken to have waited in between.
+- A writer who is found waiting in two samples running is taken to have waited in between. So one who
+  asks again and again can be listed as starved: a loop whose longest wait was 15 ms was shown with
+  a stall of 2 s.
+- A crowd of OFD readers, or of one process's threads, is never seen to change.
 - A crowd is seen to change only if each of its first readers is missing from some sample, so readers
   who let go briefly and come back can be missed. Two readers who each let go for 2 ms in every
   200 ms, at different moments, kept a writer out for all of 5 s, and about half of such runs listed
@@ -68,6 +71,14 @@ slow. A wait for a new file makes the profiler list its folder again, which take
   `10ms`, three runs out of three listed it.
 - When the reader that a writer is queued behind lets go, the writer leaves the table for a moment. A
   sample that's taken just then splits its stall in two.
+- The kernel hands over the table about 70 entries at a time. If locks are released meanwhile, a
+  longer table loses entries, and there's no warning. Steady waits came out 1% short with about 3,000
+  locks being taken each second, and 7% short with three processes taking them flat out. A blocker
+  that's missed leaves its part of that sample to the others. A waiter who is caught changing queues
+  in two reads running counts twice in that sample.
+- A wait that's first seen after its file was removed or replaced is left out. If a removed file's
+  inode is reused outside the folders, and the very next sample has an equal request for it, that
+  wait is shown under the removed file's path.
 - Equal shared locks can't be told apart if they're flocks or have no pid. One that a shifting table
   lists twice gets two locks' parts of that sample. If a process took two equal flocks and passed one
   on, both are put down to it.
