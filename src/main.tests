@@ -275,6 +275,20 @@ test "a mistake is refused before the watch begins" with scenarios {
   })
 }
 
+test "a refusal names the mistake, and prints no report" with scenarios {
+  in_newsroom(() => {
+    write_file("news/story", "x\n")
+    (arguments, mistake) = each(
+      ("-d 50ms news/story", "folder"),
+      ("-d 50ms news archive", "archive"),
+      ("-p 4194305 -d 50ms news", "4194305"),
+      ("-i 0ms -d 50ms news", "--interval"),
+    )
+    result = run_command(arguments)
+    expect result.exit_code == 2 and result.stdout == "" and result.stderr.contains(mistake)
+  })
+}
+
 test "a report that can't be written is an error" with scenarios {
   in_newsroom(() => {
     profiler = start_command("/news -d 1s")
