@@ -8,6 +8,7 @@ import contextlib
 import fcntl
 import os
 import re
+import resource
 import signal
 import struct
 import subprocess
@@ -102,9 +103,9 @@ class RealLocks(unittest.TestCase):
         command = [os.environ["PROGRAM"], folder or self.folder, "-d", "200ms", "-i", "20ms"]
         return subprocess.check_output([*command, *options], text=True, stderr=subprocess.DEVNULL)
 
-    def start_profiler(self):
-        command = [os.environ["PROGRAM"], self.folder, "-d", "120s", "-i", "20ms"]
-        profiler = subprocess.Popen(command, text=True, stdout=-1, stderr=-1)
+    def start_profiler(self, *options, stdout=subprocess.PIPE):
+        command = [os.environ["PROGRAM"], self.folder, "-d", "120s", "-i", "20ms", *options]
+        profiler = subprocess.Popen(command, text=True, stdout=stdout, stderr=subprocess.PIPE)
         self.addCleanup(profiler.kill)
         self.assertIn("watching", profiler.stderr.readline())
         return profiler
@@ -266,6 +267,29 @@ class RealLocks(unittest.TestCase):
             report = self.profile("--top", "100", "-d", "1s")
         self.assertCountEqual(self.holders(report), readers)
         self.assertCountEqual([int(row[1]) for row in section(report, "Most delayed")], writers)
+
+    def test_the_watch_goes_on_when_a_report_has_no_room(self):
+        self.start(posix(WRITE, 0, 9))
+        self.start(posix(WRITE, 0, 9))
+        unlimited = resource.getrlimit(resource.RLIMIT_FSIZE)[1]
+        for later_room, status in [(unlimited, 0), (40, 1)]:
+            with self.subTest(status=status), tempfile.TemporaryFile("w+", dir=".") as output:
+                began = time.monotonic()
+                profiler = self.start_profiler("-d", "3s", stdout=output)
+                resource.prlimit(profiler.pid, resource.RLIMIT_FSIZE, (40, unlimited))
+                time.sleep(1)
+                profiler.send_signal(signal.SIGUSR1)
+                self.assertIn("report was lost", profiler.stderr.readline())
+                resource.prlimit(profiler.pid, resource.RLIMIT_FSIZE, (later_room, unlimited))
+                profiler.communicate()
+                self.assertEqual(profiler.returncode, status)
+                self.assertGreaterEqual(time.monotonic() - began, 3)
+                output.seek(0)
+                torn, _, report = output.read().partition("\n")
+                self.assertEqual(len(torn), 40)
+                if status == 0:
+                    self.assertTrue(report.startswith("Watched for"), report)
+                    self.assertAlmostEqual(seconds(report, "Sampled delay: {}"), 3, delta=0.5)
 
 
 unittest.main()
