@@ -6,6 +6,7 @@ of its reports, so that the shares are exact however slow the machine is.
 """
 import contextlib
 import fcntl
+import itertools
 import os
 import re
 import resource
@@ -290,6 +291,43 @@ class RealLocks(unittest.TestCase):
                 if status == 0:
                     self.assertTrue(report.startswith("Watched for"), report)
                     self.assertAlmostEqual(seconds(report, "Sampled delay: {}"), 3, delta=0.5)
+
+    def test_a_report_that_is_not_written_changes_no_total(self):
+        self.start(posix(WRITE, 0, 9))
+        self.start(posix(WRITE, 0, 9))
+        unlimited = resource.getrlimit(resource.RLIMIT_FSIZE)[1]
+
+        def ask_for_reports(profiler, count):
+            for _ in range(count):
+                profiler.send_signal(signal.SIGUSR1)
+                time.sleep(0.05)
+                self.assertIsNone(profiler.poll(), "the watch has ended")
+
+        def check(profiler, output):
+            self.assertEqual(profiler.wait(), 0)
+            self.assertNotRegex(output, ".Watched for")
+            report = output[output.rindex("Watched for") :]
+            self.assertEqual(seconds(report, "Sampled delay: {}"), seconds(report, "Watched for {}"))
+
+        for room, has_stderr in itertools.product([0, 1, 40, 1000], [True, False]):
+            with self.subTest(room=room), tempfile.TemporaryFile("w+", dir=".") as output:
+                profiler = self.start_profiler(stdout=output)
+                if not has_stderr:
+                    profiler.stderr.close()
+                for limit in [room, 2 * room, unlimited]:
+                    resource.prlimit(profiler.pid, resource.RLIMIT_FSIZE, (limit, unlimited))
+                    ask_for_reports(profiler, 2)
+                profiler.send_signal(signal.SIGINT)
+                profiler.wait()
+                output.seek(0)
+                check(profiler, output.read())
+
+        with self.subTest("a pipe that isn't being read"):
+            profiler = self.start_profiler()
+            fcntl.fcntl(profiler.stdout, fcntl.F_SETPIPE_SZ, 4096)
+            ask_for_reports(profiler, 40)
+            profiler.send_signal(signal.SIGINT)
+            check(profiler, profiler.communicate()[0])
 
 
 unittest.main()
