@@ -11,6 +11,7 @@ None.
 5. A lock with no identifiable owner is never blamed on a guess.
 6. The report names only the given processes, and only files in the given folders.
 7. The profiler only looks. It takes no lock and changes no file.
+8. A report that can't be written changes no total.
 
 ## Other rules
 - A lock conflicts as it does in Linux: flocks meet only flocks, POSIX and OFD locks meet each other,
@@ -48,4 +49,6 @@ None.
   from a sample, and readers needn't be seen to overlap.
 - Readers with no pid, such as OFD readers, count as one reader in a crowd. Readers that aren't watched
   count, unnamed.
+- After a report that couldn't be written, the next begins with a line break. Reports for a full pipe
+  wait for its reader while the watch goes on, and the last one waits for as long as that takes.
 - Times are added up in microseconds, and rounded to milliseconds only to be shown.

@@ -27,8 +27,8 @@ It watches the files in and below each folder that you name, including those mad
 
 With no `--pid` or `--name`, it watches every process. Otherwise name both the processes that stall
 and those that you suspect. Ctrl-C, SIGTERM or SIGHUP ends the watch early with its report, and
-SIGUSR1 prints the report so far. It exits with 0 after a report, 1 if the report couldn't be
-written, and 2 if it couldn't start.
+SIGUSR1 prints the report so far. If that one can't be written, it says so on standard error and goes
+on. It exits with 0 after the last report, 1 if that couldn't be written, and 2 if it couldn't start.
 
 ## Reading the report
 

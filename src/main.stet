@@ -4,6 +4,7 @@ import io
 import sockets
 import ./folders { Folders }
 import ./locks { Pid }
+import ./output
 import ./owners { Selection }
 import ./sampler { Sampler }
 import ./session { Interval, Session }
@@ -47,20 +48,20 @@ fn prepare(options: Options) -> Sampler {
 
 fn watch(take sampler: Sampler, options: Options) {
   var run = Session.start(sampler, options.interval)
-  sockets.receive_signals([:int, :term, :hup, :usr1], signals => {
+  sockets.receive_signals([:int, :term, :hup, :usr1], signals => output.print_reports(print => {
     Log.line("lockhogs: watching; press Ctrl-C to stop and see the report")
     while run.covered() < options.duration {
       signal = signals.next(wait: min(run.next_pause(), run.time_until(options.duration)))
       run.take_sample()
       match signal {
         none => {}
-        some(:usr1) => io.write_stdout("{run.report(options.top)}\n")
+        some(:usr1) => print(run.report(options.top))
         some(_) => break
       }
     }
 
-    io.write_stdout(run.report(options.top))
-  })
+    run.report(options.top)
+  }))
 }
 
 fn main() -> u8 {
