@@ -329,5 +329,29 @@ class RealLocks(unittest.TestCase):
             profiler.send_signal(signal.SIGINT)
             check(profiler, profiler.communicate()[0])
 
+    def test_a_busy_server_is_named_about_as_often_as_an_idle_one(self):
+        def unexplained_share(other_files):
+            def take_turns(first):
+                os.close(first)
+                for _ in range(other_files):
+                    os.open(os.devnull, os.O_RDONLY)
+                fd = os.open(self.story, os.O_RDWR)
+                fcntl.flock(os.open(ready, os.O_RDONLY), fcntl.LOCK_SH)
+                while True:
+                    posix(WRITE, 0, 99)(fd)
+                    time.sleep(0.001)
+                    posix(fcntl.F_UNLCK, 0, 99)(fd)
+                    time.sleep(0.00025)
+
+            ready = self.create("ready")
+            servers = [self.start(take_turns, ready) for _ in range(4)]
+            report = self.profile("-d", "3s")
+            for server in servers:
+                self.stop(server)
+            charged = delays(report, "Sampled delay").get("charged", 0)
+            return 1 - charged / seconds(report, "Sampled delay: {}")
+
+        self.assertAlmostEqual(unexplained_share(1000), unexplained_share(0), delta=0.2)
+
 
 unittest.main()
