@@ -159,3 +159,62 @@ test "a wait is shown just if its file is in the folders, or it goes on from one
     shown = if is_shown { now.waiters } else { [] }
   }
 }
+
+// `story` is the descriptor that it locks through.
+type Descriptor = Int where 0 <= it <= 20
+data Server { others: List<Descriptor>, story: Descriptor, was_caught: Bool }
+type Servers = List<Server> where 1 <= it.size <= 3
+
+fn reader_line(pid: Int) -> Text {
+  "1: POSIX ADVISORY READ {pid} {table_name("/news/front")} 0 9\n"
+}
+
+fn Server.write_to_proc(self, pid: Int, has_lock: Bool) {
+  for other in @others {
+    Fs.files["/proc/{pid}/fdinfo/{other}"] = concat(["ino:\t999\n"])
+  }
+
+  inode = table_name("/news/front").cut_last(':').1 else panic("the name ends with an inode")
+  lock = if has_lock { "lock:\t{reader_line(pid)}" } else { "" }
+  Fs.files["/proc/{pid}/fdinfo/{@story}"] = concat(["ino:\t{inode}\n{lock}"])
+}
+
+// A lock can go at any moment, so each file that's read before it makes it likelier to be missed.
+test "a holder that was met before is confirmed before any unrelated file is looked at" (
+  servers: Servers,
+  letting_go: Waiter?,
+) {
+  waiter = "1: -> POSIX ADVISORY WRITE 4 {table_name("/news/front")} 0 9\n"
+  readers = List.filled_by(servers.size, at => reader_line(at + 1))
+  Fs.files["/proc/locks"] = concat([readers.join(""), waiter])
+  var sampler = Sampler.new(Selection {}, Folders.open(["/news"]))
+  for at, server in servers { server.write_to_proc(at + 1, server.was_caught) }
+  _ = sampler.take_sample()
+
+  for at, server in servers { server.write_to_proc(at + 1, has_lock: letting_go != at + 1) }
+  earlier = Fs.read.calls.size
+  for at, held in sampler.take_sample()[0].held {
+    expect held.owner
+      == if letting_go == at + 1 { :unidentified } else { :watched(process(at + 1)) }
+  }
+
+  var has_strayed = false
+  for call in Fs.read.calls[earlier..] {
+    :ok(text) = call.result else continue
+    if text == "ino:\t999\n".bytes { has_strayed = true }
+    expect not (has_strayed and text.contains("lock:"))
+  }
+}
+
+test "a holder is named just when it has the lock, whichever file it locked through before" (
+  turns: List<Server>,
+) {
+  waiter = "1: -> POSIX ADVISORY WRITE 4 {table_name("/news/front")} 0 9\n"
+  Fs.files["/proc/locks"] = concat([reader_line(1), waiter])
+  var sampler = Sampler.new(Selection {}, Folders.open(["/news"]))
+  for server in turns {
+    server.write_to_proc(1, server.was_caught)
+    expect (sampler.take_sample()[0].held[0].owner is :watched(_)) == server.was_caught
+    server.write_to_proc(1, has_lock: false)
+  }
+}
