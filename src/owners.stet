@@ -1,8 +1,8 @@
 // Works out, from /proc, which process is behind an entry in the lock table.
 import io
 import system
-import ./lock_table
 import ./locks { Lock, Pid }
+import ./open_files { OpenFiles }
 import ./sample { Owner, Process }
 
 // The kernel cuts a process's name to this size.
@@ -66,28 +66,11 @@ pub fn find_process(pid: Pid) -> Process? {
   parse_stat(pid, stat)
 }
 
-// Returns the locks that can be seen on the process's open files. Files close at any moment, and
-// another user's can't be looked at. Either way there's no evidence of a lock, so nobody is blamed.
-fn locks_on_open_files(pid: Pid) -> Set<Lock> {
-  var found = Set<Lock>()
-  descriptors = io.list_names("/proc/{pid}/fdinfo") catch _ { return found }
-  for descriptor in descriptors {
-    info = io.read("/proc/{pid}/fdinfo/{descriptor}") catch _ { continue }
-    for line in info.utf8_lossy().lines() {
-      if line.strip_prefix("lock:") is some(entry) and lock_table.parse_line(entry) is :held(lock) {
-        found.add(lock)
-      }
-    }
-  }
-
-  found
-}
-
 // Remembers what it has read, so it's good for one sample only.
 pub type Lookup {
   pub readonly selection: Selection,
   processes: Map<Pid, Process?>,
-  open_locks: Map<Pid, Set<Lock>>,
+  pub readonly confirmed: Set<Lock>,
 }
   claim every pid, found in @processes {
     if found is some(process) { process.pid == pid }
@@ -109,7 +92,7 @@ pub spec fn Lookup.holder_on_record(self, lock: Lock) -> Owner? {
     return :unwatched
   }
 
-  if lock.pid is some(pid) and not (try @open_locks.get(pid)).has(lock) { return :unidentified }
+  if not @confirmed.has(lock) { return :unidentified }
 
   @pid_on_record(lock)
 }
@@ -128,9 +111,9 @@ pub spec fn Lookup.extends(self, earlier: Lookup) -> Bool {
 pub fn Lookup.new(selection: Selection) -> Lookup {
   claim identical(result.selection, selection)
     and result.processes.is_empty()
-    and result.open_locks.is_empty()
+    and result.confirmed.is_empty()
 
-  Lookup { selection, processes: Map(), open_locks: Map() }
+  Lookup { selection, processes: Map(), confirmed: Set() }
 }
 
 // Returns the process that has the lock's pid now. That's enough for a waiter, which is in the
@@ -141,7 +124,7 @@ pub fn Lookup.by_pid(edit self, lock: Lock) -> Owner {
   claim @pid_on_record(lock) == result and @extends(old self)
 
   // Only what's read from /proc goes on record.
-  claim identical(@open_locks, old @open_locks)
+  claim identical(@confirmed, old @confirmed)
   claim every pid, found in @processes {
     (old @processes).has(pid)
       or any find_process(asked) returned answer { asked == pid and answer == found }
@@ -153,16 +136,30 @@ pub fn Lookup.by_pid(edit self, lock: Lock) -> Owner {
   if @selection.has(process) { :watched(process) } else { :unwatched }
 }
 
+// Nobody is blamed for such a lock, so it needn't be confirmed.
+fn Lookup.is_outsiders(self, lock: Lock) -> Bool {
+  lock.kind is :posix and lock.pid is some(pid) and @selection.rules_out(pid)
+}
+
+// Call this once, with all the locks that `holder` will be asked about.
+pub fn Lookup.confirm(edit self, held: [Lock], edit files: OpenFiles) {
+  claim identical(@selection, old @selection)
+  claim every lock: Lock { @pid_on_record(lock) == (old self).pid_on_record(lock) }
+  claim any OpenFiles.confirm(_, asked) returned found {
+    identical(@confirmed, found) and every lock in held { asked.has(lock) or @is_outsiders(lock) }
+  }
+
+  @confirmed = files.confirm(held.filter(lock => not @is_outsiders(lock)))
+}
+
 // A lock outlives its taker if another process shares the open file, or for a POSIX lock, the whole
 // table of open files. It keeps its first pid, which may have passed to an innocent process. So
 // that process has to be seen to have the lock still.
 pub fn Lookup.holder(edit self, lock: Lock) -> Owner {
   claim if lock.pid is none { result is :unidentified }
   claim if result is :watched(process) { lock.pid == process.pid and @selection.has(process) }
-  claim if result is :watched(process) {
-    @open_locks.get(process.pid) is some(seen) and seen.has(lock)
-  }
-
+  claim if result is :watched(_) { @confirmed.has(lock) }
+  claim identical(@confirmed, old @confirmed)
   claim @holder_on_record(lock) == result and @extends(old self)
 
   // Only what's read from /proc goes on record.
@@ -171,16 +168,7 @@ pub fn Lookup.holder(edit self, lock: Lock) -> Owner {
       or any find_process(asked) returned answer { asked == pid and answer == found }
   }
 
-  claim every pid, seen in @open_locks {
-    (old @open_locks).has(pid)
-      or any locks_on_open_files(asked) returned answer { asked == pid and identical(answer, seen) }
-  }
-
-  pid = lock.pid else return :unidentified
-  if lock.kind is :posix and @selection.rules_out(pid) { return :unwatched }  // Nobody is blamed.
-  if not @open_locks.get_or_insert_by(pid, () => locks_on_open_files(pid)).has(lock) {
-    return :unidentified
-  }
-
+  if @is_outsiders(lock) { return :unwatched }
+  if not @confirmed.has(lock) { return :unidentified }
   @by_pid(lock)
 }

@@ -10,7 +10,8 @@ fn start(pid: Pid, name: Str = "job", started: Int = 1) {
 }
 
 fn holder_of(lock: Lock, selection: Selection = Selection {}) -> Owner {
-  var lookup = Lookup.new(selection)
+  var lookup = Lookup.new(selection), files = OpenFiles.new()
+  lookup.confirm([lock], edit files)
   lookup.holder(lock)
 }
 

@@ -5,12 +5,14 @@ import io
 import ./folders { Folders }
 import ./lock_table { LockTable }
 import ./locks { FileId, Lock }
+import ./open_files { OpenFiles }
 import ./owners { Lookup, Selection }
 import ./sample { Contest, Entry }
 
 pub type Sampler {
   selection: Selection,
   pub readonly folders: Folders,
+  files: OpenFiles = OpenFiles.new(),
   pub readonly unreadable_lines: Int = 0,
   last_lookup: ProofOnly<Lookup?> = proof_only(none),  // what the latest sample read of processes
 }
@@ -76,11 +78,20 @@ spec fn is_sample_of(
     }
 }
 
+fn is_in_the_way(lock: Lock, contests: Map<FileId, Contest>) -> Bool {
+  contests.get(lock.file) is some(contest)
+    and contest.waiting.any(waiter => locks.conflicts(waiter.lock, lock))
+}
+
 // The contests have no paths yet. An unwatched holder is kept, without its name, so that its part
 // of the delay doesn't fall on the watched ones.
-fn find_contests(listed: LockTable, edit lookup: Lookup) -> Map<FileId, Contest> {
+fn find_contests(
+  listed: LockTable,
+  edit lookup: Lookup,
+  edit files: OpenFiles,
+) -> Map<FileId, Contest> {
   claim are_contests_of(result, listed.waiting, listed.held, lookup)
-  claim lookup.extends(old lookup)
+  claim identical(lookup.selection, old lookup.selection)
 
   var contests = Map<FileId, Contest>()
   for at, lock in listed.waiting {
@@ -92,13 +103,13 @@ fn find_contests(listed: LockTable, edit lookup: Lookup) -> Map<FileId, Contest>
     contest.waiting.push(Entry { lock, owner })
   }
 
-  for at, lock in listed.held {
-    invariant are_contests_of(contests, listed.waiting, listed.held[..at], lookup)
+  blockers = listed.held.filter(lock => is_in_the_way(lock, contests))
+  lookup.confirm(blockers, edit files)
+  for at, lock in blockers {
+    invariant are_contests_of(contests, listed.waiting, blockers[..at], lookup)
 
-    edit contest = contests.get(lock.file) else continue
-    if contest.waiting.any(waiter => locks.conflicts(waiter.lock, lock)) {
-      contest.held.push(Entry { lock, owner: lookup.holder(lock) })
-    }
+    edit contest = contests.get(lock.file) else panic("a blocker's file has a waiter")
+    contest.held.push(Entry { lock, owner: lookup.holder(lock) })
   }
 
   contests
@@ -148,7 +159,7 @@ pub fn Sampler.take_sample(edit self) -> List<Contest> {
 
   // Owners come before paths, because a process may exit while the folders are being searched.
   var lookup = Lookup.new(@selection)
-  contests = find_contests(listed, edit lookup)
+  contests = find_contests(listed, edit lookup, edit @files)
   @last_lookup = proof_only(lookup)
   wanted = listed.waiting.filter(lock => contests.has(lock.file))
   paths = @folders.locate(wanted)

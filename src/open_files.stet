@@ -1,0 +1,97 @@
+// Confirms a lock by finding it on one of its process's open files, in /proc/PID/fdinfo. A brief
+// lock would be gone before a thousand of those had been read, so this remembers where to look
+// first. What it remembers is never evidence.
+import io
+import ./lock_table
+import ./locks { Lock, Pid }
+
+// Linux has given the inode since 5.14.
+data OpenFile { inode: u64? = none, held: List<Lock> = [] }
+
+fn parse_open_file(info: Str) -> OpenFile {
+  var file = OpenFile {}
+  for line in info.lines() {
+    if line.strip_prefix("ino:") is some(number) { file.inode = number.trim().to_u64() }
+    if line.strip_prefix("lock:") is some(entry) and lock_table.parse_line(entry) is :held(lock) {
+      file.held.push(lock)
+    }
+  }
+
+  file
+}
+
+fn read_open_file(pid: Pid, descriptor: Str) -> OpenFile {
+  parse_open_file(io.read("/proc/{pid}/fdinfo/{descriptor}").utf8_lossy())
+}
+
+// What earlier samples showed of one process's descriptors.
+type Descriptors {
+  by_inode: Map<u64, List<Text>> = Map(),  // as of the last time that all of them were read
+  last_locked: Map<Text, u64> = Map(),     // the inode, for each that has been seen with a lock
+}
+
+// The likeliest come first.
+fn Descriptors.likely_for(self, inode: u64) -> List<Text> {
+  @last_locked.filter((_, locked) => locked == inode).keys() + (@by_inode.get(inode) else [])
+}
+
+// Adds the process's own locks on this file to `confirmed`, and returns the file's inode. Files
+// close at any moment, and another user's can't be looked at. Either way there's no evidence of a
+// lock.
+fn Descriptors.look_at(edit self, pid: Pid, descriptor: Str, edit confirmed: Set<Lock>) -> u64? {
+  file = read_open_file(pid, descriptor) catch _ { return none }
+  for lock in file.held {
+    if lock.pid != pid { continue }
+    confirmed.add(lock)
+    @last_locked[descriptor] = lock.file.inode
+  }
+
+  file.inode
+}
+
+fn Descriptors.look_at_all(edit self, pid: Pid, edit confirmed: Set<Lock>) {
+  descriptors = io.list_names("/proc/{pid}/fdinfo") catch _ { return }
+  @by_inode = Map()
+  for descriptor in descriptors {
+    inode = @look_at(pid, descriptor, edit confirmed) else continue
+    @by_inode.get_or_insert(inode, []).push(descriptor)
+  }
+}
+
+pub type OpenFiles { known: Map<Pid, Descriptors> = Map(), last_alive: Size = 0 }
+
+pub fn OpenFiles.new() -> OpenFiles { OpenFiles {} }
+
+// Looks for each of the locks, and returns all that it saw.
+pub fn OpenFiles.confirm(edit self, wanted: [Lock]) -> Set<Lock> {
+  // Each was read during this call, from a file of the process whose pid it has.
+  claim every lock in result {
+    any read_open_file(pid, _) returned file { lock.pid == pid and file.held.has(lock) }
+  }
+
+  // All the quick looks come first, so that one holder's files can't cost another its name.
+  var confirmed = Set<Lock>()
+  for (holder, inode), group in wanted.group_by(lock => (lock.pid, lock.file.inode)) {
+    pid = holder else continue
+    edit known = @known.get(pid) else continue
+    for descriptor in known.likely_for(inode) {
+      _ = known.look_at(pid, descriptor, edit confirmed)
+      if group.all(lock => confirmed.has(lock)) { break }
+    }
+  }
+
+  unconfirmed = wanted.filter(lock => not confirmed.has(lock))
+  for pid in Set.of(unconfirmed.filter_map(lock => lock.pid)) {
+    @known.get_or_insert(pid, Descriptors {}).look_at_all(pid, edit confirmed)
+  }
+
+  @forget_exited()
+  confirmed
+}
+
+// A day can have a great many short processes. Waiting for their number to double keeps this cheap.
+fn OpenFiles.forget_exited(edit self) {
+  if @known.size <= 2 * @last_alive { return }
+  @known.retain((pid, _) => io.exists("/proc/{pid}") catch _ { false })
+  @last_alive = @known.size
+}
