@@ -260,6 +260,40 @@ test "a folder that can't be searched is owned up to" with scenarios {
   })
 }
 
+const needs_root =
+  "Warning: some holders couldn't be confirmed without permission; run as root to name them.\n"
+
+test "a holder that can't be confirmed without permission is owned up to, once" with scenarios {
+  in_newsroom(() => {
+    set_readers([11])
+    main_host().edit_disk(disk => { disk.denied = ["/proc/11/fdinfo"] })
+    result = run_command("/news -d 1s")
+    expect result.stdout.contains("100.0%  unexplained: the lock has no identifiable owner")
+    expect result.stdout.count(needs_root) == 1 and result.stderr.count(needs_root) == 1
+
+    write_file("/sport/scores", "")
+    quiet = run_command(each("/news -d 1s --pid 20", "/sport -d 1s"))
+    expect quiet.exit_code == 0 and not (quiet.stdout + quiet.stderr).contains("Warning")
+  })
+}
+
+test "the need for root is told when it's first met, and in every later report" with scenarios {
+  in_newsroom(() => {
+    set_readers([12])
+    profiler = start_command("/news -d 5s")
+    wait(1s)
+    profiler.signal(:usr1)
+    wait(1s)
+    expect not (profiler.stdout() + profiler.stderr()).contains("Warning")
+    main_host().edit_disk(disk => { disk.denied = ["/proc/12/fdinfo"] })
+    wait(1s)
+    expect profiler.stderr().count(needs_root) == 1
+    main_host().edit_disk(disk => { disk.denied = [] })
+    profiler.signal(:usr1)
+    expect finish(profiler).count(needs_root) == 2 and profiler.stderr().count(needs_root) == 1
+  })
+}
+
 test "a mistake is refused before the watch begins" with scenarios {
   in_newsroom(() => {
     expect run_command("/news -p 99")

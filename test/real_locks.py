@@ -5,6 +5,7 @@ Each test has a folder of its own, and arranges its locks before the profiler st
 of its reports, so that the shares are exact however slow the machine is.
 """
 import contextlib
+import ctypes
 import fcntl
 import itertools
 import os
@@ -35,6 +36,18 @@ def ofd(mode, first, last):
 
 def flock(fd):
     fcntl.flock(fd, fcntl.LOCK_EX)
+
+
+def hide_open_files():
+    """Keeps this process's open files from any process that may not trace others."""
+    pr_set_dumpable = 4
+    ctypes.CDLL(None).prctl(pr_set_dumpable, 0, 0, 0, 0)
+
+
+def give_up_tracing():
+    """Takes that right from the next program. An ordinary user has none to give up."""
+    pr_capbset_drop, cap_sys_ptrace = 24, 19
+    ctypes.CDLL(None).prctl(pr_capbset_drop, cap_sys_ptrace, 0, 0, 0)
 
 
 def entries(path):
@@ -352,6 +365,15 @@ class RealLocks(unittest.TestCase):
             return 1 - charged / seconds(report, "Sampled delay: {}")
 
         self.assertAlmostEqual(unexplained_share(1000), unexplained_share(0), delta=0.2)
+
+    def test_a_holder_that_is_hidden_for_lack_of_permission_is_owned_up_to(self):
+        self.start(lambda fd: (hide_open_files(), flock(fd)))
+        self.start(flock)
+        command = [os.environ["PROGRAM"], self.folder, "-d", "200ms", "-i", "20ms"]
+        result = subprocess.run(command, text=True, capture_output=True, preexec_fn=give_up_tracing)
+        self.assertIn("100.0%  unexplained: the lock has no identifiable owner", result.stdout)
+        for stream in [result.stdout, result.stderr]:
+            self.assertEqual(stream.count("run as root to name them.\n"), 1)
 
 
 unittest.main()
