@@ -129,10 +129,15 @@ fn charge(edit rows: Rows, held: Taken, part: Int) {
   }
 }
 
+fn Taken.has_unknown_waiter(self) -> Bool { @method is :ofd or @job is :gone }
+
+fn Taken.is_counted(self) -> Bool {
+  @file is not :ledger and (@job.is_given or @has_unknown_waiter())
+}
+
 fn add_wait(edit rows: Rows, wanted: Taken, held: [Taken]) {
-  is_unidentified = wanted.method is :ofd or wanted.job is :gone
-  if wanted.file is :ledger or not (wanted.job.is_given or is_unidentified) { return }
-  waiter = if is_unidentified {
+  if not wanted.is_counted() { return }
+  waiter = if wanted.has_unknown_waiter() {
     "- (unidentified)"
   } else {
     "{wanted.job.pid} {wanted.job.program}"
@@ -199,4 +204,45 @@ test "from /proc to the report, every row matches a plain model" (scenes: List<S
   expect not shown.contains("backup")
     and not shown.contains("/other")
     and not shown.contains("Warning")
+}
+
+// How much of a process the profiler is refused. A process that's exiting can refuse its own user.
+type Refusal = nothing | open_files | one_open_file | everything | exiting
+
+fn refuse(job: Job, refusal: Refusal) {
+  stat = stat_text(job.pid, job.program)
+  shown = if refusal is :exiting { stat.replace("4194368", "4194372") } else { stat }  // its flags
+  Fs.files["/proc/{job.pid}/stat"] = shown.into_bytes()
+  match refusal {
+    :nothing => {}
+    :open_files | :exiting => Fs.denied.push("/proc/{job.pid}/fdinfo")
+    :one_open_file => Fs.denied.push("/proc/{job.pid}/fdinfo/3")
+    :everything => Fs.denied += ["/proc/{job.pid}/fdinfo", "/proc/{job.pid}/stat"]
+  }
+}
+
+test "root is asked for just when it might have named a holder in a counted waiter's way" (
+  scenes: List<(Scene, Refusal, Refusal, Refusal)>,
+) {
+  sampler = Sampler.new(Selection { names: ["layout", "render"] }, Folders.open(["/news"]))
+  var run = Session.start(sampler, span * 1s), was_refused = false
+  for (scene, layout, render, backup) in scenes {
+    scene.write_to_proc()
+    Fs.denied = []
+    counted = scene.waiting.filter(wanted => wanted.is_counted())
+    for (job, refusal) in [(Job.layout, layout), (Job.render, render), (Job.backup, backup)] {
+      refuse(job, refusal)
+      may_be_given = job.is_given or refusal is :everything
+      is_blocking = scene.distinct_held().any(held => {
+        held.job == job
+          and held.method is not :ofd
+          and counted.any(wanted => is_in_the_way(held, wanted))
+      })
+
+      if refusal is not :nothing | :exiting and may_be_given and is_blocking { was_refused = true }
+    }
+
+    run.take_sample()
+    expect run.report(top: 1).count("run as root") == if was_refused { 1 } else { 0 }
+  }
 }
