@@ -12,11 +12,15 @@ None.
 6. The report names only the given processes, and only files in the given folders.
 7. The profiler only looks. It takes no lock and changes no file.
 8. A report that can't be written changes no total.
+9. No holder is named without being confirmed in that sample.
 
 ## Other rules
 - A lock conflicts as it does in Linux: flocks meet only flocks, POSIX and OFD locks meet each other,
   and a process never waits for its own POSIX lock.
 - Every holder has to be confirmed: even a POSIX lock has to be found on its process's open files.
+- If a holder that may be one of the given processes can't be confirmed for lack of permission, and is
+  in a counted waiter's way, standard error says so once, and so does every report from then on. A
+  holder that's exiting, has exited or is seen to have let go causes no warning.
 - A blocker that isn't one of the given processes keeps its share, which is marked unexplained.
   Neither it nor its range is named.
 - An open file description (OFD) lock has no identifiable owner: its range is charged, and no process

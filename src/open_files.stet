@@ -24,6 +24,16 @@ fn read_open_file(pid: Pid, descriptor: Str) -> OpenFile {
   parse_open_file(io.read("/proc/{pid}/fdinfo/{descriptor}").utf8_lossy())
 }
 
+pub data Evidence {
+  confirmed: Set<Lock> = Set(),
+  denied: Set<Pid> = Set(),  // these have open files that this user may not look at
+}
+
+// Any other failure is no news, since files close and processes exit at any moment.
+fn Evidence.note_failure(edit self, pid: Pid, failure: io.Error) {
+  if failure.reason is :denied { @denied.add(pid) }
+}
+
 // What earlier samples showed of one process's descriptors.
 type Descriptors {
   by_inode: Map<u64, List<Text>> = Map(),  // as of the last time that all of them were read
@@ -35,25 +45,31 @@ fn Descriptors.likely_for(self, inode: u64) -> List<Text> {
   @last_locked.filter((_, locked) => locked == inode).keys() + (@by_inode.get(inode) else [])
 }
 
-// Adds the process's own locks on this file to `confirmed`, and returns the file's inode. Files
-// close at any moment, and another user's can't be looked at. Either way there's no evidence of a
-// lock.
-fn Descriptors.look_at(edit self, pid: Pid, descriptor: Str, edit confirmed: Set<Lock>) -> u64? {
-  file = read_open_file(pid, descriptor) catch _ { return none }
+// Adds the process's own locks on this file to the evidence, and returns the file's inode.
+fn Descriptors.look_at(edit self, pid: Pid, descriptor: Str, edit evidence: Evidence) -> u64? {
+  file = read_open_file(pid, descriptor) catch e {
+    evidence.note_failure(pid, e)
+    return none
+  }
+
   for lock in file.held {
     if lock.pid != pid { continue }
-    confirmed.add(lock)
+    evidence.confirmed.add(lock)
     @last_locked[descriptor] = lock.file.inode
   }
 
   file.inode
 }
 
-fn Descriptors.look_at_all(edit self, pid: Pid, edit confirmed: Set<Lock>) {
-  descriptors = io.list_names("/proc/{pid}/fdinfo") catch _ { return }
+fn Descriptors.look_at_all(edit self, pid: Pid, edit evidence: Evidence) {
+  descriptors = io.list_names("/proc/{pid}/fdinfo") catch e {
+    evidence.note_failure(pid, e)
+    return
+  }
+
   @by_inode = Map()
   for descriptor in descriptors {
-    inode = @look_at(pid, descriptor, edit confirmed) else continue
+    inode = @look_at(pid, descriptor, edit evidence) else continue
     @by_inode.get_or_insert(inode, []).push(descriptor)
   }
 }
@@ -63,30 +79,30 @@ pub type OpenFiles { known: Map<Pid, Descriptors> = Map(), last_alive: Size = 0 
 pub fn OpenFiles.new() -> OpenFiles { OpenFiles {} }
 
 // Looks for each of the locks, and returns all that it saw.
-pub fn OpenFiles.confirm(edit self, wanted: [Lock]) -> Set<Lock> {
+pub fn OpenFiles.confirm(edit self, wanted: [Lock]) -> Evidence {
   // Each was read during this call, from a file of the process whose pid it has.
-  claim every lock in result {
+  claim every lock in result.confirmed {
     any read_open_file(pid, _) returned file { lock.pid == pid and file.held.has(lock) }
   }
 
   // All the quick looks come first, so that one holder's files can't cost another its name.
-  var confirmed = Set<Lock>()
+  var evidence = Evidence {}
   for (holder, inode), group in wanted.group_by(lock => (lock.pid, lock.file.inode)) {
     pid = holder else continue
     edit known = @known.get(pid) else continue
     for descriptor in known.likely_for(inode) {
-      _ = known.look_at(pid, descriptor, edit confirmed)
-      if group.all(lock => confirmed.has(lock)) { break }
+      _ = known.look_at(pid, descriptor, edit evidence)
+      if group.all(lock => evidence.confirmed.has(lock)) { break }
     }
   }
 
-  unconfirmed = wanted.filter(lock => not confirmed.has(lock))
+  unconfirmed = wanted.filter(lock => not evidence.confirmed.has(lock))
   for pid in Set.of(unconfirmed.filter_map(lock => lock.pid)) {
-    @known.get_or_insert(pid, Descriptors {}).look_at_all(pid, edit confirmed)
+    @known.get_or_insert(pid, Descriptors {}).look_at_all(pid, edit evidence)
   }
 
   @forget_exited()
-  confirmed
+  evidence
 }
 
 // A day can have a great many short processes. Waiting for their number to double keeps this cheap.

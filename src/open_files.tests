@@ -14,12 +14,12 @@ test "the file that last had the lock is read first, even after a miss or on an 
   for descriptor in 0..5 { open_story(1, descriptor, false, inode_line) }
   for has_lock in [true, false] {
     open_story(1, used, has_lock, inode_line)
-    expect files.confirm([reading(1, 0, 9)]).has(reading(1, 0, 9)) == has_lock
+    expect files.confirm([reading(1, 0, 9)]).confirmed.has(reading(1, 0, 9)) == has_lock
   }
 
   open_story(1, used, true, inode_line)
   reads = Fs.read.calls.size
-  expect files.confirm([reading(1, 0, 9)]).has(reading(1, 0, 9))
+  expect files.confirm([reading(1, 0, 9)]).confirmed.has(reading(1, 0, 9))
   expect Fs.read.calls.size == reads + 1
 }
 

@@ -8,6 +8,9 @@ import ./sample { Owner, Process }
 // The kernel cuts a process's name to this size.
 const max_name_bytes = 15
 
+// The kernel's PF_EXITING.
+const exiting_flag = 4
+
 // The processes to watch. If both lists are empty, that's all of them.
 pub data Selection { processes: List<Process> = [], names: List<Text> = [] }
 
@@ -66,11 +69,26 @@ pub fn find_process(pid: Pid) -> Process? {
   parse_stat(pid, stat)
 }
 
+// It may be a zombie, or on its way to being one. Either can refuse a look at its files to its own
+// user.
+fn is_exiting(stat: [u8]) -> Bool {
+  fields = stat.cut_last(')').1 else return false
+  fields.words().get(6)?.to_u64() is some(flags) and (flags & exiting_flag) != 0
+}
+
+// Returns true if one of the given processes may be running under this pid.
+fn Selection.may_be_running(self, pid: Pid) -> Bool {
+  if @rules_out(pid) { return false }
+  stat = io.read("/proc/{pid}/stat") catch e { return e.reason is :denied }
+  parse_stat(pid, stat) is some(process) and @has(process) and not is_exiting(stat)
+}
+
 // Remembers what it has read, so it's good for one sample only.
 pub type Lookup {
   pub readonly selection: Selection,
   processes: Map<Pid, Process?>,
   pub readonly confirmed: Set<Lock>,
+  denied: List<Pid> = [],  // these may be given processes, but their files are closed to this user
 }
   claim every pid, found in @processes {
     if found is some(process) { process.pid == pid }
@@ -146,10 +164,18 @@ pub fn Lookup.confirm(edit self, held: [Lock], edit files: OpenFiles) {
   claim identical(@selection, old @selection)
   claim every lock: Lock { @pid_on_record(lock) == (old self).pid_on_record(lock) }
   claim any OpenFiles.confirm(_, asked) returned found {
-    identical(@confirmed, found) and every lock in held { asked.has(lock) or @is_outsiders(lock) }
+    identical(@confirmed, found.confirmed)
+      and every lock in held { asked.has(lock) or @is_outsiders(lock) }
   }
 
-  @confirmed = files.confirm(held.filter(lock => not @is_outsiders(lock)))
+  evidence = files.confirm(held.filter(lock => not @is_outsiders(lock)))
+  @confirmed = evidence.confirmed
+  @denied = evidence.denied.keys().filter(pid => @selection.may_be_running(pid))
+}
+
+// Returns true if the lock's holder might have been named, but for a lack of permission.
+pub fn Lookup.needs_root(self, lock: Lock) -> Bool {
+  not @confirmed.has(lock) and lock.pid is some(pid) and @denied.has(pid)
 }
 
 // A lock outlives its taker if another process shares the open file, or for a POSIX lock, the whole

@@ -9,7 +9,11 @@ pub type Owner =
   | unwatched  // a known process, but not one of the given ones
   | unidentified
 
-pub data Entry { lock: Lock, owner: Owner }
+pub data Entry {
+  lock: Lock,
+  owner: Owner,
+  needs_root: Bool = false,  // its holder might have been named, but for a lack of permission
+}
 
 // A watched file on which somebody is waiting. A sample is a list of these.
 pub data Contest { path: Text, held: List<Entry>, waiting: List<Entry> }

@@ -109,7 +109,8 @@ fn find_contests(
     invariant are_contests_of(contests, listed.waiting, blockers[..at], lookup)
 
     edit contest = contests.get(lock.file) else panic("a blocker's file has a waiter")
-    contest.held.push(Entry { lock, owner: lookup.holder(lock) })
+    owner = lookup.holder(lock)
+    contest.held.push(Entry { lock, owner, needs_root: lookup.needs_root(lock) })
   }
 
   contests

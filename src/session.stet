@@ -1,8 +1,10 @@
 // One run of the profiler: decides how much time each sample stands for, and keeps the totals.
 import printf
+import system
 import ./crowds { Crowds }
 import ./profile { Profile }
 import ./report
+import ./sample { Contest }
 import ./sampler { Sampler }
 
 // The time between samples is a gap if it's this much more than two intervals.
@@ -10,6 +12,9 @@ const max_lateness = 1s
 
 // A sample is slow if it takes longer than this, and than the interval.
 const max_sample_time = 100ms
+
+const root_warning =
+  "some holders couldn't be confirmed without permission; run as root to name them"
 
 pub type Interval = Duration where it >= 1ms, "has to be at least 1ms"
 
@@ -25,6 +30,7 @@ pub type Session {
   unobserved: Duration = 0s,
   in_slow_samples: Duration = 0s,
   last_failure: Text? = none,
+  needed_root: Bool = false,
 }
   // Each moment of the watch is either counted or owned up to as unobserved.
   claim @totals.observed + @unobserved.micros() == (@last_sample - @started).micros()
@@ -106,10 +112,18 @@ pub fn Session.take_sample(edit self) {
   @stalls.add_sample(contests, span.micros())
   @last_sample = now
   @samples += 1
+  @note_need_for_root(contests)
 
   // It's seeing a wait that makes a sample slow, so the time that it hides isn't a fair draw.
   took = Clock.monotonic() - now
   if took > max(@interval, max_sample_time) { @in_slow_samples += took }
+}
+
+fn Session.note_need_for_root(edit self, contests: [Contest]) {
+  if not @needed_root and contests.any(contest => contest.held.any(held => held.needs_root)) {
+    @needed_root = true
+    Log.line("Warning: {system.unquoted_line(root_warning)}.")
+  }
 }
 
 fn Session.note_gap(edit self, until: MonotonicTime) {
@@ -120,7 +134,7 @@ fn Session.note_gap(edit self, until: MonotonicTime) {
   @stalls.end_stalls()
 }
 
-// Everything that may have made the profile miss some delay.
+// Everything that may have made the profile miss some delay, or its cause.
 fn Session.warnings(self) -> List<Text> {
   var warnings = List<Text>()
   if @unobserved > 0s {
@@ -143,6 +157,8 @@ fn Session.warnings(self) -> List<Text> {
     others = if unreadable.size > 1 { " and {unreadable.size - 1} more" } else { "" }
     warnings.push("couldn't look in {path}{others}, so locks there may have been missed")
   }
+
+  if @needed_root { warnings.push(root_warning) }
 
   warnings
 }
