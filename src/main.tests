@@ -252,6 +252,37 @@ test "a slow search for an outside file puts off the next by 20 times as long" w
   })
 }
 
+table Fate  | later_path: Str {
+  moved_out | "(gone) /news/front"
+  removed   | "(gone) /news/front"
+  replaced  | "(gone) /news/front"
+  renamed   | "/news/final"
+}
+
+test "a wait is shown under a path only for as long as its file is there" with scenarios {
+  use_exact_times()
+  in_newsroom(() => {
+    fate = each(Fate.all)
+    set_readers([11])
+    write_file("/news/draft", "")
+    profiler = start_command("/news -d 3s")
+    wait(1s)
+    profiler.signal(:usr1)  // This takes a sample, which makes the times exact.
+    wait(1ms)
+    main_host().run_function(() => match fate {
+      :moved_out => io.rename("/news/front", "/front")
+      :removed => io.remove("/news/front")
+      :replaced => io.rename("/news/draft", "/news/front")
+      :renamed => io.rename("/news/front", "/news/final")
+    })
+
+    shown = finish(profiler)
+    expect has_row(shown, "2.000s 66.7% 0-99 {fate.later_path}")
+    expect has_row(shown, "1.000s 33.3% 0-99 /news/front")
+    expect has_row(shown, "3.000s 100.0% 11 layout 0-99 {fate.later_path}")
+  })
+}
+
 test "a folder that can't be searched is owned up to" with scenarios {
   in_newsroom(() => {
     write_file("/news/legal/memo", "")
