@@ -206,7 +206,7 @@ fn take_step(step: Step, edit files: Map<Place, FileId>) {
   }
 }
 
-test "a file is named by its place in the folders, or the last that it had while waited for" (
+test "a file is named by its place in the folders, or as gone from the last that it had while waited for" (
   steps: Steps,
 ) {
   sim.set_max_delay(0ms)  // A search that takes no time needs no rest after it.
@@ -225,10 +225,10 @@ test "a file is named by its place in the folders, or the last that it had while
       now = files.filter_map((place, file) => if file == id { place.shown } else { none }).first()
       match last.get(id) {
         none | some(none) => expect paths.get(id) == now
-        some(some(before)) => expect paths.get(id) == (now else before)
+        some(some(before)) => expect paths.get(id) == (now else "(gone) {before}")
       }
     }
 
-    last = Map.of(asked, id => (id, paths.get(id)))
+    last = Map.of(asked, id => (id, paths.get(id).map(path => copy path.trim_prefix("(gone) "))))
   }
 }

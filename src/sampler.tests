@@ -154,7 +154,8 @@ test "a wait is shown just if its file is in the folders, or it goes on from one
     if was_inside and not now.is_inside { io.rename("/news/front", "/other/front") }
     if now.is_inside and not was_inside { io.rename("/other/front", "/news/front") }
     is_shown = now.waiters.any(pid => now.is_inside or shown.has(pid))
-    expect sampler.paths_with(inode, now.waiters) == if is_shown { ["/news/front"] } else { [] }
+    path = if now.is_inside { "/news/front" } else { "(gone) /news/front" }
+    expect sampler.paths_with(inode, now.waiters) == if is_shown { [path] } else { [] }
     was_inside = now.is_inside
     shown = if is_shown { now.waiters } else { [] }
   }
