@@ -9,7 +9,8 @@ None.
 3. Every bit of a waiter's sampled delay is charged to a blocker or marked unexplained, exactly once.
 4. A process is charged only for a lock that it held and that was in the waiter's way.
 5. A lock with no identifiable owner is never blamed on a guess.
-6. The report names only the given processes, and only files in the given folders.
+6. The report names only the given processes, and only files in the given folders. A file that has
+   left them is never shown as still there.
 7. The profiler only looks. It takes no lock and changes no file.
 8. A report that can't be written changes no total.
 9. No holder is named without being confirmed in that sample.
@@ -44,9 +45,11 @@ None.
 - Paths are shown absolute, with links resolved. Links below a watched folder aren't followed, and a
   file with several names is shown under one of them. If a folder is given by a link that's later
   pointed elsewhere, the watch follows it.
-- A file that's removed, replaced or moved out keeps its path for as long as some request for it lasts
-  from each sample to the next. One that's moved in during a wait is found by the next search, which
-  is put off for at most 20 times as long as the last one took.
+- A file that's removed, replaced or moved out is counted for as long as some request for it lasts from
+  each sample to the next. Once no name in the folders leads to it, it's shown as if it had been
+  renamed to `(gone) ` and its last path.
+- A file that's moved in during a wait is found by the next search, which is put off for at most 20
+  times as long as the last one took.
 - A wait that's first seen after its file was removed or replaced is left out.
 - A crowd is "changing" when a writer is blocked by readers alone, sample after sample, and is still
   waiting after all the readers that it first met have left. A reader has left only if it's missing

@@ -154,10 +154,10 @@ fn Folders.find(self, id: FileId) -> Text? {
 }
 
 // Returns the paths of the wanted files that are in the folders. Call it once for each sample. A
-// file that's removed, as by a save that renames a new file over it, keeps its path only while one
-// of its requests lasts from each sample to the next. Otherwise its inode may have been reused.
+// file that has left them is shown as gone, but only while one of its requests lasts from each
+// sample to the next. Otherwise its inode may have been reused.
 pub fn Folders.locate(edit self, requests: [Lock]) -> Map<FileId, Text> {
-  var paths = Map<FileId, Text>(), is_refreshed = false
+  var paths = Map<FileId, Text>(), gone = List<FileId>(), is_refreshed = false
   for id, waiting in requests.group_by(request => request.file) {
     earlier = waiting.filter_map(request => @last_answers.get(request))
     is_resting = earlier.has(none) and Clock.monotonic() < @rest_until
@@ -170,10 +170,15 @@ pub fn Folders.locate(edit self, requests: [Lock]) -> Map<FileId, Text> {
       answer = @find(id)
     }
 
-    if answer is none and earlier.first() is some(last) { answer = last }
-    if answer is some(path) { paths[id] = path }
+    if answer is some(path) {
+      paths[id] = path
+    } else if earlier.first() is some(some(last)) {
+      paths[id] = last
+      gone.push(id)
+    }
   }
 
   @last_answers = Map.of(requests, request => (request, paths.get(request.file)))
+  for id in gone { paths[id] = "(gone) {paths[id]}" }
   paths
 }

@@ -62,12 +62,12 @@ test "a file that's made or renamed later is found" {
   expect folders.path_of(id) == "/news/sport/extra"
 }
 
-test "a replaced file keeps its path only for as long as somebody waits for it" {
+test "a replaced file is shown as gone, and only for as long as somebody waits for it" {
   var folders = Folders.open(["/news"])
   id = id_at("/news/front")
   expect folders.path_of(id) == "/news/front"
   io.save("/news/front", "new")
-  expect folders.path_of(id) == "/news/front"
+  expect folders.path_of(id) == "(gone) /news/front"
   expect folders.locate([]).is_empty()
   expect folders.path_of(id) is none
 }
