@@ -1,0 +1,65 @@
+#!/usr/bin/env python3
+"""Runs the built program, $PROGRAM, on real waits for new files in a folder of 120,000."""
+import fcntl
+import os
+import re
+import signal
+import subprocess
+import time
+import unittest
+
+NEWS = os.path.realpath("news")
+
+
+def create(path):
+    open(path, "w").close()
+    return path
+
+
+def wait_for(path):
+    """Has a child wait 0.3 s for this process's lock, and returns how long that really took."""
+    with open(path, "r+") as file:
+        fcntl.lockf(file, fcntl.LOCK_EX)
+        pid = os.fork()
+        if pid == 0:
+            fcntl.lockf(file, fcntl.LOCK_EX)
+            os._exit(0)
+        began = time.monotonic()
+        time.sleep(0.3)
+        waited = time.monotonic() - began
+    os.waitpid(pid, 0)
+    return waited
+
+
+class LargeFolder(unittest.TestCase):
+    @classmethod
+    def setUpClass(cls):
+        os.mkdir(NEWS)
+        for number in range(120_000):
+            os.mknod(f"{NEWS}/old-{number}")
+
+    def setUp(self):
+        command = [os.environ["PROGRAM"], NEWS, "-d", "120s", "--top", "100"]
+        self.profiler = subprocess.Popen(command, text=True, stdout=-1, stderr=-1)
+        self.addCleanup(self.profiler.kill)
+        self.assertIn("watching", self.profiler.stderr.readline())
+
+    def check(self, waits):
+        """The report has to give these paths' waits to within a fifth, and no others."""
+        self.profiler.send_signal(signal.SIGINT)
+        report, _ = self.profiler.communicate()
+        rows = re.findall(r"^ *([\d.]+)s +[\d.]+% +0-end +(.*)$", report, re.MULTILINE)
+        self.assertLessEqual({path for _, path in rows}, set(waits))
+        total = sum(waits.values())
+        self.assertAlmostEqual(sum(float(delay) for delay, _ in rows), total, delta=total / 5)
+
+    def test_waits_for_new_files_are_counted_in_full(self):
+        waits = {}
+        for number in range(16):
+            path = create(f"{NEWS}/story-{number}")
+            waits[path] = wait_for(path)
+            time.sleep(0.7)
+        self.check(waits)
+
+
+unittest.main()
