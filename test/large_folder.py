@@ -61,5 +61,32 @@ class LargeFolder(unittest.TestCase):
             time.sleep(0.7)
         self.check(waits)
 
+    def test_a_wait_is_counted_however_its_file_arrived_and_whatever_else_is_sought(self):
+        def renamed_over_another(number):
+            os.rename(create(f"{NEWS}/draft"), f"{NEWS}/old-{number}")
+            return f"{NEWS}/old-{number}"
+
+        def moved_in(number):
+            os.rename(create("draft"), f"{NEWS}/wire-{number}")
+            return f"{NEWS}/wire-{number}"
+
+        def renamed(number):
+            os.rename(f"{NEWS}/old-{number}", f"{NEWS}/final-{number}")
+            return f"{NEWS}/final-{number}"
+
+        def in_a_new_folder(number):
+            os.mkdir(f"{NEWS}/desk-{number}")
+            return create(f"{NEWS}/desk-{number}/story")
+
+        waits = {}
+        arrivals = [moved_in, renamed, in_a_new_folder, renamed_over_another]
+        for number, arrive in enumerate(arrivals * 5):
+            if number % 3 == 0:
+                wait_for(create(f"outside-{number}"))
+            path = arrive(number)
+            waits[path] = wait_for(path)
+            time.sleep(0.3)
+        self.check(waits)
+
 
 unittest.main()
