@@ -2,8 +2,8 @@
 // inode.
 import file_details
 import io
-import system { FileTime }
-import unix { Metadata }
+import system { FileTime, FsError }
+import unix
 import ./locks { Device, FileId, Lock }
 import ./mounts { Mounts }
 
@@ -20,48 +20,26 @@ data Folder { path: Path, real_path: Text }
 
 fn Folder.real_path_of(self, name: Str) -> Text { "{@real_path.trim_suffix("/")}/{name}" }
 
+fn Folder.subfolder(self, name: Str) -> Folder {
+  Folder { path: "{@path}/{name}", real_path: @real_path_of(name) }
+}
+
 type Listing {
   folder: Folder,
   id: FileId,
   changed: FileTime?,  // when the folder had last changed, or none if that's too recent to rely on
+  names: Set<Text> = Set(),  // all but the subfolders
   files: Map<FileId, Text> = Map(),
   subfolders: List<Text> = [],
-  unreadable: List<Text> = [],
 }
 
 fn id_of(device: Device, inode: Int) -> FileId {
   FileId { device, inode: u64.wrap(inode) }  // Stat gives an inode's 64 bits as a signed number.
 }
 
-// Looks up each name by itself, because with `io.list` one bad entry, such as a dead mount, would
-// hide the whole folder.
-fn list(folder: Folder, id: FileId, metadata: Metadata, mounted: Mounts) -> Listing {
-  is_settled = metadata.changed < FileTime.of(Clock.now() - longest_tick)
-  var listing = Listing { folder, id, changed: if is_settled { metadata.changed } else { none } }
-  var devices = Map<Int, Device>()
-  for name in io.list_names(folder.path) {
-    found = io.stat_no_follow("{folder.path}/{name}") catch _ {
-      listing.unreadable.push(name)
-      continue
-    }
-
-    stat = found else continue
-    if stat.kind is :folder { listing.subfolders.push(name) }
-    if stat.kind is not :folder | :link {  // Pipes and devices can be locked too.
-      device = devices.get_or_insert_by(
-        stat.device,
-        () => mounted.lock_device(stat.device, folder.real_path),
-      )
-      listing.files[id_of(device, stat.inode)] = name
-    }
-  }
-
-  listing
-}
-
 // Inodes are reused, and a link can take the place of a file or of a folder above it. So a name
 // that was listed counts only if it still has that inode, and its folder the same real path. With
-// no name, this asks about the folder itself. A refresh notes what can't be read.
+// no name, this asks about the folder itself. A search notes what can't be read.
 fn Folder.still_has(self, id: FileId, name: Str?) -> Bool {
   stat = (if name is some(file) {
     io.stat_no_follow("{@path}/{file}")
@@ -84,13 +62,33 @@ fn Listing.find(self, id: FileId) -> Text? {
   if @folder.still_has(id, name) { @folder.real_path_of(name) } else { none }
 }
 
+// A listing that's being made.
+type Draft {
+  listing: Listing,
+  reader: io.Folder?,  // none once all the names have been read
+  new_names: List<Text> = [],
+  old_names: List<Text> = [],  // these were listed before, and seldom lead to a new file
+  devices: Map<Int, Device> = Map(),
+}
+
+fn Draft.has_only_old_names_left(self) -> Bool {
+  @reader is none and @new_names.is_empty() and not @old_names.is_empty()
+}
+
+// A walk of the folders, which lists again those that have changed.
+type Search { to_visit: List<Folder> = [], visited: Set<Text> = Set(), drafts: List<Draft> = [] }
+
 pub type Folders {
   roots: List<Folder>,
+  mounted: Mounts,
   listings: Map<Text, Listing> = Map(),
+  search: Search = Search {},
   last_answers: Map<Lock, Text?> = Map(),  // for each request in the last sample
   rest_until: MonotonicTime,  // a file that was outside isn't searched for before this
   pub readonly unreadable: Set<Text> = Set(),  // every path that a search had to pass over
 }
+
+fn read_mounts() -> Mounts { mounts.parse(io.read("/proc/self/mountinfo")) }
 
 // Fails unless each path is a folder that can be listed.
 pub fn Folders.open(paths: [Path]) -> Folders {
@@ -100,54 +98,137 @@ pub fn Folders.open(paths: [Path]) -> Folders {
     roots.push(Folder { path, real_path: io.real_path(path) })
   }
 
-  var folders = Folders { roots, rest_until: Clock.monotonic() }
+  var folders = Folders { roots, mounted: read_mounts(), rest_until: Clock.monotonic() }
   folders.refresh()
   folders
 }
 
-// Returns none if the folder has gone.
-fn current_listing(folder: Folder, take known: Listing?, mounted: Mounts) -> Listing? {
-  metadata = try file_details.metadata(folder.path, follow: true)
-  id = id_of(mounted.lock_device(metadata.device, folder.real_path), metadata.inode)
-  if known is some(listing) and listing.id == id and listing.changed == metadata.changed {
-    return Listing { ..listing, folder }
-  }
-
-  list(folder, id, metadata, mounted) catch io.Error { reason: :missing | :not_folder, .. } {
-    return none
-  }
+fn Folders.refresh(edit self) {
+  @begin_search()
+  while @is_searching() { _ = @step() }
 }
 
-// Lists again only the folders that have changed, since no samples are taken meanwhile.
-fn Folders.refresh(edit self) {
-  mounted = mounts.parse(io.read("/proc/self/mountinfo"))
+// This drops any search that's under way.
+pub fn Folders.begin_search(edit self) {
+  { @mounted = read_mounts() } catch e { @unreadable.add(e.path) }
 
-  // A given link may have been pointed elsewhere. One that can't be followed is dealt with below.
+  // A given link may have been pointed elsewhere. One that can't be followed is left to its visit.
   for edit root in @roots {
     root.real_path = io.real_path(root.path) catch _ { continue }
   }
 
-  var known = replace(edit @listings, Map()), to_visit = copy @roots
-  while to_visit.pop() is some(folder) {
-    if @listings.has(folder.real_path) { continue }
-    current = current_listing(folder, known.swap_remove(folder.real_path), mounted) catch _ {
-      @unreadable.add(folder.real_path)
-      continue
-    }
+  @search = Search { to_visit: @roots }
+}
 
-    listing = current else continue
-    for name in listing.unreadable { @unreadable.add(folder.real_path_of(name)) }
-    for name in listing.subfolders {
-      to_visit.push(Folder { path: "{folder.path}/{name}", real_path: folder.real_path_of(name) })
-    }
+pub fn Folders.is_searching(self) -> Bool { @search.to_visit.size + @search.drafts.size > 0 }
 
-    @listings[folder.real_path] = listing
+// Does a small piece of the search, and returns the file or folder that it came across, if any. The
+// new names in every folder are looked up before the old ones in any.
+pub fn Folders.step(edit self) -> FileId? {
+  require @is_searching()
+
+  can_move_on = @search.drafts.last()?.has_only_old_names_left() else true
+  seen = if can_move_on and @search.to_visit.pop() is some(folder) {
+    @visit(folder) catch e {
+      @pass_over(folder, e.reason)
+      none
+    }
+  } else {
+    @work_on_draft()
   }
+
+  if not @is_searching() { @listings.retain((path, _) => @search.visited.has(path)) }
+  seen
+}
+
+fn Folders.pass_over(edit self, folder: Folder, reason: FsError) {
+  if reason is not :missing | :not_folder { @unreadable.add(folder.real_path) }
+}
+
+fn Folders.visit(edit self, folder: Folder) -> FileId? {
+  if @search.visited.has(folder.real_path) { return none }
+  metadata = try file_details.metadata(folder.path, follow: true)
+  id = id_of(@mounted.lock_device(metadata.device, folder.real_path), metadata.inode)
+  if edit @listings.get(folder.real_path) is some(known)
+      and known.id == id
+      and known.changed == metadata.changed {
+    known.folder = folder
+    @search.to_visit.append(known.subfolders.map(name => folder.subfolder(name)))
+  } else {
+    is_settled = metadata.changed < FileTime.of(Clock.now() - longest_tick)
+    listing = Listing { folder, id, changed: if is_settled { metadata.changed } else { none } }
+    @search.drafts.push(Draft { listing, reader: io.Folder.open_to_read(folder.path) })
+  }
+
+  @search.visited.add(folder.real_path)
+  id
+}
+
+fn Folders.work_on_draft(edit self) -> FileId? {
+  var draft = try @search.drafts.pop(), seen: FileId? = none
+  if draft.new_names.is_empty() and draft.reader is some(reader) {
+    match FileInfo.read_names(reader.handle, false) {
+      :ok(entries) => draft.add_names(entries, @listings.get(draft.listing.folder.real_path))
+      :failed(reason) => {
+        @pass_over(draft.listing.folder, reason)
+        return none
+      }
+    }
+  } else if (draft.new_names.pop() else draft.old_names.pop()) is some(name) {
+    seen = @look_up(name, edit draft)
+  } else {
+    path = copy draft.listing.folder.real_path
+    @listings[path] = take draft.listing
+    return none
+  }
+
+  @search.drafts.push(draft)
+  seen
+}
+
+// The last batch of a folder's entries is empty.
+fn Draft.add_names(edit self, batch: [unix.Entry], earlier: read Listing?) {
+  if batch.is_empty() { @reader = none }
+  for entry in batch {
+    name = entry.text()
+    is_old = earlier is some(listing) and listing.names.has(name)
+    if is_old { @old_names.push(name) } else { @new_names.push(name) }
+  }
+}
+
+// Each name is looked up by itself, so one bad entry, such as a dead mount, hides no other.
+fn Folders.look_up(edit self, name: Str, edit draft: Draft) -> FileId? {
+  folder = draft.listing.folder
+  found = io.stat_no_follow("{folder.path}/{name}") catch _ {
+    @unreadable.add(folder.real_path_of(name))
+    return none
+  }
+
+  stat = try found
+  if stat.kind is :folder {
+    draft.listing.subfolders.push(name)
+    @search.to_visit.push(folder.subfolder(name))
+    return none
+  }
+
+  draft.listing.names.add(name)
+  if stat.kind is :link { return none }  // Pipes and devices can be locked, as files can.
+  device = draft.devices.get_or_insert_by(
+    stat.device,
+    () => @mounted.lock_device(stat.device, folder.real_path),
+  )
+  id = id_of(device, stat.inode)
+  draft.listing.files[id] = name
+  id
 }
 
 fn Folders.find(self, id: FileId) -> Text? {
   for _, listing in @listings {
     if listing.find(id) is some(path) { return path }
+  }
+
+  for draft in @search.drafts {
+    if draft.listing.find(id) is some(path) { return path }
   }
 
   none

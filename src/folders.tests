@@ -79,25 +79,51 @@ test "a name that has passed to another file isn't given to the old one" {
   expect folders.path_of(id_at("/other/front")) is none
 }
 
+fn folders_listed() -> Int {
+  FileInfo.read_names.calls.count(call => call.result is :ok([]))
+}
+
+test "a search comes across every new name before any old one" {
+  Fs.time = 0
+  for path in ["/news/front", "/news/sport/scores"] { io.save(system.any_path(path), "") }
+  var folders = Folders.open(["/news"]), seen = List<FileId>()
+  Fs.time = 1_000_000_000
+  io.save("/news/extra", "")
+  io.save("/news/sport/extra", "")
+  folders.begin_search()
+  while folders.is_searching() {
+    if folders.step() is some(id) { seen.push(id) }
+    expect (seen + [id_at("/news/front")]).all(id => folders.find(id) is not none)
+  }
+
+  expect seen.has(id_at("/news/extra")) and seen.has(id_at("/news/sport/extra"))
+  expect seen.last_items(2) == [id_at("/news/sport/scores"), id_at("/news/front")]
+}
+
+test "a folder whose names can't be read to the end is noted" {
+  FileInfo.read_names.answer_next(:failed(:other))
+  expect Folders.open(["/news"]).unreadable.keys() == ["/news"]
+}
+
 test "a search lists only the folders that have changed" {
   Fs.time = 0
   io.make_folders("/archive/a")
   io.make_folders("/archive/b")
   var folders = Folders.open(["/archive"])
-  listed = Fs.list.calls.size
+  listed = folders_listed()
   Fs.time = 1_000_000_000
   io.save("/archive/b/new", "")
   expect folders.path_of(id_at("/archive/b/new")) == "/archive/b/new"
-  expect Fs.list.calls.size == listed + 1
+  expect folders_listed() == listed + 1
 }
 
 test "a folder that had only just changed is listed again, since its time may hide another change" {
   Fs.time = Clock.now().micros() * 1000
   io.make_folders("/archive")
   var folders = Folders.open(["/archive"])
-  listed = Fs.list.calls.size
+  listed = folders_listed()
   expect folders.path_of(id_at("/other/ledger")) is none
-  expect Fs.list.calls.size == listed + 1
+  expect folders_listed() == listed + 1
 }
 
 test "a folder that can't be listed is noted, and the rest are still watched" {
