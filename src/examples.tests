@@ -35,10 +35,19 @@ pub fn stat_text(pid: Pid, name: Str, started: Int = 1) -> Text {
   "{pid} ({name}) S 1 1 1 0 -1 4194368 237 0 0 0 0 0 0 0 20 0 1 0 {started} 17207296 2613\n"
 }
 
-// How the lock table names a file. The fake disk's device numbers are small enough for this.
-pub fn table_name(path: Path) -> Text {
+// The fake disk's device numbers are small enough for this.
+pub fn id_at(path: Path) -> FileId {
   stat = io.stat(path) else panic("the test made this file")
-  "{(stat.device >> 8).hex(2)}:{(stat.device & 0xff).hex(2)}:{stat.inode}"
+  device = Device { major: u32(stat.device >> 8), minor: u32(stat.device & 0xff) }
+  FileId { device, inode: u64(stat.inode) }
+}
+
+pub fn request_for(id: FileId) -> Lock { Lock { ..writing(1, 0, 9), file: id } }
+
+// How the lock table names a file.
+pub fn table_name(path: Path) -> Text {
+  id = id_at(path)
+  "{Int(id.device.major).hex(2)}:{Int(id.device.minor).hex(2)}:{id.inode}"
 }
 
 // The text of a file in /proc/PID/fdinfo that shows all of the process's POSIX locks in the table.

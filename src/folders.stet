@@ -222,7 +222,8 @@ fn Folders.look_up(edit self, name: Str, edit draft: Draft) -> FileId? {
   id
 }
 
-fn Folders.find(self, id: FileId) -> Text? {
+// Returns the file's path if it has been listed and is still there. This doesn't search.
+pub fn Folders.find(self, id: FileId) -> Text? {
   for _, listing in @listings {
     if listing.find(id) is some(path) { return path }
   }

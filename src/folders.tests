@@ -1,7 +1,7 @@
 import sim
 import system { FakeDisk }
 import tasks
-import ./examples { writing }
+import ./examples { id_at, request_for }
 
 fn newsroom() -> FakeDisk {
   var disk = FakeDisk.new()
@@ -13,13 +13,6 @@ fn newsroom() -> FakeDisk {
 }
 
 with Fs, Disk, FileInfo, FileControl = newsroom()
-
-fn id_at(path: Path) -> FileId {
-  stat = io.stat(path) else panic("the test made this file")
-  id_of(mounts.parse("").lock_device(stat.device, "/"), stat.inode)
-}
-
-fn request_for(file: FileId) -> Lock { Lock { ..writing(1, 0, 9), file } }
 
 fn Folders.path_of(edit self, id: FileId) -> Text? { @locate([request_for(id)]).get(id) }
 

@@ -1,0 +1,179 @@
+// Holds each sample until the paths of its files are known, so that sampling can go on while the
+// folders are searched.
+import ./folders { Folders }
+import ./locks { FileId, Lock }
+
+// A wait outside the folders can last all day, and its file may yet be moved in. Searching for it
+// again takes at most one part in this many of the time.
+const search_spacing = 20
+
+type Location =
+  | inside(path: Text)
+  | gone(last_path: Text)  // no name in the folders leads to it, but a wait for it goes on
+  | outside
+
+fn Location.shown(self) -> Text? {
+  match self {
+    :inside(path) => path
+    :gone(last_path) => "(gone) {last_path}"
+    :outside => none
+  }
+}
+
+// What's known so far of one sample's files.
+type Inquiry {
+  made_at: MonotonicTime,
+  requests: Map<FileId, List<Lock>>,
+  paths: Map<FileId, Text> = Map(),
+  is_in_search: Bool = false,  // the search that's under way began after the sample
+  searches: Int = 0,           // how many such searches have ended
+}
+
+fn Inquiry.lacks(self, id: FileId) -> Bool { @requests.has(id) and not @paths.has(id) }
+
+pub type Backlog<T> {
+  pub readonly samples: List<T> = [],  // the oldest comes first
+  pub readonly folders: Folders,
+  inquiries: List<Inquiry> = [],
+  sought: Set<FileId> = Set(),                  // has every file that an inquiry lacks
+  last_locations: Map<Lock, Location> = Map(),  // for each request in the last sample that left
+  search_began: MonotonicTime,
+  rest_until: MonotonicTime,  // a file that was outside isn't searched for before this
+}
+  claim @inquiries.size == @samples.size
+
+pub fn Backlog.new<T>(take watched: Folders) -> Backlog<T> {
+  claim result.samples.size == 0
+
+  now = Clock.monotonic()
+  Backlog { folders: watched, search_began: now, rest_until: now }
+}
+
+// A file that's already listed gets its path now, since it may have moved by the sample's turn.
+pub fn Backlog.add(edit self, take sample: T, requests: [Lock]) {
+  claim identical(@samples, old @samples + [old sample])
+
+  // A search would put off the next sample, and that would skew the totals.
+  claim Folders.step never called
+
+  by_file = requests.group_by(request => request.file)
+  files = by_file.keys()
+  @samples.push(sample)
+  @inquiries.push(Inquiry { made_at: Clock.monotonic(), requests: by_file })
+  for id in files { @look_for(id) }
+}
+
+fn Backlog.look_for(edit self, id: FileId) {
+  path = @folders.find(id) else {
+    @sought.add(id)
+    return
+  }
+
+  @sought.swap_remove(id)
+  for edit inquiry in @inquiries {
+    if inquiry.lacks(id) { inquiry.paths[id] = path }
+  }
+}
+
+// Returns the oldest sample, with the paths to show for its files, as soon as they're known.
+// Returns none once it has searched until `deadline`, or if there's nothing left to do.
+pub fn Backlog.next(edit self, deadline: MonotonicTime?) -> (T, Map<FileId, Text>)? {
+  // Each sample leaves once, in its turn.
+  claim match result {
+    some((sample, _)) => (old @samples).size > 0
+      and identical(sample, (old @samples)[0])
+      and identical(@samples[..], (old @samples)[1..])
+    none => identical(@samples, old @samples) and (deadline is not none or @samples.size == 0)
+  }
+
+  loop {
+    if @inquiries.first() is some(oldest) {
+      if @is_answered(oldest) { return @release() }
+      if not oldest.is_in_search { @begin_search() }
+    } else if not @folders.is_searching() {
+      return none
+    }
+
+    if not @search(deadline) { return none }
+  }
+}
+
+// It's the same file only if one of its requests has lasted since the sample before. Otherwise its
+// inode may have been reused.
+fn Backlog.last_location(self, requests: [Lock]) -> Location? {
+  requests.filter_map(request => @last_locations.get(request)).first()
+}
+
+// A file that's renamed during a long search can slip past it. So one that has only now gone
+// missing gets a second search, unless the first was over before the next sample.
+fn Backlog.is_answered(self, oldest: Inquiry) -> Bool {
+  oldest.requests.all(
+    (id, requests) => oldest.paths.has(id) or match @last_location(requests) {
+      none | some(:inside(_)) => oldest.searches >= min(@inquiries.size, 2)
+      some(:gone(_)) => oldest.searches >= 1
+      some(:outside) => oldest.searches >= 1 or oldest.made_at < @rest_until
+    }
+  )
+}
+
+fn Backlog.release(edit self) -> (T, Map<FileId, Text>) {
+  require @samples.size > 0
+
+  (sample, inquiry) = (@samples.remove(0), @inquiries.remove(0))
+  var shown = Map<FileId, Text>(), locations = Map<Lock, Location>()
+  for id, requests in inquiry.requests {
+    location: Location = match (inquiry.paths.get(id), @last_location(requests)) {
+      (some(path), _) => :inside(path)
+      (none, some(:inside(last) | :gone(last))) => :gone(last)
+      (none, none | some(:outside)) => :outside
+    }
+
+    if location.shown() is some(path) { shown[id] = path }
+    for request in requests { locations[request] = location }
+  }
+
+  @last_locations = locations
+  (sample, shown)
+}
+
+// A search that began before a sample can't show that its file is missing, so it's started again.
+// That's done only for the oldest sample, or new ones could keep any search from ending.
+fn Backlog.begin_search(edit self) {
+  @search_began = Clock.monotonic()
+  @folders.begin_search()
+  @sought = Set()
+  for edit inquiry in @inquiries {
+    inquiry.is_in_search = true
+    @sought.extend(inquiry.requests.keys().filter(id => inquiry.lacks(id)))
+  }
+}
+
+// Searches until there's news for the inquiries. Returns false if the deadline comes first.
+fn Backlog.search(edit self, deadline: MonotonicTime?) -> Bool {
+  claim result or deadline is not none
+
+  loop {
+    seen = @folders.step()
+    if not @folders.is_searching() {
+      @end_search()
+      return true
+    }
+
+    if seen is some(id) and @sought.has(id) {
+      @look_for(id)
+      return true
+    }
+
+    if deadline is some(end) and Clock.monotonic() >= end { return false }
+  }
+}
+
+fn Backlog.end_search(edit self) {
+  for id in @sought.keys() { @look_for(id) }
+  for edit inquiry in @inquiries {
+    if inquiry.is_in_search { inquiry.searches += 1 }
+    inquiry.is_in_search = false
+  }
+
+  @rest_until = @search_began + (Clock.monotonic() - @search_began) * search_spacing
+}
