@@ -6,7 +6,8 @@ None.
 ## Rules that must always hold
 1. Two shared locks never conflict.
 2. Byte ranges that don't overlap never conflict.
-3. Every bit of a waiter's sampled delay is charged to a blocker or marked unexplained, exactly once.
+3. Every bit of a waiter's sampled delay is charged to a blocker or marked unexplained, exactly once,
+   however long its file takes to find.
 4. A process is charged only for a lock that it held and that was in the waiter's way.
 5. A lock with no identifiable owner is never blamed on a guess.
 6. The report names only the given processes, and only files in the given folders. A file that has
@@ -36,7 +37,10 @@ None.
   end. The interval is at least 1ms.
 - If more than two intervals and a second pass between samples, the late one stands for one interval.
   The rest is reported as unobserved, as is the time of a sample that fails, and it ends any stall.
-- A sample is slow if it takes longer than both the interval and 100ms. Its time still counts.
+- A sample is slow if it takes longer than both the interval and 100ms, or if a search overruns the
+  pause before it by that much. Its time still counts.
+- The folders are searched in the pauses. A sample is counted once its files have been found or ruled
+  out, and a report waits for the samples before it.
 - The table can shift while it's read. Equal requests in one queue count separately. If they're in
   different queues, the table is read once more, and then they do too. But once a lock on their file
   has been listed twice, those in a later queue are taken for repeats. Equal held locks count once,

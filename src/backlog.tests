@@ -1,6 +1,8 @@
+import file_details
 import io
 import sim
 import system { FakeDisk }
+import tasks
 import ./examples { id_at, request_for }
 
 fn newsroom() -> FakeDisk {
@@ -101,4 +103,111 @@ test "each sample leaves once, in turn and with its paths, however little is sea
   }
 
   expect released + finish(edit backlog) == expected
+}
+
+// Takes a sample, and searches for as long as it needs.
+fn Backlog.locate(edit self, take sample: T, requests: [Lock]) -> Map<FileId, Text> {
+  @add(sample, requests)
+  (_, paths) = @next(none) else panic("a sample was added")
+  paths
+}
+
+fn path_of(edit backlog: Backlog<Int>, id: FileId) -> Text? {
+  backlog.locate(0, [request_for(id)]).get(id)
+}
+
+test "a replaced file is shown as gone, and only for as long as somebody waits for it" {
+  var backlog = Backlog<Int>.new(Folders.open(["/news"]))
+  id = id_at("/news/front")
+  expect path_of(edit backlog, id) == "/news/front"
+  io.save("/news/front", "new")
+  expect path_of(edit backlog, id) == "(gone) /news/front"
+  expect backlog.locate(0, []).is_empty()
+  expect path_of(edit backlog, id) is none
+}
+
+test "a rest after a slow search puts off only the search for a file that was outside" {
+  var backlog = Backlog<Int>.new(Folders.open(["/news"]))
+  ledger = id_at("/other/ledger")
+  expect path_of(edit backlog, ledger) is none
+  backlog.rest_until = Clock.monotonic() + 1m
+  io.rename("/other/ledger", "/news/ledger")
+  expect path_of(edit backlog, ledger) is none
+  _ = tasks.sleep(1m)
+  expect path_of(edit backlog, ledger) == "/news/ledger"
+
+  backlog.rest_until = Clock.monotonic() + 1m
+  io.save("/news/extra", "")
+  expect path_of(edit backlog, id_at("/news/extra")) == "/news/extra"
+}
+
+table Place | path: Path           | shown: Str? {
+  front     | "/news/front"        | "/news/front"
+  scores    | "/news/sport/scores" | "/news/sport/scores"
+  extra     | "/news/late/extra"   | "/news/late/extra"
+  ledger    | "/other/ledger"      | none
+  lookalike | "/newsletter/front"  | none
+}
+
+type Step =
+  | save(Place)  // by renaming a new file over the old one
+  | move(from: Place, to: Place)
+  | link(from: Place, to: Place)  // leaves a symbolic link to the file's new place
+  | remove(Place)
+  | pause  // for long enough that a listing is relied on
+  | sample(skipped: Place?)
+
+type Steps = List<Step> where it.size <= 16
+
+fn take_step(step: Step, edit files: Map<Place, FileId>) {
+  match step {
+    :save(place) => {
+      io.remove(place.path)
+      io.save(place.path, "")
+      files[place] = id_at(place.path)
+    }
+    :move(from, to) | :link(from, to) => if from != to and files.swap_remove(from) is some(id) {
+      io.rename(from.path, to.path)
+      if step is :link(_, _) { file_details.make_symlink(to.path, from.path) }
+      files[to] = id
+    }
+    :remove(place) => {
+      io.remove(place.path)
+      _ = files.swap_remove(place)
+    }
+    :pause => {
+      _ = tasks.sleep(3s)
+      Fs.time += 3_000_000_000
+    }
+    :sample(_) => {}
+  }
+}
+
+test "a file is named by its place in the folders, or as gone from the last that it had while waited for" (
+  steps: Steps,
+) {
+  sim.set_max_delay(0ms)  // A search that takes no time needs no rest after it.
+  io.make_folders("/news/late")
+  io.make_folders("/newsletter")
+  var files = Map.of([Place.front, :scores, :ledger], place => (place, id_at(place.path)))
+  var backlog = Backlog<Int>.new(Folders.open(["/news"]))
+  var ever = Set.of(files.values())
+  var last = Map<FileId, Text?>()
+  for step in steps + [:sample(none)] {
+    take_step(step, edit files)
+    ever.extend(files.values())
+    :sample(skipped) = step else continue
+    asked = ever.keys().filter(id => skipped is not some(place) or files.get(place) != id)
+    paths = backlog.locate(0, asked.map(request_for))
+    expect paths.all((id, _) => asked.has(id))
+    for id in asked {
+      now = files.filter_map((place, file) => if file == id { place.shown } else { none }).first()
+      match last.get(id) {
+        none | some(none) => expect paths.get(id) == now
+        some(some(before)) => expect paths.get(id) == (now else "(gone) {before}")
+      }
+    }
+
+    last = Map.of(asked, id => (id, paths.get(id).map(path => copy path.trim_prefix("(gone) "))))
+  }
 }

@@ -4,16 +4,12 @@ import file_details
 import io
 import system { FileTime, FsError }
 import unix
-import ./locks { Device, FileId, Lock }
+import ./locks { Device, FileId }
 import ./mounts { Mounts }
 
 // A folder that changes twice within one tick of the disk's clock keeps its time, so a listing
 // that's made this soon after a change may go stale unnoticed. FAT has the longest tick.
 const longest_tick = 2s
-
-// A wait outside the folders can last all day, and its file may yet be moved in. Searching for it
-// again takes at most one part in this many of the time.
-const search_spacing = 20
 
 // `real_path` is absolute and has no links in it. It's what the report shows.
 data Folder { path: Path, real_path: Text }
@@ -83,8 +79,6 @@ pub type Folders {
   mounted: Mounts,
   listings: Map<Text, Listing> = Map(),
   search: Search = Search {},
-  last_answers: Map<Lock, Text?> = Map(),  // for each request in the last sample
-  rest_until: MonotonicTime,  // a file that was outside isn't searched for before this
   pub readonly unreadable: Set<Text> = Set(),  // every path that a search had to pass over
 }
 
@@ -98,7 +92,7 @@ pub fn Folders.open(paths: [Path]) -> Folders {
     roots.push(Folder { path, real_path: io.real_path(path) })
   }
 
-  var folders = Folders { roots, mounted: read_mounts(), rest_until: Clock.monotonic() }
+  var folders = Folders { roots, mounted: read_mounts() }
   folders.refresh()
   folders
 }
@@ -233,34 +227,4 @@ pub fn Folders.find(self, id: FileId) -> Text? {
   }
 
   none
-}
-
-// Returns the paths of the wanted files that are in the folders. Call it once for each sample. A
-// file that has left them is shown as gone, but only while one of its requests lasts from each
-// sample to the next. Otherwise its inode may have been reused.
-pub fn Folders.locate(edit self, requests: [Lock]) -> Map<FileId, Text> {
-  var paths = Map<FileId, Text>(), gone = List<FileId>(), is_refreshed = false
-  for id, waiting in requests.group_by(request => request.file) {
-    earlier = waiting.filter_map(request => @last_answers.get(request))
-    is_resting = earlier.has(none) and Clock.monotonic() < @rest_until
-    var answer = @find(id)
-    if answer is none and not is_resting and not is_refreshed {
-      began = Clock.monotonic()
-      @refresh()
-      @rest_until = began + (Clock.monotonic() - began) * search_spacing
-      is_refreshed = true
-      answer = @find(id)
-    }
-
-    if answer is some(path) {
-      paths[id] = path
-    } else if earlier.first() is some(some(last)) {
-      paths[id] = last
-      gone.push(id)
-    }
-  }
-
-  @last_answers = Map.of(requests, request => (request, paths.get(request.file)))
-  for id in gone { paths[id] = "(gone) {paths[id]}" }
-  paths
 }

@@ -1,7 +1,5 @@
-import sim
 import system { FakeDisk }
-import tasks
-import ./examples { id_at, request_for }
+import ./examples { id_at }
 
 fn newsroom() -> FakeDisk {
   var disk = FakeDisk.new()
@@ -14,7 +12,10 @@ fn newsroom() -> FakeDisk {
 
 with Fs, Disk, FileInfo, FileControl = newsroom()
 
-fn Folders.path_of(edit self, id: FileId) -> Text? { @locate([request_for(id)]).get(id) }
+fn Folders.path_of(edit self, id: FileId) -> Text? {
+  if @find(id) is none { @refresh() }
+  @find(id)
+}
 
 test "files and folders below a watched folder are found, and others aren't" {
   file_details.make_symlink("/other", "/news/shortcut")
@@ -53,16 +54,6 @@ test "a file that's made or renamed later is found" {
   expect folders.path_of(id) == "/news/late/extra"
   io.rename("/news/late/extra", "/news/sport/extra")
   expect folders.path_of(id) == "/news/sport/extra"
-}
-
-test "a replaced file is shown as gone, and only for as long as somebody waits for it" {
-  var folders = Folders.open(["/news"])
-  id = id_at("/news/front")
-  expect folders.path_of(id) == "/news/front"
-  io.save("/news/front", "new")
-  expect folders.path_of(id) == "(gone) /news/front"
-  expect folders.locate([]).is_empty()
-  expect folders.path_of(id) is none
 }
 
 test "a name that has passed to another file isn't given to the old one" {
@@ -166,88 +157,4 @@ test "a watched folder that's removed is found again when it comes back" {
   io.save("/news/front", "")
   expect folders.path_of(id_at("/news/front")) == "/news/front"
   expect folders.unreadable.is_empty()
-}
-
-test "a rest after a slow search puts off only the search for a file that was outside" {
-  var folders = Folders.open(["/news"])
-  ledger = id_at("/other/ledger")
-  expect folders.path_of(ledger) is none
-  folders.rest_until = Clock.monotonic() + 1m
-  io.rename("/other/ledger", "/news/ledger")
-  expect folders.path_of(ledger) is none
-  _ = tasks.sleep(1m)
-  expect folders.path_of(ledger) == "/news/ledger"
-
-  folders.rest_until = Clock.monotonic() + 1m
-  io.save("/news/extra", "")
-  expect folders.path_of(id_at("/news/extra")) == "/news/extra"
-}
-
-table Place | path: Path           | shown: Str? {
-  front     | "/news/front"        | "/news/front"
-  scores    | "/news/sport/scores" | "/news/sport/scores"
-  extra     | "/news/late/extra"   | "/news/late/extra"
-  ledger    | "/other/ledger"      | none
-  lookalike | "/newsletter/front"  | none
-}
-
-type Step =
-  | save(Place)  // by renaming a new file over the old one
-  | move(from: Place, to: Place)
-  | link(from: Place, to: Place)  // leaves a symbolic link to the file's new place
-  | remove(Place)
-  | pause  // for long enough that a listing is relied on
-  | sample(skipped: Place?)
-
-type Steps = List<Step> where it.size <= 16
-
-fn take_step(step: Step, edit files: Map<Place, FileId>) {
-  match step {
-    :save(place) => {
-      io.remove(place.path)
-      io.save(place.path, "")
-      files[place] = id_at(place.path)
-    }
-    :move(from, to) | :link(from, to) => if from != to and files.swap_remove(from) is some(id) {
-      io.rename(from.path, to.path)
-      if step is :link(_, _) { file_details.make_symlink(to.path, from.path) }
-      files[to] = id
-    }
-    :remove(place) => {
-      io.remove(place.path)
-      _ = files.swap_remove(place)
-    }
-    :pause => {
-      _ = tasks.sleep(3s)
-      Fs.time += 3_000_000_000
-    }
-    :sample(_) => {}
-  }
-}
-
-test "a file is named by its place in the folders, or as gone from the last that it had while waited for" (
-  steps: Steps,
-) {
-  sim.set_max_delay(0ms)  // A search that takes no time needs no rest after it.
-  io.make_folders("/news/late")
-  io.make_folders("/newsletter")
-  var files = Map.of([Place.front, :scores, :ledger], place => (place, id_at(place.path)))
-  var folders = Folders.open(["/news"]), ever = Set.of(files.values()), last = Map<FileId, Text?>()
-  for step in steps + [:sample(none)] {
-    take_step(step, edit files)
-    ever.extend(files.values())
-    :sample(skipped) = step else continue
-    asked = ever.keys().filter(id => skipped is not some(place) or files.get(place) != id)
-    paths = folders.locate(asked.map(request_for))
-    expect paths.all((id, _) => asked.has(id))
-    for id in asked {
-      now = files.filter_map((place, file) => if file == id { place.shown } else { none }).first()
-      match last.get(id) {
-        none | some(none) => expect paths.get(id) == now
-        some(some(before)) => expect paths.get(id) == (now else "(gone) {before}")
-      }
-    }
-
-    last = Map.of(asked, id => (id, paths.get(id).map(path => copy path.trim_prefix("(gone) "))))
-  }
 }

@@ -2,6 +2,7 @@
 import cli
 import io
 import sockets
+import tasks
 import ./folders { Folders }
 import ./locks { Pid }
 import ./output
@@ -39,41 +40,54 @@ Options is cli.Cli {
 type NoSuchProcess { pid: Pid }
 
 // Whatever would make the whole day's watch useless fails here, and not in the evening.
-fn prepare(options: Options) -> Sampler {
+fn prepare(options: Options) -> Session {
   _ = io.read("/proc/locks")
   processes = options.pids.map(pid => owners.find_process(pid) else fail NoSuchProcess { pid })
   watched = Folders.open(options.folders.map(folder => folder.path()))
-  Sampler.new(Selection { processes, names: options.names }, watched)
+  sampler = Sampler.new(Selection { processes, names: options.names })
+  Session.start(sampler, watched, options.interval)
 }
 
-fn watch(take sampler: Sampler, options: Options) {
-  var run = Session.start(sampler, options.interval)
+fn watch(edit run: Session, options: Options) {
   sockets.receive_signals([:int, :term, :hup, :usr1], signals => output.print_reports(print => {
     Log.line("lockhogs: watching; press Ctrl-C to stop and see the report")
+
+    // A report waits until the samples before its signal have been counted.
+    var asked_at = Deque<Duration>()
     while run.covered() < options.duration {
-      signal = signals.next(wait: min(run.next_pause(), run.time_until(options.duration)))
+      due = Clock.monotonic() + min(run.next_pause(), run.time_until(options.duration))
+      run.catch_up(deadline: due)
+      while asked_at.first() is some(time) and time <= run.counted() {
+        asked_at.pop_front()
+        print(run.report(options.top))
+      }
+
+      _ = tasks.yield_now()  // The reports get written even if searches fill every pause.
+      signal = signals.next(wait: max(due - Clock.monotonic(), 0s))
       run.take_sample()
       match signal {
         none => {}
-        some(:usr1) => print(run.report(options.top))
+        some(:usr1) => asked_at.push_back(run.covered())
         some(_) => break
       }
     }
 
+    run.catch_up(deadline: none)
+    for _ in asked_at { print(run.report(options.top)) }
     run.report(options.top)
   }))
 }
 
 fn main() -> u8 {
   options = cli.read<Options>("lockhogs") catch e { return cli.report(e) }
-  sampler = prepare(options) catch e {
+  var run = prepare(options) catch e {
     return match e {
       NoSuchProcess(missing) => io.report(2, "lockhogs: there's no process {missing.pid}")
       io.Error(reason) => io.report(2, "lockhogs: {reason}")
     }
   }
 
-  watch(sampler, options) catch e { return io.report(1, "lockhogs: the report was lost: {e}") }
+  watch(edit run, options) catch e { return io.report(1, "lockhogs: the report was lost: {e}") }
 
   0
 }

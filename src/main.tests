@@ -51,6 +51,7 @@ test "a steady wait is charged for the whole time" with scenarios {
     set_readers([11, 12])
     result = run_command("/news --duration 10s")
     expect result.exit_code == 0
+    expect result.stderr == "lockhogs: watching; press Ctrl-C to stop and see the report\n"
     expect result.stdout.starts_with("Watched for 10.000s from ")
     expect has_row(result.stdout, "Sampled delay: 10.000s")
     expect has_row(result.stdout, "10.000s 100.0% 0-99 /news/front")

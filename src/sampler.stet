@@ -2,7 +2,6 @@
 part proofs/sampler
 
 import io
-import ./folders { Folders }
 import ./lock_table { LockTable }
 import ./locks { FileId, Lock }
 import ./open_files { OpenFiles }
@@ -11,17 +10,29 @@ import ./sample { Contest, Entry }
 
 pub type Sampler {
   selection: Selection,
-  pub readonly folders: Folders,
   files: OpenFiles = OpenFiles.new(),
   pub readonly unreadable_lines: Int = 0,
-  last_lookup: ProofOnly<Lookup?> = proof_only(none),  // what the latest sample read of processes
 }
 
-pub fn Sampler.new(selection: Selection, take watched: Folders) -> Sampler {
+pub fn Sampler.new(selection: Selection) -> Sampler {
   claim identical(result.selection, selection)
 
-  Sampler { selection, folders: watched }
+  Sampler { selection }
 }
+
+// A sample whose files have yet to be found in the folders.
+pub type RawSample {
+  contests: Map<FileId, Contest>,
+  pub readonly requests: List<Lock>,  // for those files, whoever made them
+  listed: ProofOnly<LockTable>,
+  lookup: ProofOnly<Lookup>,  // what was read of the table's processes
+}
+  claim are_contests_of(@contests, @listed.waiting, @listed.held, @lookup)
+
+  // Every kept waiter's file will be searched for.
+  claim every lock in @listed.waiting {
+    if is_kept(lock, @lookup) { @requests.has(lock) }
+  }
 
 // A waiter is left out only if it's known not to be one of the given processes.
 spec fn is_kept(waiter: Lock, lookup: Lookup) -> Bool { lookup.pid_on_record(waiter) != :unwatched }
@@ -92,6 +103,7 @@ fn find_contests(
 ) -> Map<FileId, Contest> {
   claim are_contests_of(result, listed.waiting, listed.held, lookup)
   claim identical(lookup.selection, old lookup.selection)
+  claim any OpenFiles.confirm(_, _) returned found { identical(lookup.confirmed, found.confirmed) }
 
   var contests = Map<FileId, Contest>()
   for at, lock in listed.waiting {
@@ -136,21 +148,34 @@ fn with_paths(contests: Map<FileId, Contest>, paths: Map<FileId, Text>) -> List<
   found
 }
 
-pub fn Sampler.take_sample(edit self) -> List<Contest> {
-  claim identical(@selection, old @selection)
+pub fn RawSample.located(self, paths: Map<FileId, Text>) -> List<Contest> {
+  // The sample is true to the table, to what was read of its processes and to the paths.
+  claim is_sample_of(result, @listed, @lookup, paths)
 
-  // Every kept waiter's file is searched for, and the sample is true to the table, to what was read
-  // of its processes and to the paths that were found.
+  found = with_paths(@contests, paths)
+  prove is_sample_of(found, @listed, @lookup, paths) by {
+    paths_make_a_sample(found, @contests, @listed, @lookup, paths)
+  }
+
+  found
+}
+
+pub fn Sampler.take_sample(edit self) -> RawSample {
+  claim identical(@selection, old @selection)
   claim if succeeds {
-    @last_lookup is some(lookup)
-      and identical(lookup.selection, @selection)
-      and any lock_table.parse(_) returned listed {
-        any Folders.locate(_, requests) returned paths {
-          is_sample_of(result, listed, lookup, paths) and every lock in listed.waiting {
-            if is_kept(lock, lookup) { requests.has(lock) }
-          }
+    identical(result.lookup.selection, @selection)
+      and any lock_table.parse(_) returned listed { identical(result.listed, listed) }
+  }
+
+  // No holder is named without being confirmed in this sample.
+  claim if succeeds {
+    any OpenFiles.confirm(_, _) returned evidence {
+      every _, contest in result.contests {
+        every held in contest.held {
+          if held.owner is :watched(_) { evidence.confirmed.has(held.lock) }
         }
       }
+    }
   }
 
   // Two waiters will still be there at a second look, but one is seldom caught moving twice.
@@ -158,16 +183,8 @@ pub fn Sampler.take_sample(edit self) -> List<Contest> {
   if listed.may_have_double { listed = lock_table.parse(io.read_text("/proc/locks")) }
   @unreadable_lines += listed.unreadable_lines
 
-  // Owners come before paths, because a process may exit while the folders are being searched.
   var lookup = Lookup.new(@selection)
   contests = find_contests(listed, edit lookup, edit @files)
-  @last_lookup = proof_only(lookup)
-  wanted = listed.waiting.filter(lock => contests.has(lock.file))
-  paths = @folders.locate(wanted)
-  found = with_paths(contests, paths)
-  prove is_sample_of(found, listed, lookup, paths) by {
-    paths_make_a_sample(found, contests, listed, lookup, paths)
-  }
-
-  found
+  requests = listed.waiting.filter(lock => contests.has(lock.file))
+  RawSample { contests, requests, listed: proof_only(listed), lookup: proof_only(lookup) }
 }

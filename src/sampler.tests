@@ -1,6 +1,8 @@
 import sim
 import system { FakeDisk }
+import ./backlog { Backlog }
 import ./examples { fdinfo_text, process, stat_text, table_name }
+import ./folders { Folders }
 import ./sample { Owner }
 
 // Pids 1 to 3 are named job, and 4 is named backup.
@@ -20,6 +22,20 @@ fn newsroom() -> FakeDisk {
 
 with Fs, Disk, FileInfo, FileControl = newsroom()
 
+// Samples /news, and finds each sample's paths at once.
+type Watch { sampler: Sampler, backlog: Backlog<RawSample> }
+
+fn Watch.new(selection: Selection) -> Watch {
+  Watch { sampler: Sampler.new(selection), backlog: Backlog.new(Folders.open(["/news"])) }
+}
+
+fn Watch.take_sample(edit self) -> List<Contest> {
+  taken = @sampler.take_sample()
+  @backlog.add(taken, taken.requests)
+  (raw, paths) = @backlog.next(none) else panic("a sample was added")
+  raw.located(paths)
+}
+
 // Returns each contest's path, holders and waiters.
 fn sample_jobs(lines: Str) -> List<(Text, List<Owner>, List<Owner>)> {
   Fs.files["/proc/locks"] = copy lines.bytes
@@ -27,7 +43,7 @@ fn sample_jobs(lines: Str) -> List<(Text, List<Owner>, List<Owner>)> {
     Fs.files["/proc/{pid}/fdinfo/3"] = fdinfo_text(pid, lines).into_bytes()
   }
 
-  var sampler = Sampler.new(Selection { names: ["job"] }, Folders.open(["/news"]))
+  var sampler = Watch.new(Selection { names: ["job"] })
   sampler.take_sample().map(
     contest => (
       contest.path,
@@ -93,7 +109,7 @@ test "an owner that was confirmed in one sample has to be confirmed again in the
   flock = "1: FLOCK ADVISORY WRITE 1 {front} 0 EOF\n"
   Fs.files["/proc/locks"] = concat([flock, "1: -> FLOCK ADVISORY WRITE 2 {front} 0 EOF\n"])
   Fs.files["/proc/1/fdinfo/9"] = concat(["lock:\t", flock])
-  var sampler = Sampler.new(Selection {}, Folders.open(["/news"]))
+  var sampler = Watch.new(Selection {})
   expect sampler.take_sample()[0].held[0].owner == :watched(process(1))
 
   // The flock has been passed on, and its first taker's pid has been reused.
@@ -109,14 +125,14 @@ test "a request in two queues counts twice only if a second look finds it there 
   )
   expect sample_jobs(queues.join(""))[0].2.size == 2
 
-  var sampler = Sampler.new(Selection {}, Folders.open(["/news"]))
+  var sampler = Watch.new(Selection {})
   Fs.files["/proc/locks"] = copy queues[1].bytes
   Fs.read.answer_next(:ok(queues.join("").into_bytes()))
   expect sampler.take_sample()[0].waiting.size == 1
 }
 
 // Takes a sample in which these processes wait for the file, and returns the paths that it shows.
-fn Sampler.paths_with(edit self, file: Str, waiters: [Int]) -> List<Text> {
+fn Watch.paths_with(edit self, file: Str, waiters: [Int]) -> List<Text> {
   lines = waiters.map(pid => "1: -> POSIX ADVISORY WRITE {pid} {file} 0 9\n")
   Fs.files["/proc/locks"] = lines.join("").into_bytes()
   @take_sample().map(contest => contest.path)
@@ -124,7 +140,7 @@ fn Sampler.paths_with(edit self, file: Str, waiters: [Int]) -> List<Text> {
 
 test "a removed file's path isn't given to the next file that has its inode" {
   inode = table_name("/news/front")
-  var sampler = Sampler.new(Selection {}, Folders.open(["/news"]))
+  var sampler = Watch.new(Selection {})
   expect sampler.paths_with(inode, waiters: [1]) == ["/news/front"]
   io.remove("/news/front")
   expect sampler.paths_with(inode, waiters: [2]) == []
@@ -133,7 +149,7 @@ test "a removed file's path isn't given to the next file that has its inode" {
 test "a file that's moved in is found, though somebody is waiting for it all the time" {
   sim.set_max_delay(0ms)
   inode = table_name("/other/ledger")
-  var sampler = Sampler.new(Selection {}, Folders.open(["/news"]))
+  var sampler = Watch.new(Selection {})
   expect sampler.paths_with(inode, waiters: [1]) == []
   io.rename("/other/ledger", "/news/ledger")
   expect sampler.paths_with(inode, waiters: [1]) == ["/news/ledger"]
@@ -148,7 +164,7 @@ test "a wait is shown just if its file is in the folders, or it goes on from one
 ) {
   sim.set_max_delay(0ms)
   inode = table_name("/news/front")
-  var sampler = Sampler.new(Selection {}, Folders.open(["/news"]))
+  var sampler = Watch.new(Selection {})
   var was_inside = true, shown = List<Waiter>()
   for now in sightings {
     if was_inside and not now.is_inside { io.rename("/news/front", "/other/front") }
@@ -188,7 +204,7 @@ test "a holder that was met before is confirmed before any unrelated file is loo
   waiter = "1: -> POSIX ADVISORY WRITE 4 {table_name("/news/front")} 0 9\n"
   readers = List.filled_by(servers.size, at => reader_line(at + 1))
   Fs.files["/proc/locks"] = concat([readers.join(""), waiter])
-  var sampler = Sampler.new(Selection {}, Folders.open(["/news"]))
+  var sampler = Watch.new(Selection {})
   for at, server in servers { server.write_to_proc(at + 1, server.was_caught) }
   _ = sampler.take_sample()
 
@@ -212,7 +228,7 @@ test "a holder is named just when it has the lock, whichever file it locked thro
 ) {
   waiter = "1: -> POSIX ADVISORY WRITE 4 {table_name("/news/front")} 0 9\n"
   Fs.files["/proc/locks"] = concat([reader_line(1), waiter])
-  var sampler = Sampler.new(Selection {}, Folders.open(["/news"]))
+  var sampler = Watch.new(Selection {})
   for server in turns {
     server.write_to_proc(1, server.was_caught)
     expect (sampler.take_sample()[0].held[0].owner is :watched(_)) == server.was_caught

@@ -1,11 +1,14 @@
 // One run of the profiler: decides how much time each sample stands for, and keeps the totals.
 import printf
 import system
+import ./backlog { Backlog }
+import ./blame { Micros }
 import ./crowds { Crowds }
+import ./folders { Folders }
 import ./profile { Profile }
 import ./report
 import ./sample { Contest }
-import ./sampler { Sampler }
+import ./sampler { RawSample, Sampler }
 
 // The time between samples is a gap if it's this much more than two intervals.
 const max_lateness = 1s
@@ -18,8 +21,12 @@ const root_warning =
 
 pub type Interval = Duration where it >= 1ms, "has to be at least 1ms"
 
+// A sample that has been taken, but not yet counted.
+type Pending { raw: RawSample, span: Micros, follows_gap: Bool }
+
 pub type Session {
   sampler: Sampler,
+  pending: Backlog<Pending>,
   interval: Interval,
   started_at: Moment,
   started: MonotonicTime,
@@ -28,21 +35,27 @@ pub type Session {
   stalls: Crowds = Crowds.new(),
   samples: Int = 0,
   unobserved: Duration = 0s,
+  is_in_gap: Bool = false,
   in_slow_samples: Duration = 0s,
   last_failure: Text? = none,
   needed_root: Bool = false,
 }
-  // Each moment of the watch is either counted or owned up to as unobserved.
-  claim @totals.observed + @unobserved.micros() == (@last_sample - @started).micros()
+  // Each moment of the watch is counted, waiting to be counted, or owned up to as unobserved.
+  claim @totals.observed + @pending.samples.sum(sample => sample.span) + @unobserved.micros()
+    == (@last_sample - @started).micros()
   claim @unobserved >= 0s
 
-pub fn Session.start(take sampler: Sampler, interval: Interval) -> Session {
+pub fn Session.start(take sampler: Sampler, take watched: Folders, interval: Interval) -> Session {
+  pending = Backlog<Pending>.new(watched)
   now = Clock.monotonic()
-  Session { sampler, interval, started_at: Clock.now(), started: now, last_sample: now }
+  Session { sampler, pending, interval, started_at: Clock.now(), started: now, last_sample: now }
 }
 
 // The time from the start to the latest sample.
 pub fn Session.covered(self) -> Duration { @last_sample - @started }
+
+// How much of that time a report would cover.
+pub fn Session.counted(self) -> Duration { @totals.observed * 1us + @unobserved }
 
 // How much longer the session has to run to be `length` long.
 pub fn Session.time_until(self, length: Duration) -> Duration {
@@ -75,19 +88,60 @@ pub fn Session.take_sample(edit self) {
   claim any Clock.monotonic() returned now { @last_sample == now }
   claim @started == old @started and @interval == old @interval
 
-  // A sample that succeeds is added once, as it was found, and one that fails adds nothing.
-  claim Sampler.take_sample.calls.size == 1
-  claim if Sampler.take_sample returned _ {
-    Profile.add_sample.calls.size == 1
-  } else {
-    identical(@totals, old @totals)
+  // A sample that succeeds is queued once, as it was found, and one that fails adds nothing.
+  claim Sampler.take_sample.calls.size == 1 and identical(@totals, old @totals)
+  claim Backlog.add.calls.size == if Sampler.take_sample returned _ { 1 } else { 0 }
+  claim before Backlog<Pending>.add(_, sample, requests) {
+    last Sampler.take_sample returned found
+      and identical(found, sample.raw)
+      and identical(found.requests[..], requests)
+      and any Clock.monotonic() returned now {
+        sample.span == span_of(now - old @last_sample, old @interval).micros()
+      }
   }
 
+  now = Clock.monotonic()
+  raw = @sampler.take_sample() catch e {
+    @last_failure = "{e}"
+    @note_gap(until: now)
+    return
+  }
+
+  elapsed = now - @last_sample
+  span = span_of(elapsed, @interval)
+  if span < elapsed { @note_gap(until: now - span) }
+  requests = copy raw.requests
+  @pending.add(Pending { raw, span: span.micros(), follows_gap: @is_in_gap }, requests)
+  @is_in_gap = false
+  @last_sample = now
+  @note_if_slow(due: now)
+}
+
+// Searches the folders until `deadline` at the latest, and counts each sample once its paths are
+// known. Call it in the pause between samples, so that a search doesn't change when they're taken.
+pub fn Session.catch_up(edit self, deadline: MonotonicTime?) {
+  claim @last_sample == old @last_sample and @unobserved == old @unobserved
+  claim if deadline is none { @pending.samples.size == 0 }
+
+  while @count_next(deadline) {}
+  if deadline is some(due) { @note_if_slow(due) }
+}
+
+// Returns false if no sample was ready in time.
+fn Session.count_next(edit self, deadline: MonotonicTime?) -> Bool {
+  claim @last_sample == old @last_sample and @unobserved == old @unobserved
+  claim if deadline is none and not result { @pending.samples.size == 0 }
+
+  // A sample is added once, with its own span and the paths that were found for it.
+  claim Profile.add_sample.calls.size == (old @pending.samples).size - @pending.samples.size
   claim before Profile.add_sample(_, contests, span) {
-    last Sampler.take_sample returned found
-      and identical(found, contests)
-      and any Clock.monotonic() returned now {
-        span == span_of(now - old @last_sample, old @interval).micros()
+    span == (old @pending.samples)[0].span
+      and any RawSample.located(raw, paths) returned found {
+        identical(raw, (old @pending.samples)[0].raw)
+          and identical(found, contests)
+          and any Backlog<Pending>.next(_, _) returned answer {
+            answer is some((_, given)) and identical(given, paths)
+          }
       }
   }
 
@@ -98,25 +152,21 @@ pub fn Session.take_sample(edit self) {
     }
   }
 
-  now = Clock.monotonic()
-  contests = @sampler.take_sample() catch e {
-    @last_failure = "{e}"
-    @note_gap(until: now)
-    return
-  }
-
-  elapsed = now - @last_sample
-  span = span_of(elapsed, @interval)
-  if span < elapsed { @note_gap(until: now - span) }
-  @totals.add_sample(contests, span.micros())
-  @stalls.add_sample(contests, span.micros())
-  @last_sample = now
+  (sample, paths) = @pending.next(deadline) else return false
+  contests = sample.raw.located(paths)
+  @totals.add_sample(contests, sample.span)
+  if sample.follows_gap { @stalls.end_stalls() }
+  @stalls.add_sample(contests, sample.span)
   @samples += 1
   @note_need_for_root(contests)
+  true
+}
 
-  // It's seeing a wait that makes a sample slow, so the time that it hides isn't a fair draw.
-  took = Clock.monotonic() - now
-  if took > max(@interval, max_sample_time) { @in_slow_samples += took }
+// It's seeing a wait that makes a sample or a search slow, so the time that it hides isn't a fair
+// draw.
+fn Session.note_if_slow(edit self, due: MonotonicTime) {
+  late = Clock.monotonic() - due
+  if late > max(@interval, max_sample_time) { @in_slow_samples += late }
 }
 
 fn Session.note_need_for_root(edit self, contests: [Contest]) {
@@ -131,7 +181,7 @@ fn Session.note_gap(edit self, until: MonotonicTime) {
 
   @unobserved += until - @last_sample
   @last_sample = until
-  @stalls.end_stalls()
+  @is_in_gap = true
 }
 
 // Everything that may have made the profile miss some delay, or its cause.
@@ -152,7 +202,7 @@ fn Session.warnings(self) -> List<Text> {
     warnings.push("{lines} of the lock table couldn't be understood")
   }
 
-  unreadable = @sampler.folders.unreadable.keys()
+  unreadable = @pending.folders.unreadable.keys()
   if unreadable.first() is some(path) {
     others = if unreadable.size > 1 { " and {unreadable.size - 1} more" } else { "" }
     warnings.push("couldn't look in {path}{others}, so locks there may have been missed")
@@ -164,7 +214,7 @@ fn Session.warnings(self) -> List<Text> {
 }
 
 pub fn Session.report(self, top: Int) -> Text {
-  length = report.seconds(@covered().micros())
+  length = report.seconds(@counted().micros())
   var text =
     "Watched for {length} from {@started_at}, in {@samples.with_noun("sample", "samples")}.\n"
   for warning in @warnings() {

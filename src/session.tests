@@ -2,7 +2,6 @@ import sim
 import system { FakeDisk }
 import tasks
 import ./examples { stat_text, table_name }
-import ./folders { Folders }
 import ./owners { Selection }
 
 test span_of {
@@ -186,17 +185,22 @@ fn rows_in(shown: Str) -> Rows {
   rows
 }
 
-test "from /proc to the report, every row matches a plain model" (scenes: List<Scene>) {
+test "from /proc to the report, every row matches a plain model" (
+  scenes: List<Scene>,
+  is_rushed: Bool,
+) {
   sim.set_max_delay(0ms)
-  sampler = Sampler.new(Selection { names: ["layout", "render"] }, Folders.open(["/news"]))
-  var run = Session.start(sampler, span * 1s), expected = Rows()
+  sampler = Sampler.new(Selection { names: ["layout", "render"] })
+  var run = Session.start(sampler, Folders.open(["/news"]), span * 1s), expected = Rows()
   for scene in scenes {
     scene.write_to_proc()
     _ = tasks.sleep(span * 1s)
     run.take_sample()
+    run.catch_up(if is_rushed { Clock.monotonic() } else { none })
     for wanted in scene.waiting { add_wait(edit expected, wanted, scene.distinct_held()) }
   }
 
+  run.catch_up(none)
   shown = run.report(top: 100)
   expect rows_in(shown) == expected
   expect shown.starts_with("Watched for {span * scenes.size}.000s")
@@ -224,8 +228,8 @@ fn refuse(job: Job, refusal: Refusal) {
 test "root is asked for just when it might have named a holder in a counted waiter's way" (
   scenes: List<(Scene, Refusal, Refusal, Refusal)>,
 ) {
-  sampler = Sampler.new(Selection { names: ["layout", "render"] }, Folders.open(["/news"]))
-  var run = Session.start(sampler, span * 1s), was_refused = false
+  sampler = Sampler.new(Selection { names: ["layout", "render"] })
+  var run = Session.start(sampler, Folders.open(["/news"]), span * 1s), was_refused = false
   for (scene, layout, render, backup) in scenes {
     scene.write_to_proc()
     Fs.denied = []
@@ -243,6 +247,7 @@ test "root is asked for just when it might have named a holder in a counted wait
     }
 
     run.take_sample()
+    run.catch_up(none)
     expect run.report(top: 1).count("run as root") == if was_refused { 1 } else { 0 }
   }
 }
