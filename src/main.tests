@@ -233,24 +233,29 @@ test "however slow a search is, a wait is right to one pause, or else warned of"
   })
 }
 
-test "a slow search for an outside file puts off the next by 20 times as long" with scenarios {
-  use_exact_times()
-  in_newsroom(() => {
-    set_readers([11])
-    main_host().run_function(() => io.rename("/news/front", "/front"))
-    profiler = start_command("/news -d 10s")
-    wait(1s)
-    main_host().edit_disk(disk => { _ = disk.stall("/news") })
-    profiler.signal(:usr1)
-    wait(150ms)
-    main_host().edit_disk(disk => { _ = disk.stall(none) })
-    wait(1s)
-    main_host().run_function(() => io.rename("/front", "/news/front"))
+// A wait lasts all of a 10s watch. Its file is outside at first, and a search for it at 1s is slow,
+// so the next is put off until 4s. Returns the delay that's shown, in milliseconds.
+fn delay_if_moved_in(at: Duration) -> Int {
+  set_readers([11])
+  main_host().run_function(() => io.rename("/news/front", "/front"))
+  profiler = start_command("/news -d 10s")
+  wait(1s)
+  main_host().edit_disk(disk => { _ = disk.stall("/news") })
+  profiler.signal(:usr1)
+  wait(150ms)
+  main_host().edit_disk(disk => { _ = disk.stall(none) })
+  wait(at - 1150ms)
+  now = main_host().run_function(() => Clock.now())
+  main_host().edit_disk(disk => { disk.time = now.micros() * 1000 })
+  main_host().run_function(() => io.rename("/front", "/news/front"))
+  millis_after(finish(profiler), "Sampled delay: ")
+}
 
-    // It's found by the first sample after 4s, which also stands for the pause before it.
-    shown = finish(profiler)
-    expect 6000 <= millis_after(shown, "Sampled delay: ") <= 6150
-  })
+test "a wait for a file that's moved in is counted, though the search is put off" with scenarios {
+  use_exact_times()
+
+  // The first sample after the move also stands for the pause before it.
+  in_newsroom(() => { expect 7850 <= delay_if_moved_in(at: 2150ms) <= 8000 })
 }
 
 table Fate  | later_path: Str {
