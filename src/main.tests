@@ -258,6 +258,14 @@ test "a wait for a file that's moved in is counted, though the search is put off
   in_newsroom(() => { expect 7850 <= delay_if_moved_in(at: 2150ms) <= 8000 })
 }
 
+test "a wait counts from when its file was moved in, whenever that was" with scenarios {
+  use_exact_times()
+  in_newsroom(() => {
+    millis = each(3..20) * 500
+    expect 0 <= delay_if_moved_in(at: millis * 1ms) - (10_000 - millis) <= 150
+  })
+}
+
 table Fate  | later_path: Str {
   moved_out | "(gone) /news/front"
   removed   | "(gone) /news/front"
