@@ -53,7 +53,8 @@ None.
   each sample to the next. Once no name in the folders leads to it, it's shown as if it had been
   renamed to `(gone) ` and its last path.
 - A file that's moved in during a wait is found by the next search, which is put off for at most 20
-  times as long as the last one took.
+  times as long as the last one took, and never past the wait's end or a report. Its delay counts from
+  the move, or from the search before if the file's times don't show when the move was.
 - A wait that's first seen after its file was removed or replaced is left out.
 - A crowd is "changing" when a writer is blocked by readers alone, sample after sample, and is still
   waiting after all the readers that it first met have left. A reader has left only if it's missing

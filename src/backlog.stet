@@ -20,25 +20,32 @@ fn Location.shown(self) -> Text? {
   }
 }
 
+data Found {
+  path: Text,
+  was_moved_since: Bool = false,  // so it may have been elsewhere when the sample was taken
+}
+
 // What's known so far of one sample's files.
 type Inquiry {
-  made_at: MonotonicTime,
+  made_at: Moment,
   requests: Map<FileId, List<Lock>>,
-  paths: Map<FileId, Text> = Map(),
+  found: Map<FileId, Found> = Map(),
   is_in_search: Bool = false,  // the search that's under way began after the sample
   searches: Int = 0,           // how many such searches have ended
 }
 
-fn Inquiry.lacks(self, id: FileId) -> Bool { @requests.has(id) and not @paths.has(id) }
+fn Inquiry.lacks(self, id: FileId) -> Bool { @requests.has(id) and not @found.has(id) }
 
 pub type Backlog<T> {
   pub readonly samples: List<T> = [],  // the oldest comes first
   pub readonly folders: Folders,
   inquiries: List<Inquiry> = [],
-  sought: Set<FileId> = Set(),                  // has every file that an inquiry lacks
+  sought: Set<FileId> = Set(),  // has every file that an inquiry lacks
   last_locations: Map<Lock, Location> = Map(),  // for each request in the last sample that left
+  last_unfound: Set<Lock> = Set(),  // the newest sample's requests for files that weren't listed
   search_began: MonotonicTime,
   rest_until: MonotonicTime,  // a file that was outside isn't searched for before this
+  is_hurried: Bool = false,   // the next search doesn't wait for that
 }
   claim @inquiries.size == @samples.size
 
@@ -56,22 +63,42 @@ pub fn Backlog.add(edit self, take sample: T, requests: [Lock]) {
   // A search would put off the next sample, and that would skew the totals.
   claim Folders.step never called
 
-  by_file = requests.group_by(request => request.file)
-  files = by_file.keys()
-  @samples.push(sample)
-  @inquiries.push(Inquiry { made_at: Clock.monotonic(), requests: by_file })
-  for id in files { @look_for(id) }
-}
-
-fn Backlog.look_for(edit self, id: FileId) {
-  path = @folders.find(id) else {
-    @sought.add(id)
-    return
+  var inquiry = Inquiry {
+    made_at: Clock.now(),
+    requests: requests.group_by(request => request.file),
   }
 
+  for id in inquiry.requests.keys() {
+    if @folders.find(id) is some(sighting) {
+      inquiry.found[id] = Found { path: sighting.real_path }
+    } else {
+      @sought.add(id)
+    }
+  }
+
+  // A wait that has just begun may be for a new file, and after one ends its inode may be reused.
+  unfound = Set.of(requests.filter(request => inquiry.lacks(request.file)))
+  lasting = files_of(unfound.intersection(@last_unfound))
+  if files_of(unfound.union(@last_unfound)) != lasting { @is_hurried = true }
+  @last_unfound = unfound
+
+  @samples.push(sample)
+  @inquiries.push(inquiry)
+}
+
+fn files_of(requests: Set<Lock>) -> Set<FileId> { Set.of(requests.map(request => request.file)) }
+
+// Cuts short the rest between searches.
+pub fn Backlog.hurry(edit self) { @is_hurried = true }
+
+fn Backlog.look_for(edit self, id: FileId) {
+  sighting = @folders.find(id) else return
+  moved_at = sighting.moved_at()
   @sought.swap_remove(id)
   for edit inquiry in @inquiries {
-    if inquiry.lacks(id) { inquiry.paths[id] = path }
+    if not inquiry.lacks(id) { continue }
+    was_moved_since = moved_at is some(time) and time > inquiry.made_at
+    inquiry.found[id] = Found { path: sighting.real_path, was_moved_since }
   }
 }
 
@@ -89,7 +116,10 @@ pub fn Backlog.next(edit self, deadline: MonotonicTime?) -> (T, Map<FileId, Text
   loop {
     if @inquiries.first() is some(oldest) {
       if @is_answered(oldest) { return @release() }
-      if not oldest.is_in_search { @begin_search() }
+      if not oldest.is_in_search {
+        if deadline is not none and @can_rest(oldest) { return none }
+        @begin_search()
+      }
     } else if not @folders.is_searching() {
       return none
     }
@@ -108,12 +138,20 @@ fn Backlog.last_location(self, requests: [Lock]) -> Location? {
 // missing gets a second search, unless the first was over before the next sample.
 fn Backlog.is_answered(self, oldest: Inquiry) -> Bool {
   oldest.requests.all(
-    (id, requests) => oldest.paths.has(id) or match @last_location(requests) {
+    (id, requests) => oldest.found.has(id) or match @last_location(requests) {
       none | some(:inside(_)) => oldest.searches >= min(@inquiries.size, 2)
-      some(:gone(_)) => oldest.searches >= 1
-      some(:outside) => oldest.searches >= 1 or oldest.made_at < @rest_until
+      some(:gone(_) | :outside) => oldest.searches >= 1
     }
   )
+}
+
+fn Backlog.can_rest(self, oldest: Inquiry) -> Bool {
+  not @is_hurried
+    and not @folders.is_searching()
+    and Clock.monotonic() < @rest_until
+    and oldest.requests.all(
+      (id, requests) => oldest.found.has(id) or @last_location(requests) is some(:outside)
+    )
 }
 
 fn Backlog.release(edit self) -> (T, Map<FileId, Text>) {
@@ -122,8 +160,9 @@ fn Backlog.release(edit self) -> (T, Map<FileId, Text>) {
   (sample, inquiry) = (@samples.remove(0), @inquiries.remove(0))
   var shown = Map<FileId, Text>(), locations = Map<Lock, Location>()
   for id, requests in inquiry.requests {
-    location: Location = match (inquiry.paths.get(id), @last_location(requests)) {
-      (some(path), _) => :inside(path)
+    location: Location = match (inquiry.found.get(id), @last_location(requests)) {
+      (some(found), some(:outside)) if found.was_moved_since => :outside
+      (some(found), _) => :inside(found.path)
       (none, some(:inside(last) | :gone(last))) => :gone(last)
       (none, none | some(:outside)) => :outside
     }
@@ -140,6 +179,7 @@ fn Backlog.release(edit self) -> (T, Map<FileId, Text>) {
 // That's done only for the oldest sample, or new ones could keep any search from ending.
 fn Backlog.begin_search(edit self) {
   @search_began = Clock.monotonic()
+  @is_hurried = false
   @folders.begin_search()
   @sought = Set()
   for edit inquiry in @inquiries {

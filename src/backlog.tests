@@ -126,19 +126,50 @@ test "a replaced file is shown as gone, and only for as long as somebody waits f
   expect path_of(edit backlog, id) is none
 }
 
-test "a rest after a slow search puts off only the search for a file that was outside" {
+// A search for the ledger has just taken a second, and found that it's outside.
+fn resting_backlog() -> Backlog<Int> {
+  sim.set_max_delay(0ms)
   var backlog = Backlog<Int>.new(Folders.open(["/news"]))
-  ledger = id_at("/other/ledger")
-  expect path_of(edit backlog, ledger) is none
-  backlog.rest_until = Clock.monotonic() + 1m
-  io.rename("/other/ledger", "/news/ledger")
-  expect path_of(edit backlog, ledger) is none
-  _ = tasks.sleep(1m)
-  expect path_of(edit backlog, ledger) == "/news/ledger"
+  backlog.add(0, [request_for(id_at("/other/ledger"))])
+  expect work(edit backlog, 1) == []
+  _ = tasks.sleep(1s)
+  expect work(edit backlog, 100) == [(0, [])]
+  backlog
+}
 
-  backlog.rest_until = Clock.monotonic() + 1m
+test "a slow search for an outside file puts off the next by 20 times as long, and loses nothing" {
+  var backlog = resting_backlog()
+  io.rename("/other/ledger", "/news/ledger")
+  backlog.add(1, [request_for(id_at("/news/ledger"))])
+  _ = tasks.sleep(19s - 1ms)
+  expect work(edit backlog, 100) == []
+  _ = tasks.sleep(1ms)
+  expect work(edit backlog, 100) == [(1, ["/news/ledger"])]
+}
+
+type News = nothing | another_waiter | new_file | wait_ended | report_wanted
+
+test "a rest is cut short just for a new file, the end of the wait or a report" {
+  var backlog = resting_backlog()
+  (ledger, news) = (request_for(id_at("/other/ledger")), each(News.all))
   io.save("/news/extra", "")
-  expect path_of(edit backlog, id_at("/news/extra")) == "/news/extra"
+  backlog.add(1, [ledger])
+  match news {
+    :nothing => backlog.add(2, [ledger, request_for(id_at("/news/front"))])
+    :another_waiter => backlog.add(2, [ledger, Lock { ..ledger, pid: 2 }])
+    :new_file => backlog.add(2, [ledger, request_for(id_at("/news/extra"))])
+    :wait_ended => backlog.add(2, [])
+    :report_wanted => backlog.hurry()
+  }
+
+  expected: Released = match news {
+    :nothing | :another_waiter => []
+    :new_file => [(1, []), (2, ["/news/extra"])]
+    :wait_ended => [(1, []), (2, [])]
+    :report_wanted => [(1, [])]
+  }
+
+  expect work(edit backlog, 100) == expected
 }
 
 table Place | path: Path           | shown: Str? {

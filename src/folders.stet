@@ -52,10 +52,26 @@ fn Folder.still_has(self, id: FileId, name: Str?) -> Bool {
     and resolved == @real_path
 }
 
-fn Listing.find(self, id: FileId) -> Text? {
-  if @id == id and @folder.still_has(id, none) { return @folder.real_path }
+// Where a file was found.
+pub data Sighting { path: Path, real_path: Text }
+
+// Returns none if that can't be told. A move sets only the change time, so a later write hides it.
+// A time in the future comes from a file server whose clock is wrong.
+pub fn Sighting.moved_at(self) -> Moment? {
+  found = file_details.metadata(@path, follow: false) catch _ { return none }
+  metadata = try found
+  changed = metadata.changed.moment()
+  if metadata.changed != metadata.modified and changed <= Clock.now() { changed } else { none }
+}
+
+fn Listing.find(self, id: FileId) -> Sighting? {
+  if @id == id and @folder.still_has(id, none) {
+    return Sighting { path: @folder.path, real_path: @folder.real_path }
+  }
+
   name = try @files.get(id)
-  if @folder.still_has(id, name) { @folder.real_path_of(name) } else { none }
+  if not @folder.still_has(id, name) { return none }
+  Sighting { path: "{@folder.path}/{name}", real_path: @folder.real_path_of(name) }
 }
 
 // A listing that's being made.
@@ -216,14 +232,14 @@ fn Folders.look_up(edit self, name: Str, edit draft: Draft) -> FileId? {
   id
 }
 
-// Returns the file's path if it has been listed and is still there. This doesn't search.
-pub fn Folders.find(self, id: FileId) -> Text? {
+// Finds the file if it has been listed and is still there. This doesn't search.
+pub fn Folders.find(self, id: FileId) -> Sighting? {
   for _, listing in @listings {
-    if listing.find(id) is some(path) { return path }
+    if listing.find(id) is some(sighting) { return sighting }
   }
 
   for draft in @search.drafts {
-    if draft.listing.find(id) is some(path) { return path }
+    if draft.listing.find(id) is some(sighting) { return sighting }
   }
 
   none

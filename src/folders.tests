@@ -14,7 +14,7 @@ with Fs, Disk, FileInfo, FileControl = newsroom()
 
 fn Folders.path_of(edit self, id: FileId) -> Text? {
   if @find(id) is none { @refresh() }
-  @find(id)
+  @find(id)?.real_path
 }
 
 test "files and folders below a watched folder are found, and others aren't" {

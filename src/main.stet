@@ -67,7 +67,10 @@ fn watch(edit run: Session, options: Options) {
       run.take_sample()
       match signal {
         none => {}
-        some(:usr1) => asked_at.push_back(run.covered())
+        some(:usr1) => {
+          asked_at.push_back(run.covered())
+          run.hurry()
+        }
         some(_) => break
       }
     }

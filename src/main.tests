@@ -234,8 +234,8 @@ test "however slow a search is, a wait is right to one pause, or else warned of"
 }
 
 // A wait lasts all of a 10s watch. Its file is outside at first, and a search for it at 1s is slow,
-// so the next is put off until 4s. Returns the delay that's shown, in milliseconds.
-fn delay_if_moved_in(at: Duration) -> Int {
+// so the next is put off until 4s. This returns at 1.15s.
+fn start_with_search_put_off() -> HostProcess {
   set_readers([11])
   main_host().run_function(() => io.rename("/news/front", "/front"))
   profiler = start_command("/news -d 10s")
@@ -244,9 +244,13 @@ fn delay_if_moved_in(at: Duration) -> Int {
   profiler.signal(:usr1)
   wait(150ms)
   main_host().edit_disk(disk => { _ = disk.stall(none) })
+  profiler
+}
+
+// In milliseconds.
+fn delay_if_moved_in(at: Duration) -> Int {
+  profiler = start_with_search_put_off()
   wait(at - 1150ms)
-  now = main_host().run_function(() => Clock.now())
-  main_host().edit_disk(disk => { disk.time = now.micros() * 1000 })
   main_host().run_function(() => io.rename("/front", "/news/front"))
   millis_after(finish(profiler), "Sampled delay: ")
 }
@@ -263,6 +267,18 @@ test "a wait counts from when its file was moved in, whenever that was" with sce
   in_newsroom(() => {
     millis = each(3..20) * 500
     expect 0 <= delay_if_moved_in(at: millis * 1ms) - (10_000 - millis) <= 150
+  })
+}
+
+test "a report so far has every sample before its signal, though a search was put off"
+    with scenarios {
+  use_exact_times()
+  in_newsroom(() => {
+    profiler = start_with_search_put_off()
+    wait(850ms)
+    profiler.signal(:usr1)
+    wait(1ms)
+    expect profiler.stdout().contains("Watched for 2.000s")
   })
 }
 

@@ -127,6 +127,9 @@ pub fn Session.catch_up(edit self, deadline: MonotonicTime?) {
   if deadline is some(due) { @note_if_slow(due) }
 }
 
+// Call this when a report is wanted, so that it needn't wait for a search that has been put off.
+pub fn Session.hurry(edit self) { @pending.hurry() }
+
 // Returns false if no sample was ready in time.
 fn Session.count_next(edit self, deadline: MonotonicTime?) -> Bool {
   claim @last_sample == old @last_sample and @unobserved == old @unobserved
