@@ -1,5 +1,7 @@
 // Holds each sample until the paths of its files are known, so that sampling can go on while the
 // folders are searched.
+import file_details
+import unix { Metadata }
 import ./folders { Folders }
 import ./locks { FileId, Lock }
 
@@ -23,6 +25,7 @@ fn Location.shown(self) -> Text? {
 data Found {
   path: Text,
   was_moved_since: Bool = false,  // so it may have been elsewhere when the sample was taken
+  may_be_newer: Bool = false,  // it may have been made since, with the inode of the sample's file
 }
 
 // What's known so far of one sample's files.
@@ -91,14 +94,26 @@ fn files_of(requests: Set<Lock>) -> Set<FileId> { Set.of(requests.map(request =>
 // Cuts short the rest between searches.
 pub fn Backlog.hurry(edit self) { @is_hurried = true }
 
+// A move sets only the change time, so a later write hides it. A time in the future comes from a
+// file server whose clock is wrong.
+fn was_moved_after(time: Moment, file: Metadata) -> Bool {
+  file.changed != file.modified and time < file.changed.moment() <= Clock.now()
+}
+
 fn Backlog.look_for(edit self, id: FileId) {
   sighting = @folders.find(id) else return
-  moved_at = sighting.moved_at()
+  metadata = file_details.metadata(sighting.path, follow: false) catch _ { none }
   @sought.swap_remove(id)
   for edit inquiry in @inquiries {
     if not inquiry.lacks(id) { continue }
-    was_moved_since = moved_at is some(time) and time > inquiry.made_at
-    inquiry.found[id] = Found { path: sighting.real_path, was_moved_since }
+    has_ended = not inquiry.requests[id].any(request => @last_unfound.has(request))
+    inquiry.found[id] = Found {
+      path: sighting.real_path,
+      was_moved_since: metadata is some(file) and was_moved_after(inquiry.made_at, file),
+      may_be_newer: has_ended
+        and metadata is some(file)
+        and file.modified.moment() > inquiry.made_at,
+    }
   }
 }
 
@@ -162,6 +177,7 @@ fn Backlog.release(edit self) -> (T, Map<FileId, Text>) {
   for id, requests in inquiry.requests {
     location: Location = match (inquiry.found.get(id), @last_location(requests)) {
       (some(found), some(:outside)) if found.was_moved_since => :outside
+      (some(found), some(:inside(last) | :gone(last))) if found.may_be_newer => :gone(last)
       (some(found), _) => :inside(found.path)
       (none, some(:inside(last) | :gone(last))) => :gone(last)
       (none, none | some(:outside)) => :outside

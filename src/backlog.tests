@@ -57,6 +57,30 @@ test "a new file is found, at whatever point of a long search it's renamed" {
   expect (early + finish(edit backlog)).map(((_, paths)) => paths.size) == [1, 1]
 }
 
+test "a wait that has ended isn't shown under the next file to get its inode" {
+  var backlog = Backlog<Int>.new(Folders.open(["/news"]))
+  front = request_for(id_at("/news/front"))
+  backlog.add(0, [front])
+  io.remove("/news/front")
+  backlog.add(1, [front])
+  backlog.add(2, [])
+  _ = tasks.sleep(1s)
+  io.save("/news/extra", "")
+  expect id_at("/news/extra") == front.file
+  expect finish(edit backlog) == [(0, ["/news/front"]), (1, ["(gone) /news/front"]), (2, [])]
+}
+
+test "a renamed file is known by a wait that goes on, or by not having been written since" {
+  var backlog = Backlog<Int>.new(Folders.open(["/news"]))
+  (front, goes_on) = (request_for(id_at("/news/front")), each(true, false))
+  backlog.add(0, [front])
+  io.rename("/news/front", "/news/final")
+  backlog.add(1, [front])
+  _ = tasks.sleep(1s)
+  if goes_on { io.append_lines("/news/final", "more\n") } else { backlog.add(2, []) }
+  expect finish(edit backlog)[1] == (1, ["/news/final"])
+}
+
 test "the backlog stays short, though every sample has a new wait outside the folders" {
   var backlog = Backlog<Int>.new(Folders.open(["/news"]))
   for number in 0..200 {

@@ -55,15 +55,6 @@ fn Folder.still_has(self, id: FileId, name: Str?) -> Bool {
 // Where a file was found.
 pub data Sighting { path: Path, real_path: Text }
 
-// Returns none if that can't be told. A move sets only the change time, so a later write hides it.
-// A time in the future comes from a file server whose clock is wrong.
-pub fn Sighting.moved_at(self) -> Moment? {
-  found = file_details.metadata(@path, follow: false) catch _ { return none }
-  metadata = try found
-  changed = metadata.changed.moment()
-  if metadata.changed != metadata.modified and changed <= Clock.now() { changed } else { none }
-}
-
 fn Listing.find(self, id: FileId) -> Sighting? {
   if @id == id and @folder.still_has(id, none) {
     return Sighting { path: @folder.path, real_path: @folder.real_path }
