@@ -1,7 +1,9 @@
 # Notes
 
 ## Open questions about the spec
-None.
+- **Should the last report give up on a pipe that's never read?** Today it waits, since that looks just
+  like a slow reader such as a pager, and giving up would lose the day. A full disk or a closed pipe
+  exits with 1.
 
 ## Rules that must always hold
 1. Two shared locks never conflict.

@@ -37,7 +37,8 @@ before. Two waiters in one second make two seconds of delay. SHARE is a row's pa
 
 - **Sampled delay** says how much was charged to holders, and why the rest is unexplained.
 - **Hottest ranges** lists the held ranges that were in the way. Both ends are included, and `flock`
-  is a lock on the whole file.
+  is a lock on the whole file. `(gone) /news/story` is delay after that file was removed, replaced or
+  moved out of the folders.
 - **Costliest holders** lists processes, each with the range that cost most, and then adds them up
   by name, which shows a job that starts many short processes.
 - **Most delayed waiters** says who suffered.
@@ -46,9 +47,12 @@ before. Two waiters in one second make two seconds of delay. SHARE is a row's pa
   This is a part of the delay above, and not more of it. One process's threads share a row if they
   want the same bytes, and so do unidentified writers. Each adds its own DELAY.
 
-A warning at the top says if time went unobserved, a folder couldn't be searched, or samples were
-slow. A wait for a new file makes the profiler list its folder again, which takes about 0.4 s for
-100,000 files, and a wait that ends meanwhile loses that time.
+A warning at the top says if time went unobserved, a folder couldn't be searched, samples were slow,
+or root was needed to name a holder. That last one also goes to standard error, once.
+
+A wait for a new file makes the profiler list its folder again, which takes about 0.4 s for 120,000
+files. It does that between samples, and counts each sample once its files have been found, so a
+report can come two or three searches late. A million files need about 280 MB.
 
 ## What it can't see
 
@@ -57,7 +61,10 @@ slow. A wait for a new file makes the profiler list its folder again, which take
 - So is any lock that can't be confirmed on its process's open files, a moment after the sample.
   Another user's can't, unless you're root, and neither can one that's just been released. That was
   about half of the delay behind locks held for 1 ms, up to 8% at 10 ms and up to 3% at 100 ms.
-  Confirming takes about 8 ms for each thousand files that the holders have open.
+  The first look at a holder takes about 8 ms for each thousand files that it has open, so that one
+  misses a brief lock. Later looks go straight to the file, and read the rest only if it isn't there.
+- If /proc hides other users' processes altogether (`hidepid=2`), they look as if they had exited, so
+  there's no warning that root is needed.
 - It sees only this machine's table. In a container, that leaves out locks that are held outside,
   along with their waiters. Leases, and programs that poll for a lock, aren't counted.
 - A writer who is found waiting in two samples running is taken to have waited in between. So one who
@@ -79,6 +86,9 @@ slow. A wait for a new file makes the profiler list its folder again, which take
 - A wait that's first seen after its file was removed or replaced is left out. If a removed file's
   inode is reused outside the folders, and the very next sample has an equal request for it, that
   wait is shown under the removed file's path.
+- A file that has to be searched for is shown where the search finds it. If it's removed before then,
+  its wait is left out, or shown under a new file in the folders that has taken its inode. Among
+  120,000 files that leaves under a second, and usually about 50 ms for a new name.
 - Equal shared locks can't be told apart if they're flocks or have no pid. One that a shifting table
   lists twice gets two locks' parts of that sample. If a process took two equal flocks and passed one
   on, both are put down to it.
@@ -97,9 +107,10 @@ slow. A wait for a new file makes the profiler list its folder again, which take
   their way just as often, and no other. Finding the paths, and that they lie in the given folders,
   are only tested.
 - **Owners.** A process is named only if it has the lock's pid and is one of the given processes. For
-  a holder, that lock also has to be among those found on its open files. A process that passes
-  those checks is always named, and a lock with no pid is always unidentified. Reading a process and
-  its open files from /proc, doing so afresh for each sample, and comparing names are only tested.
+  a holder, that lock also has to have been read from one of its open files in that same sample. A
+  process that passes those checks is always named, and a lock with no pid is always unidentified.
+  Parsing what /proc says, that a lock that's there gets found, comparing names, and when root is
+  asked for are only tested.
 - **Dividing a delay.** The parts add up to exactly the delay. Each holder in the way gets an equal
   part, shared equally among its locks, to within a microsecond for each lock. No other lock gets
   any, and an unidentified one is never charged to a process. If nothing is in the way, the delay is
@@ -108,9 +119,11 @@ slow. A wait for a new file makes the profiler list its folder again, which take
   itself, and each part to its own holder and range, or its own reason for being unexplained. The
   totals by cause and by waiter both add up to all the delay.
 - **Time.** A sample stands for exactly the time since the one before, or for one interval if more
-  than two intervals and a second have passed. One that fails adds no delay. The time that's counted
-  and the time that's unobserved add up to the time watched. That the clock never runs backward is
-  checked at run time.
+  than two intervals and a second have passed. One that fails adds no delay. Samples are counted once
+  each, in order, however long their files take to find. The time that's counted, the time that's
+  waiting for a search and the time that's unobserved add up to the time watched. That the clock never
+  runs backward is checked at run time. That a search ends, and that a report waits for it, are only
+  tested.
 - **Crowds.** A writer is listed as starved exactly when, in a run of samples with only readers in
   its way, none of those readers was in every sample. That's about what the samples show, and the
   limits above apply. Each sample adds its time to a stall's delay once for each request that's held
@@ -119,9 +132,10 @@ slow. A wait for a new file makes the profiler list its folder again, which take
 - **It only looks.** The program changes no file, and takes no lock of its own. The compiler checks
   this.
 
-The proofs stop at the totals. Sorting them is proved to keep each one and put the largest first, but
-adding them up into the report's rows, the wording, the command line and signals are only tested.
-Nothing is proved about crashes: a total that overflowed would stop the program.
+The proofs stop at the totals. Sorting them is proved to keep each one and put the largest first,
+but adding them up into the report's rows, the wording, the command line, signals and going on after
+a report that can't be written are only tested. Nothing is proved about crashes: a total that
+overflowed would stop the program.
 
 The tests compare the path from /proc to the report's rows, the crowds and the search for paths with
 plain models. They also run the command on a simulated machine, and against real processes with real
