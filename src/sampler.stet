@@ -152,12 +152,7 @@ pub fn RawSample.located(self, paths: Map<FileId, Text>) -> List<Contest> {
   // The sample is true to the table, to what was read of its processes and to the paths.
   claim is_sample_of(result, @listed, @lookup, paths)
 
-  found = with_paths(@contests, paths)
-  prove is_sample_of(found, @listed, @lookup, paths) by {
-    paths_make_a_sample(found, @contests, @listed, @lookup, paths)
-  }
-
-  found
+  with_paths(@contests, paths)
 }
 
 pub fn Sampler.take_sample(edit self) -> RawSample {

@@ -30,21 +30,3 @@ spec fn are_located(
       and before.waiting == contest.waiting
   }) and found.all_distinct(contest => file_of(contest))
 }
-
-proof fn paths_make_a_sample(
-  found: [Contest],
-  contests: Map<FileId, Contest>,
-  listed: LockTable,
-  lookup: Lookup,
-  paths: Map<FileId, Text>,
-) {
-  require are_contests_of(contests, listed.waiting, listed.held, lookup)
-  require are_located(found, contests, paths)
-  require every file, _ in contests {
-    if paths.has(file) {
-      any contest in found { file_of(contest) == file }
-    }
-  }
-
-  claim is_sample_of(found, listed, lookup, paths)
-}
