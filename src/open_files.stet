@@ -108,6 +108,6 @@ pub fn OpenFiles.confirm(edit self, wanted: [Lock]) -> Evidence {
 // A day can have a great many short processes. Waiting for their number to double keeps this cheap.
 fn OpenFiles.forget_exited(edit self) {
   if @known.size <= 2 * @last_alive { return }
-  @known.retain((pid, _) => io.exists("/proc/{pid}") catch _ { false })
+  @known.retain((pid, _) => io.exists("/proc/{pid}/fdinfo") catch _ { false })
   @last_alive = @known.size
 }
