@@ -39,10 +39,10 @@ type Inquiry {
 
 fn Inquiry.lacks(self, id: FileId) -> Bool { @requests.has(id) and not @found.has(id) }
 
-pub type Backlog<T> {
-  pub readonly samples: List<T> = [],  // the oldest comes first
+pub type Backlog<T: Copy> {
+  pub readonly samples: Deque<T> = Deque(),  // the oldest comes first
   pub readonly folders: Folders,
-  inquiries: List<Inquiry> = [],
+  inquiries: Deque<Inquiry> = Deque(),
   sought: Set<FileId> = Set(),  // has every file that an inquiry lacks
   last_locations: Map<Lock, Location> = Map(),  // for each request in the last sample that left
   last_unfound: Set<Lock> = Set(),  // the newest sample's requests for files that weren't listed
@@ -52,7 +52,7 @@ pub type Backlog<T> {
 }
   claim @inquiries.size == @samples.size
 
-pub fn Backlog.new<T>(take watched: Folders) -> Backlog<T> {
+pub fn Backlog.new<T: Copy>(take watched: Folders) -> Backlog<T> {
   claim result.samples.size == 0
 
   now = Clock.monotonic()
@@ -61,7 +61,7 @@ pub fn Backlog.new<T>(take watched: Folders) -> Backlog<T> {
 
 // A file that's already listed gets its path now, since it may have moved by the sample's turn.
 pub fn Backlog.add(edit self, take sample: T, requests: [Lock]) {
-  claim identical(@samples, old @samples + [old sample])
+  claim identical(@samples.into_list(), (old @samples).into_list() + [old sample])
 
   // A search would put off the next sample, and that would skew the totals.
   claim Folders.step never called
@@ -85,8 +85,8 @@ pub fn Backlog.add(edit self, take sample: T, requests: [Lock]) {
   if files_of(unfound.union(@last_unfound)) != lasting { @is_hurried = true }
   @last_unfound = unfound
 
-  @samples.push(sample)
-  @inquiries.push(inquiry)
+  @samples.push_back(sample)
+  @inquiries.push_back(inquiry)
 }
 
 fn files_of(requests: Set<Lock>) -> Set<FileId> { Set.of(requests.map(request => request.file)) }
@@ -124,7 +124,7 @@ pub fn Backlog.next(edit self, deadline: MonotonicTime?) -> (T, Map<FileId, Text
   claim match result {
     some((sample, _)) => (old @samples).size > 0
       and identical(sample, (old @samples)[0])
-      and identical(@samples[..], (old @samples)[1..])
+      and identical(@samples.into_list()[..], (old @samples).into_list()[1..])
     none => identical(@samples, old @samples) and (deadline is not none or @samples.size == 0)
   }
 

@@ -41,7 +41,9 @@ pub type Session {
   needed_root: Bool = false,
 }
   // Each moment of the watch is counted, waiting to be counted, or owned up to as unobserved.
-  claim @totals.observed + @pending.samples.sum(sample => sample.span) + @unobserved.micros()
+  claim @totals.observed
+      + @pending.samples.into_list().sum(sample => sample.span)
+      + @unobserved.micros()
     == (@last_sample - @started).micros()
   claim @unobserved >= 0s
 
