@@ -233,7 +233,11 @@ test "root is asked for just when it might have named a holder in a counted wait
   for (scene, layout, render, backup) in scenes {
     scene.write_to_proc()
     Fs.denied = []
-    counted = scene.waiting.filter(wanted => wanted.is_counted())
+
+    // A waiter whose name can't be read is counted, since it may be one of the given processes.
+    counted = scene.waiting.filter(
+      wanted => wanted.is_counted() or (wanted.file is not :ledger and backup is :everything)
+    )
     for (job, refusal) in [(Job.layout, layout), (Job.render, render), (Job.backup, backup)] {
       refuse(job, refusal)
       may_be_given = job.is_given or refusal is :everything
