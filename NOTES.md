@@ -1,9 +1,9 @@
 # Notes
 
 ## Open questions about the spec
-- **Should the last report give up on a pipe that's never read?** Today it waits, since that looks just
-  like a slow reader such as a pager, and giving up would lose the day. A full disk or a closed pipe
-  exits with 1.
+- **Should holders that differ only by rounding count as tied?** Today WORST HOLDER is judged in
+  microseconds. Two readers who share a wait equally get its odd microseconds in the lock table's order,
+  so either can be named, though their figures look the same.
 
 ## Rules that must always hold
 1. Two shared locks never conflict.
@@ -17,6 +17,11 @@
 7. The profiler only looks. It takes no lock and changes no file.
 8. A report that can't be written changes no total.
 9. No holder is named without being confirmed in that sample.
+10. Every microsecond of sampled delay is in exactly one period and exactly one stall.
+11. What a name is charged over all the periods is exactly its total for the watch, and likewise for
+    unexplained delay.
+12. The choice of `--period` changes no other section, and a report so far splits no stall.
+13. Memory doesn't grow with the number of finished stalls.
 
 ## Other rules
 - A lock conflicts as it does in Linux: flocks meet only flocks, POSIX and OFD locks meet each other,
@@ -66,3 +71,11 @@
 - After a report that couldn't be written, the next begins with a line break. Reports for a full pipe
   wait for its reader while the watch goes on, and the last one waits for as long as that takes.
 - Times are added up in microseconds, and rounded to milliseconds only to be shown.
+- When a sample crosses a period's end, its delay, its unexplained part and each name's charge are each
+  divided on their own, so that equal charges stay equal. An odd microsecond goes to the later period.
+- A name that was charged nothing is never a worst holder.
+- A waiter that changes its name keeps its stall, which shows the name in its latest sample. A reused
+  pid begins a new one.
+- Stalls that tie in length, start and pid are in the order of the lock table when they began.
+- A stall has its `+` if it reaches the end of the time that the report covers, even in the last report.
+  It has none if that time ends unobserved.
