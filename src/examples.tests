@@ -1,5 +1,7 @@
 // Short ways for tests to write locks and samples.
 import io
+import ./bills { Bill }
+import ./blame { Micros }
 import ./locks { Device, FileId, Lock, Offset, Pid, Range }
 import ./sample { Contest, Entry, Process }
 
@@ -28,6 +30,13 @@ pub fn unidentified(lock: Lock) -> Entry { Entry { lock, owner: :unidentified } 
 
 pub fn story(held: List<Entry>, waiting: List<Entry> = []) -> Contest {
   Contest { path: "story", held, waiting }
+}
+
+pub fn bill_for(holders: [(Text, Micros)], unexplained: Micros = 0) -> Bill {
+  var bill = Bill { delay: holders.sum(((_, delay)) => delay) + unexplained }
+  for (name, delay) in holders { bill.by_account[:holder(name)] = delay }
+  if unexplained > 0 { bill.by_account[:unexplained] = unexplained }
+  bill
 }
 
 // The text of /proc/PID/stat.

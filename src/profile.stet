@@ -1,7 +1,11 @@
 // Adds up the samples.
+import ./bills { Bill }
 import ./blame { Cause, Micros }
 import ./locks
 import ./sample { Contest, Entry, Owner }
+
+// One request in one sample, and who was charged for it.
+pub data Wait { waiter: Entry, path: Text, bill: Bill }
 
 pub type Profile {
   pub readonly observed: Micros = 0,  // the time that the samples stand for
@@ -33,8 +37,8 @@ spec fn waited_on(contest: Contest, owner: Owner, span: Int) -> Int {
 }
 
 // Each waiter in the sample is taken to have waited for all of `span`, which is the time that the
-// sample stands for.
-pub fn Profile.add_sample(edit self, contests: [Contest], span: Micros) {
+// sample stands for. Returns the waits that it booked.
+pub fn Profile.add_sample(edit self, contests: [Contest], span: Micros) -> List<Wait> {
   claim @observed == old @observed + span
   claim @total == old @total + contests.sum(contest => contest.waiting.size * span)
 
@@ -50,11 +54,13 @@ pub fn Profile.add_sample(edit self, contests: [Contest], span: Micros) {
       <= contests.sum(contest => owed_on(contest, cause, span, 1))
   }
 
-  for contest in contests { @add_contest(contest, span) }
+  var waits = List<Wait>()
+  for contest in contests { waits.append(@add_contest(contest, span)) }
   @observed += span
+  waits
 }
 
-fn Profile.add_contest(edit self, contest: Contest, span: Micros) {
+fn Profile.add_contest(edit self, contest: Contest, span: Micros) -> List<Wait> {
   claim @total == old @total + contest.waiting.size * span
   claim every owner: Owner {
     @suffered_by(owner) == (old self).suffered_by(owner) + waited_on(contest, owner, span)
@@ -66,10 +72,12 @@ fn Profile.add_contest(edit self, contest: Contest, span: Micros) {
       <= owed_on(contest, cause, span, 1)
   }
 
-  for waiter in contest.waiting { @add_wait(waiter, contest, span) }
+  var waits = List<Wait>()
+  for waiter in contest.waiting { waits.push(@add_wait(waiter, contest, span)) }
+  waits
 }
 
-fn Profile.add_wait(edit self, waiter: Entry, contest: Contest, delay: Micros) {
+fn Profile.add_wait(edit self, waiter: Entry, contest: Contest, delay: Micros) -> Wait {
   claim @total == old @total + delay
   claim every owner: Owner {
     @suffered_by(owner)
@@ -102,6 +110,7 @@ fn Profile.add_wait(edit self, waiter: Entry, contest: Contest, delay: Micros) {
 
   @by_waiter.get_or_insert(waiter.owner, 0) += delay
   @total += delay
+  Wait { waiter, path: contest.path, bill: Bill.from_charges(charges) }
 }
 
 // Adds up the delay for each key, and leaves out the causes that have none. The largest total comes

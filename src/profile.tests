@@ -1,4 +1,4 @@
-import ./examples { process, reading, story, unidentified, unwatched, watched, writing }
+import ./examples { bill_for, process, reading, story, unidentified, unwatched, watched, writing }
 import ./locks { Kind, Lock, Mode, Range }
 import ./sample { Process }
 
@@ -9,21 +9,34 @@ fn holder_of(cause: Cause) -> Process? {
 test "samples add up, and the costliest holder comes first" {
   var profile = Profile.new()
   held = [watched(writing(1, 0, 9)), watched(writing(2, 10, 19))]
-  profile.add_sample([story(held, [watched(reading(8, 0, 19))])], 100)
-  profile.add_sample([], 1000)
-  profile.add_sample([story(held, [watched(reading(8, 10, 10)), watched(reading(9, 15, 30))])], 7)
+  _ = profile.add_sample([story(held, [watched(reading(8, 0, 19))])], 100)
+  _ = profile.add_sample([], 1000)
+  _ = profile.add_sample(
+    [story(held, [watched(reading(8, 10, 10)), watched(reading(9, 15, 30))])],
+    7,
+  )
   expect profile.total == 114
   expect profile.totals_by(holder_of) == [(process(2), 64), (process(1), 50)]
   expect largest_first(profile.by_waiter)
     == [(:watched(process(8)), 107), (:watched(process(9)), 7)]
 }
 
+test "each request is returned with its own bill" {
+  var profile = Profile.new()
+  held = [watched(writing(1, 0, 9)), unwatched(writing(2, 10, 19))]
+  (wide, narrow) = (watched(reading(8, 0, 19)), watched(reading(9, 0, 0)))
+  expect profile.add_sample([story(held, [wide, narrow])], 100) == [
+    Wait { waiter: wide, path: "story", bill: bill_for([("job", 50)], unexplained: 50) },
+    Wait { waiter: narrow, path: "story", bill: bill_for([("job", 100)]) },
+  ]
+}
+
 test "a process doesn't inherit the bill of an earlier one with its pid" {
   var profile = Profile.new()
   later = Process { ..process(1), started: 2 }
   waiting = [watched(writing(9, 0, 9))]
-  profile.add_sample([story([watched(writing(1, 0, 9))], waiting)], 30)
-  profile.add_sample(
+  _ = profile.add_sample([story([watched(writing(1, 0, 9))], waiting)], 30)
+  _ = profile.add_sample(
     [story([Entry { lock: writing(1, 0, 9), owner: :watched(later) }], waiting)],
     5,
   )
@@ -67,7 +80,7 @@ test "each holder's bill matches a plain model" (samples: List<(Few, Few)>) {
   var profile = Profile.new(), bills = [0; 4], waited = 0
   for (held, waiting) in samples {
     contest = story(held.map(lock => lock.entry()), waiting.map(lock => lock.entry()))
-    profile.add_sample([contest], span)
+    _ = profile.add_sample([contest], span)
     for wanted in waiting {
       waited += span
       in_the_way = held.filter(lock => model_blocks(lock, wanted))

@@ -6,7 +6,7 @@ import ./sample { Contest, Entry }
 fn report_on(samples: [Contest], top: Size = 10) -> Text {
   var totals = Profile.new(), stalls = Crowds.new()
   for contest in samples {
-    totals.add_sample([contest], 1_000_000)
+    _ = totals.add_sample([contest], 1_000_000)
     stalls.add_sample([contest], 1_000_000)
   }
 

@@ -159,7 +159,7 @@ fn Session.count_next(edit self, deadline: MonotonicTime?) -> Bool {
 
   (sample, paths) = @pending.next(deadline) else return false
   contests = sample.raw.located(paths)
-  @totals.add_sample(contests, sample.span)
+  _ = @totals.add_sample(contests, sample.span)
   if sample.follows_gap { @stalls.end_stalls() }
   @stalls.add_sample(contests, sample.span)
   @samples += 1

@@ -1,0 +1,43 @@
+// Adds up some delay by the names of the holders who were charged for it.
+import system
+import ./blame { Cause, Charge, Micros }
+
+pub type Account = holder(name: Text) | unexplained
+
+pub data Bill { delay: Micros = 0, by_account: Map<Account, Micros> = Map() }
+
+pub fn account_of(cause: Cause) -> Account {
+  match cause {
+    :holder(process, _) => :holder(process.name)
+    :unidentified_holder(_) | :unwatched_holder | :no_conflict => :unexplained
+  }
+}
+
+pub fn Bill.charged_to(self, account: Account) -> Micros { @by_account.get(account) else 0 }
+
+pub fn Bill.from_charges(charges: [Charge]) -> Bill {
+  var bill = Bill {}
+  for charge in charges {
+    bill.delay += charge.delay
+    bill.by_account.get_or_insert(account_of(charge.cause), 0) += charge.delay
+  }
+
+  bill
+}
+
+pub fn Bill.add(edit self, other: Bill) {
+  @delay += other.delay
+  for account, delay in other.by_account { @by_account.get_or_insert(account, 0) += delay }
+}
+
+// Returns the name that was charged most, and how much. A tie goes by the kernel's bytes, which
+// needn't be UTF-8.
+pub fn Bill.worst_holder(self) -> (Text, Micros)? {
+  @by_account
+    .filter_map((account, delay) => if account is :holder(name) and delay > 0 {
+      (name, delay)
+    } else {
+      none
+    })
+    .min_by(((name, delay)) => (-delay, system.raw_name_bytes(name)))
+}
