@@ -30,6 +30,26 @@ pub fn Bill.add(edit self, other: Bill) {
   for account, delay in other.by_account { @by_account.get_or_insert(account, 0) += delay }
 }
 
+// How much of `amount` has built up by `time`, if it does so evenly over `span`.
+fn accrued(amount: Micros, time: Micros, span: Micros) -> Micros {
+  require time <= span and span > 0
+
+  amount.mul_div(time, span, :floor) else never
+}
+
+// The part that falls between two times, if the bill builds up evenly from 0 to `span`. Each
+// account is rounded on its own, so that holders who are tied stay tied.
+pub fn Bill.between(self, start: Micros, end: Micros, span: Micros) -> Bill {
+  require start < end <= span
+
+  var part = Bill { delay: accrued(@delay, end, span) - accrued(@delay, start, span) }
+  for account, delay in @by_account {
+    part.by_account[account] = accrued(delay, end, span) - accrued(delay, start, span)
+  }
+
+  part
+}
+
 // Returns the name that was charged most, and how much. A tie goes by the kernel's bytes, which
 // needn't be UTF-8.
 pub fn Bill.worst_holder(self) -> (Text, Micros)? {
