@@ -1,9 +1,12 @@
 // Short ways for tests to write locks and samples.
 import io
+import time
+import zone
 import ./bills { Bill }
 import ./blame { Micros }
 import ./locks { Device, FileId, Lock, Offset, Pid, Range }
 import ./sample { Contest, Entry, Process }
+import ./wall_clock { WallClock }
 
 pub fn file(inode: u64) -> FileId { FileId { device: Device { major: 8, minor: 1 }, inode } }
 
@@ -37,6 +40,17 @@ pub fn bill_for(holders: [(Text, Micros)], unexplained: Micros = 0) -> Bill {
   for (name, delay) in holders { bill.by_account[:holder(name)] = delay }
   if unexplained > 0 { bill.by_account[:unexplained] = unexplained }
   bill
+}
+
+pub const berlin = "CET-1CEST,M3.5.0,M10.5.0/3"
+
+pub fn moment(text: Str) -> Moment { time.parse(text) else panic("{text} isn't a time") }
+
+pub fn clock_at(start: Str, rule: Str) -> WallClock {
+  WallClock {
+    started_at: moment(start),
+    zone: zone.parse_posix(rule) else panic("{rule} isn't a zone"),
+  }
 }
 
 // The text of /proc/PID/stat.

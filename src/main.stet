@@ -2,13 +2,15 @@
 import cli
 import io
 import sockets
+import system
 import tasks
+import zone { Zone }
 import ./folders { Folders }
 import ./locks { Pid }
 import ./output
 import ./owners { Selection }
 import ./sampler { Sampler }
-import ./session { Interval, Session }
+import ./session { Interval, PeriodLength, Session, Settings }
 
 // The profiler only looks.
 claim never uses files except [files.read]
@@ -21,6 +23,7 @@ data Options {
   names: List<Text>,           // watch every process with this name
   duration: Length = 8h,       // how long to watch
   interval: Interval = 100ms,  // the average pause between samples
+  period: PeriodLength = 15m,  // how long each period in the report is
   top: Rows = 10,              // how many rows each ranking has
 }
 
@@ -34,6 +37,7 @@ Options is cli.Cli {
   names as "-n --name NAME",
   duration as "-d --duration TIME",
   interval as "-i --interval TIME",
+  period as "--period TIME",
   top as "--top N"
 }
 
@@ -45,7 +49,11 @@ fn prepare(options: Options) -> Session {
   processes = options.pids.map(pid => owners.find_process(pid) else fail NoSuchProcess { pid })
   watched = Folders.open(options.folders.map(folder => folder.path()))
   sampler = Sampler.new(Selection { processes, names: options.names })
-  Session.start(sampler, watched, options.interval)
+  Session.start(sampler, watched, Settings {
+    interval: options.interval,
+    period: options.period,
+    zone: zone.local(system.time_zone()) catch _ { Zone.new_utc() },
+  })
 }
 
 fn watch(edit run: Session, options: Options) {

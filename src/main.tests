@@ -1,23 +1,48 @@
 // These tests run the real main on a simulated machine, whose /proc they write.
 import sim
 import server/scenarios {
-  CommandResult, HostProcess, main_host, remove_file, run_command, start_command, wait, write_file,
+  CommandResult, HostProcess, main_host, move_clock, remove_file, run_command, start_command, wait,
+  write_file,
 }
-import ./examples { fdinfo_text, stat_text, table_name }
+import ./examples { berlin, fdinfo_text, moment, stat_text, table_name }
 
-fn in_newsroom(scene: fn()) {
+// The simulated clock adds a few microseconds, so it could never be set to a period's start.
+type WholeMilliseconds {}
+
+WholeMilliseconds is Clock {
+  forward monotonic, monotonic_micros
+  fn now(self) -> Moment { Clock.now().round_down(1ms) }
+}
+
+fn main_on_exact_clock() -> u8 {
+  with Clock = WholeMilliseconds {} { main() }
+}
+
+fn in_newsroom(time_zone: Str = "CET-1", scene: fn()) {
   files: List<(Str, [u8])> = [
     ("/proc/locks", ""),
     ("/proc/self/mountinfo", ""),
     ("/news/front", ""),
   ]
-  scenarios.run(main, autostart: false, files: files, () => {
-    for (pid, name) in [(11, "layout"), (12, "render"), (13, "render"), (20, "save")] {
-      write_file("/proc/{pid}/stat", stat_text(pid, name))
-    }
+  jobs = [
+    (11, "layout"),
+    (12, "render"),
+    (13, "render"),
+    (14, "backup"),
+    (15, "publish"),
+    (20, "save"),
+  ]
+  scenarios.run(
+    main_on_exact_clock,
+    autostart: false,
+    settings: ["TZ={time_zone}"],
+    files: files,
+    () => {
+      for (pid, name) in jobs { write_file("/proc/{pid}/stat", stat_text(pid, name)) }
 
-    scene()
-  })
+      scene()
+    },
+  )
 }
 
 // Fakes normally take a little time, which would show in the report's last digits.
@@ -389,5 +414,172 @@ test "a report that can't be written is an error" with scenarios {
     profiler = start_command("/news -d 1s")
     profiler.close_output()
     expect profiler.wait_for_exit(1m) == 1
+  })
+}
+
+test "a period has to be whole seconds that divide an hour" with scenarios {
+  in_newsroom(() => {
+    write_file("news/story", "x\n")
+    for period in ["0s", "1500ms", "7m", "2h", "500ms"] {
+      result = run_command("--period {period} -d 50ms news")
+      expect result.exit_code == 2 and result.stdout == ""
+      expect result.stderr.contains("--period: has to be whole seconds that divide an hour")
+    }
+
+    for period in ["1s", "2000ms", "90s", "1h"] {
+      expect run_command("--period {period} -d 50ms news").exit_code == 0
+    }
+  })
+}
+
+fn set_clock(to: Str) {
+  move_clock(moment(to) - main_host().run_function(() => Clock.now().round_down(1ms)))
+}
+
+// Takes a sample at that time from now, which makes the figures exact, and returns 1ms after it.
+fn sample_after(profiler: HostProcess, time: Duration) {
+  wait(time)
+  profiler.signal(:usr1)
+  wait(1ms)
+}
+
+// The rows of the last section with this title, with one space between words.
+fn rows_under(title: Str, shown: Str) -> List<Text> {
+  expect shown.contains("\n{title}\n")
+  rest = shown.split_text("\n{title}\n").last() else panic("a split has a part")
+  rest.cut_text("\n\n").0.lines()[1..].map(line => line.words().list().join(" "))
+}
+
+// One request is made at 17:59:58.5, and another holder takes over at 18:00:00.5.
+fn report_at_deadline(period: Str, clock_change: Duration = 0s) -> Text {
+  write_file("/proc/locks", "")
+  set_clock("2027-01-07T16:59:57Z")
+  profiler = start_command("/news -d 6s --period {period}")
+  sample_after(profiler, 1500ms)
+  set_readers([14])
+  move_clock(clock_change)
+  sample_after(profiler, 1999ms)
+  set_readers([15])
+  finish(profiler)
+}
+
+test "a wait is shown when it fell, even if the clock is set meanwhile" with scenarios {
+  use_exact_times()
+  in_newsroom(() => {
+    shown = report_at_deadline("2s", clock_change: each(0s, 1h, -90s))
+    expect rows_under("Delay by period", shown) == [
+      "1.500s 33.3% 2027-01-07 17:59:58 +0100 2.000s 0.000s backup 1.500s",
+      "2.000s 44.4% 2027-01-07 18:00:00 +0100 2.000s 0.000s publish 1.500s",
+      "1.000s 22.2% 2027-01-07 18:00:02 +0100 1.000s 0.000s publish 1.000s",
+    ]
+  })
+}
+
+test "the choice of a period changes no other section" with scenarios {
+  use_exact_times()
+  in_newsroom(() => {
+    others = ["1s", "3s", "1h"].map(period => {
+      shown = report_at_deadline(period)
+      shown.split_text("\n\n")
+        .filter(
+          part => not part.starts_with("Watched for") and not part.starts_with("Delay by period")
+        )
+        .join("\n")
+    })
+
+    expect others[0].contains("Sampled delay: 4.500s") and others.all(text => text == others[0])
+  })
+}
+
+test "a sample is divided at a period's end, however late its file is found" with scenarios {
+  use_exact_times()
+  in_newsroom(() => {
+    set_clock("2027-01-07T16:59:59Z")
+    profiler = start_command("/news -d 20s -i 1h")
+    sample_after(profiler, 930ms)
+    write_file("/news/story", "")
+    story = main_host().run_function(() => table_name("/news/story"))
+    write_file("/proc/locks", "1: -> POSIX ADVISORY WRITE 20 {story} 0 9\n".repeat(2))
+    if each(false, true) {
+      main_host().edit_disk(disk => { _ = disk.stall("/news") })
+    }
+
+    sample_after(profiler, 99ms)
+    write_file("/proc/locks", "")
+    wait(5s)
+    main_host().edit_disk(disk => { _ = disk.stall(none) })
+    expect rows_under("Delay by period", finish(profiler)) == [
+      "0.140s 70.0% 2027-01-07 17:45:00 +0100 1.000s 0.140s - -",
+      "0.060s 30.0% 2027-01-07 18:00:00 +0100 19.000s 0.060s - -",
+    ]
+  })
+}
+
+test "samples that are longer than a period fill each one, whatever the top" with scenarios {
+  use_exact_times()
+  in_newsroom(() => {
+    set_readers([14])
+    set_clock("2027-01-07T17:00:00Z")
+    shown = run_command("/news -d 9s --interval 3s --period 1s --top 1").stdout
+    expect rows_under("Delay by period", shown) == List.filled_by(
+      9,
+      second => "1.000s 11.1% 2027-01-07 18:00:0{second} +0100 1.000s 0.000s backup 1.000s",
+    )
+  })
+}
+
+// There are waits of a second, an hour apart, and the first is at `start`.
+fn hours_with_waits(start: Str, waits: Int) -> List<Text> {
+  set_clock(start)
+  profiler = start_command("/news -d 3h -i 10m --period 1h")
+  for _ in 0..waits {
+    sample_after(profiler, 1ms)
+    set_readers([14])
+    sample_after(profiler, 999ms)
+    write_file("/proc/locks", "")
+    wait(1h)
+  }
+
+  profiler.signal(:int)
+  rows_under("Delay by period", finish(profiler)).map(row => row.words().list()[2..5].join(" "))
+}
+
+test "periods begin on the local clock, and an unknown zone is UTC" with scenarios {
+  use_exact_times()
+  (time_zone, from) =
+    each(("NPT-5:45", "2027-01-07 18:00:00 +0545"), ("Mars/Olympus", "2027-01-07 12:00:00 +0000"))
+  in_newsroom(time_zone, () => {
+    expect hours_with_waits("2027-01-07T12:20:00Z", waits: 1) == [from]
+  })
+}
+
+test "an hour that the clocks repeat has two rows" with scenarios {
+  use_exact_times()
+  in_newsroom(berlin, () => {
+    expect hours_with_waits("2027-10-31T00:20:00Z", waits: 2)
+      == ["2027-10-31 02:00:00 +0200", "2027-10-31 02:00:00 +0100"]
+  })
+}
+
+test "a gap can't pass for a quiet spell" with scenarios {
+  use_exact_times()
+  in_newsroom(() => {
+    set_readers([14])
+    set_clock("2027-01-07T17:00:00Z")
+    profiler = start_command("/news -d 7s --period 1s")
+    sample_after(profiler, 1500ms)
+    profiler.signal(:stop)
+    wait(2999ms)
+    profiler.signal(:cont)
+    shown = finish(profiler)
+    expect rows_under("Delay by period", shown) == [
+      "1.000s 24.4% 2027-01-07 18:00:00 +0100 1.000s 0.000s backup 1.000s",
+      "0.500s 12.2% 2027-01-07 18:00:01 +0100 0.500s 0.000s backup 0.500s",
+      "0.000s 0.0% 2027-01-07 18:00:02 +0100 0.000s 0.000s - -",
+      "0.000s 0.0% 2027-01-07 18:00:03 +0100 0.000s 0.000s - -",
+      "0.600s 14.6% 2027-01-07 18:00:04 +0100 0.600s 0.000s backup 0.600s",
+      "1.000s 24.4% 2027-01-07 18:00:05 +0100 1.000s 0.000s backup 1.000s",
+      "1.000s 24.4% 2027-01-07 18:00:06 +0100 1.000s 0.000s backup 1.000s",
+    ]
   })
 }

@@ -7,6 +7,12 @@ import ./sample { Contest, Entry, Owner }
 // One request in one sample, and who was charged for it.
 pub data Wait { waiter: Entry, path: Text, bill: Bill }
 
+pub fn joint_bill(waits: [Wait]) -> Bill {
+  var bill = Bill {}
+  for wait in waits { bill.add(wait.bill) }
+  bill
+}
+
 pub type Profile {
   pub readonly observed: Micros = 0,  // the time that the samples stand for
   pub readonly total: Int = 0,

@@ -1,10 +1,15 @@
 // Words a profile for people to read.
 import unicode { Align }
+import ./bills { Bill }
 import ./blame { Cause, Region }
 import ./crowds { Crowds }
 import ./locks
+import ./periods { Periods }
 import ./profile { Profile }
 import ./sample { Owner, Process }
+import ./wall_clock { WallClock }
+
+const every_row = Int.max_value()
 
 // To the nearest millisecond.
 pub fn seconds(micros: Int) -> Text {
@@ -27,6 +32,11 @@ fn owner_cells(owner: Owner) -> List<Text> {
     :unwatched => ["-", "(not watched)"]
     :unidentified => ["-", "(unidentified)"]
   }
+}
+
+// A name and its delay.
+fn worst_holder_cells(bill: Bill) -> List<Text> {
+  if bill.worst_holder() is some((name, delay)) { [name, seconds(delay)] } else { ["-", "-"] }
 }
 
 fn holder_of(cause: Cause) -> Process? {
@@ -156,10 +166,38 @@ fn starved(stalls: Crowds) -> Section {
   }
 }
 
-pub fn text(totals: Profile, stalls: Crowds, top: Int) -> Text {
+fn timeline(by_period: Periods, clock: WallClock) -> Section {
+  Section {
+    title: "Delay by period",
+    columns: [
+      ("FROM", :left),
+      ("OBSERVED", :right),
+      ("UNEXPLAINED", :right),
+      ("WORST HOLDER", :left),
+      ("ITS DELAY", :right),
+    ],
+    rows: by_period.eventful().map(((start, period)) => Row {
+      delay: period.bill.delay,
+      cells: [
+        clock.text_at(start),
+        seconds(period.observed),
+        seconds(period.bill.charged_to(:unexplained)),
+      ] + worst_holder_cells(period.bill),
+    }),
+  }
+}
+
+pub fn text(
+  totals: Profile,
+  stalls: Crowds,
+  by_period: Periods,
+  clock: WallClock,
+  top: Int,
+) -> Text {
   if totals.total == 0 { return "Nobody was seen waiting for a lock.\n" }
   rankings = [ranges(totals), holders(totals), programs(totals), waiters(totals), starved(stalls)]
   parts = [overview(totals).text(Outcome.all.size, totals.total)]
     + rankings.map(section => section.text(top, totals.total))
+    + [timeline(by_period, clock).text(every_row, totals.total)]
   parts.join("\n")
 }

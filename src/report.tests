@@ -1,16 +1,21 @@
-import ./examples { process, reading, story, unidentified, unwatched, watched, writing }
+import ./examples {
+  berlin, clock_at, process, reading, story, unidentified, unwatched, watched, writing,
+}
 import ./locks { Lock }
 import ./sample { Contest, Entry }
 
-// Each sample stands for a second.
+// Each sample stands for a second, and a period is two.
 fn report_on(samples: [Contest], top: Size = 10) -> Text {
-  var totals = Profile.new(), stalls = Crowds.new()
-  for contest in samples {
-    _ = totals.add_sample([contest], 1_000_000)
+  var totals = Profile.new()
+  var stalls = Crowds.new()
+  var by_period = Periods.new(2_000_000, lead: 1_000_000)
+  for at, contest in samples {
+    waits = totals.add_sample([contest], 1_000_000)
+    by_period.add_sample(profile.joint_bill(waits), began: at * 1_000_000, span: 1_000_000)
     stalls.add_sample([contest], 1_000_000)
   }
 
-  text(totals, stalls, top)
+  text(totals, stalls, by_period, clock_at("2027-01-07T16:59:57Z", berlin), top)
 }
 
 fn busy_day() -> List<Contest> {
@@ -59,13 +64,20 @@ test "the whole report" {
      DELAY  SHARE  STALLS  LONGEST  READERS  PID  NAME  BYTES  FILE
     3.000s  60.0%       1   3.000s        3    9  job   0-99   story
 
+    Delay by period
+     DELAY  SHARE  FROM                       OBSERVED  UNEXPLAINED  WORST HOLDER  ITS DELAY
+    1.000s  20.0%  2027-01-07 17:59:56 +0100    1.000s       0.500s  job              0.500s
+    2.000s  40.0%  2027-01-07 17:59:58 +0100    2.000s       0.000s  job              2.000s
+    2.000s  40.0%  2027-01-07 18:00:00 +0100    2.000s       2.000s  -                     -
+
     """
 }
 
-test "rows past the top are added up, and the overview is never cut" {
+test "rows past the top are added up, and the overview and the periods are never cut" {
   short = report_on(busy_day(), top: 1)
   expect short.contains("2.000s  40.0%  0-9    story\n1.500s  30.0%         (2 more)\n")
   expect short.count("unexplained") == 3
+  expect short.contains("2.000s  40.0%  2027-01-07 18:00:00 +0100")
 }
 
 test "a quiet day" {

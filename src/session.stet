@@ -1,14 +1,17 @@
 // One run of the profiler: decides how much time each sample stands for, and keeps the totals.
 import printf
 import system
+import zone { Zone }
 import ./backlog { Backlog }
 import ./blame { Micros }
 import ./crowds { Crowds }
 import ./folders { Folders }
+import ./periods { Periods }
 import ./profile { Profile }
 import ./report
 import ./sample { Contest }
 import ./sampler { RawSample, Sampler }
+import ./wall_clock { WallClock }
 
 // The time between samples is a gap if it's this much more than two intervals.
 const max_lateness = 1s
@@ -21,18 +24,25 @@ const root_warning =
 
 pub type Interval = Duration where it >= 1ms, "has to be at least 1ms"
 
-// A sample that has been taken, but not yet counted.
-type Pending { raw: RawSample, span: Micros, follows_gap: Bool }
+pub type PeriodLength = Duration
+  where it > 0s and it.micros() % 1s.micros() == 0 and 1h.micros() % it.micros() == 0,
+    "has to be whole seconds that divide an hour"
+
+pub data Settings { interval: Interval, period: PeriodLength, zone: Zone }
+
+// A sample that has been taken, but not yet counted. Its time `began` that long after the start.
+type Pending { raw: RawSample, began: Micros, span: Micros, follows_gap: Bool }
 
 pub type Session {
   sampler: Sampler,
   pending: Backlog<Pending>,
   interval: Interval,
-  started_at: Moment,
+  wall_clock: WallClock,
   started: MonotonicTime,
   last_sample: MonotonicTime,
   totals: Profile = Profile.new(),
   stalls: Crowds = Crowds.new(),
+  by_period: Periods,
   samples: Int = 0,
   unobserved: Duration = 0s,
   is_in_gap: Bool = false,
@@ -47,10 +57,21 @@ pub type Session {
     == (@last_sample - @started).micros()
   claim @unobserved >= 0s
 
-pub fn Session.start(take sampler: Sampler, take watched: Folders, interval: Interval) -> Session {
+pub fn Session.start(take sampler: Sampler, take watched: Folders, settings: Settings) -> Session {
   pending = Backlog<Pending>.new(watched)
   now = Clock.monotonic()
-  Session { sampler, pending, interval, started_at: Clock.now(), started: now, last_sample: now }
+  wall_clock = WallClock { started_at: Clock.now(), zone: settings.zone }
+  period = settings.period.micros()
+  by_period = Periods.new(period, lead: wall_clock.start_past(period))
+  Session {
+    sampler,
+    pending,
+    interval: settings.interval,
+    wall_clock,
+    started: now,
+    last_sample: now,
+    by_period,
+  }
 }
 
 // The time from the start to the latest sample.
@@ -113,7 +134,8 @@ pub fn Session.take_sample(edit self) {
   span = span_of(elapsed, @interval)
   if span < elapsed { @note_gap(until: now - span) }
   requests = copy raw.requests
-  @pending.add(Pending { raw, span: span.micros(), follows_gap: @is_in_gap }, requests)
+  began = @covered().micros()
+  @pending.add(Pending { raw, began, span: span.micros(), follows_gap: @is_in_gap }, requests)
   @is_in_gap = false
   @last_sample = now
   @note_if_slow(due: now)
@@ -159,7 +181,8 @@ fn Session.count_next(edit self, deadline: MonotonicTime?) -> Bool {
 
   (sample, paths) = @pending.next(deadline) else return false
   contests = sample.raw.located(paths)
-  _ = @totals.add_sample(contests, sample.span)
+  waits = @totals.add_sample(contests, sample.span)
+  @by_period.add_sample(profile.joint_bill(waits), sample.began, sample.span)
   if sample.follows_gap { @stalls.end_stalls() }
   @stalls.add_sample(contests, sample.span)
   @samples += 1
@@ -184,6 +207,7 @@ fn Session.note_need_for_root(edit self, contests: [Contest]) {
 fn Session.note_gap(edit self, until: MonotonicTime) {
   require until >= @last_sample
 
+  @by_period.add_gap(began: @covered().micros(), span: (until - @last_sample).micros())
   @unobserved += until - @last_sample
   @last_sample = until
   @is_in_gap = true
@@ -220,11 +244,10 @@ fn Session.warnings(self) -> List<Text> {
 
 pub fn Session.report(self, top: Int) -> Text {
   length = report.seconds(@counted().micros())
-  var text =
-    "Watched for {length} from {@started_at}, in {@samples.with_noun("sample", "samples")}.\n"
+  var text = "Watched for {length} from {@wall_clock.started_at}, in {@samples.with_noun("sample", "samples")}.\n"
   for warning in @warnings() {
     text.add("Warning: {printf.replace_control_chars(warning)}.\n")
   }
 
-  text + "\n" + report.text(@totals, @stalls, top)
+  text + "\n" + report.text(@totals, @stalls, @by_period, @wall_clock, top)
 }

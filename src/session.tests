@@ -101,6 +101,10 @@ fn Taken.known_holder(self) -> Job? {
 // remainder.
 const span = 12
 
+fn settings() -> Settings {
+  Settings { interval: span * 1s, period: 5s, zone: Zone.new_utc() }
+}
+
 // The seconds in each row of the report, by its section's title and its cells.
 type Rows = Map<(Text, Text), Int>
 
@@ -163,13 +167,13 @@ fn add_wait(edit rows: Rows, wanted: Taken, held: [Taken]) {
   }
 }
 
-// Reads every section but the crowds, and checks that each has its largest delay first.
+// Reads the sections of totals, and checks that each has its largest delay first.
 fn rows_in(shown: Str) -> Rows {
   var rows = Rows()
   for section in shown.split_text("\n\n") {
     [heading, _, ..] = section.lines() else continue
     title = heading.cut(':').0
-    if title.starts_with("Writers kept waiting") { continue }
+    if title.starts_with("Writers kept waiting") or title == "Delay by period" { continue }
     var above = Int.max_value()
     for line in section.lines()[2..] {
       words = line.words().list()
@@ -191,7 +195,7 @@ test "from /proc to the report, every row matches a plain model" (
 ) {
   sim.set_max_delay(0ms)
   sampler = Sampler.new(Selection { names: ["layout", "render"] })
-  var run = Session.start(sampler, Folders.open(["/news"]), span * 1s), expected = Rows()
+  var run = Session.start(sampler, Folders.open(["/news"]), settings()), expected = Rows()
   for scene in scenes {
     scene.write_to_proc()
     _ = tasks.sleep(span * 1s)
@@ -229,7 +233,7 @@ test "root is asked for just when it might have named a holder in a counted wait
   scenes: List<(Scene, Refusal, Refusal, Refusal)>,
 ) {
   sampler = Sampler.new(Selection { names: ["layout", "render"] })
-  var run = Session.start(sampler, Folders.open(["/news"]), span * 1s), was_refused = false
+  var run = Session.start(sampler, Folders.open(["/news"]), settings()), was_refused = false
   for (scene, layout, render, backup) in scenes {
     scene.write_to_proc()
     Fs.denied = []
