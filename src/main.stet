@@ -11,6 +11,7 @@ import ./output
 import ./owners { Selection }
 import ./sampler { Sampler }
 import ./session { Interval, PeriodLength, Session, Settings }
+import ./stalls { Top }
 
 // The profiler only looks.
 claim never uses files except [files.read]
@@ -24,12 +25,11 @@ data Options {
   duration: Length = 8h,       // how long to watch
   interval: Interval = 100ms,  // the average pause between samples
   period: PeriodLength = 15m,  // how long each period in the report is
-  top: Rows = 10,              // how many rows each ranking has
+  top: Top = 10,               // how many rows each ranking has
 }
 
 type FolderList = List<cli.File> where it.size > 0, "is needed"
 type Length = Duration where it > 0s, "has to be more than 0s"
-type Rows = Int where it >= 1
 
 Options is cli.Cli {
   folders as "FOLDER",
@@ -52,6 +52,7 @@ fn prepare(options: Options) -> Session {
   Session.start(sampler, watched, Settings {
     interval: options.interval,
     period: options.period,
+    top: options.top,
     zone: zone.local(system.time_zone()) catch _ { Zone.new_utc() },
   })
 }
@@ -67,7 +68,7 @@ fn watch(edit run: Session, options: Options) {
       run.catch_up(deadline: due)
       while asked_at.first() is some(time) and time <= run.counted() {
         asked_at.pop_front()
-        print(run.report(options.top))
+        print(run.report())
       }
 
       _ = tasks.yield_now()  // The reports get written even if searches fill every pause.
@@ -84,8 +85,8 @@ fn watch(edit run: Session, options: Options) {
     }
 
     run.catch_up(deadline: none)
-    for _ in asked_at { print(run.report(options.top)) }
-    run.report(options.top)
+    for _ in asked_at { print(run.report()) }
+    run.report()
   }))
 }
 

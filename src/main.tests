@@ -30,6 +30,7 @@ fn in_newsroom(time_zone: Str = "CET-1", scene: fn()) {
     (13, "render"),
     (14, "backup"),
     (15, "publish"),
+    (16, "preview"),
     (20, "save"),
   ]
   scenarios.run(
@@ -49,10 +50,10 @@ fn in_newsroom(time_zone: Str = "CET-1", scene: fn()) {
 fn use_exact_times() { sim.set_max_delay(0ms) }
 
 // These processes read bytes 0 to 99 of the front page, and process 20 waits to write byte 50.
-fn set_readers(pids: [Int]) {
+fn set_readers(pids: [Int], requests: Size = 1) {
   front = main_host().run_function(() => table_name("/news/front"))
   var lines = pids.map(pid => "1: POSIX ADVISORY READ {pid} {front} 0 99\n")
-  lines.insert(1, "1: -> POSIX ADVISORY WRITE 20 {front} 50 50\n")
+  lines.insert(1, "1: -> POSIX ADVISORY WRITE 20 {front} 50 50\n".repeat(requests))
   for pid in pids {
     write_file("/proc/{pid}/fdinfo/3", fdinfo_text(pid, lines.join("")))
   }
@@ -314,6 +315,15 @@ table Fate  | later_path: Str {
   renamed   | "/news/final"
 }
 
+fn Fate.befall_front_page(self) {
+  main_host().run_function(() => match self {
+    :moved_out => io.rename("/news/front", "/front")
+    :removed => io.remove("/news/front")
+    :replaced => io.rename("/news/draft", "/news/front")
+    :renamed => io.rename("/news/front", "/news/final")
+  })
+}
+
 test "a wait is shown under a path only for as long as its file is there" with scenarios {
   use_exact_times()
   in_newsroom(() => {
@@ -324,13 +334,7 @@ test "a wait is shown under a path only for as long as its file is there" with s
     wait(1s)
     profiler.signal(:usr1)  // This takes a sample, which makes the times exact.
     wait(1ms)
-    main_host().run_function(() => match fate {
-      :moved_out => io.rename("/news/front", "/front")
-      :removed => io.remove("/news/front")
-      :replaced => io.rename("/news/draft", "/news/front")
-      :renamed => io.rename("/news/front", "/news/final")
-    })
-
+    fate.befall_front_page()
     shown = finish(profiler)
     expect has_row(shown, "2.000s 66.7% 0-99 {fate.later_path}")
     expect has_row(shown, "1.000s 33.3% 0-99 /news/front")
@@ -472,6 +476,8 @@ test "a wait is shown when it fell, even if the clock is set meanwhile" with sce
       "2.000s 44.4% 2027-01-07 18:00:00 +0100 2.000s 0.000s publish 1.500s",
       "1.000s 22.2% 2027-01-07 18:00:02 +0100 1.000s 0.000s publish 1.000s",
     ]
+    expect rows_under("Longest stalls", shown)
+      == ["4.500s+ 4.500s 2027-01-07 17:59:58 +0100 20 save publish 2.500s 50-50 /news/front"]
   })
 }
 
@@ -580,6 +586,81 @@ test "a gap can't pass for a quiet spell" with scenarios {
       "0.600s 14.6% 2027-01-07 18:00:04 +0100 0.600s 0.000s backup 0.600s",
       "1.000s 24.4% 2027-01-07 18:00:05 +0100 1.000s 0.000s backup 1.000s",
       "1.000s 24.4% 2027-01-07 18:00:06 +0100 1.000s 0.000s backup 1.000s",
+    ]
+    expect rows_under("Longest stalls", shown) == [
+      "2.600s+ 2.600s 2027-01-07 18:00:04 +0100 20 save backup 2.600s 50-50 /news/front",
+      "1.500s 1.500s 2027-01-07 18:00:00 +0100 20 save backup 1.500s 50-50 /news/front",
+    ]
+  })
+}
+
+test "a stall isn't still going if the samples after it failed" with scenarios {
+  use_exact_times()
+  in_newsroom(() => {
+    set_readers([14])
+    set_clock("2027-01-07T17:00:00Z")
+    profiler = start_command("/news -d 2s --period 1s")
+    sample_after(profiler, 1s)
+    remove_file("/proc/locks")
+    shown = finish(profiler)
+    expect rows_under("Delay by period", shown)[1..]
+      == ["0.000s 0.0% 2027-01-07 18:00:01 +0100 0.000s 0.000s - -"]
+    expect rows_under("Longest stalls", shown)
+      == ["1.000s 1.000s 2027-01-07 18:00:00 +0100 20 save backup 1.000s 50-50 /news/front"]
+  })
+}
+
+test "threads share a stall, which goes on whatever becomes of its file" with scenarios {
+  use_exact_times()
+  in_newsroom(() => {
+    fate = each(Fate.all)
+    set_readers([16, 14], requests: 3)
+    write_file("/news/draft", "")
+    set_clock("2027-01-07T17:00:00Z")
+    profiler = start_command("/news -d 3s --period 1s -n save -n preview")
+    sample_after(profiler, 1s)
+    end_of_wait = Clock.monotonic() + 999ms
+    fate.befall_front_page()
+    sample_after(profiler, end_of_wait - Clock.monotonic())
+    write_file("/proc/locks", "")
+    shown = finish(profiler)
+    expect rows_under("Longest stalls", shown)
+      == ["2.000s 6.000s 2027-01-07 18:00:00 +0100 20 save preview 3.000s 50-50 {fate.later_path}"]
+    expect rows_under("Delay by period", shown) == [
+      "3.000s 50.0% 2027-01-07 18:00:00 +0100 1.000s 1.500s preview 1.500s",
+      "3.000s 50.0% 2027-01-07 18:00:01 +0100 1.000s 1.500s preview 1.500s",
+    ]
+    expect not shown.contains("backup")
+  })
+}
+
+test "stalls past the top share a row, and a report so far splits none" with scenarios {
+  use_exact_times()
+  in_newsroom(() => {
+    set_clock("2027-01-07T16:59:59Z")
+    profiler = start_command("/news -d 12s --top 2")
+    sample_after(profiler, 1s)
+    for length in [1s, 3s, 500ms, 2s] {
+      set_readers([14])
+      if length == 3s and each(false, true) {
+        sample_after(profiler, 1499ms)
+        expect rows_under("Longest stalls", profiler.stdout()) == [
+          "1.500s+ 1.500s 2027-01-07 18:00:02 +0100 20 save backup 1.500s 50-50 /news/front",
+          "1.000s 1.000s 2027-01-07 18:00:00 +0100 20 save backup 1.000s 50-50 /news/front",
+        ]
+        sample_after(profiler, 1499ms)
+      } else {
+        sample_after(profiler, length - 1ms)
+      }
+
+      write_file("/proc/locks", "")
+      sample_after(profiler, 999ms)
+    }
+
+    expect rows_under("Longest stalls", finish(profiler)) == [
+      "3.000s 3.000s 2027-01-07 18:00:02 +0100 20 save backup 3.000s 50-50 /news/front",
+      "2.000s 2.000s 2027-01-07 18:00:07 +0100 20 save backup 2.000s 50-50 /news/front",
+      "1.500s (2 more)",
     ]
   })
 }

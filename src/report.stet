@@ -1,12 +1,13 @@
 // Words a profile for people to read.
 import unicode { Align }
 import ./bills { Bill }
-import ./blame { Cause, Region }
+import ./blame { Cause, Micros, Region }
 import ./crowds { Crowds }
 import ./locks
 import ./periods { Periods }
 import ./profile { Profile }
 import ./sample { Owner, Process }
+import ./stalls { Ranking, Stalls }
 import ./wall_clock { WallClock }
 
 const every_row = Int.max_value()
@@ -64,6 +65,11 @@ table outcome_of(cause: Cause) -> Outcome {
   :no_conflict            => :no_conflict
 }
 
+fn table_text(title: Str, columns: [(Text, Align)], take rows: List<List<Text>>) -> Text {
+  lines = [columns.map(((heading, _)) => heading)] + rows
+  "{title}\n{unicode.format_table(lines, columns.map(((_, align)) => align))}"
+}
+
 // `delay` is shown first, with its share of all the delay, and then the other cells.
 data Row { delay: Int, cells: List<Text> }
 
@@ -82,9 +88,8 @@ fn Section.text(self, top: Int, total: Int) -> Text {
   }
 
   columns: List<(Text, Align)> = [("DELAY", :right), ("SHARE", :right)] + @columns
-  lines = [columns.map(((heading, _)) => heading)]
-    + rows.map(row => [seconds(row.delay), percent(row.delay, total)] + row.cells)
-  "{@title}\n{unicode.format_table(lines, columns.map(((_, align)) => align))}"
+  lines = rows.map(row => [seconds(row.delay), percent(row.delay, total)] + row.cells)
+  table_text(@title, columns, lines)
 }
 
 fn overview(totals: Profile) -> Section {
@@ -145,7 +150,7 @@ fn waiters(totals: Profile) -> Section {
   }
 }
 
-fn starved(stalls: Crowds) -> Section {
+fn starved(crowds: Crowds) -> Section {
   Section {
     title: "Writers kept waiting by a changing crowd of readers",
     columns: [
@@ -157,7 +162,7 @@ fn starved(stalls: Crowds) -> Section {
       ("BYTES", :left),
       ("FILE", :left),
     ],
-    rows: stalls.starved_writers().map(((writer, total)) => Row {
+    rows: crowds.starved_writers().map(((writer, total)) => Row {
       delay: total.waited,
       cells: ["{total.stalls}", seconds(total.longest), "{total.most_readers}"]
         + owner_cells(writer.owner)
@@ -187,17 +192,58 @@ fn timeline(by_period: Periods, clock: WallClock) -> Section {
   }
 }
 
+fn stalls_text(ranking: Ranking, clock: WallClock, now: Micros) -> Text {
+  columns: List<(Text, Align)> = [
+    ("LENGTH", :right),
+    ("DELAY", :right),
+    ("BEGAN", :left),
+    ("PID", :right),
+    ("NAME", :left),
+    ("WORST HOLDER", :left),
+    ("ITS DELAY", :right),
+    ("BYTES", :left),
+    ("FILE", :left),
+  ]
+  var rows = ranking.listed.map(stall => {
+    length = seconds(stall.length()) + if stall.until == now { "+" } else { "" }
+    [length, seconds(stall.bill.delay), clock.text_at(stall.began)]
+      + owner_cells(stall.waiter.owner)
+      + worst_holder_cells(stall.bill)
+      + [bytes_text(blame.region_of(stall.path, stall.waiter.lock)), stall.path]
+  })
+
+  if ranking.others > 0 {
+    rows.push([
+      "",
+      seconds(ranking.others_delay),
+      "",
+      "",
+      "",
+      "",
+      "",
+      "",
+      "({ranking.others} more)",
+    ])
+  }
+
+  table_text("Longest stalls", columns, rows)
+}
+
+// `now` is how far into the watch the counting has got. A stall that reaches it is still going.
 pub fn text(
   totals: Profile,
-  stalls: Crowds,
+  crowds: Crowds,
   by_period: Periods,
+  by_stall: Stalls,
   clock: WallClock,
+  now: Micros,
   top: Int,
 ) -> Text {
   if totals.total == 0 { return "Nobody was seen waiting for a lock.\n" }
-  rankings = [ranges(totals), holders(totals), programs(totals), waiters(totals), starved(stalls)]
+  rankings = [ranges(totals), holders(totals), programs(totals), waiters(totals), starved(crowds)]
   parts = [overview(totals).text(Outcome.all.size, totals.total)]
     + rankings.map(section => section.text(top, totals.total))
     + [timeline(by_period, clock).text(every_row, totals.total)]
+    + [stalls_text(by_stall.longest(), clock, now)]
   parts.join("\n")
 }

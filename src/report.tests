@@ -5,17 +5,20 @@ import ./locks { Lock }
 import ./sample { Contest, Entry }
 
 // Each sample stands for a second, and a period is two.
-fn report_on(samples: [Contest], top: Size = 10) -> Text {
+fn report_on(samples: [Contest], top: stalls.Top = 10) -> Text {
   var totals = Profile.new()
-  var stalls = Crowds.new()
+  var crowds = Crowds.new()
+  var by_stall = Stalls.new(top)
   var by_period = Periods.new(2_000_000, lead: 1_000_000)
   for at, contest in samples {
     waits = totals.add_sample([contest], 1_000_000)
     by_period.add_sample(profile.joint_bill(waits), began: at * 1_000_000, span: 1_000_000)
-    stalls.add_sample([contest], 1_000_000)
+    by_stall.add_sample(waits, began: at * 1_000_000, span: 1_000_000)
+    crowds.add_sample([contest], 1_000_000)
   }
 
-  text(totals, stalls, by_period, clock_at("2027-01-07T16:59:57Z", berlin), top)
+  clock = clock_at("2027-01-07T16:59:57Z", berlin)
+  text(totals, crowds, by_period, by_stall, clock, samples.size * 1_000_000, top)
 }
 
 fn busy_day() -> List<Contest> {
@@ -69,6 +72,12 @@ test "the whole report" {
     1.000s  20.0%  2027-01-07 17:59:56 +0100    1.000s       0.500s  job              0.500s
     2.000s  40.0%  2027-01-07 17:59:58 +0100    2.000s       0.000s  job              2.000s
     2.000s  40.0%  2027-01-07 18:00:00 +0100    2.000s       2.000s  -                     -
+
+    Longest stalls
+     LENGTH   DELAY  BEGAN                      PID  NAME            WORST HOLDER  ITS DELAY  BYTES  FILE
+     3.000s  3.000s  2027-01-07 17:59:57 +0100    9  job             job              2.500s  0-99   story
+     1.000s  1.000s  2027-01-07 18:00:00 +0100    8  job             -                     -  flock  story
+    1.000s+  1.000s  2027-01-07 18:00:01 +0100    -  (unidentified)  -                     -  0-9    story
 
     """
 }

@@ -11,6 +11,7 @@ import ./profile { Profile }
 import ./report
 import ./sample { Contest }
 import ./sampler { RawSample, Sampler }
+import ./stalls { Stalls, Top }
 import ./wall_clock { WallClock }
 
 // The time between samples is a gap if it's this much more than two intervals.
@@ -28,7 +29,7 @@ pub type PeriodLength = Duration
   where it > 0s and it.micros() % 1s.micros() == 0 and 1h.micros() % it.micros() == 0,
     "has to be whole seconds that divide an hour"
 
-pub data Settings { interval: Interval, period: PeriodLength, zone: Zone }
+pub data Settings { interval: Interval, period: PeriodLength, top: Top, zone: Zone }
 
 // A sample that has been taken, but not yet counted. Its time `began` that long after the start.
 type Pending { raw: RawSample, began: Micros, span: Micros, follows_gap: Bool }
@@ -37,12 +38,14 @@ pub type Session {
   sampler: Sampler,
   pending: Backlog<Pending>,
   interval: Interval,
+  top: Top,
   wall_clock: WallClock,
   started: MonotonicTime,
   last_sample: MonotonicTime,
   totals: Profile = Profile.new(),
-  stalls: Crowds = Crowds.new(),
+  crowds: Crowds = Crowds.new(),
   by_period: Periods,
+  by_stall: Stalls,
   samples: Int = 0,
   unobserved: Duration = 0s,
   is_in_gap: Bool = false,
@@ -67,10 +70,12 @@ pub fn Session.start(take sampler: Sampler, take watched: Folders, settings: Set
     sampler,
     pending,
     interval: settings.interval,
+    top: settings.top,
     wall_clock,
     started: now,
     last_sample: now,
     by_period,
+    by_stall: Stalls.new(settings.top),
   }
 }
 
@@ -79,6 +84,11 @@ pub fn Session.covered(self) -> Duration { @last_sample - @started }
 
 // How much of that time a report would cover.
 pub fn Session.counted(self) -> Duration { @totals.observed * 1us + @unobserved }
+
+// The time from the start to the first sample that has yet to be counted.
+pub fn Session.counted_until(self) -> Duration {
+  if @pending.samples.first() is some(sample) { sample.began * 1us } else { @covered() }
+}
 
 // How much longer the session has to run to be `length` long.
 pub fn Session.time_until(self, length: Duration) -> Duration {
@@ -183,8 +193,13 @@ fn Session.count_next(edit self, deadline: MonotonicTime?) -> Bool {
   contests = sample.raw.located(paths)
   waits = @totals.add_sample(contests, sample.span)
   @by_period.add_sample(profile.joint_bill(waits), sample.began, sample.span)
-  if sample.follows_gap { @stalls.end_stalls() }
-  @stalls.add_sample(contests, sample.span)
+  if sample.follows_gap {
+    @crowds.end_stalls()
+    @by_stall.end_all()
+  }
+
+  @by_stall.add_sample(waits, sample.began, sample.span)
+  @crowds.add_sample(contests, sample.span)
   @samples += 1
   @note_need_for_root(contests)
   true
@@ -242,12 +257,22 @@ fn Session.warnings(self) -> List<Text> {
   warnings
 }
 
-pub fn Session.report(self, top: Int) -> Text {
+pub fn Session.report(self) -> Text {
   length = report.seconds(@counted().micros())
   var text = "Watched for {length} from {@wall_clock.started_at}, in {@samples.with_noun("sample", "samples")}.\n"
   for warning in @warnings() {
     text.add("Warning: {printf.replace_control_chars(warning)}.\n")
   }
 
-  text + "\n" + report.text(@totals, @stalls, @by_period, @wall_clock, top)
+  text
+    + "\n"
+    + report.text(
+      @totals,
+      @crowds,
+      @by_period,
+      @by_stall,
+      @wall_clock,
+      @counted_until().micros(),
+      @top,
+    )
 }

@@ -101,8 +101,19 @@ fn Taken.known_holder(self) -> Job? {
 // remainder.
 const span = 12
 
-fn settings() -> Settings {
-  Settings { interval: span * 1s, period: 5s, zone: Zone.new_utc() }
+type Midnight {}
+
+Midnight is Clock {
+  forward monotonic, monotonic_micros
+  fn now(self) -> Moment { Moment.epoch() }
+}
+
+// It starts with a period, so that each period has whole samples.
+fn start_session() -> Session {
+  sampler = Sampler.new(Selection { names: ["layout", "render"] })
+  watched = Folders.open(["/news"])
+  settings = Settings { interval: span * 1s, period: 2 * span * 1s, top: 100, zone: Zone.new_utc() }
+  with Clock = Midnight {} { Session.start(sampler, watched, settings) }
 }
 
 // The seconds in each row of the report, by its section's title and its cells.
@@ -173,7 +184,10 @@ fn rows_in(shown: Str) -> Rows {
   for section in shown.split_text("\n\n") {
     [heading, _, ..] = section.lines() else continue
     title = heading.cut(':').0
-    if title.starts_with("Writers kept waiting") or title == "Delay by period" { continue }
+    if title.starts_with("Writers kept waiting") or title is "Delay by period" | "Longest stalls" {
+      continue
+    }
+
     var above = Int.max_value()
     for line in section.lines()[2..] {
       words = line.words().list()
@@ -189,13 +203,21 @@ fn rows_in(shown: Str) -> Rows {
   rows
 }
 
+// Adds up the whole seconds in one cell of each of a section's rows.
+fn column_total(shown: Str, title: Str, cell_of: fn([Str]) -> Text) -> Int {
+  rest = shown.cut_text("\n{title}\n").1 else return 0
+  rest.cut_text("\n\n").0.lines()[1..].sum(line => {
+    cell = cell_of(line.words().list())
+    cell.trim_suffix(".000s").to_int() else panic("{cell} isn't in whole seconds")
+  })
+}
+
 test "from /proc to the report, every row matches a plain model" (
   scenes: List<Scene>,
   is_rushed: Bool,
 ) {
   sim.set_max_delay(0ms)
-  sampler = Sampler.new(Selection { names: ["layout", "render"] })
-  var run = Session.start(sampler, Folders.open(["/news"]), settings()), expected = Rows()
+  var run = start_session(), expected = Rows()
   for scene in scenes {
     scene.write_to_proc()
     _ = tasks.sleep(span * 1s)
@@ -205,8 +227,18 @@ test "from /proc to the report, every row matches a plain model" (
   }
 
   run.catch_up(none)
-  shown = run.report(top: 100)
+  shown = run.report()
   expect rows_in(shown) == expected
+
+  total = span * scenes.sum(scene => scene.waiting.count(wanted => wanted.is_counted()))
+  charged = expected.get(("Sampled delay", "charged to holders")) else 0
+  expect column_total(shown, "Delay by period", words => words[0]) == total
+  expect column_total(shown, "Delay by period", words => words[6]) == total - charged
+  expect column_total(
+    shown,
+    "Longest stalls",
+    words => words[if words.last() == "more)" { 0 } else { 1 }],
+  ) == total
   expect shown.starts_with("Watched for {span * scenes.size}.000s")
     and shown.contains(", in {scenes.size} sample")
   expect not shown.contains("backup")
@@ -232,8 +264,7 @@ fn refuse(job: Job, refusal: Refusal) {
 test "root is asked for just when it might have named a holder in a counted waiter's way" (
   scenes: List<(Scene, Refusal, Refusal, Refusal)>,
 ) {
-  sampler = Sampler.new(Selection { names: ["layout", "render"] })
-  var run = Session.start(sampler, Folders.open(["/news"]), settings()), was_refused = false
+  var run = start_session(), was_refused = false
   for (scene, layout, render, backup) in scenes {
     scene.write_to_proc()
     Fs.denied = []
@@ -256,6 +287,6 @@ test "root is asked for just when it might have named a holder in a counted wait
 
     run.take_sample()
     run.catch_up(none)
-    expect run.report(top: 1).count("run as root") == if was_refused { 1 } else { 0 }
+    expect run.report().count("run as root") == if was_refused { 1 } else { 0 }
   }
 }
