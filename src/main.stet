@@ -66,7 +66,7 @@ fn watch(edit run: Session, options: Options) {
     while run.covered() < options.duration {
       due = Clock.monotonic() + min(run.next_pause(), run.time_until(options.duration))
       run.catch_up(deadline: due)
-      while asked_at.first() is some(time) and time <= run.counted() {
+      while asked_at.first() is some(time) and time <= run.counted_until() {
         asked_at.pop_front()
         print(run.report())
       }

@@ -308,6 +308,27 @@ test "a report so far has every sample before its signal, though a search was pu
   })
 }
 
+test "a report so far has every sample before its signal, though a gap comes next" with scenarios {
+  use_exact_times()
+  in_newsroom(() => {
+    profiler = start_command("/news -d 10s")
+    sample_after(profiler, 1s)
+    write_file("/news/desk/story", "")
+    story = main_host().run_function(() => table_name("/news/desk/story"))
+    write_file("/proc/locks", "1: -> POSIX ADVISORY WRITE 20 {story} 0 9\n")
+
+    // The search is held up for long enough to make a gap, and then for one more pause.
+    main_host().edit_disk(disk => { _ = disk.stall("/news") })
+    profiler.signal(:usr1)
+    wait(2s)
+    main_host().edit_disk(disk => { _ = disk.stall("/news/desk") })
+    wait(1s)
+    main_host().edit_disk(disk => { _ = disk.stall(none) })
+    expect finish(profiler).split_text("Watched for").map(report => report.contains("story"))
+      == [false, false, true, true]
+  })
+}
+
 table Fate  | later_path: Str {
   moved_out | "(gone) /news/front"
   removed   | "(gone) /news/front"

@@ -83,7 +83,7 @@ pub fn Session.start(take sampler: Sampler, take watched: Folders, settings: Set
 pub fn Session.covered(self) -> Duration { @last_sample - @started }
 
 // How much of that time a report would cover.
-pub fn Session.counted(self) -> Duration { @totals.observed * 1us + @unobserved }
+fn Session.counted(self) -> Duration { @totals.observed * 1us + @unobserved }
 
 // The time from the start to the first sample that has yet to be counted.
 pub fn Session.counted_until(self) -> Duration {
