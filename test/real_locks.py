@@ -6,6 +6,7 @@ of its reports, so that the shares are exact however slow the machine is.
 """
 import contextlib
 import ctypes
+import datetime
 import fcntl
 import itertools
 import os
@@ -18,6 +19,7 @@ import tempfile
 import threading
 import time
 import unittest
+import unittest.mock
 
 READ, WRITE = fcntl.F_RDLCK, fcntl.F_WRLCK
 
@@ -178,6 +180,40 @@ class RealLocks(unittest.TestCase):
             self.assertAlmostEqual(delay, observed, delta=3 * ROUNDING)
         charged = delays(report, "Costliest holders\n")[str(holder)]
         self.assertAlmostEqual(charged, 3 * observed, delta=7 * ROUNDING)
+
+    def test_times_are_in_the_zone_that_tz_names(self):
+        self.start(flock)
+        self.start(flock)
+        nepal = "Asia/Kathmandu"
+        has_nepal = os.path.exists(f"/usr/share/zoneinfo/{nepal}")
+        zones = [(nepal, "+0545" if has_nepal else "+0000"), ("NST3:30", "-0330"), ("Mars", "+0000")]
+        for zone, offset in zones:
+            with self.subTest(zone), unittest.mock.patch.dict(os.environ, TZ=zone):
+                before = time.time()
+                report = self.profile("--period", "1h")
+                (stall,) = rows(report, "Longest stalls")
+                began = datetime.datetime.strptime(" ".join(stall[2:5]), "%Y-%m-%d %H:%M:%S %z")
+                self.assertTrue(int(before) <= began.timestamp() <= time.time(), report)
+                hours = [" ".join(row[2:5]) for row in rows(report, "Delay by period")]
+                self.assertIn(f"{began:%Y-%m-%d %H}:00:00 {offset}", hours)
+
+    def test_stopping_the_profiler_empties_a_period_and_ends_a_stall(self):
+        self.start(flock)
+        self.start(flock)
+        profiler = self.start_profiler("--period", "1s")
+        self.sample_now(profiler)
+        profiler.send_signal(signal.SIGSTOP)
+        time.sleep(3)
+        profiler.send_signal(signal.SIGCONT)
+        time.sleep(1)
+        report = self.finish(profiler)
+        periods, stalls = rows(report, "Delay by period"), rows(report, "Longest stalls")
+        self.assertIn(["0.000s"] * 3 + ["-"] * 2, [row[:1] + row[5:] for row in periods])
+        self.assertCountEqual([row[0].endswith("+") for row in stalls], [True, False])
+        total = seconds(report, "Sampled delay: {}")
+        for cells in [[row[0] for row in periods], [row[1] for row in stalls]]:
+            added = sum(float(cell.rstrip("s")) for cell in cells)
+            self.assertAlmostEqual(added, total, delta=(len(cells) + 1) * ROUNDING)
 
     def test_every_reader_in_the_way_is_charged_and_no_other(self):
         first = self.start(posix(READ, 0, 99))
