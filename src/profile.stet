@@ -1,5 +1,5 @@
 // Adds up the samples.
-import ./bills { Bill }
+import ./bills { Account, Bill }
 import ./blame { Cause, Micros }
 import ./locks
 import ./sample { Contest, Entry, Owner }
@@ -7,7 +7,16 @@ import ./sample { Contest, Entry, Owner }
 // One request in one sample, and who was charged for it.
 pub data Wait { waiter: Entry, path: Text, bill: Bill }
 
+pub spec fn Wait.is_billed_for(self, span: Int) -> Bool {
+  @bill.delay == span and every account: Account { @bill.charged_to(account) <= span }
+}
+
 pub fn joint_bill(waits: [Wait]) -> Bill {
+  claim result.delay == waits.sum(wait => wait.bill.delay)
+  claim every account: Account {
+    result.charged_to(account) == waits.sum(wait => wait.bill.charged_to(account))
+  }
+
   var bill = Bill {}
   for wait in waits { bill.add(wait.bill) }
   bill
@@ -32,6 +41,11 @@ pub fn Profile.new() -> Profile {
 
 pub spec fn Profile.booked_to(self, cause: Cause) -> Int { @by_cause.get(cause) else 0 }
 pub spec fn Profile.suffered_by(self, owner: Owner) -> Int { @by_waiter.get(owner) else 0 }
+
+pub spec fn Profile.charged_to(self, account: Account) -> Int {
+  @by_cause.entry_list()
+    .sum(entry => if bills.is_for(account, entry.key) { entry.value } else { 0 })
+}
 
 // What `cause` owes to all of a file's waiters.
 spec fn owed_on(contest: Contest, cause: Cause, span: Int, rounding: Int) -> Int {
@@ -60,6 +74,14 @@ pub fn Profile.add_sample(edit self, contests: [Contest], span: Micros) -> List<
       <= contests.sum(contest => owed_on(contest, cause, span, 1))
   }
 
+  // Each wait is billed for the whole span, and the bills have just what was booked.
+  claim result.sum(wait => wait.bill.delay) == @total - old @total
+  claim every wait in result { wait.is_billed_for(span) }
+  claim every account: Account {
+    @charged_to(account)
+      == (old self).charged_to(account) + result.sum(wait => wait.bill.charged_to(account))
+  }
+
   var waits = List<Wait>()
   for contest in contests { waits.append(@add_contest(contest, span)) }
   @observed += span
@@ -76,6 +98,13 @@ fn Profile.add_contest(edit self, contest: Contest, span: Micros) -> List<Wait> 
     owed_on(contest, cause, span, 0)
       <= @booked_to(cause) - (old self).booked_to(cause)
       <= owed_on(contest, cause, span, 1)
+  }
+
+  claim result.sum(wait => wait.bill.delay) == @total - old @total
+  claim every wait in result { wait.is_billed_for(span) }
+  claim every account: Account {
+    @charged_to(account)
+      == (old self).charged_to(account) + result.sum(wait => wait.bill.charged_to(account))
   }
 
   var waits = List<Wait>()
@@ -105,10 +134,19 @@ fn Profile.add_wait(edit self, waiter: Entry, contest: Contest, delay: Micros) -
     }
   }
 
+  claim result.waiter == waiter and result.path == contest.path and result.is_billed_for(delay)
+  claim every account: Account {
+    @charged_to(account) == (old self).charged_to(account) + result.bill.charged_to(account)
+  }
+
   charges = blame.divide(delay, waiter.lock, contest)
   for at, charge in charges {
     invariant every cause: Cause {
       @booked_to(cause) == (old self).booked_to(cause) + blame.charged(cause, charges[..at])
+    }
+
+    invariant every account: Account {
+      @charged_to(account) == (old self).charged_to(account) + bills.billed(account, charges[..at])
     }
 
     @by_cause.get_or_insert(charge.cause, 0) += charge.delay

@@ -3,6 +3,7 @@ import printf
 import system
 import zone { Zone }
 import ./backlog { Backlog }
+import ./bills { Account }
 import ./blame { Micros }
 import ./crowds { Crowds }
 import ./folders { Folders }
@@ -59,6 +60,14 @@ pub type Session {
       + @unobserved.micros()
     == (@last_sample - @started).micros()
   claim @unobserved >= 0s
+
+  // All the delay is in the periods once, and in the stalls once.
+  claim @by_period.delay() == @totals.total and @by_stall.delay() == @totals.total
+
+  // The periods charge each name its total for the watch, and leave just as much unexplained.
+  claim every account: Account {
+    @by_period.charged_to(account) == @totals.charged_to(account)
+  }
 
 pub fn Session.start(take sampler: Sampler, take watched: Folders, settings: Settings) -> Session {
   pending = Backlog<Pending>.new(watched)

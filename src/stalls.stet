@@ -33,7 +33,14 @@ fn Stall.rank(self) -> (Int, Micros, Bool, Int) {
 // Some stalls in full, and the number and the delay of those that were too short to keep.
 pub data Ranking { listed: List<Stall> = [], others: Int = 0, others_delay: Int = 0 }
 
+pub spec fn Ranking.delay(self) -> Int { @listed.sum(stall => stall.bill.delay) + @others_delay }
+
 fn Ranking.keep_longest(edit self, top: Top) {
+  claim @delay() == (old self).delay()
+  claim @listed.size == min(old @listed.size, top)
+  claim @listed.size + @others == old @listed.size + old @others
+  claim every at in 1..@listed.size { @listed[at - 1].length() >= @listed[at].length() }
+
   @listed.sort_by(stall => stall.rank())
   dropped = @listed.split_off(min(top, @listed.size))
   @others += dropped.size
@@ -43,18 +50,66 @@ fn Ranking.keep_longest(edit self, top: Top) {
 pub type Top = Int where it >= 1
 
 pub type Stalls { top: Top, ongoing: Map<Request, Stall> = Map(), finished: Ranking = Ranking {} }
+  // Memory doesn't grow with the number of finished stalls.
+  claim @finished.listed.size < 2 * @top
 
-pub fn Stalls.new(top: Top) -> Stalls { Stalls { top } }
+pub spec fn Stalls.delay(self) -> Int {
+  @finished.delay() + @ongoing.values().sum(stall => stall.bill.delay)
+}
+
+pub fn Stalls.new(top: Top) -> Stalls {
+  claim result.delay() == 0
+
+  Stalls { top }
+}
+
+spec fn asks_for(waits: [Wait], request: Request) -> Bool {
+  any wait in waits { request_of(wait.waiter) == request }
+}
 
 pub fn Stalls.add_sample(edit self, waits: [Wait], began: Micros, span: Micros) {
+  claim @delay() == (old self).delay() + waits.sum(wait => wait.bill.delay)
+
+  // A stall goes on for just as long as its request is in each sample.
+  claim every request: Request { @ongoing.has(request) == asks_for(waits, request) }
+
+  claim every request, stall in @ongoing {
+    stall.began == ((old @ongoing).get(request)?.began else began) and stall.until == began + span
+  }
+
   @end_all_but(Set.of(waits.map(wait => request_of(wait.waiter))))
-  for wait in waits { @add_wait(wait, began, until: began + span) }
+  for at, wait in waits {
+    invariant every request: Request {
+      @ongoing.has(request)
+        == (asks_for(waits[..at], request)
+          or (asks_for(waits, request) and (old @ongoing).has(request)))
+    }
+
+    invariant every request, stall in @ongoing {
+      stall.began == ((old @ongoing).get(request)?.began else began)
+        and (stall.until == began + span or not asks_for(waits[..at], request))
+    }
+
+    @add_wait(wait, began, until: began + span)
+  }
 }
 
 // Call this after a gap in the samples, in which any waiter may have had its turn.
-pub fn Stalls.end_all(edit self) { @end_all_but(Set()) }
+pub fn Stalls.end_all(edit self) {
+  claim @delay() == (old self).delay() and every request: Request { not @ongoing.has(request) }
+
+  @end_all_but(Set())
+}
 
 fn Stalls.end_all_but(edit self, requests: Set<Request>) {
+  claim @delay() == (old self).delay()
+  claim every request: Request {
+    identical(
+      @ongoing.get(request),
+      if requests.has(request) { (old @ongoing).get(request) } else { none },
+    )
+  }
+
   for request, stall in @ongoing {
     if not requests.has(request) { @finished.listed.push(stall) }
   }
@@ -66,6 +121,8 @@ fn Stalls.end_all_but(edit self, requests: Set<Request>) {
 }
 
 fn Stalls.add_wait(edit self, wait: Wait, began: Micros, until: Micros) {
+  claim @delay() == (old self).delay() + wait.bill.delay
+
   edit stall = @ongoing.get_or_insert_by(request_of(wait.waiter), () => Stall {
     waiter: wait.waiter,
     path: wait.path,
@@ -81,6 +138,11 @@ fn Stalls.add_wait(edit self, wait: Wait, began: Micros, until: Micros) {
 
 // Includes the stalls that haven't ended.
 pub fn Stalls.longest(self) -> Ranking {
+  claim result.delay() == @delay() and result.listed.size <= @top
+  claim every at in 1..result.listed.size {
+    result.listed[at - 1].length() >= result.listed[at].length()
+  }
+
   var ranking = copy @finished
   ranking.listed.append(@ongoing.values())
   ranking.keep_longest(@top)
