@@ -268,20 +268,12 @@ fn Session.warnings(self) -> List<Text> {
 
 pub fn Session.report(self) -> Text {
   length = report.seconds(@counted().micros())
-  var text = "Watched for {length} from {@wall_clock.started_at}, in {@samples.with_noun("sample", "samples")}.\n"
+  samples = @samples.with_noun("sample", "samples")
+  var text = "Watched for {length} from {@wall_clock.started_at}, in {samples}.\n"
   for warning in @warnings() {
     text.add("Warning: {printf.replace_control_chars(warning)}.\n")
   }
 
-  text
-    + "\n"
-    + report.text(
-      @totals,
-      @crowds,
-      @by_period,
-      @by_stall,
-      @wall_clock,
-      @counted_until().micros(),
-      @top,
-    )
+  now = @counted_until().micros()
+  text + "\n" + report.text(@totals, @crowds, @by_period, @by_stall, @wall_clock, now, @top)
 }
