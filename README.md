@@ -2,8 +2,8 @@
 
 `lockhogs` is a profiler for file locks on Linux. It samples the kernel's lock table over a working
 day, works out which held ranges are in each waiter's way, and charges the waiting time to them. Its
-report shows the hottest ranges, the costliest holders, and writers who were kept waiting by a
-changing crowd of readers.
+report shows the hottest ranges, the costliest holders, writers who were kept waiting by a changing
+crowd of readers, when the delay fell, and the longest stalls.
 
 ## Running it
 
@@ -23,6 +23,7 @@ It watches the files in and below each folder that you name, including those mad
 | `-n`, `--name NAME` | Watch every process with this name, as `ps -e` shows it. May be repeated. |
 | `-d`, `--duration TIME` | How long to watch. The default is `8h`. |
 | `-i`, `--interval TIME` | The average pause between samples. The default is `100ms`. |
+| `--period TIME` | How long each period in the report is: whole seconds that divide an hour. The default is `15m`. |
 | `--top N` | How many rows each ranking has. The default is 10. |
 
 With no `--pid` or `--name`, it watches every process. Otherwise name both the processes that stall
@@ -46,6 +47,21 @@ before. Two waiters in one second make two seconds of delay. SHARE is a row's pa
   all the readers that they first met had let go. READERS is the most that took part in one stall.
   This is a part of the delay above, and not more of it. One process's threads share a row if they
   want the same bytes, and so do unidentified writers. Each adds its own DELAY.
+- **Delay by period** says when the delay fell. The first period begins at a multiple of `--period` on
+  the local clock, and the rest follow at equal steps. A sample that crosses from one to another is
+  divided in proportion. OBSERVED is how much of the period the samples stand for, and UNEXPLAINED is
+  the part of its delay that no holder was charged. Every period with any delay or unobserved time
+  has a row, whatever `--top` is, so a missing row means that nobody was seen waiting.
+- **Longest stalls** tells one wait of a minute from sixty of a second. Here a stall is an unbroken run
+  of samples in which one waiter wants the same lock, whoever is in its way and whatever its file is
+  renamed to. Unobserved time ends it, and a `+` after its LENGTH means that it's still going. One
+  process's equal requests share a stall, and so do unidentified waiters'. Each adds its own DELAY, so
+  that can be more than the LENGTH. FILE is the path in the stall's latest sample.
+
+In those two, WORST HOLDER is the name that was charged most of the row's delay, and ITS DELAY is how
+much. Their times are local, by `TZ` or else the machine's zone. An unknown zone is taken as UTC, as
+is a zone file outside /usr/share/zoneinfo or one that counts leap seconds. Times are counted from the
+watch's start, so setting the clock changes nothing.
 
 A warning at the top says if time went unobserved, a folder couldn't be searched, samples were slow,
 or root was needed to name a holder. That last one also goes to standard error, once.
@@ -53,6 +69,10 @@ or root was needed to name a holder. That last one also goes to standard error, 
 A wait for a new file makes the profiler list its folder again, which takes about 0.4 s for 120,000
 files. It does that between samples, and counts each sample once its files have been found, so a
 report can come two or three searches late. A million files need about 280 MB.
+
+Memory grows with the number of periods, but not with the number of finished stalls. Eight busy hours
+at `--period 1s` need 30 MB, and their report takes 50 ms. No sample is taken meanwhile, so a report so
+far with half a million rows, which is most of a week of those, leaves a gap that ends any stall.
 
 ## What it can't see
 
@@ -67,9 +87,9 @@ report can come two or three searches late. A million files need about 280 MB.
   there's no warning that root is needed.
 - It sees only this machine's table. In a container, that leaves out locks that are held outside,
   along with their waiters. Leases, and programs that poll for a lock, aren't counted.
-- A writer who is found waiting in two samples running is taken to have waited in between. So one who
-  asks again and again can be listed as starved: a loop whose longest wait was 15 ms was shown with
-  a stall of 2 s.
+- A waiter who is found in two samples running is taken to have waited in between. So one who asks
+  again between samples looks like one long stall, and can be listed as starved: a loop whose longest
+  wait was 15 ms was shown with a stall of 2 s.
 - A crowd of OFD readers, or of one process's threads, is never seen to change.
 - A crowd is seen to change only if each of its first readers is missing from some sample, so readers
   who let go briefly and come back can be missed. Two readers who each let go for 2 ms in every
@@ -129,6 +149,15 @@ report can come two or three searches late. A million files need about 280 MB.
   limits above apply. Each sample adds its time to a stall's delay once for each request that's held
   off. Adding up a writer's stalls into its row, that no sample is added twice, and that a gap ends a
   stall, are only tested.
+- **Periods.** Their delays add up to exactly all the delay. What they charge each name adds up to its
+  total for the watch, and so does what they leave unexplained. Which period each part falls in, which
+  periods get a row, local times, and that `--period` changes no other section, are only tested.
+- **Longest stalls.** The delays of those that are listed and of the rest add up to exactly all the
+  delay, and those listed are in order of length. Fewer than twice `--top` finished stalls are kept
+  from one sample to the next. Which requests share a stall, that a gap ends one, that the longest are
+  the ones listed, and the order of ties are only tested.
+- **The worst holder.** No name was charged more in that period or stall, and there's none just when
+  nobody was charged. Breaking a tie is only tested.
 - **It only looks.** The program changes no file, and takes no lock of its own. The compiler checks
   this.
 
@@ -137,7 +166,7 @@ but adding them up into the report's rows, the wording, the command line, signal
 a report that can't be written are only tested. Nothing is proved about crashes: a total that
 overflowed would stop the program.
 
-The tests compare the path from /proc to the report's rows, the crowds and the search for paths with
-plain models. They also run the command on a simulated machine, and against real processes with real
-locks, where the reported seconds are set beside waits of known length. Devices on btrfs and overlays
-are tested only against a made-up mount table.
+The tests compare the path from /proc to the report's rows, the crowds, the periods, the stalls and
+the search for paths with plain models. They also run the command on a simulated machine, and against
+real processes with real locks, where the reported seconds are set beside waits of known length.
+Devices on btrfs and overlays are tested only against a made-up mount table.
