@@ -1,9 +1,9 @@
 # Notes
 
 ## Open questions about the spec
-- **Should holders that differ only by rounding count as tied?** Today WORST HOLDER is judged in
-  microseconds. Two readers who share a wait equally get its odd microseconds in the lock table's order,
-  so either can be named, though their figures look the same.
+- **Should `--parents` name a parent that isn't one of the given processes?** Rule 6 says that the
+  report names no other process, and the ticket for `--parents` doesn't lift it. So today
+  `-n editor -n python3` shows `-` for a parent called `nightly`, until `-n nightly` is added.
 
 ## Rules that must always hold
 1. Two shared locks never conflict.
@@ -22,6 +22,8 @@
     unexplained delay.
 12. The choice of `--period` changes no other section, and a report so far splits no stall.
 13. Memory doesn't grow with the number of finished stalls.
+14. `--parents` changes no figure, and adds, splits or reorders no row.
+15. A parent is never charged for a lock that only its child holds.
 
 ## Other rules
 - A lock conflicts as it does in Linux: flocks meet only flocks, POSIX and OFD locks meet each other,
@@ -79,3 +81,7 @@
 - Stalls that tie in length, start and pid are in the order of the lock table when they began.
 - A stall has its `+` if it reaches the end of the time that the report covers, even in the last report.
   It has none if that time ends unobserved.
+- A parent that isn't one of the given processes has `-` for both PPID and PARENT. So does one that
+  started after its child, since that's another process, which has reused the parent's pid.
+- A row whose parent couldn't be shown in its first sample keeps its `-`. A holder that changes its
+  name has a new row, with the parent as of that row's first sample.

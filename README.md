@@ -59,7 +59,8 @@ before. Two waiters in one second make two seconds of delay. SHARE is a row's pa
   that can be more than the LENGTH. FILE is the path in the stall's latest sample.
 
 In those two, WORST HOLDER is the name that was charged most of the row's delay, and ITS DELAY is how
-much. Their times are local, by `TZ` or else the machine's zone. An unknown zone is taken as UTC, as
+much. A tie is judged in microseconds, so either of two names may be shown when their figures look the
+same. Times there are local, by `TZ` or else the machine's zone. An unknown zone is taken as UTC, as
 is a zone file outside /usr/share/zoneinfo or one that counts leap seconds. Times are counted from the
 watch's start, so setting the clock changes nothing.
 
