@@ -54,8 +54,8 @@ pub fn clock_at(start: Str, rule: Str) -> WallClock {
 }
 
 // The text of /proc/PID/stat.
-pub fn stat_text(pid: Pid, name: Str, started: Int = 1) -> Text {
-  "{pid} ({name}) S 1 1 1 0 -1 4194368 237 0 0 0 0 0 0 0 20 0 1 0 {started} 17207296 2613\n"
+pub fn stat_text(pid: Pid, name: Str, started: Int = 1, parent: Int = 1) -> Text {
+  "{pid} ({name}) S {parent} 1 1 0 -1 4194368 237 0 0 0 0 0 0 0 20 0 1 0 {started} 17207296 2613\n"
 }
 
 // The fake disk's device numbers are small enough for this.

@@ -47,9 +47,13 @@ fn Selection.rules_out(self, pid: Pid) -> Bool {
   @names.is_empty() and not @processes.is_empty() and @processes.all(given => given.pid != pid)
 }
 
+// What /proc/PID/stat says. There's no parent's pid if it gives 0, as for a parent that's outside
+// this container.
+data Stat { process: Process, parent_pid: Pid? }
+
 // The name is in parentheses, and may hold any bytes, including more of those.
-fn parse_stat(pid: Pid, stat: [u8]) -> Process? {
-  claim if result is some(process) { process.pid == pid }
+fn parse_stat(pid: Pid, stat: [u8]) -> Stat? {
+  claim if result is some(found) { found.process.pid == pid }
 
   (before, fields) = stat.cut_last(')')
   (_, name) = before.cut('(')
@@ -58,15 +62,28 @@ fn parse_stat(pid: Pid, stat: [u8]) -> Process? {
 
   // A thread has no exit signal. Its locks are listed under its process's pid.
   if exit_signal is some(signal) and signal.to_int() == -1 { return none }
-  Process { pid, started: try started.to_u64(), name: system.decode_file_name(try name) }
+  Stat {
+    process: Process {
+      pid,
+      started: try started.to_u64(),
+      name: system.decode_file_name(try name),
+    },
+    parent_pid: if words[1].to_int() is some(number) { Pid.of(number) } else { none },
+  }
+}
+
+fn read_stat(pid: Pid) -> Stat? {
+  claim if result is some(found) { found.process.pid == pid }
+
+  stat = io.read("/proc/{pid}/stat") catch _ { return none }
+  parse_stat(pid, stat)
 }
 
 // Returns none if the process has gone or is hidden from this user, or if this is a thread's id.
 pub fn find_process(pid: Pid) -> Process? {
   claim if result is some(process) { process.pid == pid }
 
-  stat = io.read("/proc/{pid}/stat") catch _ { return none }
-  parse_stat(pid, stat)
+  read_stat(pid)?.process
 }
 
 // It may be a zombie, or on its way to being one. Either can refuse a look at its files to its own
@@ -80,18 +97,18 @@ fn is_exiting(stat: [u8]) -> Bool {
 fn Selection.may_be_running(self, pid: Pid) -> Bool {
   if @rules_out(pid) { return false }
   stat = io.read("/proc/{pid}/stat") catch e { return e.reason is :denied }
-  parse_stat(pid, stat) is some(process) and @has(process) and not is_exiting(stat)
+  parse_stat(pid, stat) is some(found) and @has(found.process) and not is_exiting(stat)
 }
 
 // Remembers what it has read, so it's good for one sample only.
 pub type Lookup {
   pub readonly selection: Selection,
-  processes: Map<Pid, Process?>,
+  processes: Map<Pid, Stat?>,
   pub readonly confirmed: Set<Lock>,
   denied: List<Pid> = [],  // these may be given processes, but their files are closed to this user
 }
   claim every pid, found in @processes {
-    if found is some(process) { process.pid == pid }
+    if found is some(stat) { stat.process.pid == pid }
   }
 
 // Who has the lock's pid, according to what has been read, or none if that hasn't been looked up.
@@ -100,7 +117,7 @@ pub spec fn Lookup.pid_on_record(self, lock: Lock) -> Owner? {
   if @selection.rules_out(pid) { return :unwatched }
   match try @processes.get(pid) {
     none => :unidentified
-    some(process) => if @selection.has(process) { :watched(process) } else { :unwatched }
+    some(stat) => if @selection.has(stat.process) { :watched(stat.process) } else { :unwatched }
   }
 }
 
@@ -145,13 +162,13 @@ pub fn Lookup.by_pid(edit self, lock: Lock) -> Owner {
   claim identical(@confirmed, old @confirmed)
   claim every pid, found in @processes {
     (old @processes).has(pid)
-      or any find_process(asked) returned answer { asked == pid and answer == found }
+      or any read_stat(asked) returned answer { asked == pid and answer == found }
   }
 
   pid = lock.pid else return :unidentified
   if @selection.rules_out(pid) { return :unwatched }
-  process = @processes.get_or_insert_by(pid, () => find_process(pid)) else return :unidentified
-  if @selection.has(process) { :watched(process) } else { :unwatched }
+  stat = @processes.get_or_insert_by(pid, () => read_stat(pid)) else return :unidentified
+  if @selection.has(stat.process) { :watched(stat.process) } else { :unwatched }
 }
 
 // Nobody is blamed for such a lock, so it needn't be confirmed.
@@ -191,10 +208,23 @@ pub fn Lookup.holder(edit self, lock: Lock) -> Owner {
   // Only what's read from /proc goes on record.
   claim every pid, found in @processes {
     (old @processes).has(pid)
-      or any find_process(asked) returned answer { asked == pid and answer == found }
+      or any read_stat(asked) returned answer { asked == pid and answer == found }
   }
 
   if @is_outsiders(lock) { return :unwatched }
   if not @confirmed.has(lock) { return :unidentified }
   @by_pid(lock)
+}
+
+// Returns the parent of a process that this lookup has named, if the parent may be named too. Its
+// pid was read along with the child's name, so the child needn't still be there.
+pub fn Lookup.parent(edit self, child: Process) -> Process? {
+  some(some(named)) = @processes.get(child.pid) else panic("the child was named by this lookup")
+  pid = try named.parent_pid
+  if @selection.rules_out(pid) { return none }
+  stat = try @processes.get_or_insert_by(pid, () => read_stat(pid))
+
+  // The parent has just exited, and its pid has been reused.
+  if stat.process.started > child.started { return none }
+  if @selection.has(stat.process) { stat.process } else { none }
 }

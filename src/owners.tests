@@ -4,9 +4,9 @@ import ./examples { process, reading, stat_text, writing }
 with Fs, Disk, FileInfo, FileControl = FakeDisk.new()
 
 // The process reads bytes 0 to 9.
-fn start(pid: Pid, name: Str = "job", started: Int = 1) {
+fn start(pid: Pid, name: Str = "job", started: Int = 1, parent: Int = 1) {
   Fs.files["/proc/{pid}/fdinfo/3"] = concat(["lock:\t1: POSIX  ADVISORY  READ {pid} 08:01:7 0 9\n"])
-  Fs.files["/proc/{pid}/stat"] = stat_text(pid, name, started).into_bytes()
+  Fs.files["/proc/{pid}/stat"] = stat_text(pid, name, started, parent).into_bytes()
 }
 
 fn holder_of(lock: Lock, selection: Selection = Selection {}) -> Owner {
@@ -105,4 +105,48 @@ test "a thread isn't a process" {
   ])
 
   expect find_process(6531) is none
+}
+
+// Returns a lookup that has named process 5.
+fn lookup_with_child(selection: Selection = Selection {}) -> Lookup {
+  var lookup = Lookup.new(selection)
+  expect lookup.by_pid(reading(5, 0, 9)) == :watched(process(5))
+  lookup
+}
+
+fn parent_of_child(selection: Selection = Selection {}) -> Process? {
+  var lookup = lookup_with_child(selection)
+  lookup.parent(process(5))
+}
+
+test "the direct parent is found, even if its child has just exited" {
+  start(3)
+  start(4, parent: 3)
+  start(5, parent: 4)
+  var lookup = lookup_with_child()
+  io.remove("/proc/5/stat")
+  expect lookup.parent(process(5)) == process(4)
+}
+
+test "there's no parent if its pid is 0, or it has gone, or it's hidden" {
+  start(4)
+  start(5, parent: each(0, 3, 4))
+  Fs.denied = ["/proc/4/stat"]
+  expect parent_of_child() is none
+}
+
+test "a later process with the parent's pid isn't the parent" {
+  start(4, started: 2)
+  start(5, parent: 4)
+  expect parent_of_child() is none
+}
+
+test "a parent is named only if it's one of the given processes" {
+  nightly = Process { pid: 4, started: 0, name: "nightly" }
+  start(4, "nightly", started: 0)
+  start(5, parent: 4)
+  expect parent_of_child(Selection { names: ["job"] }) is none
+  expect parent_of_child(Selection { processes: [process(5)] }) is none
+  expect parent_of_child(Selection { names: ["job", "nightly"] }) == nightly
+  expect parent_of_child(Selection { processes: [process(5), nightly] }) == nightly
 }
