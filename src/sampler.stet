@@ -6,7 +6,7 @@ import ./lock_table { LockTable }
 import ./locks { FileId, Lock }
 import ./open_files { OpenFiles }
 import ./owners { Lookup, Selection }
-import ./sample { Contest, Entry }
+import ./sample { Contest, Entry, Process }
 
 pub type Sampler {
   selection: Selection,
@@ -23,7 +23,8 @@ pub fn Sampler.new(selection: Selection) -> Sampler {
 // A sample whose files have yet to be found in the folders.
 pub type RawSample {
   contests: Map<FileId, Contest>,
-  pub readonly requests: List<Lock>,  // for those files, whoever made them
+  pub readonly requests: List<Lock>,             // for those files, whoever made them
+  pub readonly parents: Map<Process, Process?>,  // for each named holder, if they were asked for
   listed: ProofOnly<LockTable>,
   lookup: ProofOnly<Lookup>,  // what was read of the table's processes
 }
@@ -128,6 +129,17 @@ fn find_contests(
   contests
 }
 
+fn find_parents(contests: Map<FileId, Contest>, edit lookup: Lookup) -> Map<Process, Process?> {
+  var parents = Map<Process, Process?>()
+  for _, contest in contests {
+    for held in contest.held {
+      if held.owner is :watched(holder) { parents[holder] = lookup.parent(holder) }
+    }
+  }
+
+  parents
+}
+
 // Leaves out the files that have no path.
 fn with_paths(contests: Map<FileId, Contest>, paths: Map<FileId, Text>) -> List<Contest> {
   proved require every file, contest in contests { file_of(contest) == file }
@@ -155,7 +167,7 @@ pub fn RawSample.located(self, paths: Map<FileId, Text>) -> List<Contest> {
   with_paths(@contests, paths)
 }
 
-pub fn Sampler.take_sample(edit self) -> RawSample {
+pub fn Sampler.take_sample(edit self, with_parents: Bool = false) -> RawSample {
   claim identical(@selection, old @selection)
   claim if succeeds {
     identical(result.lookup.selection, @selection)
@@ -180,6 +192,9 @@ pub fn Sampler.take_sample(edit self) -> RawSample {
 
   var lookup = Lookup.new(@selection)
   contests = find_contests(listed, edit lookup, edit @files)
+
+  // The parents come last, so that a brief lock's holder can't be missed while they're read.
+  parents = if with_parents { find_parents(contests, edit lookup) } else { Map() }
   requests = listed.waiting.filter(lock => contests.has(lock.file))
-  RawSample { contests, requests, listed: proof_only(listed), lookup: proof_only(lookup) }
+  RawSample { contests, requests, parents, listed: proof_only(listed), lookup: proof_only(lookup) }
 }

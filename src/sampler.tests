@@ -235,3 +235,39 @@ test "a holder is named just when it has the lock, whichever file it locked thro
     server.write_to_proc(1, has_lock: false)
   }
 }
+
+// Processes 1 and 2 are in the way of 3. Process 4 started 1, and 2 has no parent.
+fn hold_with_parents() {
+  waiter = "1: -> POSIX ADVISORY WRITE 3 {table_name("/news/front")} 0 9\n"
+  Fs.files["/proc/locks"] = concat([reader_line(1), reader_line(2), waiter])
+  for (pid, parent) in [(1, 4), (2, 0)] {
+    Fs.files["/proc/{pid}/stat"] = stat_text(pid, "job", parent: parent).into_bytes()
+    Fs.files["/proc/{pid}/fdinfo/3"] = fdinfo_text(pid, reader_line(pid)).into_bytes()
+  }
+}
+
+test "a sample has the parents of its holders, and not of its waiters" {
+  hold_with_parents()
+  var sampler = Sampler.new(Selection {})
+  parents = sampler.take_sample(with_parents: true).parents
+  expect parents.keys() == [process(1), process(2)]
+  expect parents.values() == [Process { ..process(4), name: "backup" }, none]
+}
+
+// The contents of the files that one sample reads, in order.
+fn texts_read(with_parents: Bool) -> List<Text> {
+  earlier = Fs.read.calls.size
+  var sampler = Sampler.new(Selection {})
+  _ = sampler.take_sample(with_parents)
+  Fs.read.calls[earlier..].filter_map(call => if call.result is :ok(text) {
+    text.utf8_lossy()
+  } else {
+    none
+  })
+}
+
+test "a parent is read only if it's asked for, and then after everything else" {
+  hold_with_parents()
+  expect texts_read(with_parents: true)
+    == texts_read(with_parents: false) + [stat_text(4, "backup")]
+}
