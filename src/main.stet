@@ -26,6 +26,7 @@ data Options {
   interval: Interval = 100ms,  // the average pause between samples
   period: PeriodLength = 15m,  // how long each period in the report is
   top: Top = 10,               // how many rows each ranking has
+  parents: Bool,               // show each costly holder's parent, if that's watched too
 }
 
 type FolderList = List<cli.File> where it.size > 0, "is needed"
@@ -54,6 +55,7 @@ fn prepare(options: Options) -> Session {
     period: options.period,
     top: options.top,
     zone: zone.local(system.time_zone()) catch _ { Zone.new_utc() },
+    shows_parents: options.parents,
   })
 }
 

@@ -4,6 +4,7 @@ import ./bills { Bill }
 import ./blame { Cause, Micros, Region }
 import ./crowds { Crowds }
 import ./locks
+import ./parents { Parents }
 import ./periods { Periods }
 import ./profile { Profile }
 import ./sample { Owner, Process }
@@ -33,6 +34,10 @@ fn owner_cells(owner: Owner) -> List<Text> {
     :unwatched => ["-", "(not watched)"]
     :unidentified => ["-", "(unidentified)"]
   }
+}
+
+fn parent_cells(parent: Process?) -> List<Text> {
+  if parent is some(process) { owner_cells(:watched(process)) } else { ["-", "-"] }
 }
 
 // A name and its delay.
@@ -111,7 +116,7 @@ fn ranges(totals: Profile) -> Section {
   }
 }
 
-fn holders(totals: Profile) -> Section {
+fn holders(totals: Profile, started_by: Parents?) -> Section {
   // The largest total comes first, so a holder's first region is its worst.
   var worst = Map<Process, Region>()
   for (cause, _) in profile.largest_first(totals.by_cause) {
@@ -120,12 +125,16 @@ fn holders(totals: Profile) -> Section {
 
   rows = totals.totals_by(holder_of).map(((process, delay)) => {
     region = worst.get(process) else panic("a holder was charged for some region")
-    Row { delay, cells: owner_cells(:watched(process)) + [bytes_text(region), region.path] }
+    var cells = owner_cells(:watched(process))
+    if started_by is some(known) { cells += parent_cells(known.by_holder[process]) }
+    Row { delay, cells: cells + [bytes_text(region), region.path] }
   })
 
+  var columns: List<(Text, Align)> = [("PID", :right), ("NAME", :left)]
+  if started_by is not none { columns += [("PPID", :right), ("PARENT", :left)] }
   Section {
     title: "Costliest holders",
-    columns: [("PID", :right), ("NAME", :left), ("WORST BYTES", :left), ("FILE", :left)],
+    columns: columns + [("WORST BYTES", :left), ("FILE", :left)],
     rows,
   }
 }
@@ -232,6 +241,7 @@ fn stalls_text(ranking: Ranking, clock: WallClock, now: Micros) -> Text {
 // `now` is how far into the watch the counting has got. A stall that reaches it is still going.
 pub fn text(
   totals: Profile,
+  started_by: Parents?,
   crowds: Crowds,
   by_period: Periods,
   by_stall: Stalls,
@@ -240,7 +250,13 @@ pub fn text(
   top: Int,
 ) -> Text {
   if totals.total == 0 { return "Nobody was seen waiting for a lock.\n" }
-  rankings = [ranges(totals), holders(totals), programs(totals), waiters(totals), starved(crowds)]
+  rankings = [
+    ranges(totals),
+    holders(totals, started_by),
+    programs(totals),
+    waiters(totals),
+    starved(crowds),
+  ]
   parts = [overview(totals).text(Outcome.all.size, totals.total)]
     + rankings.map(section => section.text(top, totals.total))
     + [timeline(by_period, clock).text(every_row, totals.total)]

@@ -18,7 +18,7 @@ fn report_on(samples: [Contest], top: stalls.Top = 10) -> Text {
   }
 
   clock = clock_at("2027-01-07T16:59:57Z", berlin)
-  text(totals, crowds, by_period, by_stall, clock, samples.size * 1_000_000, top)
+  text(totals, none, crowds, by_period, by_stall, clock, samples.size * 1_000_000, top)
 }
 
 fn busy_day() -> List<Contest> {

@@ -7,6 +7,7 @@ import ./bills { Account }
 import ./blame { Micros }
 import ./crowds { Crowds }
 import ./folders { Folders }
+import ./parents { Parents }
 import ./periods { Periods }
 import ./profile { Profile }
 import ./report
@@ -30,7 +31,13 @@ pub type PeriodLength = Duration
   where it > 0s and it.micros() % 1s.micros() == 0 and 1h.micros() % it.micros() == 0,
     "has to be whole seconds that divide an hour"
 
-pub data Settings { interval: Interval, period: PeriodLength, top: Top, zone: Zone }
+pub data Settings {
+  interval: Interval,
+  period: PeriodLength,
+  top: Top,
+  zone: Zone,
+  shows_parents: Bool,
+}
 
 // A sample that has been taken, but not yet counted. Its time `began` that long after the start.
 type Pending { raw: RawSample, began: Micros, span: Micros, follows_gap: Bool }
@@ -44,6 +51,7 @@ pub type Session {
   started: MonotonicTime,
   last_sample: MonotonicTime,
   totals: Profile = Profile.new(),
+  started_by: Parents?,  // none unless they're shown
   crowds: Crowds = Crowds.new(),
   by_period: Periods,
   by_stall: Stalls,
@@ -83,6 +91,7 @@ pub fn Session.start(take sampler: Sampler, take watched: Folders, settings: Set
     wall_clock,
     started: now,
     last_sample: now,
+    started_by: if settings.shows_parents { Parents.new() } else { none },
     by_period,
     by_stall: Stalls.new(settings.top),
   }
@@ -143,7 +152,7 @@ pub fn Session.take_sample(edit self) {
   }
 
   now = Clock.monotonic()
-  raw = @sampler.take_sample() catch e {
+  raw = @sampler.take_sample(with_parents: @started_by is not none) catch e {
     @last_failure = "{e}"
     @note_gap(until: now)
     return
@@ -201,6 +210,7 @@ fn Session.count_next(edit self, deadline: MonotonicTime?) -> Bool {
   (sample, paths) = @pending.next(deadline) else return false
   contests = sample.raw.located(paths)
   waits = @totals.add_sample(contests, sample.span)
+  if edit @started_by is some(known) { known.add_sample(contests, sample.raw.parents) }
   @by_period.add_sample(profile.joint_bill(waits), sample.began, sample.span)
   if sample.follows_gap {
     @crowds.end_stalls()
@@ -275,5 +285,7 @@ pub fn Session.report(self) -> Text {
   }
 
   now = @counted_until().micros()
-  text + "\n" + report.text(@totals, @crowds, @by_period, @by_stall, @wall_clock, now, @top)
+  text
+    + "\n"
+    + report.text(@totals, @started_by, @crowds, @by_period, @by_stall, @wall_clock, now, @top)
 }

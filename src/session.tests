@@ -112,7 +112,14 @@ Midnight is Clock {
 fn start_session() -> Session {
   sampler = Sampler.new(Selection { names: ["layout", "render"] })
   watched = Folders.open(["/news"])
-  settings = Settings { interval: span * 1s, period: 2 * span * 1s, top: 100, zone: Zone.new_utc() }
+  settings = Settings {
+    interval: span * 1s,
+    period: 2 * span * 1s,
+    top: 100,
+    zone: Zone.new_utc(),
+    shows_parents: false,
+  }
+
   with Clock = Midnight {} { Session.start(sampler, watched, settings) }
 }
 
