@@ -797,6 +797,21 @@ test "a parent is as of its sample, however late that's counted" with scenarios 
   })
 }
 
+test "a holder's new name has a row of its own, with the parent that it has by then"
+    with scenarios {
+  use_exact_times()
+  in_newsroom(() => {
+    start_nightly()
+    profiler = start_command("/news -d 4s --parents")
+    sample_after(profiler, 3s)
+    set_process(410, "indexer", parent: 300)
+    expect rows_under("Costliest holders", finish(profiler)) == [
+      "3.000s 75.0% 410 python3 400 nightly 0-99 /news/front",
+      "1.000s 25.0% 410 indexer 300 keeper 0-99 /news/front",
+    ]
+  })
+}
+
 test "a parent and its child are each charged for their own lock" with scenarios {
   use_exact_times()
   in_newsroom(() => {

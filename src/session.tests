@@ -109,7 +109,7 @@ Midnight is Clock {
 }
 
 // It starts with a period, so that each period has whole samples.
-fn start_session() -> Session {
+fn start_session(shows_parents: Bool = false) -> Session {
   sampler = Sampler.new(Selection { names: ["layout", "render"] })
   watched = Folders.open(["/news"])
   settings = Settings {
@@ -117,7 +117,7 @@ fn start_session() -> Session {
     period: 2 * span * 1s,
     top: 100,
     zone: Zone.new_utc(),
-    shows_parents: false,
+    shows_parents,
   }
 
   with Clock = Midnight {} { Session.start(sampler, watched, settings) }
@@ -296,4 +296,55 @@ test "root is asked for just when it might have named a holder in a counted wait
     run.catch_up(none)
     expect run.report().count("run as root") == if was_refused { 1 } else { 0 }
   }
+}
+
+// The words in each row of the costliest holders.
+fn holder_rows(shown: Str) -> List<List<Text>> {
+  rest = shown.cut_text("\nCostliest holders\n").1 else return []
+  rest.cut_text("\n\n").0.lines()[1..].map(line => line.words().map(word => copy word))
+}
+
+fn other_sections(shown: Str) -> Text {
+  shown.split_text("\n\n").filter(part => not part.starts_with("Costliest holders\n")).join("\n\n")
+}
+
+fn Scene.charges(self, job: Job) -> Bool {
+  @distinct_held().any(held => {
+    held.known_holder() == job
+      and @waiting.any(wanted => wanted.is_counted() and is_in_the_way(held, wanted))
+  })
+}
+
+test "each holder has its parent as of its first charge, and the report is otherwise the same" (
+  scenes: List<(Scene, Job?, Job?)>,
+  is_counted_late: Bool,
+) {
+  sim.set_max_delay(0ms)
+  var runs = [start_session(), start_session(shows_parents: true)]
+  var cells_by_name = Map<Text, List<Text>>()
+  for (scene, of_layout, of_render) in scenes {
+    scene.write_to_proc()
+    for (job, parent) in [(Job.layout, of_layout), (Job.render, of_render)] {
+      Fs.files["/proc/{job.pid}/stat"] =
+        stat_text(job.pid, job.program, parent: parent?.pid else 0).into_bytes()
+      if scene.charges(job) and not cells_by_name.has(job.program) {
+        cells_by_name[job.program] = match parent {
+          some(known) if known.is_given => ["{known.pid}", known.program]
+          else => ["-", "-"]
+        }
+      }
+    }
+
+    _ = tasks.sleep(span * 1s)
+    for edit run in runs {
+      run.take_sample()
+      if not is_counted_late { run.catch_up(none) }
+    }
+  }
+
+  for edit run in runs { run.catch_up(none) }
+  (plain, wider) = (runs[0].report(), runs[1].report())
+  expect other_sections(wider) == other_sections(plain)
+  expect holder_rows(wider)
+    == holder_rows(plain).map(row => row[..4] + cells_by_name[row[3]] + row[4..])
 }

@@ -52,6 +52,16 @@ def give_up_tracing():
     ctypes.CDLL(None).prctl(pr_capbset_drop, cap_sys_ptrace, 0, 0, 0)
 
 
+def rename(name):
+    pr_set_name = 15
+    ctypes.CDLL(None).prctl(pr_set_name, name.encode(), 0, 0, 0)
+
+
+def adopt_orphans():
+    pr_set_child_subreaper = 36
+    ctypes.CDLL(None).prctl(pr_set_child_subreaper, 1, 0, 0, 0)
+
+
 def entries(path):
     with open("/proc/locks") as table:
         return table.read().count(f":{os.stat(path).st_ino} ")
@@ -260,6 +270,31 @@ class RealLocks(unittest.TestCase):
             self.start(lambda fd: (kept.close(), flock(fd)))
             report = self.profile()
         self.assertIn("100.0%  unexplained: the lock has no identifiable owner", report)
+
+    def test_a_holder_keeps_its_first_parent_and_a_later_watch_shows_its_adopter(self):
+        def family(report):
+            return [row[:5] for row in section(report, "Costliest holders\n")]
+
+        def nightly(fd):
+            rename("nightly")
+            child = self.start(lambda story: (rename("render"), flock(story)))
+            os.write(fd, str(child).encode())
+            flock(fd)
+
+        adopt_orphans()
+        pid_file = self.create("render.pid")
+        parent = self.start(nightly, pid_file)
+        with open(pid_file) as pid, open("/proc/self/comm") as name:
+            holder, adopter = pid.read(), [str(os.getpid()), name.read().strip()]
+        self.addCleanup(self.stop, int(holder))
+        self.start(flock)
+
+        profiler = self.start_profiler("--parents")
+        self.sample_now(profiler)
+        self.stop(parent)
+        row = ["100.0%", holder, "render"]
+        self.assertEqual(family(self.profile("--parents")), [row + adopter])
+        self.assertEqual(family(self.finish(profiler)), [row + [str(parent), "nightly"]])
 
     def test_other_processes_and_folders_are_left_out(self):
         given = self.start(posix(READ, 0, 9))

@@ -12,3 +12,4 @@ test "$code" = 2
 grep -qF 'no such file or folder' err
 
 "$PROGRAM" --help | grep -qF usage
+"$PROGRAM" --help | grep -qF -- --parents
