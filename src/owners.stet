@@ -18,7 +18,7 @@ fn has_name(process: Process, name: Str) -> Bool {
   system.raw_name_bytes(process.name) == system.raw_name_bytes(name).first_items(max_name_bytes)
 }
 
-fn Selection.has(self, process: Process) -> Bool {
+pub fn Selection.has(self, process: Process) -> Bool {
   // A given process is matched even if it's renamed, and a later one with its pid isn't.
   claim if any given in @processes {
     (given.pid, given.started) == (process.pid, process.started)
@@ -219,6 +219,15 @@ pub fn Lookup.holder(edit self, lock: Lock) -> Owner {
 // Returns the parent of a process that this lookup has named, if the parent may be named too. Its
 // pid was read along with the child's name, so the child needn't still be there.
 pub fn Lookup.parent(edit self, child: Process) -> Process? {
+  claim if result is some(parent) {
+    @selection.has(parent)
+      and (old @processes).get(child.pid) is some(some(stat))
+      and stat.parent_pid == parent.pid
+  }
+
+  // Looking up a parent changes no lock's owner.
+  claim identical(@confirmed, old @confirmed) and @extends(old self)
+
   some(some(named)) = @processes.get(child.pid) else panic("the child was named by this lookup")
   pid = try named.parent_pid
   if @selection.rules_out(pid) { return none }

@@ -35,6 +35,15 @@ pub type RawSample {
     if is_kept(lock, @lookup) { @requests.has(lock) }
   }
 
+  // No parent is named unless it's one of the given processes.
+  claim are_given(@parents, @lookup.selection)
+
+spec fn are_given(parents: Map<Process, Process?>, selection: Selection) -> Bool {
+  every _, found in parents {
+    if found is some(parent) { selection.has(parent) }
+  }
+}
+
 // A waiter is left out only if it's known not to be one of the given processes.
 spec fn is_kept(waiter: Lock, lookup: Lookup) -> Bool { lookup.pid_on_record(waiter) != :unwatched }
 
@@ -130,6 +139,9 @@ fn find_contests(
 }
 
 fn find_parents(contests: Map<FileId, Contest>, edit lookup: Lookup) -> Map<Process, Process?> {
+  claim identical(lookup.confirmed, old lookup.confirmed) and lookup.extends(old lookup)
+  claim are_given(result, lookup.selection)
+
   var parents = Map<Process, Process?>()
   for _, contest in contests {
     for held in contest.held {

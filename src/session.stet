@@ -207,6 +207,12 @@ fn Session.count_next(edit self, deadline: MonotonicTime?) -> Bool {
     }
   }
 
+  // The parents are those that were read with the sample, however late it's counted.
+  claim before Parents.add_sample(_, contests, seen) {
+    identical(seen, (old @pending.samples)[0].raw.parents)
+      and any Profile.add_sample(_, charged, _) returned _ { identical(charged, contests) }
+  }
+
   (sample, paths) = @pending.next(deadline) else return false
   contests = sample.raw.located(paths)
   waits = @totals.add_sample(contests, sample.span)
