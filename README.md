@@ -25,6 +25,7 @@ It watches the files in and below each folder that you name, including those mad
 | `-i`, `--interval TIME` | The average pause between samples. The default is `100ms`. |
 | `--period TIME` | How long each period in the report is: whole seconds that divide an hour. The default is `15m`. |
 | `--top N` | How many rows each ranking has. The default is 10. |
+| `--parents` | Show who started each of the costliest holders. |
 
 With no `--pid` or `--name`, it watches every process. Otherwise name both the processes that stall
 and those that you suspect. Ctrl-C, SIGTERM or SIGHUP ends the watch early with its report, and
@@ -63,6 +64,13 @@ much. A tie is judged in microseconds, so either of two names may be shown when 
 same. Times there are local, by `TZ` or else the machine's zone. An unknown zone is taken as UTC, as
 is a zone file outside /usr/share/zoneinfo or one that counts leap seconds. Times are counted from the
 watch's start, so setting the clock changes nothing.
+
+With `--parents`, Costliest holders has two more columns. PPID and PARENT are the pid and the name of
+the holder's direct parent, as of the first sample in which that holder was charged. They stay the
+same if the parent later exits or changes its name. A holder that was orphaned before then shows the
+process that adopted it, often pid 1, and not the one that started it. Both cells are `-` if the
+parent's pid is 0, if it can't be read, or if it isn't one of the given processes. So with `--pid` or
+`--name`, give the likely parents too. Each parent makes a sample take about 0.02 ms longer.
 
 A warning at the top says if time went unobserved, a folder couldn't be searched, samples were slow,
 or root was needed to name a holder. That last one also goes to standard error, once.
@@ -127,11 +135,15 @@ far with half a million rows, which is most of a week of those, leaves a gap tha
   parsed table does, except those known not to be among the given processes. It has every lock in
   their way just as often, and no other. Finding the paths, and that they lie in the given folders,
   are only tested.
-- **Owners.** A process is named only if it has the lock's pid and is one of the given processes. For
-  a holder, that lock also has to have been read from one of its open files in that same sample. A
+- **Owners.** A lock's owner is named only if it has the lock's pid and is one of the given processes.
+  For a holder, that lock also has to have been read from one of its open files in that same sample. A
   process that passes those checks is always named, and a lock with no pid is always unidentified.
   Parsing what /proc says, that a lock that's there gets found, comparing names, and when root is
   asked for are only tested.
+- **Parents.** A sample names a parent only if it's one of the given processes, and looking one up
+  changes no lock's owner. Once a holder's parent is recorded, adding a later sample doesn't change it.
+  That the right parent is found and shown, as of the holder's first charge, and that `--parents`
+  changes nothing else in the report, are only tested.
 - **Dividing a delay.** The parts add up to exactly the delay. Each holder in the way gets an equal
   part, shared equally among its locks, to within a microsecond for each lock. No other lock gets
   any, and an unidentified one is never charged to a process. If nothing is in the way, the delay is
@@ -167,7 +179,7 @@ but adding them up into the report's rows, the wording, the command line, signal
 a report that can't be written are only tested. Nothing is proved about crashes: a total that
 overflowed would stop the program.
 
-The tests compare the path from /proc to the report's rows, the crowds, the periods, the stalls and
-the search for paths with plain models. They also run the command on a simulated machine, and against
-real processes with real locks, where the reported seconds are set beside waits of known length.
-Devices on btrfs and overlays are tested only against a made-up mount table.
+The tests compare the path from /proc to the report's rows, the parents, the crowds, the periods, the
+stalls and the search for paths with plain models. They also run the command on a simulated machine,
+and against real processes with real locks, where the reported seconds are set beside waits of known
+length. Devices on btrfs and overlays are tested only against a made-up mount table.
