@@ -127,19 +127,18 @@ far with half a million rows, which is most of a week of those, leaves a gap tha
 
 - **Conflicts.** Two shared locks never conflict, and neither do ranges with no byte in common, locks
   on different files, an flock and a range lock, or one process's POSIX locks. Every other pair does.
-- **The table.** Dropping the entries that a shifting table lists twice never loses a lock or a
-  request altogether, and never makes one up. If no two of a file's held locks look the same, each
-  request for it counts exactly as often as it's listed. Reading each line, and how many of several
-  equal entries are kept otherwise, are only tested.
-- **A sample.** For each file whose path was found, it has every waiter exactly as often as the
-  parsed table does, except those known not to be among the given processes. It has every lock in
-  their way just as often, and no other. Finding the paths, and that they lie in the given folders,
-  are only tested.
-- **Owners.** A lock's owner is named only if it has the lock's pid and is one of the given processes.
-  For a holder, that lock also has to have been read from one of its open files in that same sample. A
-  process that passes those checks is always named, and a lock with no pid is always unidentified.
-  Parsing what /proc says, that a lock that's there gets found, comparing names, and when root is
-  asked for are only tested.
+- **The table.** No lock or request is made up, and each request counts once for each time that it's
+  listed. But if two of a file's held locks look the same, as two OFD readers' can, it's only proved
+  that equal entries count at least once between them, and a real waiter can be dropped as a repeat.
+  Reading each line is only tested.
+- **A sample.** For each file whose path was found, a sample keeps every waiter in the table, except
+  those known not to be among the given processes. It keeps every lock in their way, and no other, and
+  doubles nothing. Finding the paths, and that they lie in the given folders, are only tested. A wait
+  whose file isn't found is in none of the totals below.
+- **Owners.** A process is named as a lock's owner exactly when it has the lock's pid and is one of the
+  given processes. For a holder, that lock, or one that looks the same, also has to have been read
+  from one of its open files in that sample. A lock with no pid is always unidentified. Reading /proc,
+  that a lock that's there gets found, comparing names, and when root is asked for are only tested.
 - **Parents.** A sample names a parent only if it's one of the given processes, and looking one up
   changes no lock's owner. Once a holder's parent is recorded, adding a later sample doesn't change it.
   That the right parent is found and shown, as of the holder's first charge, and that `--parents`
@@ -157,11 +156,12 @@ far with half a million rows, which is most of a week of those, leaves a gap tha
   waiting for a search and the time that's unobserved add up to the time watched. That the clock never
   runs backward is checked at run time. That a search ends, and that a report waits for it, are only
   tested.
-- **Crowds.** A writer is listed as starved exactly when, in a run of samples with only readers in
-  its way, none of those readers was in every sample. That's about what the samples show, and the
-  limits above apply. Each sample adds its time to a stall's delay once for each request that's held
-  off. Adding up a writer's stalls into its row, that no sample is added twice, and that a gap ends a
-  stall, are only tested.
+- **Crowds.** A writer is listed as kept waiting by a changing crowd exactly when, in a run of samples
+  with only readers in its way, no reader's pid was in every sample. That's proved only while the
+  writer's name and its file's path stay the same: a change of either starts a new run, so the writer
+  can be missed. Each sample adds its time to the run's delay once for each request that's held off.
+  Adding up a writer's runs into its row, that no sample is added twice, and that unobserved time ends
+  a run, are only tested.
 - **Periods.** Their delays add up to exactly all the delay. What they charge each name adds up to its
   total for the watch, and so does what they leave unexplained. Which period each part falls in, which
   periods get a row, local times, and that `--period` changes no other section, are only tested.
@@ -169,15 +169,16 @@ far with half a million rows, which is most of a week of those, leaves a gap tha
   delay, and those listed are in order of length. Fewer than twice `--top` finished stalls are kept
   from one sample to the next. Which requests share a stall, that a gap ends one, that the longest are
   the ones listed, and the order of ties are only tested.
-- **The worst holder.** No name was charged more in that period or stall, and there's none just when
-  nobody was charged. Breaking a tie is only tested.
+- **The worst holder.** It's the name with the most of the charges recorded for that period or stall,
+  and it's `-` just when no name has any. That each period and stall is given the right charges, and
+  breaking a tie, are only tested.
 - **It only looks.** The program changes no file, and takes no lock of its own. The compiler checks
   this.
 
-The proofs stop at the totals. Sorting them is proved to keep each one and put the largest first,
-but adding them up into the report's rows, the wording, the command line, signals and going on after
-a report that can't be written are only tested. Nothing is proved about crashes: a total that
-overflowed would stop the program.
+The proofs stop at the totals. Ranking the ranges, holders and waiters is proved to put the largest
+first and keep their sum. Making the report's rows from the totals, the wording, the command line,
+signals and going on after a report that can't be written are only tested. Nothing is proved about
+crashes: a total that overflowed would stop the program.
 
 The tests compare the path from /proc to the report's rows, the parents, the crowds, the periods, the
 stalls and the search for paths with plain models. They also run the command on a simulated machine,
