@@ -1,3 +1,4 @@
+import io
 import sim
 import system { FakeDisk }
 import tasks
@@ -347,4 +348,36 @@ test "each holder has its parent as of its first charge, and the report is other
   expect other_sections(wider) == other_sections(plain)
   expect holder_rows(wider)
     == holder_rows(plain).map(row => row[..4] + cells_by_name[row[3]] + row[4..])
+}
+
+// Samples come every 100ms for 10s, and are numbered from 1. The front page is removed at 0.95s.
+fn report_on_removed_story(missed: [Int]) -> Text {
+  sim.set_max_delay(0ms)
+  held = Taken { job: :render, file: :front, method: :posix, is_write: true, bytes: :low }
+  Scene { held: [held], waiting: [] }.write_to_proc()
+  holding = "1: {held.line()}"
+  waiting = "1: -> {Taken { ..held, job: :layout }.line()}"
+  var run = start_session()
+  for number in 1..=100 {
+    if number == 10 { io.remove("/news/front") }
+    Fs.files["/proc/locks"] = concat([holding, if missed.has(number) { "" } else { waiting }])
+    _ = tasks.sleep(100ms)
+    run.take_sample()
+    run.catch_up(none)
+  }
+
+  run.report().lines().map(line => line.words().list().join(" ")).join("\n")
+}
+
+test "a wait for a removed file goes on after three samples miss it, in a new stall" {
+  shown = report_on_removed_story(missed: [30, 31, 32])
+  expect shown.contains("Sampled delay: 9.700s")
+  expect shown.contains("8.800s 90.7% 0-9 (gone) /news/front\n0.900s 9.3% 0-9 /news/front\n")
+  expect shown.cut_text("Longest stalls\n").1?.lines().filter_map(line => line.words().first())
+    == ["LENGTH", "6.800s+", "2.900s"]
+}
+
+test "a wait for a removed file is over once it has been missing for two seconds" {
+  shown = report_on_removed_story(missed: List.filled_by(20, at => 30 + at))
+  expect shown.contains("Sampled delay: 2.900s")
 }
