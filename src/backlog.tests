@@ -266,3 +266,66 @@ test "a file is named by its place in the folders, or as gone from the last that
     last = Map.of(asked, id => (id, paths.get(id).map(path => copy path.trim_prefix("(gone) "))))
   }
 }
+
+table Pause | length: Duration {
+  short     | 100ms
+  medium    | 500ms
+  long      | 1s
+}
+
+// A sample, and the pause before it.
+type Waiter = Int where 1 <= it <= 2
+data Look { pause: Pause, waiters: List<Waiter> }
+
+// Goes by the whole history. The file is removed just before the sample at `removed_at`.
+fn model_paths(looks: [Look], removed_at: Int) -> List<Text?> {
+  var paths = List<Text?>()
+  for at, look in looks {
+    goes_on = look.waiters.any(waiter => {
+      seen = looks[..at].find_last_where(other => other.waiters.has(waiter)) else return false
+      missing = looks[seen + 1..at]
+      is_over = missing.size >= 3 and missing[1..].sum(other => other.pause.length.ms()) >= 1000
+      paths[seen] is not none and not is_over
+    })
+
+    if at < removed_at and not look.waiters.is_empty() {
+      paths.push("/news/front")
+    } else {
+      paths.push(if goes_on { "(gone) /news/front" } else { none })
+    }
+  }
+
+  paths
+}
+
+fn expect_model_agrees(looks: [Look], removed_at: Int, is_counted_late: Bool) {
+  sim.set_max_delay(0ms)
+  io.save("/news/front", "")
+  var backlog = Backlog<Int>.new(Folders.open(["/news"])), released = Released()
+  front = request_for(id_at("/news/front"))
+  for at, look in looks {
+    if at == removed_at { io.remove("/news/front") }
+    _ = tasks.sleep(look.pause.length)
+    backlog.add(at, look.waiters.map(pid => Lock { ..front, pid }))
+    if not is_counted_late { released += finish(edit backlog) }
+  }
+
+  released += finish(edit backlog)
+  expect released.map(((_, paths)) => paths.first()) == model_paths(looks, removed_at)
+}
+
+test "a wait for a removed file goes on until it's missing for three samples and a second" (
+  looks: List<Look>,
+  removed_at: Few,
+  is_counted_late: Bool,
+) {
+  expect_model_agrees(looks, removed_at, is_counted_late)
+}
+
+// Generated samples seldom miss a request for long.
+test "a request that's missed for any length of time matches the model" {
+  pause = each(Pause.all)
+  (seen, missed) = (Look { pause, waiters: [1] }, Look { pause, waiters: each([], [2]) })
+  looks = [seen, seen] + List.filled(each(0..=12), missed) + [Look { pause, waiters: [2, 1] }, seen]
+  expect_model_agrees(looks, removed_at: each(1, 2), is_counted_late: each(false, true))
+}
