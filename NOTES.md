@@ -58,9 +58,12 @@
 - Paths are shown absolute, with links resolved. Links below a watched folder aren't followed, and a
   file with several names is shown under one of them. If a folder is given by a link that's later
   pointed elsewhere, the watch follows it.
-- A file that's removed, replaced or moved out is counted for as long as some request for it lasts from
-  each sample to the next. Once no name in the folders leads to it, it's shown as if it had been
-  renamed to `(gone) ` and its last path.
+- A file that's removed, replaced or moved out is counted in each sample that has one of its earlier
+  requests, unless that one was over. Once no name in the folders leads to it, it's shown as if it had
+  been renamed to `(gone) ` and its last path.
+- Such a request is over once it has been missing both for three samples running and for a second,
+  from the first of those samples to the last. Samples that missed it before its file went count too.
+  A sample that misses it adds nothing, and ends its stall.
 - A file that's moved in during a wait is found by the next search, which is put off for at most 20
   times as long as the last one took, and never past the wait's end or a report. Its delay counts from
   the move, or from the search before if the file's times don't show when the move was.

@@ -112,9 +112,12 @@ far with half a million rows, which is most of a week of those, leaves a gap tha
   locks being taken each second, and 7% short with three processes taking them flat out. A blocker
   that's missed leaves its part of that sample to the others. A waiter who is caught changing queues
   in two reads running counts twice in that sample.
-- A wait that's first seen after its file was removed or replaced is left out. If a removed file's
-  inode is reused outside the folders, and the very next sample has an equal request for it, that
-  wait is shown under the removed file's path.
+- A wait that's first seen after its file was removed or replaced is left out.
+- A request for a `(gone)` file is over only once it has been missing for three samples running and
+  for a second. Until then, an equal request is taken for the same wait, and is shown under the
+  `(gone)` path for as long as it lasts. It may really be a new wait for that file, or a wait for
+  another, outside the folders, that has reused its inode. Equal means the same inode, kind, mode,
+  bytes and pid, and OFD requests have no pid to tell them apart.
 - A file that has to be searched for is shown where the search finds it. If it's removed before then,
   its wait is left out, or shown under a new file in the folders that has taken its inode. Among
   120,000 files that leaves under a second, and usually about 50 ms for a new name.

@@ -9,6 +9,10 @@ import ./locks { FileId, Lock }
 // again takes at most one part in this many of the time.
 const search_spacing = 20
 
+// A busy table loses entries, so a request is over only once it has been missing for both of these.
+const samples_until_over = 3
+const time_until_over = 1s
+
 type Location =
   | inside(path: Text)
   | gone(last_path: Text)  // no name in the folders leads to it, but a wait for it goes on
@@ -22,6 +26,20 @@ fn Location.shown(self) -> Text? {
   }
 }
 
+// Where a request's file was in the last sample that had the request.
+type Trail { location: Location, misses: Int = 0, first_missed: MonotonicTime? = none }
+
+fn Trail.note_miss(edit self, sampled: MonotonicTime) {
+  @misses += 1
+  if @first_missed is none { @first_missed = sampled }
+}
+
+fn Trail.is_over(self, sampled: MonotonicTime) -> Bool {
+  @misses >= samples_until_over
+    and @first_missed is some(first)
+    and sampled - first >= time_until_over
+}
+
 data Found {
   path: Text,
   was_moved_since: Bool = false,  // so it may have been elsewhere when the sample was taken
@@ -31,6 +49,7 @@ data Found {
 // What's known so far of one sample's files.
 type Inquiry {
   made_at: Moment,
+  sampled: MonotonicTime,
   requests: Map<FileId, List<Lock>>,
   found: Map<FileId, Found> = Map(),
   is_in_search: Bool = false,  // the search that's under way began after the sample
@@ -43,9 +62,9 @@ pub type Backlog<T: Copy> {
   pub readonly samples: Deque<T> = Deque(),  // the oldest comes first
   pub readonly folders: Folders,
   inquiries: Deque<Inquiry> = Deque(),
-  sought: Set<FileId> = Set(),  // has every file that an inquiry lacks
-  last_locations: Map<Lock, Location> = Map(),  // for each request in the last sample that left
-  last_unfound: Set<Lock> = Set(),  // the newest sample's requests for files that weren't listed
+  sought: Set<FileId> = Set(),       // has every file that an inquiry lacks
+  trails: Map<Lock, Trail> = Map(),  // as of the last sample that left
+  last_unfound: Set<Lock> = Set(),   // the newest sample's requests for files that weren't listed
   search_began: MonotonicTime,
   rest_until: MonotonicTime,  // a file that was outside isn't searched for before this
   is_hurried: Bool = false,   // the next search doesn't wait for that
@@ -68,6 +87,7 @@ pub fn Backlog.add(edit self, take sample: T, requests: [Lock]) {
 
   var inquiry = Inquiry {
     made_at: Clock.now(),
+    sampled: Clock.monotonic(),
     requests: requests.group_by(request => request.file),
   }
 
@@ -143,10 +163,12 @@ pub fn Backlog.next(edit self, deadline: MonotonicTime?) -> (T, Map<FileId, Text
   }
 }
 
-// It's the same file only if one of its requests has lasted since the sample before. Otherwise its
-// inode may have been reused.
+// It's the same file only if one of its requests goes on from an earlier sample. Otherwise its
+// inode may have been reused. So a newcomer is taken to be outside while the others are missed, and
+// that mustn't hide them when they're back.
 fn Backlog.last_location(self, requests: [Lock]) -> Location? {
-  requests.filter_map(request => @last_locations.get(request)).first()
+  trails = requests.filter_map(request => @trails.get(request))
+  trails.min_by(trail => (trail.location is :outside, trail.misses))?.location
 }
 
 // A file that's renamed during a long search can slip past it. So one that has only now gone
@@ -173,7 +195,7 @@ fn Backlog.release(edit self) -> (T, Map<FileId, Text>) {
   require @samples.size > 0
 
   (sample, inquiry) = (@samples.remove(0), @inquiries.remove(0))
-  var shown = Map<FileId, Text>(), locations = Map<Lock, Location>()
+  var shown = Map<FileId, Text>(), trails = Map<Lock, Trail>()
   for id, requests in inquiry.requests {
     location: Location = match (inquiry.found.get(id), @last_location(requests)) {
       (some(found), some(:outside)) if found.was_moved_since => :outside
@@ -184,10 +206,17 @@ fn Backlog.release(edit self) -> (T, Map<FileId, Text>) {
     }
 
     if location.shown() is some(path) { shown[id] = path }
-    for request in requests { locations[request] = location }
+    for request in requests { trails[request] = Trail { location } }
   }
 
-  @last_locations = locations
+  // A file that's still inside may be gone by the time that its request is seen again.
+  for request, edit trail in @trails {
+    if trails.has(request) or trail.location is :outside { continue }
+    trail.note_miss(inquiry.sampled)
+    if not trail.is_over(inquiry.sampled) { trails[request] = trail }
+  }
+
+  @trails = trails
   (sample, shown)
 }
 

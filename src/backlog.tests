@@ -146,7 +146,11 @@ test "a replaced file is shown as gone, and only for as long as somebody waits f
   expect path_of(edit backlog, id) == "/news/front"
   io.save("/news/front", "new")
   expect path_of(edit backlog, id) == "(gone) /news/front"
-  expect backlog.locate(0, []).is_empty()
+  for _ in 0..3 {
+    _ = tasks.sleep(500ms)
+    expect backlog.locate(0, []).is_empty()
+  }
+
   expect path_of(edit backlog, id) is none
 }
 
@@ -247,7 +251,7 @@ test "a file is named by its place in the folders, or as gone from the last that
   var files = Map.of([Place.front, :scores, :ledger], place => (place, id_at(place.path)))
   var backlog = Backlog<Int>.new(Folders.open(["/news"]))
   var ever = Set.of(files.values())
-  var last = Map<FileId, Text?>()
+  var last = Map<FileId, Text?>(), misses = Map<FileId, List<MonotonicTime>>()
   for step in steps + [:sample(none)] {
     take_step(step, edit files)
     ever.extend(files.values())
@@ -261,9 +265,16 @@ test "a file is named by its place in the folders, or as gone from the last that
         none | some(none) => expect paths.get(id) == now
         some(some(before)) => expect paths.get(id) == (now else "(gone) {before}")
       }
+
+      last[id] = paths.get(id).map(path => copy path.trim_prefix("(gone) "))
+      misses[id] = []
     }
 
-    last = Map.of(asked, id => (id, paths.get(id).map(path => copy path.trim_prefix("(gone) "))))
+    for id in ever.keys().filter(id => not asked.has(id)) {
+      edit times = misses.get_or_insert(id, [])
+      times.push(Clock.monotonic())
+      if times.size >= 3 and Clock.monotonic() - times[0] >= 1s { last[id] = none }
+    }
   }
 }
 

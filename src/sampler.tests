@@ -155,7 +155,8 @@ test "a file that's moved in is found, though somebody is waiting for it all the
   expect sampler.paths_with(inode, waiters: [1]) == ["/news/ledger"]
 }
 
-// Moving the file while its waiters change is just how a reused inode looks.
+// Moving the file while its waiters change is just how a reused inode looks. No time passes, so no
+// request is ever over.
 type Waiter = Int where 1 <= it <= 3
 data Sighting { is_inside: Bool, waiters: List<Waiter> }
 
@@ -173,7 +174,7 @@ test "a wait is shown just if its file is in the folders, or it goes on from one
     path = if now.is_inside { "/news/front" } else { "(gone) /news/front" }
     expect sampler.paths_with(inode, now.waiters) == if is_shown { [path] } else { [] }
     was_inside = now.is_inside
-    shown = if is_shown { now.waiters } else { [] }
+    if is_shown { shown += now.waiters }
   }
 }
 
