@@ -12,6 +12,7 @@ import time
 import unittest
 
 NEWS, STAGING = os.path.realpath("news"), os.path.realpath("staging")
+ARCHIVE = f"{NEWS}/desk/archive"
 
 
 def create(path):
@@ -24,11 +25,24 @@ def hold(path):
     signal.pause()
 
 
+def stir_archive():
+    os.remove(create(f"{ARCHIVE}/scratch"))
+
+
+def keep_archive_busy():
+    while True:
+        stir_archive()
+        time.sleep(1)
+
+
 class BusyNewsroom(unittest.TestCase):
     @classmethod
     def setUpClass(cls):
         os.mkdir(NEWS)
         os.mkdir(STAGING)
+        os.makedirs(ARCHIVE)
+        for number in range(120_000):
+            os.mknod(f"{ARCHIVE}/old-{number}")
 
     def start(self, work, *arguments):
         pid = os.fork()
@@ -97,6 +111,34 @@ class BusyNewsroom(unittest.TestCase):
         self.assertCountEqual(delays, [story, f"(gone) {story}"])
         self.assertAlmostEqual(delays[story], 1, delta=0.5)
         self.assertGreaterEqual(sum(delays.values()), 18)
+
+    def watch_a_wait_outside(self):
+        # ext4 chooses a file's inode by its folder, so this one's is the next to be used in NEWS.
+        job = f"{STAGING}/job.lock"
+        os.rename(create(f"{NEWS}/job.lock"), job)
+        self.start(keep_archive_busy)
+        wait = self.start_wait(job)
+        self.watch("-d", "8s")
+        return job, wait
+
+    def test_a_wait_outside_is_not_charged_to_a_new_file_with_its_inode(self):
+        job, wait = self.watch_a_wait_outside()
+        inode = os.stat(job).st_ino
+        self.sleep_until(6.3)
+        self.stop(wait)
+        os.remove(job)
+        with open(f"{NEWS}/story", "w") as story:
+            story.write("new")
+        self.assertEqual(os.stat(story.name).st_ino, inode)
+        self.assertIn("Nobody was seen waiting for a lock.", self.profiler.communicate()[0])
+
+    def test_a_wait_counts_from_when_its_file_is_moved_in(self):
+        job, _ = self.watch_a_wait_outside()
+        self.sleep_until(2)
+        os.rename(job, f"{NEWS}/wire")
+        delays = self.delays()
+        self.assertCountEqual(delays, [f"{NEWS}/wire"])
+        self.assertAlmostEqual(delays[f"{NEWS}/wire"], 6, delta=0.3)
 
 
 unittest.main()

@@ -175,6 +175,21 @@ test "a slow search for an outside file puts off the next by 20 times as long, a
   expect work(edit backlog, 100) == [(1, ["/news/ledger"])]
 }
 
+test "a wait outside the folders isn't charged to a new file inside that gets its inode" {
+  var backlog = resting_backlog()
+  ledger = request_for(id_at("/other/ledger"))
+  backlog.add(1, [ledger])
+  _ = tasks.sleep(100ms)
+  backlog.add(2, [ledger])
+  _ = tasks.sleep(50ms)
+  io.remove("/other/ledger")
+  io.save("/news/story", "new")
+  expect id_at("/news/story") == ledger.file
+  _ = tasks.sleep(50ms)
+  backlog.add(3, [])
+  expect finish(edit backlog) == [(1, []), (2, []), (3, [])]
+}
+
 type News = nothing | another_waiter | new_file | wait_ended | report_wanted
 
 test "a rest is cut short just for a new file, the end of the wait or a report" {
