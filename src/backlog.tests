@@ -355,3 +355,91 @@ test "a request that's missed for any length of time matches the model" {
   looks = [seen, seen] + List.filled(each(0..=12), missed) + [Look { pause, waiters: [2, 1] }, seen]
   expect_model_agrees(looks, removed_at: each(1, 2), is_counted_late: each(false, true))
 }
+
+// One inode passes from file to file, and each of those may be waited for.
+type Turn =
+  | make_outside
+  | make_inside(is_backdated: Bool)  // as by `cp -p`
+  | move_in
+  | write
+  | change_folder
+  | sample(has_wait: Bool)
+  | search(steps: Few)
+
+type Turns = List<Turn> where it.size <= 16
+
+// A file that was inside is counted unless it has been replaced by the end, or both it and its
+// folder have changed, which is how a new file looks.
+fn is_hidden_by(later: [Turn]) -> Bool {
+  later.any(turn => turn is :make_outside | :make_inside(_))
+    or (later.has(:write) and later.has(:change_folder))
+}
+
+fn expect_each_wait_keeps_to_its_file(turns: [Turn]) {
+  var backlog = resting_backlog(), released = Released(), waits = Map<Int, Bool>()
+  var request = request_for(id_at("/other/ledger")), is_inside = false
+  for at, turn in turns {
+    _ = tasks.sleep(20ms)
+    path: Path = if is_inside { "/news/story" } else { "/other/ledger" }
+    match turn {
+      :make_outside => {
+        io.remove(path)
+        io.save("/other/ledger", "")
+
+        // An equal request would be taken for a wait for the file that has gone.
+        if is_inside { request.pid = at + 2 }
+        is_inside = false
+      }
+      :make_inside(is_backdated) => {
+        io.remove(path)
+        io.save("/news/story", "")
+        long_ago = system.FileTime.from_seconds(0)
+        if is_backdated { file_details.set_times("/news/story", long_ago, long_ago) }
+        is_inside = true
+      }
+      :move_in => if not is_inside {
+        io.rename(path, "/news/story")
+        is_inside = true
+      }
+      :write => io.append_lines(path, "more\n")
+      :change_folder => {
+        io.rename("/news/front", "/news/back")
+        io.rename("/news/back", "/news/front")
+      }
+      :sample(has_wait) => {
+        expect id_at(path) == request.file
+        backlog.add(at, if has_wait { [request] } else { [] })
+        if has_wait { waits[at] = is_inside }
+      }
+      :search(steps) => released += work(edit backlog, 3 * steps)
+    }
+  }
+
+  for (at, paths) in released + finish(edit backlog) {
+    if waits.get(at) != true {
+      expect paths == []
+    } else if not is_hidden_by(turns[at..]) {
+      expect paths == ["/news/story"]
+    }
+  }
+}
+
+test "a wait counts just if its own file was inside at the time, whichever has the inode later" (
+  turns: Turns,
+) {
+  expect_each_wait_keeps_to_its_file(turns)
+}
+
+// Generated turns seldom have all of these.
+test "no way of arriving brings an earlier wait into the folders" {
+  (wait, end) = (Turn.sample(has_wait: true), Turn.sample(has_wait: false))
+  expect_each_wait_keeps_to_its_file([
+    each(end, wait),
+    :search(each(0, 4)),
+    wait,
+    each(Turn.make_inside(false), :make_inside(true), :move_in),
+    each(end, wait),
+    each(Turn.write, :change_folder),
+    each(end, wait),
+  ])
+}
