@@ -24,6 +24,8 @@
 13. Memory doesn't grow with the number of finished stalls.
 14. `--parents` changes no figure, and adds, splits or reorders no row.
 15. A parent is never charged for a lock that only its child holds.
+16. A file that's made in the folders is never charged for a wait on an earlier file that was outside
+    them.
 
 ## Other rules
 - A lock conflicts as it does in Linux: flocks meet only flocks, POSIX and OFD locks meet each other,
@@ -66,7 +68,10 @@
   A sample that misses it adds nothing, and ends its stall.
 - A file that's moved in during a wait is found by the next search, which is put off for at most 20
   times as long as the last one took, and never past the wait's end or a report. Its delay counts from
-  the move, or from the search before if the file's times don't show when the move was.
+  the move. If it came in with its folder, it counts from the search before.
+- A sample counts for a file that's found later only if the file or its folder was last changed more
+  than 20 ms before the sample. If that's too close to call, the table is read again, and the sample
+  counts if its request is still there. A wait that was already in the folders needs neither.
 - A wait that's first seen after its file was removed or replaced is left out.
 - A crowd is "changing" when a writer is blocked by readers alone, sample after sample, and is still
   waiting after all the readers that it first met have left. A reader has left only if it's missing

@@ -118,9 +118,16 @@ far with half a million rows, which is most of a week of those, leaves a gap tha
   `(gone)` path for as long as it lasts. It may really be a new wait for that file, or a wait for
   another, outside the folders, that has reused its inode. Equal means the same inode, kind, mode,
   bytes and pid, and OFD requests have no pid to tell them apart.
-- A file that has to be searched for is shown where the search finds it. If it's removed before then,
-  its wait is left out, or shown under a new file in the folders that has taken its inode. Among
-  120,000 files that leaves under a second, and usually about 50 ms for a new name.
+- A file that has to be searched for is shown where the search finds it. If it's removed or moved out
+  before then, its wait is left out. Among 120,000 files in a busy folder, a new name usually takes
+  about 50 ms to find, but a file that's moved in during a wait can take 8 s.
+- If both that file and its folder change before it's found, it looks just like a new file that has
+  got the inode of one outside. So the delay before those changes is left out. So is a sample from
+  within 20 ms of a file's arrival, if the wait has ended when the file is found.
+- Telling those two apart relies on the disk's times. It can go wrong if they're more than 20 ms
+  behind, as on a disk that keeps whole seconds, or if the clock is set forward during a search. And
+  if a new file gets the inode within 20 ms of a sample, and has an equal request by the time that
+  it's found, it's given that one sample.
 - Equal shared locks can't be told apart if they're flocks or have no pid. One that a shifting table
   lists twice gets two locks' parts of that sample. If a process took two equal flocks and passed one
   on, both are put down to it.

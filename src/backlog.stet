@@ -1,8 +1,8 @@
 // Holds each sample until the paths of its files are known, so that sampling can go on while the
 // folders are searched.
-import file_details
-import unix { Metadata }
-import ./folders { Folders }
+import io
+import ./folders { Folders, Sighting }
+import ./lock_table
 import ./locks { FileId, Lock }
 
 // A wait outside the folders can last all day, and its file may yet be moved in. Searching for it
@@ -12,6 +12,9 @@ const search_spacing = 20
 // A busy table loses entries, so a request is over only once it has been missing for both of these.
 const samples_until_over = 3
 const time_until_over = 1s
+
+// Linux takes a file's times from a clock that can be two ticks behind, and a tick can be 10ms.
+const max_disk_lag = 20ms
 
 type Location =
   | inside(path: Text)
@@ -40,15 +43,32 @@ fn Trail.is_over(self, sampled: MonotonicTime) -> Bool {
     and sampled - first >= time_until_over
 }
 
+// A file that has the inode of a sample's file. It may have been moved in since the sample, or made
+// since with the inode of one that was removed.
 data Found {
   path: Text,
-  was_moved_since: Bool = false,  // so it may have been elsewhere when the sample was taken
-  may_be_newer: Bool = false,  // it may have been made since, with the inode of the sample's file
+  was_there: Bool,             // it's known to be the sample's file, and to have been there then
+  may_be_newer: Bool = false,  // it may have come since the sample, and the wait has ended
+}
+
+type Arrival = before_sample | around_sample | unknown
+
+// When a file was found, and how long it had been there by then, going by the disk's times.
+data Dating { found: MonotonicTime, age: Duration }
+
+fn Dating.of(sighting: Sighting) -> Dating {
+  age = sighting.age()
+  Dating { found: Clock.monotonic(), age }
+}
+
+fn Dating.arrival(self, sampled: MonotonicTime) -> Arrival {
+  since_sample = @found - sampled
+  if since_sample + max_disk_lag < @age { return :before_sample }
+  if since_sample <= max(@age, max_disk_lag) { :around_sample } else { :unknown }
 }
 
 // What's known so far of one sample's files.
 type Inquiry {
-  made_at: Moment,
   sampled: MonotonicTime,
   requests: Map<FileId, List<Lock>>,
   found: Map<FileId, Found> = Map(),
@@ -57,6 +77,17 @@ type Inquiry {
 }
 
 fn Inquiry.lacks(self, id: FileId) -> Bool { @requests.has(id) and not @found.has(id) }
+
+// For files that were found, but whose times can't show that they came before the sample. Each is
+// the sample's file if it's still being waited for.
+fn Inquiry.look_again(edit self, doubtful: [FileId]) {
+  if doubtful.is_empty() { return }
+  text = io.read_text("/proc/locks") catch _ { return }
+  waiting = Set.of(lock_table.parse(text).waiting)
+  for id in doubtful {
+    @found[id].was_there = @requests[id].any(request => waiting.has(request))
+  }
+}
 
 pub type Backlog<T: Copy> {
   pub readonly samples: Deque<T> = Deque(),  // the oldest comes first
@@ -79,25 +110,28 @@ pub fn Backlog.new<T: Copy>(take watched: Folders) -> Backlog<T> {
 }
 
 // A file that's already listed gets its path now, since it may have moved by the sample's turn.
-pub fn Backlog.add(edit self, take sample: T, requests: [Lock]) {
+// `sampled` is a time just before the table was read.
+pub fn Backlog.add(edit self, take sample: T, requests: [Lock], sampled: MonotonicTime) {
   claim identical(@samples.into_list(), (old @samples).into_list() + [old sample])
 
   // A search would put off the next sample, and that would skew the totals.
   claim Folders.step never called
 
-  var inquiry = Inquiry {
-    made_at: Clock.now(),
-    sampled: Clock.monotonic(),
-    requests: requests.group_by(request => request.file),
-  }
-
+  var inquiry = Inquiry { sampled, requests: requests.group_by(request => request.file) }
+  var doubtful = List<FileId>()
   for id in inquiry.requests.keys() {
     if @folders.find(id) is some(sighting) {
-      inquiry.found[id] = Found { path: sighting.real_path }
+      // A file can be made again, with its old name and inode, even while a sample is taken.
+      was_there = @last_location(inquiry.requests[id]) is some(:inside(_))
+        or Dating.of(sighting).arrival(sampled) is :before_sample
+      inquiry.found[id] = Found { path: sighting.real_path, was_there }
+      if not was_there { doubtful.push(id) }
     } else {
       @sought.add(id)
     }
   }
+
+  inquiry.look_again(doubtful)
 
   // A wait that has just begun may be for a new file, and after one ends its inode may be reused.
   unfound = Set.of(requests.filter(request => inquiry.lacks(request.file)))
@@ -114,26 +148,21 @@ fn files_of(requests: Set<Lock>) -> Set<FileId> { Set.of(requests.map(request =>
 // Cuts short the rest between searches.
 pub fn Backlog.hurry(edit self) { @is_hurried = true }
 
-// A move sets only the change time, so a later write hides it. A time in the future comes from a
-// file server whose clock is wrong.
-fn was_moved_after(time: Moment, file: Metadata) -> Bool {
-  file.changed != file.modified and time < file.changed.moment() <= Clock.now()
-}
-
 fn Backlog.look_for(edit self, id: FileId) {
   sighting = @folders.find(id) else return
-  metadata = file_details.metadata(sighting.path, follow: false) catch _ { none }
+  dating = Dating.of(sighting)
   @sought.swap_remove(id)
   for edit inquiry in @inquiries {
     if not inquiry.lacks(id) { continue }
+    arrival = dating.arrival(inquiry.sampled)
     has_ended = not inquiry.requests[id].any(request => @last_unfound.has(request))
     inquiry.found[id] = Found {
       path: sighting.real_path,
-      was_moved_since: metadata is some(file) and was_moved_after(inquiry.made_at, file),
-      may_be_newer: has_ended
-        and metadata is some(file)
-        and file.modified.moment() > inquiry.made_at,
+      was_there: arrival is :before_sample,
+      may_be_newer: arrival is :unknown and has_ended,
     }
+
+    if arrival is :around_sample { inquiry.look_again([id]) }
   }
 }
 
@@ -198,11 +227,10 @@ fn Backlog.release(edit self) -> (T, Map<FileId, Text>) {
   var shown = Map<FileId, Text>(), trails = Map<Lock, Trail>()
   for id, requests in inquiry.requests {
     location: Location = match (inquiry.found.get(id), @last_location(requests)) {
-      (some(found), some(:outside)) if found.was_moved_since => :outside
-      (some(found), some(:inside(last) | :gone(last))) if found.may_be_newer => :gone(last)
-      (some(found), _) => :inside(found.path)
-      (none, some(:inside(last) | :gone(last))) => :gone(last)
-      (none, none | some(:outside)) => :outside
+      (some(found), _) if found.was_there => :inside(found.path)
+      (some(found), some(:inside(_))) if not found.may_be_newer => :inside(found.path)
+      (_, some(:inside(last) | :gone(last))) => :gone(last)
+      (_, none | some(:outside)) => :outside
     }
 
     if location.shown() is some(path) { shown[id] = path }

@@ -3,7 +3,7 @@ import io
 import sim
 import system { FakeDisk }
 import tasks
-import ./examples { id_at, request_for }
+import ./examples { id_at, name_in_table, request_for }
 
 fn newsroom() -> FakeDisk {
   var disk = FakeDisk.new()
@@ -17,6 +17,21 @@ fn newsroom() -> FakeDisk {
 with Fs, Disk, FileInfo, FileControl = newsroom()
 
 type Released = List<(Int, List<Text>)>
+
+fn set_table(requests: [Lock]) {
+  lines = requests.map(request => {
+    pid = request.pid else panic("these requests have pids")
+    "1: -> POSIX ADVISORY WRITE {pid} {name_in_table(request.file)} 0 9\n"
+  })
+
+  Fs.files["/proc/locks"] = lines.join("").into_bytes()
+}
+
+// The requests stay in the table until the next sample.
+fn Backlog.add_now(edit self, take sample: T, requests: [Lock]) {
+  set_table(requests)
+  @add(sample, requests, sampled: Clock.monotonic())
+}
 
 // A deadline that has passed lets the search take about one step.
 fn work(edit backlog: Backlog<Int>, steps: Int) -> Released {
@@ -39,10 +54,10 @@ fn finish(edit backlog: Backlog<Int>) -> Released {
 test "a sample that's held up keeps the path that its file had when it was taken" {
   var backlog = Backlog<Int>.new(Folders.open(["/news"]))
   front = request_for(id_at("/news/front"))
-  backlog.add(0, [request_for(id_at("/other/ledger"))])
-  backlog.add(1, [front])
+  backlog.add_now(0, [request_for(id_at("/other/ledger"))])
+  backlog.add_now(1, [front])
   io.remove("/news/front")
-  backlog.add(2, [front])
+  backlog.add_now(2, [front])
   expect finish(edit backlog) == [(0, []), (1, ["/news/front"]), (2, ["(gone) /news/front"])]
 }
 
@@ -50,9 +65,9 @@ test "a new file is found, at whatever point of a long search it's renamed" {
   var backlog = Backlog<Int>.new(Folders.open(["/news"]))
   io.save("/news/sport/draft", "")
   draft = request_for(id_at("/news/sport/draft"))
-  backlog.add(0, [draft])
+  backlog.add_now(0, [draft])
   early = work(edit backlog, each(0..16))
-  backlog.add(1, [draft])
+  backlog.add_now(1, [draft])
   io.rename("/news/sport/draft", "/news/final")
   expect (early + finish(edit backlog)).map(((_, paths)) => paths.size) == [1, 1]
 }
@@ -60,10 +75,10 @@ test "a new file is found, at whatever point of a long search it's renamed" {
 test "a wait that has ended isn't shown under the next file to get its inode" {
   var backlog = Backlog<Int>.new(Folders.open(["/news"]))
   front = request_for(id_at("/news/front"))
-  backlog.add(0, [front])
+  backlog.add_now(0, [front])
   io.remove("/news/front")
-  backlog.add(1, [front])
-  backlog.add(2, [])
+  backlog.add_now(1, [front])
+  backlog.add_now(2, [])
   _ = tasks.sleep(1s)
   io.save("/news/extra", "")
   expect id_at("/news/extra") == front.file
@@ -73,18 +88,18 @@ test "a wait that has ended isn't shown under the next file to get its inode" {
 test "a renamed file is known by a wait that goes on, or by not having been written since" {
   var backlog = Backlog<Int>.new(Folders.open(["/news"]))
   (front, goes_on) = (request_for(id_at("/news/front")), each(true, false))
-  backlog.add(0, [front])
+  backlog.add_now(0, [front])
   io.rename("/news/front", "/news/final")
-  backlog.add(1, [front])
+  backlog.add_now(1, [front])
   _ = tasks.sleep(1s)
-  if goes_on { io.append_lines("/news/final", "more\n") } else { backlog.add(2, []) }
+  if goes_on { io.append_lines("/news/final", "more\n") } else { backlog.add_now(2, []) }
   expect finish(edit backlog)[1] == (1, ["/news/final"])
 }
 
 test "the backlog stays short, though every sample has a new wait outside the folders" {
   var backlog = Backlog<Int>.new(Folders.open(["/news"]))
   for number in 0..200 {
-    backlog.add(number, [request_for(examples.file(u64(1000 + number)))])
+    backlog.add_now(number, [request_for(examples.file(u64(1000 + number)))])
     while backlog.next(Clock.monotonic()) is not none {}
 
     // A search takes eleven steps, and a sample may sit through one before it gets its own two.
@@ -116,10 +131,11 @@ test "each sample leaves once, in turn and with its paths, however little is sea
         io.make_folders(desk.path)
         io.save("{desk.path}/{number}", "")
         made.push((id_at("{desk.path}/{number}"), desk.shown.map(folder => "{folder}/{number}")))
+        _ = tasks.sleep(21ms)  // Or its times couldn't show that it came before the next sample.
       }
       :sample(count) => {
         files = made.last_items(count)
-        backlog.add(number, files.map(((id, _)) => request_for(id)))
+        backlog.add_now(number, files.map(((id, _)) => request_for(id)))
         expected.push((number, files.filter_map(((_, path)) => path)))
       }
       :search(steps) => released += work(edit backlog, steps)
@@ -131,7 +147,7 @@ test "each sample leaves once, in turn and with its paths, however little is sea
 
 // Takes a sample, and searches for as long as it needs.
 fn Backlog.locate(edit self, take sample: T, requests: [Lock]) -> Map<FileId, Text> {
-  @add(sample, requests)
+  @add_now(sample, requests)
   (_, paths) = @next(none) else panic("a sample was added")
   paths
 }
@@ -158,7 +174,7 @@ test "a replaced file is shown as gone, and only for as long as somebody waits f
 fn resting_backlog() -> Backlog<Int> {
   sim.set_max_delay(0ms)
   var backlog = Backlog<Int>.new(Folders.open(["/news"]))
-  backlog.add(0, [request_for(id_at("/other/ledger"))])
+  backlog.add_now(0, [request_for(id_at("/other/ledger"))])
   expect work(edit backlog, 1) == []
   _ = tasks.sleep(1s)
   expect work(edit backlog, 100) == [(0, [])]
@@ -168,7 +184,7 @@ fn resting_backlog() -> Backlog<Int> {
 test "a slow search for an outside file puts off the next by 20 times as long, and loses nothing" {
   var backlog = resting_backlog()
   io.rename("/other/ledger", "/news/ledger")
-  backlog.add(1, [request_for(id_at("/news/ledger"))])
+  backlog.add_now(1, [request_for(id_at("/news/ledger"))])
   _ = tasks.sleep(19s - 1ms)
   expect work(edit backlog, 100) == []
   _ = tasks.sleep(1ms)
@@ -178,16 +194,59 @@ test "a slow search for an outside file puts off the next by 20 times as long, a
 test "a wait outside the folders isn't charged to a new file inside that gets its inode" {
   var backlog = resting_backlog()
   ledger = request_for(id_at("/other/ledger"))
-  backlog.add(1, [ledger])
+  backlog.add_now(1, [ledger])
   _ = tasks.sleep(100ms)
-  backlog.add(2, [ledger])
+  backlog.add_now(2, [ledger])
   _ = tasks.sleep(50ms)
   io.remove("/other/ledger")
   io.save("/news/story", "new")
   expect id_at("/news/story") == ledger.file
   _ = tasks.sleep(50ms)
-  backlog.add(3, [])
+  backlog.add_now(3, [])
   expect finish(edit backlog) == [(1, []), (2, []), (3, [])]
+}
+
+test "a file that's made just after the table is read isn't taken for the sample's" {
+  sim.set_max_delay(0ms)
+  var backlog = Backlog<Int>.new(Folders.open(["/news"]))
+  front = request_for(id_at("/news/front"))
+  io.remove("/news/front")
+  io.save("/other/job", "")
+  _ = tasks.sleep(1s)
+
+  sampled = Clock.monotonic()
+  _ = tasks.sleep(1ms)
+  Fs.time -= each(0, 8, 16) * 1_000_000  // The fake disk's clock can be another 4ms behind.
+  io.remove("/other/job")
+  path: Path = each("/news/front", "/news/story")
+  io.save(path, "")
+  expect id_at(path) == front.file
+  set_table([])
+  backlog.add(0, [front], sampled)
+  expect finish(edit backlog) == [(0, [])]
+}
+
+test "a file that's made just before a sample counts if it's still waited for when it's found" {
+  sim.set_max_delay(0ms)
+  var backlog = Backlog<Int>.new(Folders.open(["/news"]))
+  io.save("/news/story", "")
+  backlog.add_now(0, [request_for(id_at("/news/story"))])
+  _ = tasks.sleep(1s)
+  goes_on = each(true, false)
+  if not goes_on { set_table([]) }
+  expect finish(edit backlog) == [(0, if goes_on { ["/news/story"] } else { [] })]
+}
+
+test "a listed file counts, though it and its folder never stop changing" {
+  var backlog = Backlog<Int>.new(Folders.open(["/news"]))
+  sampled = Clock.monotonic()
+  _ = tasks.sleep(50ms)
+  io.append_lines("/news/front", "more\n")
+  io.save("/news/extra", "")
+  front = request_for(id_at("/news/front"))
+  set_table([front])
+  backlog.add(0, [front], sampled)
+  expect finish(edit backlog) == [(0, ["/news/front"])]
 }
 
 type News = nothing | another_waiter | new_file | wait_ended | report_wanted
@@ -196,12 +255,12 @@ test "a rest is cut short just for a new file, the end of the wait or a report" 
   var backlog = resting_backlog()
   (ledger, news) = (request_for(id_at("/other/ledger")), each(News.all))
   io.save("/news/extra", "")
-  backlog.add(1, [ledger])
+  backlog.add_now(1, [ledger])
   match news {
-    :nothing => backlog.add(2, [ledger, request_for(id_at("/news/front"))])
-    :another_waiter => backlog.add(2, [ledger, Lock { ..ledger, pid: 2 }])
-    :new_file => backlog.add(2, [ledger, request_for(id_at("/news/extra"))])
-    :wait_ended => backlog.add(2, [])
+    :nothing => backlog.add_now(2, [ledger, request_for(id_at("/news/front"))])
+    :another_waiter => backlog.add_now(2, [ledger, Lock { ..ledger, pid: 2 }])
+    :new_file => backlog.add_now(2, [ledger, request_for(id_at("/news/extra"))])
+    :wait_ended => backlog.add_now(2, [])
     :report_wanted => backlog.hurry()
   }
 
@@ -332,7 +391,7 @@ fn expect_model_agrees(looks: [Look], removed_at: Int, is_counted_late: Bool) {
   for at, look in looks {
     if at == removed_at { io.remove("/news/front") }
     _ = tasks.sleep(look.pause.length)
-    backlog.add(at, look.waiters.map(pid => Lock { ..front, pid }))
+    backlog.add_now(at, look.waiters.map(pid => Lock { ..front, pid }))
     if not is_counted_late { released += finish(edit backlog) }
   }
 
@@ -379,7 +438,7 @@ fn expect_each_wait_keeps_to_its_file(turns: [Turn]) {
   var backlog = resting_backlog(), released = Released(), waits = Map<Int, Bool>()
   var request = request_for(id_at("/other/ledger")), is_inside = false
   for at, turn in turns {
-    _ = tasks.sleep(20ms)
+    _ = tasks.sleep(30ms)
     path: Path = if is_inside { "/news/story" } else { "/other/ledger" }
     match turn {
       :make_outside => {
@@ -408,7 +467,7 @@ fn expect_each_wait_keeps_to_its_file(turns: [Turn]) {
       }
       :sample(has_wait) => {
         expect id_at(path) == request.file
-        backlog.add(at, if has_wait { [request] } else { [] })
+        backlog.add_now(at, if has_wait { [request] } else { [] })
         if has_wait { waits[at] = is_inside }
       }
       :search(steps) => released += work(edit backlog, 3 * steps)

@@ -68,8 +68,9 @@ pub fn id_at(path: Path) -> FileId {
 pub fn request_for(id: FileId) -> Lock { Lock { ..writing(1, 0, 9), file: id } }
 
 // How the lock table names a file.
-pub fn table_name(path: Path) -> Text {
-  id = id_at(path)
+pub fn table_name(path: Path) -> Text { name_in_table(id_at(path)) }
+
+pub fn name_in_table(id: FileId) -> Text {
   "{Int(id.device.major).hex(2)}:{Int(id.device.minor).hex(2)}:{id.inode}"
 }
 

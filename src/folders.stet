@@ -52,8 +52,23 @@ fn Folder.still_has(self, id: FileId, name: Str?) -> Bool {
     and resolved == @real_path
 }
 
-// Where a file was found.
-pub data Sighting { path: Path, real_path: Text }
+// Where a file was found. `folder` is the one that it's in, unless it's a folder itself.
+pub data Sighting { path: Path, real_path: Text, folder: Path? = none }
+
+fn last_changed(path: Path) -> Moment? {
+  metadata = file_details.metadata(path, follow: true) catch _ { none }
+  metadata?.changed.moment()
+}
+
+// How long the file has been there at least, by the disk's times. To make it or move it there
+// changes both the file and its folder, so it came no later than either last changed. A time in the
+// future says nothing.
+pub fn Sighting.age(self) -> Duration {
+  now = Clock.now()
+  of_file = last_changed(@path) else now
+  of_folder = if @folder is some(folder) { last_changed(folder) else now } else { now }
+  max(now - min(of_file, of_folder), 0s)
+}
 
 fn Listing.find(self, id: FileId) -> Sighting? {
   if @id == id and @folder.still_has(id, none) {
@@ -62,7 +77,11 @@ fn Listing.find(self, id: FileId) -> Sighting? {
 
   name = try @files.get(id)
   if not @folder.still_has(id, name) { return none }
-  Sighting { path: "{@folder.path}/{name}", real_path: @folder.real_path_of(name) }
+  Sighting {
+    path: "{@folder.path}/{name}",
+    real_path: @folder.real_path_of(name),
+    folder: @folder.path,
+  }
 }
 
 // A listing that's being made.

@@ -30,8 +30,9 @@ fn Watch.new(selection: Selection) -> Watch {
 }
 
 fn Watch.take_sample(edit self) -> List<Contest> {
+  sampled = Clock.monotonic()
   taken = @sampler.take_sample()
-  @backlog.add(taken, taken.requests)
+  @backlog.add(taken, taken.requests, sampled)
   (raw, paths) = @backlog.next(none) else panic("a sample was added")
   raw.located(paths)
 }

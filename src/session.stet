@@ -142,7 +142,7 @@ pub fn Session.take_sample(edit self) {
   // A sample that succeeds is queued once, as it was found, and one that fails adds nothing.
   claim Sampler.take_sample.calls.size == 1 and identical(@totals, old @totals)
   claim Backlog.add.calls.size == if Sampler.take_sample returned _ { 1 } else { 0 }
-  claim before Backlog<Pending>.add(_, sample, requests) {
+  claim before Backlog<Pending>.add(_, sample, requests, _) {
     last Sampler.take_sample returned found
       and identical(found, sample.raw)
       and identical(found.requests[..], requests)
@@ -163,7 +163,11 @@ pub fn Session.take_sample(edit self) {
   if span < elapsed { @note_gap(until: now - span) }
   requests = copy raw.requests
   began = @covered().micros()
-  @pending.add(Pending { raw, began, span: span.micros(), follows_gap: @is_in_gap }, requests)
+  @pending.add(
+    Pending { raw, began, span: span.micros(), follows_gap: @is_in_gap },
+    requests,
+    sampled: now,
+  )
   @is_in_gap = false
   @last_sample = now
   @note_if_slow(due: now)
