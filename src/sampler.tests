@@ -273,3 +273,28 @@ test "a parent is read only if it's asked for, and then after everything else" {
   expect texts_read(with_parents: true)
     == texts_read(with_parents: false) + [stat_text(4, "backup")]
 }
+
+// Process 3 waits for bytes 0 to 9, behind the sampled lock. By the time that process 1's open
+// files are read, they have the other locks.
+fn holder_when_found_with(sampled: Str, found: [Text]) -> Entry {
+  waiter = "1: -> POSIX ADVISORY WRITE 3 {table_name("/news/front")} 0 9\n"
+  Fs.files["/proc/locks"] = concat(["1: {sampled}\n", waiter])
+  for descriptor, lock in found {
+    Fs.files["/proc/1/fdinfo/{descriptor}"] = concat(["lock:\t1: {lock}\n"])
+  }
+
+  var sampler = Watch.new(Selection {})
+  sampler.take_sample()[0].held[0]
+}
+
+test "a holder whose lock has grown is named, for the range that was sampled" {
+  front = table_name("/news/front")
+  (found, owner) = each(
+    ("WRITE 1 {front} 0 299", Owner.watched(process(1))),
+    ("WRITE 1 {front} 0 99", Owner.unidentified),
+    ("WRITE 1 {front} 100 299", Owner.unidentified),
+    ("READ 1 {front} 0 299", Owner.unidentified),
+  )
+  held = holder_when_found_with("POSIX ADVISORY WRITE 1 {front} 0 199", ["POSIX ADVISORY {found}"])
+  expect held.owner == owner and held.lock.range == locks.Range { first: 0, last: 199 }
+}

@@ -238,6 +238,17 @@ class RealLocks(unittest.TestCase):
             [["50.0%", "0-99", self.story], ["50.0%", "50-149", self.story]],
         )
 
+    def test_a_holder_that_keeps_extending_its_lock_is_charged_for_all_of_the_wait(self):
+        def publish(fd):
+            for first in itertools.count(0, 100):
+                posix(WRITE, first, first + 99)(fd)
+
+        holder = self.start(publish)
+        self.start(posix(WRITE, 0, 9))
+        report = self.profile("-d", "1s")
+        self.assertEqual(self.holders(report), {holder: "100.0%"})
+        self.assertNotIn("unexplained", report)
+
     def test_a_reader_who_upgrades_does_not_block_itself(self):
         other = self.start(posix(READ, 0, 9))
         self.start(lambda fd: (posix(READ, 0, 9)(fd), posix(WRITE, 0, 9)(fd)))
