@@ -298,3 +298,40 @@ test "a holder whose lock has grown is named, for the range that was sampled" {
   held = holder_when_found_with("POSIX ADVISORY WRITE 1 {front} 0 199", ["POSIX ADVISORY {found}"])
   expect held.owner == owner and held.lock.range == locks.Range { first: 0, last: 199 }
 }
+
+type Byte = Int where 0 <= it <= 3
+
+data Held { is_ofd: Bool, is_write: Bool, is_own: Bool, is_on_front: Bool, first: Byte, last: Byte }
+  where first <= last
+
+fn Held.line(self) -> Text {
+  kind = if @is_ofd { "OFDLCK" } else { "POSIX" }
+  mode = if @is_write { "WRITE" } else { "READ" }
+  file = table_name(if @is_on_front { "/news/front" } else { "/news/back" })
+  "{kind} ADVISORY {mode} {if @is_own { 1 } else { 2 }} {file} {@first} {@last}"
+}
+
+fn Held.bytes(self) -> Set<Int> { Set.of([0, 1, 2, 3].filter(byte => @first <= byte <= @last)) }
+
+fn expect_named_just_if_covered(sampled: Held, found: [Held]) {
+  is_covered = found.any(lock => {
+    Held { ..lock, first: sampled.first, last: sampled.last } == sampled
+      and lock.bytes().has_all(sampled.bytes())
+  })
+
+  held = holder_when_found_with(sampled.line(), found.map(lock => lock.line()))
+  expect held.owner == if is_covered { :watched(process(1)) } else { :unidentified }
+  expect held.lock.range == locks.Range { first: sampled.first, last: sampled.last }
+}
+
+fn on_front(held: Held) -> Held {
+  Held { ..held, is_ofd: false, is_own: true, is_on_front: true }
+}
+
+test "a holder is named just when one of its like locks has every sampled byte" (
+  sampled: Held,
+  like: List<Held>,
+  others: List<Held>,
+) {
+  expect_named_just_if_covered(on_front(sampled), others + like.map(on_front))
+}
