@@ -16,7 +16,7 @@
    left them is never shown as still there.
 7. The profiler only looks. It takes no lock and changes no file.
 8. A report that can't be written changes no total.
-9. No holder is named without being confirmed in that sample.
+9. A holder is named only if it's confirmed, in that sample, to hold every byte that it's charged for.
 10. Every microsecond of sampled delay is in exactly one period and exactly one stall.
 11. What a name is charged over all the periods is exactly its total for the watch, and likewise for
     unexplained delay.
@@ -31,6 +31,8 @@
 - A lock conflicts as it does in Linux: flocks meet only flocks, POSIX and OFD locks meet each other,
   and a process never waits for its own POSIX lock.
 - Every holder has to be confirmed: even a POSIX lock has to be found on its process's open files.
+  One lock of the same kind and mode, on that file, that covers all the sampled bytes will do. The range
+  that's charged is the sampled one.
 - If a holder that may be one of the given processes can't be confirmed for lack of permission, and is
   in a counted waiter's way, standard error says so once, and so does every report from then on. A
   holder that's exiting, has exited or is seen to have let go causes no warning.

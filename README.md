@@ -146,9 +146,10 @@ far with half a million rows, which is most of a week of those, leaves a gap tha
   doubles nothing. Finding the paths, and that they lie in the given folders, are only tested. A wait
   whose file isn't found is in none of the totals below.
 - **Owners.** A process is named as a lock's owner exactly when it has the lock's pid and is one of the
-  given processes. For a holder, that lock, or one that looks the same, also has to have been read
-  from one of its open files in that sample. A lock with no pid is always unidentified. Reading /proc,
-  that a lock that's there gets found, comparing names, and when root is asked for are only tested.
+  given processes. For a holder, a lock of the same kind and mode, on that file, with every one of the
+  sampled bytes, also has to have been read from one of its open files in that sample. A lock with no
+  pid is always unidentified. Reading /proc, that a lock that's there gets found, comparing names, and
+  when root is asked for are only tested.
 - **Parents.** A sample names a parent only if it's one of the given processes, and looking one up
   changes no lock's owner. Once a holder's parent is recorded, adding a later sample doesn't change it.
   That the right parent is found and shown, as of the holder's first charge, and that `--parents`

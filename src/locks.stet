@@ -47,6 +47,23 @@ fn Range.overlaps(self, other: Range) -> Bool {
   @first <= other.last and other.first <= @last
 }
 
+// Says that whoever has `held` has all of `part`, and in the same way.
+pub spec fn holds_all_of(held: Lock, part: Lock) -> Bool {
+  (held.kind, held.mode, held.pid, held.file) == (part.kind, part.mode, part.pid, part.file)
+    and every byte: Int {
+      if covers(part.range, byte) { covers(held.range, byte) }
+    }
+}
+
+pub fn Lock.includes(self, part: Lock) -> Bool {
+  claim result == holds_all_of(self, part)
+
+  prove covers(part.range, part.range.first) and covers(part.range, part.range.last)
+  Lock { ..self, range: part.range } == part
+    and @range.first <= part.range.first
+    and part.range.last <= @range.last
+}
+
 // Linux keeps flocks apart from byte-range locks, and neither waits for the other.
 table kinds_meet(a: Kind, b: Kind) -> Bool {
   :flock | :flock => true

@@ -45,23 +45,38 @@ fn Descriptors.likely_for(self, inode: u64) -> List<Text> {
   @last_locked.filter((_, locked) => locked == inode).keys() + (@by_inode.get(inode) else [])
 }
 
-// Adds the process's own locks on this file to the evidence, and returns the file's inode.
-fn Descriptors.look_at(edit self, pid: Pid, descriptor: Str, edit evidence: Evidence) -> u64? {
+// Adds the process's own locks on this file to the evidence, with any wanted ones that they
+// include, and returns the file's inode.
+fn Descriptors.look_at(
+  edit self,
+  pid: Pid,
+  descriptor: Str,
+  wanted: [Lock],
+  edit evidence: Evidence,
+) -> u64? {
   file = read_open_file(pid, descriptor) catch e {
     evidence.note_failure(pid, e)
     return none
   }
 
-  for lock in file.held {
-    if lock.pid != pid { continue }
+  own = file.held.filter(lock => lock.pid == pid)
+  if own.is_empty() { return file.inode }
+  for lock in own {
     evidence.confirmed.add(lock)
     @last_locked[descriptor] = lock.file.inode
+  }
+
+  // Linux joins a process's adjoining locks, so one may have grown since the table was read.
+  for lock in wanted {
+    if not evidence.confirmed.has(lock) and own.any(held => held.includes(lock)) {
+      evidence.confirmed.add(lock)
+    }
   }
 
   file.inode
 }
 
-fn Descriptors.look_at_all(edit self, pid: Pid, edit evidence: Evidence) {
+fn Descriptors.look_at_all(edit self, pid: Pid, wanted: [Lock], edit evidence: Evidence) {
   descriptors = io.list_names("/proc/{pid}/fdinfo") catch e {
     evidence.note_failure(pid, e)
     return
@@ -69,7 +84,7 @@ fn Descriptors.look_at_all(edit self, pid: Pid, edit evidence: Evidence) {
 
   @by_inode = Map()
   for descriptor in descriptors {
-    inode = @look_at(pid, descriptor, edit evidence) else continue
+    inode = @look_at(pid, descriptor, wanted, edit evidence) else continue
     @by_inode.get_or_insert(inode, []).push(descriptor)
   }
 }
@@ -78,11 +93,13 @@ pub type OpenFiles { known: Map<Pid, Descriptors> = Map(), last_alive: Size = 0 
 
 pub fn OpenFiles.new() -> OpenFiles { OpenFiles {} }
 
-// Looks for each of the locks, and returns all that it saw.
+// Looks for each of the locks, and returns all that it saw to be held.
 pub fn OpenFiles.confirm(edit self, wanted: [Lock]) -> Evidence {
-  // Each was read during this call, from a file of the process whose pid it has.
+  // Every byte of each was seen locked during this call, on a file of the process whose pid it has.
   claim every lock in result.confirmed {
-    any read_open_file(pid, _) returned file { lock.pid == pid and file.held.has(lock) }
+    any read_open_file(pid, _) returned file {
+      lock.pid == pid and any held in file.held { locks.holds_all_of(held, lock) }
+    }
   }
 
   // All the quick looks come first, so that one holder's files can't cost another its name.
@@ -91,14 +108,15 @@ pub fn OpenFiles.confirm(edit self, wanted: [Lock]) -> Evidence {
     pid = holder else continue
     edit known = @known.get(pid) else continue
     for descriptor in known.likely_for(inode) {
-      _ = known.look_at(pid, descriptor, edit evidence)
+      _ = known.look_at(pid, descriptor, group, edit evidence)
       if group.all(lock => evidence.confirmed.has(lock)) { break }
     }
   }
 
   unconfirmed = wanted.filter(lock => not evidence.confirmed.has(lock))
-  for pid in Set.of(unconfirmed.filter_map(lock => lock.pid)) {
-    @known.get_or_insert(pid, Descriptors {}).look_at_all(pid, edit evidence)
+  for holder, group in unconfirmed.group_by(lock => lock.pid) {
+    pid = holder else continue
+    @known.get_or_insert(pid, Descriptors {}).look_at_all(pid, group, edit evidence)
   }
 
   @forget_exited()
