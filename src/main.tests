@@ -51,9 +51,12 @@ fn use_exact_times() { sim.set_max_delay(0ms) }
 
 // These processes read bytes 0 to 99 of the front page, and process 20 waits to write byte 50.
 fn set_readers(pids: [Int], requests: Size = 1) {
-  front = main_host().run_function(() => table_name("/news/front"))
-  var lines = pids.map(pid => "1: POSIX ADVISORY READ {pid} {front} 0 99\n")
-  lines.insert(1, "1: -> POSIX ADVISORY WRITE 20 {front} 50 50\n".repeat(requests))
+  set_readers_of(main_host().run_function(() => table_name("/news/front")), pids, requests)
+}
+
+fn set_readers_of(file: Str, pids: [Int], requests: Size = 1) {
+  var lines = pids.map(pid => "1: POSIX ADVISORY READ {pid} {file} 0 99\n")
+  lines.insert(1, "1: -> POSIX ADVISORY WRITE 20 {file} 50 50\n".repeat(requests))
   for pid in pids {
     write_file("/proc/{pid}/fdinfo/3", fdinfo_text(pid, lines.join("")))
   }
@@ -360,6 +363,52 @@ test "a wait is shown under a path only for as long as its file is there" with s
     expect has_row(shown, "2.000s 66.7% 0-99 {fate.later_path}")
     expect has_row(shown, "1.000s 33.3% 0-99 /news/front")
     expect has_row(shown, "3.000s 100.0% 11 layout 0-99 {fate.later_path}")
+  })
+}
+
+table Change     | name_shown: Str | path_shown: Str {
+  file_renamed   | "editor"        | "/news/desk/final"
+  folder_renamed | "editor"        | "/news/late/story"
+  writer_renamed | "saver"         | "/news/desk/story"
+  replaced       | "editor"        | "(gone) /news/desk/story"
+  removed        | "editor"        | "(gone) /news/desk/story"
+  moved_out      | "editor"        | "(gone) /news/desk/story"
+}
+
+fn Change.make(self) {
+  story: Path = "/news/desk/story"
+  match self {
+    :file_renamed => main_host().run_function(() => io.rename(story, "/news/desk/final"))
+    :folder_renamed => main_host().run_function(() => io.rename("/news/desk", "/news/late"))
+    :writer_renamed => set_process(20, "saver")
+    :replaced => main_host().run_function(() => io.rename("/news/front", story))
+    :removed => main_host().run_function(() => io.remove(story))
+    :moved_out => main_host().run_function(() => io.rename(story, "/story"))
+  }
+}
+
+test "a wait behind a crowd goes on whatever is renamed, under its latest names" with scenarios {
+  use_exact_times()
+  in_newsroom(() => {
+    change = each(Change.all)
+    (seconds, change_at, readers) = each((3, 15, 7), (4, 30, 9))
+    set_process(20, "editor")
+    write_file("/news/desk/story", "")
+    story = main_host().run_function(() => table_name("/news/desk/story"))
+    set_readers_of(story, [100])
+    profiler = start_command("/news -d {seconds}s")
+
+    // From 0.2s before the watch, a new reader comes every 0.5s and stays for 2s.
+    for tenth in 1..seconds * 10 {
+      wait(100ms)
+      newest = 100 + (tenth + 2) / 5
+      set_readers_of(story, List.filled_by(4, at => newest - at).filter(pid => pid >= 100))
+      if tenth == change_at { change.make() }
+    }
+
+    times = "{seconds}.000s 100.0% 1 {seconds}.000s"
+    expect rows_under("Writers kept waiting by a changing crowd of readers", finish(profiler))
+      == ["{times} {readers} 20 {change.name_shown} 50-50 {change.path_shown}"]
   })
 }
 
