@@ -1,6 +1,6 @@
 import ./examples { process, reading, story, unidentified, watched, writing }
 import ./locks { Lock }
-import ./sample { Entry }
+import ./sample { Entry, Process }
 
 // Each word is a sample of 10 microseconds, and lists who holds the bytes that a writer wants. A
 // digit is a reader's pid, ? is a reader with none, and W is another writer. In - the writer isn't
@@ -85,10 +85,22 @@ test "readers who are there in every sample aren't seen to change" {
 type Reader = Int where 0 <= it <= 3  // 0 has no pid.
 type Look = not_waiting | behind(readers: List<Reader>, is_behind_writer: Bool)
 type Span = Int where 0 <= it <= 9
-type Step = sample(first: Look, second: Look, span: Span) | gap
+data Names { is_writer_renamed: Bool = false, is_file_renamed: Bool = false }
+type Step = sample(first: Look, second: Look, span: Span, names: Names) | gap
+
+fn Names.path(self) -> Text {
+  if @is_file_renamed { "final" } else { "story" }
+}
+
+fn Names.owner(self, writer: Int) -> Owner {
+  :watched(Process {
+    ..process(30 + writer),
+    name: if @is_writer_renamed { "saver" } else { "editor" },
+  })
+}
 
 // The first writer is process 30 and wants bytes 0 to 99. The second wants the next 100.
-fn Look.entries(self, writer: Int) -> (List<Entry>, List<Entry>) {
+fn Look.entries(self, writer: Int, names: Names) -> (List<Entry>, List<Entry>) {
   :behind(readers, is_behind_writer) = self else return ([], [])
   start = 100 * writer
   var held = readers.map(reader => if reader == 0 {
@@ -98,30 +110,31 @@ fn Look.entries(self, writer: Int) -> (List<Entry>, List<Entry>) {
   })
 
   if is_behind_writer { held.push(watched(writing(20, start + 50, start + 59))) }
-  (held, [watched(writing(30 + writer, start, start + 99))])
+  (held, [Entry { lock: writing(30 + writer, start, start + 99), owner: names.owner(writer) }])
 }
 
-// Cuts the writer's whole history into stalls, and then judges each one.
-fn model_starvation(steps: [Step], writer: Int) -> Starvation {
-  var stalls: List<List<(List<Reader>, Span)>> = [[]]
+// Cuts the writer's whole history into stalls, and then judges each one. This adds up those that
+// end under the given names.
+fn model_starvation(steps: [Step], writer: Int, last_names: Names) -> Starvation {
+  var stalls: List<List<(List<Reader>, Span, Names)>> = [[]]
   for step in steps {
-    if step is :sample(first, second, span)
+    if step is :sample(first, second, span, names)
         and [first, second][writer] is :behind(readers, false)
         and not readers.is_empty() {
-      stalls[stalls.size - 1].push((readers, span))
+      stalls[stalls.size - 1].push((readers, span, names))
     } else {
       stalls.push([])
     }
   }
 
   starved = stalls.filter(
-    stall => not stall.is_empty()
-      and stall[0].0.all(reader => stall.any(((readers, _)) => not readers.has(reader)))
+    stall => stall.last()?.2 == last_names
+      and stall[0].0.all(reader => stall.any(((readers, _, _)) => not readers.has(reader)))
   )
 
-  lengths = starved.map(stall => stall.sum(((_, span)) => span))
+  lengths = starved.map(stall => stall.sum(((_, span, _)) => span))
   crowds = starved.map(
-    stall => [0, 1, 2, 3].count(reader => stall.any(((readers, _)) => readers.has(reader)))
+    stall => [0, 1, 2, 3].count(reader => stall.any(((readers, _, _)) => readers.has(reader)))
   )
   Starvation {
     stalls: starved.size,
@@ -131,14 +144,19 @@ fn model_starvation(steps: [Step], writer: Int) -> Starvation {
   }
 }
 
+fn names_for(number: Int) -> Names {
+  Names { is_writer_renamed: number % 2 == 1, is_file_renamed: number / 2 % 2 == 1 }
+}
+
 fn expect_model_agrees(steps: [Step]) {
   var crowds = Crowds.new()
   for step in steps {
     match step {
       :gap => crowds.end_stalls()
-      :sample(first, second, span) => {
-        (one, other) = (first.entries(0), second.entries(1))
-        crowds.add_sample([story(one.0 + other.0, one.1 + other.1)], span)
+      :sample(first, second, span, names) => {
+        (one, other) = (first.entries(0, names), second.entries(1, names))
+        contest = Contest { path: names.path(), held: one.0 + other.0, waiting: one.1 + other.1 }
+        crowds.add_sample([contest], span)
       }
     }
   }
@@ -146,9 +164,13 @@ fn expect_model_agrees(steps: [Step]) {
   found = crowds.starved_writers()
   expect found.map(((_, total)) => -total.waited).is_sorted()
   for writer in 0..2 {
-    expected = model_starvation(steps, writer)
-    own = found.filter(((who, _)) => who.owner == :watched(process(30 + writer)))
-    expect own.map(((_, total)) => total) == if expected.stalls == 0 { [] } else { [expected] }
+    for names in List.filled_by(4, names_for) {
+      expected = model_starvation(steps, writer, names)
+      own = found.filter(
+        ((who, _)) => who.owner == names.owner(writer) and who.wanted.path == names.path()
+      )
+      expect own.map(((_, total)) => total) == if expected.stalls == 0 { [] } else { [expected] }
+    }
   }
 }
 
@@ -165,6 +187,13 @@ test "every five samples of two readers match the model" {
   ]
   for number in 0..looks.size.pow(5) {
     history = List.filled_by(5, at => looks[number / looks.size.pow(at) % looks.size])
-    expect_model_agrees(List.filled_by(5, at => :sample(history[at], history[4 - at], at + 1)))
+    for renames in 0..2 {
+      expect_model_agrees(
+        List.filled_by(
+          5,
+          at => :sample(history[at], history[4 - at], at + 1, names_for(renames * at)),
+        )
+      )
+    }
   }
 }
