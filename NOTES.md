@@ -26,6 +26,8 @@
 15. A parent is never charged for a lock that only its child holds.
 16. A file that's made in the folders is never charged for a wait on an earlier file that was outside
     them.
+17. Renaming a file, a folder or a writer, within the folders, never changes whether that writer was
+    starved, or for how long.
 
 ## Other rules
 - A lock conflicts as it does in Linux: flocks meet only flocks, POSIX and OFD locks meet each other,
@@ -78,6 +80,8 @@
 - A crowd is "changing" when a writer is blocked by readers alone, sample after sample, and is still
   waiting after all the readers that it first met have left. A reader has left only if it's missing
   from a sample, and readers needn't be seen to overlap.
+- No removal, replacement or move out interrupts a wait behind a crowd. Each such wait goes
+  under the name and path in its own latest sample, so one that ended before a rename keeps its old row.
 - Readers with no pid, such as OFD readers, count as one reader in a crowd. Readers that aren't watched
   count, unnamed.
 - After a report that couldn't be written, the next begins with a line break. Reports for a full pipe

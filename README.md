@@ -47,7 +47,8 @@ before. Two waiters in one second make two seconds of delay. SHARE is a row's pa
 - **Writers kept waiting by a changing crowd of readers** lists writers who were still waiting after
   all the readers that they first met had let go. READERS is the most that took part in one stall.
   This is a part of the delay above, and not more of it. One process's threads share a row if they
-  want the same bytes, and so do unidentified writers. Each adds its own DELAY.
+  want the same bytes, and so do unidentified writers. Each adds its own DELAY. A stall goes on if its
+  writer or its file is renamed, or the file goes, and all of it is under its latest NAME and FILE.
 - **Delay by period** says when the delay fell. The first period begins at a multiple of `--period` on
   the local clock, and the rest follow at equal steps. A sample that crosses from one to another is
   divided in proportion. OBSERVED is how much of the period the samples stand for, and UNEXPLAINED is
@@ -168,11 +169,11 @@ far with half a million rows, which is most of a week of those, leaves a gap tha
   runs backward is checked at run time. That a search ends, and that a report waits for it, are only
   tested.
 - **Crowds.** A writer is listed as kept waiting by a changing crowd exactly when, in a run of samples
-  with only readers in its way, no reader's pid was in every sample. That's proved only while the
-  writer's name and its file's path stay the same: a change of either starts a new run, so the writer
-  can be missed. Each sample adds its time to the run's delay once for each request that's held off.
-  Adding up a writer's runs into its row, that no sample is added twice, and that unobserved time ends
-  a run, are only tested.
+  with only readers in its way, no reader's pid was in every sample. A run goes by the process and the
+  lock that it wants, so no new name or path breaks it, and it's listed under those in its latest
+  sample. That a renamed file stays in the samples is only tested. Each sample adds its time to the
+  run's delay once for each request that's held off. Adding up a writer's runs into its row, that no
+  sample is added twice, and that unobserved time ends a run, are only tested.
 - **Periods.** Their delays add up to exactly all the delay. What they charge each name adds up to its
   total for the watch, and so does what they leave unexplained. Which period each part falls in, which
   periods get a row, local times, and that `--period` changes no other section, are only tested.

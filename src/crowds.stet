@@ -3,8 +3,9 @@
 // for long.
 import ./blame { Micros, Region }
 import ./locks { Pid }
-import ./sample { Contest, Entry, Owner }
+import ./sample { Contest, Entry, Owner, Request, request_of }
 
+// A writer and its file, by the names that they have in some sample.
 pub data Writer { owner: Owner, wanted: Region }
 
 // All the stalls in which a crowd kept one writer waiting.
@@ -15,6 +16,7 @@ type Readers = Set<Pid?>
 
 // An unbroken run of samples in which a writer was blocked by readers alone.
 type Stall {
+  writer: Writer,  // as of the latest sample
   length: Int,
   waited: Int,  // by all of the writer's requests together
   first_readers_left: Readers,
@@ -22,20 +24,19 @@ type Stall {
 }
 
 // What one sample shows of a writer who is blocked by readers alone.
-type Blocked { requests: Int = 0, readers: Readers = Set() }
+type Blocked { writer: Writer, requests: Int = 0, readers: Readers = Set() }
 
 // If no newcomer had been let in, the writer would have its lock by now.
 fn Stall.is_starved(self) -> Bool { @first_readers_left.is_empty() }
 
-pub type Crowds { ongoing: Map<Writer, Stall>, ended: Map<Writer, Starvation> }
+pub type Crowds { ongoing: Map<Request, Stall>, ended: Map<Writer, Starvation> }
 
 pub fn Crowds.new() -> Crowds { Crowds { ongoing: Map(), ended: Map() } }
 
-// Says that the waiter is this writer, that a reader with this pid is in its way, and that no
+// Says that the waiter makes this request, that a reader with this pid is in its way, and that no
 // writer is.
-spec fn is_behind_reader(contest: Contest, waiter: Entry, writer: Writer, reader: Pid?) -> Bool {
-  writer.owner == waiter.owner
-    and writer.wanted == blame.region_of(contest.path, waiter.lock)
+spec fn is_behind_reader(contest: Contest, waiter: Entry, request: Request, reader: Pid?) -> Bool {
+  request_of(waiter) == request
     and any held in contest.held {
       locks.conflicts(waiter.lock, held.lock) and held.lock.pid == reader
     }
@@ -44,65 +45,77 @@ spec fn is_behind_reader(contest: Contest, waiter: Entry, writer: Writer, reader
     }
 }
 
-spec fn holds_off(contests: [Contest], writer: Writer, reader: Pid?) -> Bool {
+spec fn holds_off(contests: [Contest], request: Request, reader: Pid?) -> Bool {
   any contest in contests {
-    any waiter in contest.waiting { is_behind_reader(contest, waiter, writer, reader) }
+    any waiter in contest.waiting { is_behind_reader(contest, waiter, request, reader) }
   }
 }
 
-spec fn is_held_off(contests: [Contest], writer: Writer) -> Bool {
-  any reader: Pid? { holds_off(contests, writer, reader) }
+spec fn is_held_off(contests: [Contest], request: Request) -> Bool {
+  any reader: Pid? { holds_off(contests, request, reader) }
 }
 
 // Threads of one process are one writer, and so are all the writers that can't be identified.
-spec fn requests_held_off(contest: Contest, waiters: [Entry], writer: Writer) -> Int {
-  waiters.count(waiter => any reader: Pid? { is_behind_reader(contest, waiter, writer, reader) })
+spec fn requests_held_off(contest: Contest, waiters: [Entry], request: Request) -> Int {
+  waiters.count(waiter => any reader: Pid? { is_behind_reader(contest, waiter, request, reader) })
 }
 
-spec fn times_held_off(contests: [Contest], writer: Writer) -> Int {
-  contests.sum(contest => requests_held_off(contest, contest.waiting, writer))
+spec fn times_held_off(contests: [Contest], request: Request) -> Int {
+  contests.sum(contest => requests_held_off(contest, contest.waiting, request))
 }
 
-spec fn lists(writers: Map<Writer, Blocked>, writer: Writer, reader: Pid?) -> Bool {
-  writers.get(writer) is some(blocked) and blocked.readers.has(reader)
+// Says that the sample has this request under the writer's name and path.
+spec fn shows(contests: [Contest], request: Request, writer: Writer) -> Bool {
+  any contest in contests {
+    any waiter in contest.waiting {
+      request_of(waiter) == request
+        and writer.owner == waiter.owner
+        and writer.wanted == blame.region_of(contest.path, waiter.lock)
+    }
+  }
 }
 
-fn writers_behind_readers(contests: [Contest]) -> Map<Writer, Blocked> {
-  claim every writer, _ in result {
-    any reader: Pid? { lists(result, writer, reader) }
+spec fn lists(writers: Map<Request, Blocked>, request: Request, reader: Pid?) -> Bool {
+  writers.get(request) is some(blocked) and blocked.readers.has(reader)
+}
+
+fn writers_behind_readers(contests: [Contest]) -> Map<Request, Blocked> {
+  claim every request, blocked in result { shows(contests, request, blocked.writer) }
+  claim every request, _ in result {
+    any reader: Pid? { lists(result, request, reader) }
   }
 
-  claim every writer: Writer {
+  claim every request: Request {
     every reader: Pid? {
-      lists(result, writer, reader) == holds_off(contests, writer, reader)
+      lists(result, request, reader) == holds_off(contests, request, reader)
     }
   }
 
-  claim every writer: Writer {
-    (result.get(writer)?.requests else 0) == times_held_off(contests, writer)
+  claim every request: Request {
+    (result.get(request)?.requests else 0) == times_held_off(contests, request)
   }
 
-  var writers = Map<Writer, Blocked>()
+  var writers = Map<Request, Blocked>()
   for at, contest in contests {
-    invariant every writer: Writer {
+    invariant every request: Request {
       every reader: Pid? {
-        lists(writers, writer, reader) == holds_off(contests[..at], writer, reader)
+        lists(writers, request, reader) == holds_off(contests[..at], request, reader)
       }
     }
 
     for done, waiter in contest.waiting {
-      invariant every writer: Writer {
-        (writers.get(writer)?.requests else 0)
-          == times_held_off(contests[..at], writer)
-            + requests_held_off(contest, contest.waiting[..done], writer)
+      invariant every request: Request {
+        (writers.get(request)?.requests else 0)
+          == times_held_off(contests[..at], request)
+            + requests_held_off(contest, contest.waiting[..done], request)
       }
 
-      invariant every writer: Writer {
+      invariant every request: Request {
         every reader: Pid? {
-          lists(writers, writer, reader)
-            == (holds_off(contests[..at], writer, reader)
+          lists(writers, request, reader)
+            == (holds_off(contests[..at], request, reader)
               or any earlier in contest.waiting[..done] {
-                is_behind_reader(contest, earlier, writer, reader)
+                is_behind_reader(contest, earlier, request, reader)
               })
         }
       }
@@ -110,7 +123,7 @@ fn writers_behind_readers(contests: [Contest]) -> Map<Writer, Blocked> {
       blockers = contest.blockers(waiter.lock)
       if blockers.is_empty() or blockers.any(held => held.lock.mode is :exclusive) { continue }
       writer = Writer { owner: waiter.owner, wanted: blame.region_of(contest.path, waiter.lock) }
-      edit blocked = writers.get_or_insert(writer, Blocked {})
+      edit blocked = writers.get_or_insert(request_of(waiter), Blocked { writer })
       blocked.requests += 1
       blocked.readers.extend(blockers.map(held => held.lock.pid))
     }
@@ -119,9 +132,9 @@ fn writers_behind_readers(contests: [Contest]) -> Map<Writer, Blocked> {
   writers
 }
 
-fn count_if_starved(edit totals: Map<Writer, Starvation>, writer: Writer, stall: Stall) {
+fn count_if_starved(edit totals: Map<Writer, Starvation>, stall: Stall) {
   if not stall.is_starved() { return }
-  edit total = totals.get_or_insert(writer, Starvation {})
+  edit total = totals.get_or_insert(stall.writer, Starvation {})
   total.stalls += 1
   total.waited += stall.waited
   total.longest = max(total.longest, stall.length)
@@ -129,55 +142,60 @@ fn count_if_starved(edit totals: Map<Writer, Starvation>, writer: Writer, stall:
 }
 
 // Says that the reader has been in every sample of the writer's stall, as is true before it begins.
-spec fn has_stayed(ongoing: Map<Writer, Stall>, writer: Writer, reader: Pid?) -> Bool {
-  stall = ongoing.get(writer) else return true
+spec fn has_stayed(ongoing: Map<Request, Stall>, request: Request, reader: Pid?) -> Bool {
+  stall = ongoing.get(request) else return true
   stall.first_readers_left.has(reader)
 }
 
-spec fn is_starved_in(ongoing: Map<Writer, Stall>, writer: Writer) -> Bool {
-  ongoing.get(writer) is some(stall) and stall.first_readers_left.size == 0
+spec fn Stall.starves(self, writer: Writer) -> Bool {
+  @writer == writer and @first_readers_left.size == 0
 }
 
 pub fn Crowds.add_sample(edit self, contests: [Contest], span: Micros) {
-  // A stall goes on just while readers alone are in the way. It counts as starved once none of them
-  // has been there in every one of its samples.
-  claim every writer: Writer { @ongoing.has(writer) == is_held_off(contests, writer) }
+  // A stall goes on just while readers alone are in its request's way, whatever is renamed. It
+  // counts as starved once none of them has been there in every one of its samples.
+  claim every request: Request { @ongoing.has(request) == is_held_off(contests, request) }
 
-  claim every writer, stall in @ongoing {
-    stall.length == ((old @ongoing).get(writer)?.length else 0) + span and every reader: Pid? {
+  claim every request, stall in @ongoing {
+    stall.length == ((old @ongoing).get(request)?.length else 0) + span and every reader: Pid? {
       stall.first_readers_left.has(reader)
-        == (holds_off(contests, writer, reader) and has_stayed(old @ongoing, writer, reader))
+        == (holds_off(contests, request, reader) and has_stayed(old @ongoing, request, reader))
     }
   }
 
+  // All of it goes under the name and path in this sample.
+  claim every request, stall in @ongoing { shows(contests, request, stall.writer) }
+
   // Each request that's held off adds its own delay, as it does to the totals.
-  claim every writer, stall in @ongoing {
+  claim every request, stall in @ongoing {
     stall.waited
-      == ((old @ongoing).get(writer)?.waited else 0) + span * times_held_off(contests, writer)
+      == ((old @ongoing).get(request)?.waited else 0) + span * times_held_off(contests, request)
   }
 
   // The stalls that have ended starved are remembered, and no others are.
   claim every writer: Writer {
     @ended.has(writer)
-      == ((old @ended).has(writer)
-        or (is_starved_in(old @ongoing, writer) and not @ongoing.has(writer)))
+      == ((old @ended).has(writer) or any request, stall in old @ongoing {
+        stall.starves(writer) and not @ongoing.has(request)
+      })
   }
 
   blocked = writers_behind_readers(contests)
-  prove every writer: Writer { blocked.has(writer) == is_held_off(contests, writer) }
-  for writer, stall in @ongoing {
-    invariant every other: Writer {
-      @ended.has(other)
-        == ((old @ended).has(other)
-          or (is_starved_in(@ongoing, other) and not blocked.has(other) and not _rest.has(other)))
+  prove every request: Request { blocked.has(request) == is_held_off(contests, request) }
+  for request, stall in @ongoing {
+    invariant every writer: Writer {
+      @ended.has(writer)
+        == ((old @ended).has(writer) or any other, done in @ongoing {
+          done.starves(writer) and not blocked.has(other) and not _rest.has(other)
+        })
     }
 
-    if not blocked.has(writer) { count_if_starved(edit @ended, writer, stall) }
+    if not blocked.has(request) { count_if_starved(edit @ended, stall) }
   }
 
-  @ongoing.retain((writer, _) => blocked.has(writer))
-  for writer, seen in blocked {
-    invariant every other: Writer {
+  @ongoing.retain((request, _) => blocked.has(request))
+  for request, seen in blocked {
+    invariant every other: Request {
       if _rest.has(other) {
         identical(@ongoing.get(other), (old @ongoing).get(other))
       } else {
@@ -187,7 +205,8 @@ pub fn Crowds.add_sample(edit self, contests: [Contest], span: Micros) {
 
     invariant every other, stall in @ongoing {
       _rest.has(other)
-        or (stall.length == ((old @ongoing).get(other)?.length else 0) + span
+        or (stall.writer == blocked.get(other)?.writer
+          and stall.length == ((old @ongoing).get(other)?.length else 0) + span
           and stall.waited
             == ((old @ongoing).get(other)?.waited else 0) + span * times_held_off(contests, other)
           and every reader: Pid? {
@@ -196,13 +215,15 @@ pub fn Crowds.add_sample(edit self, contests: [Contest], span: Micros) {
           })
     }
 
-    edit stall = @ongoing.get_or_insert_by(writer, () => Stall {
+    edit stall = @ongoing.get_or_insert_by(request, () => Stall {
+      writer: seen.writer,
       length: 0,
       waited: 0,
       first_readers_left: seen.readers,
       all_readers: Set(),
     })
 
+    stall.writer = seen.writer
     stall.length += span
     stall.waited += span * seen.requests
     stall.first_readers_left.retain(reader => seen.readers.has(reader))
@@ -216,17 +237,19 @@ pub fn Crowds.end_stalls(edit self) { @add_sample([], 0) }
 // Includes the stalls that haven't ended. The writer who waited most comes first.
 pub fn Crowds.starved_writers(self) -> List<(Writer, Starvation)> {
   claim every writer: Writer {
-    result.any(row => row.0 == writer) == (@ended.has(writer) or is_starved_in(@ongoing, writer))
+    result.any(row => row.0 == writer)
+      == (@ended.has(writer) or any _, stall in @ongoing { stall.starves(writer) })
   }
 
   var totals = copy @ended
-  for writer, stall in @ongoing {
-    invariant every other: Writer {
-      totals.has(other)
-        == (@ended.has(other) or (is_starved_in(@ongoing, other) and not _rest.has(other)))
+  for _, stall in @ongoing {
+    invariant every writer: Writer {
+      totals.has(writer)
+        == (@ended.has(writer)
+          or any request, done in @ongoing { done.starves(writer) and not _rest.has(request) })
     }
 
-    count_if_starved(edit totals, writer, stall)
+    count_if_starved(edit totals, stall)
   }
 
   totals.map((writer, total) => (writer, total)).sorted_by(((_, total)) => -total.waited)

@@ -15,6 +15,16 @@ pub data Entry {
   needs_root: Bool = false,  // its holder might have been named, but for a lack of permission
 }
 
+// What has to stay the same for a stall to go on. The names of its process and its file needn't.
+pub data Request { process: (Pid, u64)?, lock: Lock }
+
+pub fn request_of(waiter: Entry) -> Request {
+  Request {
+    process: if waiter.owner is :watched(process) { (process.pid, process.started) } else { none },
+    lock: Lock { ..waiter.lock, pid: none },
+  }
+}
+
 // A watched file on which somebody is waiting. A sample is a list of these.
 pub data Contest { path: Text, held: List<Entry>, waiting: List<Entry> }
 

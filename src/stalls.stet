@@ -2,25 +2,14 @@
 // watch's start.
 import ./bills { Bill }
 import ./blame { Micros }
-import ./locks { Lock, Pid }
 import ./profile { Wait }
-import ./sample { Entry }
+import ./sample { Entry, Request, request_of }
 
 // An unbroken run of samples in which one waiter wanted the same lock. Its waiter and its path are
 // those of the latest one.
 pub data Stall { waiter: Entry, path: Text, began: Micros, until: Micros, bill: Bill = Bill {} }
 
 pub fn Stall.length(self) -> Int { @until - @began }
-
-// What has to stay the same for a stall to go on. The names of its process and its file needn't.
-data Request { process: (Pid, u64)?, lock: Lock }
-
-fn request_of(waiter: Entry) -> Request {
-  Request {
-    process: if waiter.owner is :watched(process) { (process.pid, process.started) } else { none },
-    lock: Lock { ..waiter.lock, pid: none },
-  }
-}
 
 // The longest comes first, then the earliest, then the lowest pid, with unidentified waiters last.
 fn Stall.rank(self) -> (Int, Micros, Bool, Int) {

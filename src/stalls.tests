@@ -1,4 +1,5 @@
 import ./examples { bill_for, file, process, reading, unidentified, watched, writing }
+import ./locks { Lock }
 import ./sample { Process }
 
 // Each sample stands for 10 microseconds.
