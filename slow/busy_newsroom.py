@@ -140,5 +140,26 @@ class BusyNewsroom(unittest.TestCase):
         self.assertCountEqual(delays, [f"{NEWS}/wire"])
         self.assertAlmostEqual(delays[f"{NEWS}/wire"], 6, delta=0.3)
 
+    def test_a_folder_that_is_renamed_and_renamed_back_hides_no_file(self):
+        self.watch("-d", "9s", "--top", "20")
+        stir_archive()
+        self.sleep_until(2.5)
+        wait = self.start_wait(create(f"{NEWS}/new"))
+        self.sleep_until(2.7)
+        os.rename(f"{NEWS}/desk", f"{NEWS}/desk.tmp")
+        self.sleep_until(2.8)
+        self.stop(wait)
+        self.sleep_until(3.2)
+        os.rename(f"{NEWS}/desk.tmp", f"{NEWS}/desk")
+        self.sleep_until(4.2)
+        paths = [f"{ARCHIVE}/old-{number}" for number in range(0, 120_000, 12_000)]
+        waits = [pid for path in paths for pid in self.start_wait(path)]
+        self.sleep_until(7.2)
+        self.stop(waits)
+        delays = self.delays()
+        self.assertCountEqual(delays, paths + [f"{NEWS}/new"])
+        for path, delay in delays.items():
+            self.assertAlmostEqual(delay, 3 if path in paths else 0.3, delta=0.2)
+
 
 unittest.main()

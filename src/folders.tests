@@ -158,3 +158,20 @@ test "a watched folder that's removed is found again when it comes back" {
   expect folders.path_of(id_at("/news/front")) == "/news/front"
   expect folders.unreadable.is_empty()
 }
+
+test "a folder that's renamed while it's listed, and renamed back, still has all its files" {
+  Fs.time = 0
+  io.make_folders("/site/desk/archive")
+  for name in ["a", "b", "c"] { io.save("/site/desk/archive/{name}", "") }
+  var folders = Folders.open(["/site"])
+  Fs.time = 1_000_000_000
+  io.save("/site/desk/archive/new", "")
+  folders.begin_search()
+  while folders.step() != id_at("/site/desk/archive/new") {}
+  io.rename("/site/desk", "/site/desk.tmp")
+  while folders.is_searching() { _ = folders.step() }
+  io.rename("/site/desk.tmp", "/site/desk")
+  for name in ["a", "b", "c"] {
+    expect folders.path_of(id_at("/site/desk/archive/{name}")) == "/site/desk/archive/{name}"
+  }
+}
