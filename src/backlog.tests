@@ -502,3 +502,69 @@ test "no way of arriving brings an earlier wait into the folders" {
     each(end, wait),
   ])
 }
+
+// The archive has changed since it was listed, long ago, and `new` has come. A lookalike has files
+// with the same names.
+fn backlog_with_archive() -> Backlog<Int> {
+  sim.set_max_delay(0ms)
+  Fs.time = 0
+  for desk in ["/news/desk", "/other/lookalike"] {
+    io.make_folders(system.any_path("{desk}/archive"))
+    for name in ["a", "b", "c"] { io.save(system.any_path("{desk}/archive/{name}"), "") }
+  }
+
+  watched = Folders.open(["/news"])
+  Fs.time = 1_000_000_000
+  io.save("/news/desk/archive/new", "")
+  Backlog.new(watched)
+}
+
+// Times are in steps of the search, with a sample before each. An outside wait sets off a search at
+// once, and the waits for the archive's files last from `waits_at` until well after the renames.
+type Tick = Int where 0 <= it <= 40
+
+fn expect_renames_hide_nothing(away_at: Tick, away_for: Tick, waits_at: Tick, is_swapped: Bool) {
+  var backlog = backlog_with_archive(), released = Released()
+  names = ["a", "b", "c", "new"]
+  requests = names.map(name => request_for(id_at("/news/desk/archive/{name}")))
+  backlog.add_now(-1, [request_for(id_at("/other/ledger"))])
+  end = max(away_at + away_for, waits_at) + 3
+  for tick in 0..end {
+    if tick == away_at {
+      io.rename("/news/desk", "/news/desk.tmp")
+      if is_swapped { io.rename("/other/lookalike", "/news/desk") }
+    }
+
+    if tick == away_at + away_for {
+      if is_swapped { io.rename("/news/desk", "/other/lookalike") }
+      io.rename("/news/desk.tmp", "/news/desk")
+    }
+
+    backlog.add_now(tick, if tick < waits_at { [] } else { requests })
+    while backlog.next(Clock.monotonic()) is some((number, paths)) {
+      released.push((number, paths.values()))
+    }
+  }
+
+  released += finish(edit backlog)
+  expect released.size == end + 1
+  for (_, paths) in released[waits_at + 1..] {
+    expect paths.map(path => path.replace("desk.tmp", "desk"))
+      == names.map(name => "/news/desk/archive/{name}")
+  }
+}
+
+test "every wait is counted, whenever a folder above its file is renamed and renamed back" (
+  away_at: Tick,
+  away_for: Tick,
+  waits_at: Tick,
+  is_swapped: Bool,
+) {
+  expect_renames_hide_nothing(away_at, away_for, waits_at, is_swapped)
+}
+
+// Generated times seldom put one rename in each of two searches.
+test "a wait that's being searched for is counted, at whichever two steps the renames fall" {
+  set_time_limit(120s)
+  expect_renames_hide_nothing(each(0..20), each(1..30), waits_at: 0, is_swapped: false)
+}
