@@ -56,6 +56,7 @@
   pause before it by that much. Its time still counts.
 - The folders are searched in the pauses. A sample is counted once its files have been found or ruled
   out, and a report waits for the samples before it.
+- A search starts again, at most twice, if a folder is renamed or removed under it.
 - The table can shift while it's read. Equal requests in one queue count separately. If they're in
   different queues, the table is read once more, and then they do too. But once a lock on their file
   has been listed twice, those in a later queue are taken for repeats. Equal held locks count once,

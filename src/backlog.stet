@@ -9,6 +9,10 @@ import ./locks { FileId, Lock }
 // again takes at most one part in this many of the time.
 const search_spacing = 20
 
+// A folder that's renamed during a search can hide its files from it, so the search starts again.
+// This is enough for a rename and a rename back, and folders that never rest can't stop it ending.
+const max_restarts = 2
+
 // A busy table loses entries, so a request is over only once it has been missing for both of these.
 const samples_until_over = 3
 const time_until_over = 1s
@@ -97,6 +101,7 @@ pub type Backlog<T: Copy> {
   trails: Map<Lock, Trail> = Map(),  // as of the last sample that left
   last_unfound: Set<Lock> = Set(),   // the newest sample's requests for files that weren't listed
   search_began: MonotonicTime,
+  restarts: Int = 0,          // of the search that's under way
   rest_until: MonotonicTime,  // a file that was outside isn't searched for before this
   is_hurried: Bool = false,   // the next search doesn't wait for that
 }
@@ -252,6 +257,7 @@ fn Backlog.release(edit self) -> (T, Map<FileId, Text>) {
 // That's done only for the oldest sample, or new ones could keep any search from ending.
 fn Backlog.begin_search(edit self) {
   @search_began = Clock.monotonic()
+  @restarts = 0
   @is_hurried = false
   @folders.begin_search()
   @sought = Set()
@@ -266,19 +272,27 @@ fn Backlog.search(edit self, deadline: MonotonicTime?) -> Bool {
   claim result or deadline is not none
 
   loop {
-    seen = @folders.step()
+    lead: FileId? = if @folders.step() is some(id) and @sought.has(id) { id } else { none }
+    if lead is some(id) { @look_for(id) }
+
+    // A file that was just seen is still sought if its path has changed under the search.
+    has_slipped = lead is some(id) and @sought.has(id)
+    if has_slipped or (@folders.has_lost_folder() and not @sought.is_empty()) { @restart_search() }
+
     if not @folders.is_searching() {
       @end_search()
       return true
     }
 
-    if seen is some(id) and @sought.has(id) {
-      @look_for(id)
-      return true
-    }
-
+    if lead is not none { return true }
     if deadline is some(end) and Clock.monotonic() >= end { return false }
   }
+}
+
+fn Backlog.restart_search(edit self) {
+  if @restarts == max_restarts { return }
+  @restarts += 1
+  @folders.begin_search()
 }
 
 fn Backlog.end_search(edit self) {

@@ -568,3 +568,15 @@ test "a wait that's being searched for is counted, at whichever two steps the re
   set_time_limit(120s)
   expect_renames_hide_nothing(each(0..20), each(1..30), waits_at: 0, is_swapped: false)
 }
+
+test "a search ends, though a folder is renamed at every step of it" {
+  var backlog = backlog_with_archive(), released = Released()
+  backlog.add_now(0, [request_for(id_at("/other/ledger"))])
+  io.rename("/news/desk", "/news/0")
+  for step in 0..100 {
+    released += work(edit backlog, 1)
+    io.rename("/news/{step}", "/news/{step + 1}")
+  }
+
+  expect released == [(0, [])]
+}

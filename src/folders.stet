@@ -84,21 +84,39 @@ fn Listing.find(self, id: FileId) -> Sighting? {
   }
 }
 
-// A listing that's being made.
+// Fails as missing if the path no longer leads to this listing's folder.
+fn Listing.open(self) -> io.Folder {
+  opened = io.Folder.open_to_read(@folder.path)
+  if id_of(@id.device, file_details.metadata_of(opened).inode) != @id {
+    fail io.error(@folder.path, :missing)
+  }
+
+  opened
+}
+
+// A listing that's being made. Its names are looked up in the open folder, and not by their paths,
+// since a rename further up changes the paths without changing the folder's time.
 type Draft {
   listing: Listing,
-  reader: io.Folder?,  // none once all the names have been read
+  opened: io.Folder? = none,  // closed while it waits for its turn, as thousands may
+  has_all_names: Bool = false,
+  folder_names: Set<Text> = Set(),
   new_names: List<Text> = [],
   old_names: List<Text> = [],  // these were listed before, and seldom lead to a new file
   devices: Map<Int, Device> = Map(),
 }
 
 fn Draft.has_only_old_names_left(self) -> Bool {
-  @reader is none and @new_names.is_empty() and not @old_names.is_empty()
+  @has_all_names and @new_names.is_empty() and not @old_names.is_empty()
 }
 
 // A walk of the folders, which lists again those that have changed.
-type Search { to_visit: List<Folder> = [], visited: Set<Text> = Set(), drafts: List<Draft> = [] }
+type Search {
+  to_visit: List<Folder> = [],
+  visited: Set<Text> = Set(),
+  drafts: List<Draft> = [],
+  has_lost_folder: Bool = false,
+}
 
 pub type Folders {
   roots: List<Folder>,
@@ -142,6 +160,9 @@ pub fn Folders.begin_search(edit self) {
 
 pub fn Folders.is_searching(self) -> Bool { @search.to_visit.size + @search.drafts.size > 0 }
 
+// Returns true if a folder went before this search got to it. It may only have been renamed.
+pub fn Folders.has_lost_folder(self) -> Bool { @search.has_lost_folder }
+
 // Does a small piece of the search, and returns the file or folder that it came across, if any. The
 // new names in every folder are looked up before the old ones in any.
 pub fn Folders.step(edit self) -> FileId? {
@@ -149,6 +170,7 @@ pub fn Folders.step(edit self) -> FileId? {
 
   can_move_on = @search.drafts.last()?.has_only_old_names_left() else true
   seen = if can_move_on and @search.to_visit.pop() is some(folder) {
+    if edit @search.drafts.last() is some(waiting) { waiting.opened = none }
     @visit(folder) catch e {
       @pass_over(folder, e.reason)
       none
@@ -162,12 +184,17 @@ pub fn Folders.step(edit self) -> FileId? {
 }
 
 fn Folders.pass_over(edit self, folder: Folder, reason: FsError) {
-  if reason is not :missing | :not_folder { @unreadable.add(folder.real_path) }
+  if reason is not :missing | :not_folder {
+    @unreadable.add(folder.real_path)
+  } else if @roots.all(root => root.real_path != folder.real_path) {
+    @search.has_lost_folder = true
+  }
 }
 
 fn Folders.visit(edit self, folder: Folder) -> FileId? {
   if @search.visited.has(folder.real_path) { return none }
-  metadata = try file_details.metadata(folder.path, follow: true)
+  metadata =
+    file_details.metadata(folder.path, follow: true) else fail io.error(folder.path, :missing)
   id = id_of(@mounted.lock_device(metadata.device, folder.real_path), metadata.inode)
   if edit @listings.get(folder.real_path) is some(known)
       and known.id == id
@@ -177,7 +204,7 @@ fn Folders.visit(edit self, folder: Folder) -> FileId? {
   } else {
     is_settled = metadata.changed < FileTime.of(Clock.now() - longest_tick)
     listing = Listing { folder, id, changed: if is_settled { metadata.changed } else { none } }
-    @search.drafts.push(Draft { listing, reader: io.Folder.open_to_read(folder.path) })
+    @search.drafts.push(Draft { opened: listing.open(), listing })
   }
 
   @search.visited.add(folder.real_path)
@@ -186,8 +213,13 @@ fn Folders.visit(edit self, folder: Folder) -> FileId? {
 
 fn Folders.work_on_draft(edit self) -> FileId? {
   var draft = try @search.drafts.pop(), seen: FileId? = none
-  if draft.new_names.is_empty() and draft.reader is some(reader) {
-    match FileInfo.read_names(reader.handle, false) {
+  opened = draft.opened.take() else (draft.listing.open() catch e {
+    @pass_over(draft.listing.folder, e.reason)
+    return none
+  })
+
+  if draft.new_names.is_empty() and not draft.has_all_names {
+    match FileInfo.read_names(opened.handle, false) {
       :ok(entries) => draft.add_names(entries, @listings.get(draft.listing.folder.real_path))
       :failed(reason) => {
         @pass_over(draft.listing.folder, reason)
@@ -195,36 +227,42 @@ fn Folders.work_on_draft(edit self) -> FileId? {
       }
     }
   } else if (draft.new_names.pop() else draft.old_names.pop()) is some(name) {
-    seen = @look_up(name, edit draft)
+    seen = @look_up(name, opened, edit draft)
   } else {
     path = copy draft.listing.folder.real_path
     @listings[path] = take draft.listing
     return none
   }
 
+  draft.opened = opened
   @search.drafts.push(draft)
   seen
 }
 
 // The last batch of a folder's entries is empty.
 fn Draft.add_names(edit self, batch: [unix.Entry], earlier: read Listing?) {
-  if batch.is_empty() { @reader = none }
+  if batch.is_empty() { @has_all_names = true }
   for entry in batch {
     name = entry.text()
+    if entry.kind is :folder { @folder_names.add(name) }
     is_old = earlier is some(listing) and listing.names.has(name)
     if is_old { @old_names.push(name) } else { @new_names.push(name) }
   }
 }
 
 // Each name is looked up by itself, so one bad entry, such as a dead mount, hides no other.
-fn Folders.look_up(edit self, name: Str, edit draft: Draft) -> FileId? {
+fn Folders.look_up(edit self, name: Str, opened: io.Folder, edit draft: Draft) -> FileId? {
   folder = draft.listing.folder
-  found = io.stat_no_follow("{folder.path}/{name}") catch _ {
+  found = opened.stat(name) catch _ {
     @unreadable.add(folder.real_path_of(name))
     return none
   }
 
-  stat = try found
+  stat = found else {
+    if draft.folder_names.has(name) { @search.has_lost_folder = true }
+    return none
+  }
+
   if stat.kind is :folder {
     draft.listing.subfolders.push(name)
     @search.to_visit.push(folder.subfolder(name))

@@ -175,3 +175,17 @@ test "a folder that's renamed while it's listed, and renamed back, still has all
     expect folders.path_of(id_at("/site/desk/archive/{name}")) == "/site/desk/archive/{name}"
   }
 }
+
+test "a search keeps at most one folder open, however many it has yet to finish" {
+  for desk in 0..10 {
+    io.make_folders("/news/{desk}")
+    io.save("/news/{desk}/story", "")
+  }
+
+  var folders = Folders.open(["/news"])
+  folders.begin_search()
+  while folders.is_searching() {
+    _ = folders.step()
+    expect folders.search.drafts.count(draft => draft.opened is not none) <= 1
+  }
+}
