@@ -208,6 +208,18 @@ test "a job that runs once in each interval is charged about what it costs" with
   })
 }
 
+fn samples_in(report: Str) -> Int {
+  report.cut_text(", in ").1?.words().first()?.replace(",", "").to_int()
+    else panic("the report counts its samples")
+}
+
+test "a watch doesn't end in a burst of samples" with scenarios {
+  use_exact_times()
+  in_newsroom(() => {
+    expect samples_in(run_command("/news -d 2000900us").stdout) <= 41
+  })
+}
+
 test "samples that fail or make no sense are owned up to, and the watch goes on" with scenarios {
   in_newsroom(() => {
     profiler = start_command("/news -d 10s")
@@ -471,7 +483,10 @@ test "a mistake is refused before the watch begins" with scenarios {
 
 test "a refusal names the mistake, and prints no report" with scenarios {
   in_newsroom(() => {
-    write_file("news/story", "x\n")
+    for path in ["news/story", "news/desk/archive/story", "staging/job.lock"] {
+      write_file(path, "x\n")
+    }
+
     (arguments, mistake) = each(
       ("-d 50ms news/story", "folder"),
       ("-d 50ms news archive", "archive"),
@@ -482,6 +497,10 @@ test "a refusal names the mistake, and prints no report" with scenarios {
       ("-d 50ms news --parents archive", "archive"),
       ("--parents -p 4194305 -d 50ms news", "4194305"),
       ("--parents=true -d 50ms news", "--parents"),
+      ("-d 50ms news/desk.tmp", "desk.tmp"),
+      ("-d 50ms news staging/job.lock", "folder"),
+      ("-d 0s news", "--duration"),
+      ("--top 0 -d 50ms news", "--top"),
     )
     result = run_command(arguments)
     expect result.exit_code == 2 and result.stdout == "" and result.stderr.contains(mistake)
