@@ -4,6 +4,7 @@ import io
 import sockets
 import system
 import tasks
+import unix
 import zone { Zone }
 import ./folders { Folders }
 import ./locks { Pid }
@@ -59,6 +60,15 @@ fn prepare(options: Options) -> Session {
   })
 }
 
+// Returns early only with a signal.
+fn wait_until(due: MonotonicTime, signals: sockets.SignalQueue) -> unix.SignalKind? {
+  claim if result is none {
+    any Clock.monotonic() returned now { now >= due }
+  }
+
+  signals.next(wait: max(due - Clock.monotonic(), 0s))
+}
+
 fn watch(edit run: Session, options: Options) {
   sockets.receive_signals([:int, :term, :hup, :usr1], signals => output.print_reports(print => {
     Log.line("lockhogs: watching; press Ctrl-C to stop and see the report")
@@ -74,7 +84,7 @@ fn watch(edit run: Session, options: Options) {
       }
 
       _ = tasks.yield_now()  // The reports get written even if searches fill every pause.
-      signal = signals.next(wait: max(due - Clock.monotonic(), 0s))
+      signal = wait_until(due, signals)
       run.take_sample()
       match signal {
         none => {}

@@ -220,6 +220,15 @@ test "a watch doesn't end in a burst of samples" with scenarios {
   })
 }
 
+test "a watch has at most a sample for each half interval, and one more" with scenarios {
+  use_exact_times()
+  in_newsroom(() => {
+    (interval, length) = (each(1000, 1500, 3000, 100_000), each(300, 1000, 2700, 50_400, 200_000))
+    shown = run_command("/news -i {interval}us -d {length}us").stdout
+    expect 1 <= samples_in(shown) <= length / (interval / 2) + 1
+  })
+}
+
 test "samples that fail or make no sense are owned up to, and the watch goes on" with scenarios {
   in_newsroom(() => {
     profiler = start_command("/news -d 10s")
