@@ -49,7 +49,7 @@
   refused.
 - A `--name` is compared by its first 15 bytes, which is all that the kernel keeps.
 - Each pause is random, from half the interval to one and a half, and one last sample is taken at the
-  end. The interval is at least 1ms.
+  end. Only that one, and one for a report so far, can come sooner. The interval is at least 1ms.
 - If more than two intervals and a second pass between samples, the late one stands for one interval.
   The rest is reported as unobserved, as is the time of a sample that fails, and it ends any stall.
 - A sample is slow if it takes longer than both the interval and 100ms, or if a search overruns the

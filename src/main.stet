@@ -66,7 +66,15 @@ fn wait_until(due: MonotonicTime, signals: sockets.SignalQueue) -> unix.SignalKi
     any Clock.monotonic() returned now { now >= due }
   }
 
-  signals.next(wait: max(due - Clock.monotonic(), 0s))
+  signal = signals.next(wait: max(due - Clock.monotonic(), 0s))
+  if signal is not none { return signal }
+
+  // That wait is cut to whole milliseconds.
+  loop {
+    left = due - Clock.monotonic()
+    if left <= 0s { return none }
+    _ = Timer.sleep(left)
+  }
 }
 
 fn watch(edit run: Session, options: Options) {
@@ -76,7 +84,8 @@ fn watch(edit run: Session, options: Options) {
     // A report waits until the samples before its signal have been counted.
     var asked_at = Deque<Duration>()
     while run.covered() < options.duration {
-      due = Clock.monotonic() + min(run.next_pause(), run.time_until(options.duration))
+      pause = min(run.next_pause(), run.time_until(options.duration))
+      due = Clock.monotonic() + pause
       run.catch_up(deadline: due)
       while asked_at.first() is some(time) and time <= run.counted_until() {
         asked_at.pop_front()
