@@ -1,9 +1,15 @@
 # Notes
 
 ## Open questions about the spec
-- **Should `--parents` name a parent that isn't one of the given processes?** Rule 6 says that the
-  report names no other process, and the ticket for `--parents` doesn't lift it. So today
-  `-n editor -n python3` shows `-` for a parent called `nightly`, until `-n nightly` is added.
+- **Should SIGUSR1 still take a sample at once?** The ticket about bursts lets only the last sample come
+  sooner than half an interval. A report so far has always had a last sample of its own, which makes it
+  cover the time up to the signal, and today it still does.
+- **Should a writer that's watched by `--name` still be followed once it takes a name that isn't given?**
+  Rule 17 says that a rename changes no starvation, and rule 6 that only given processes are named.
+  Today rule 6 wins, so its wait is counted only up to the rename.
+- **Is it right to leave out the start of a wait for a new file that's renamed before it's found?** That
+  looks just like a new file with an outside file's inode. Today rule 16 wins over rules 3 and 17, which
+  costs about 50 ms among 120,000 files.
 
 ## Rules that must always hold
 1. Two shared locks never conflict.
@@ -23,7 +29,8 @@
 12. The choice of `--period` changes no other section, and a report so far splits no stall.
 13. Memory doesn't grow with the number of finished stalls.
 14. `--parents` changes no figure, and adds, splits or reorders no row.
-15. A parent is never charged for a lock that only its child holds.
+15. A parent is never charged for a lock that only its child holds. The one exception is a process that
+    keeps one of several equal shared flocks and passes the others on, which may be charged for them all.
 16. A file that's made in the folders is never charged for a wait on an earlier file that was outside
     them.
 17. Renaming a file, a folder or a writer, within the folders, never changes whether that writer was
@@ -39,7 +46,7 @@
   in a counted waiter's way, standard error says so once, and so does every report from then on. A
   holder that's exiting, has exited or is seen to have let go causes no warning.
 - A blocker that isn't one of the given processes keeps its share, which is marked unexplained.
-  Neither it nor its range is named.
+  It's never named, and nor is its range once it's known not to be given.
 - An open file description (OFD) lock has no identifiable owner: its range is charged, and no process
   is. A waiter that can't be identified is kept, since it may be one of the given processes.
 - Each blocking process gets an equal part of a delay, which is divided equally among its conflicting
@@ -58,13 +65,13 @@
   out, and a report waits for the samples before it.
 - A search starts again, at most twice, if a folder is renamed or removed under it.
 - The table can shift while it's read. Equal requests in one queue count separately. If they're in
-  different queues, the table is read once more, and then they do too. But once a lock on their file
-  has been listed twice, those in a later queue are taken for repeats. Equal held locks count once,
-  unless they're shared and could have different owners: flocks, OFD locks, and POSIX locks with no
-  pid.
+  different queues, the table is read once more, and then they do too. But once two held locks on
+  their file have looked the same, those in a later queue are taken for repeats. Equal held locks count
+  once, unless they're shared and could have different owners: flocks, OFD locks, and POSIX locks with
+  no pid.
 - Paths are shown absolute, with links resolved. Links below a watched folder aren't followed, and a
-  file with several names is shown under one of them. If a folder is given by a link that's later
-  pointed elsewhere, the watch follows it.
+  file with several names is shown under one of them in each sample. If a folder is given by a link
+  that's later pointed elsewhere, the watch follows it.
 - A file that's removed, replaced or moved out is counted in each sample that has one of its earlier
   requests, unless that one was over. Once no name in the folders leads to it, it's shown as if it had
   been renamed to `(gone) ` and its last path.

@@ -31,6 +31,7 @@ With no `--pid` or `--name`, it watches every process. Otherwise name both the p
 and those that you suspect. Ctrl-C, SIGTERM or SIGHUP ends the watch early with its report, and
 SIGUSR1 prints the report so far. If that one can't be written, it says so on standard error and goes
 on. It exits with 0 after the last report, 1 if that couldn't be written, and 2 if it couldn't start.
+Send no signal before it says that it's watching, since even SIGUSR1 kills it until then.
 
 ## Reading the report
 
@@ -45,10 +46,11 @@ before. Two waiters in one second make two seconds of delay. SHARE is a row's pa
   by name, which shows a job that starts many short processes.
 - **Most delayed waiters** says who suffered.
 - **Writers kept waiting by a changing crowd of readers** lists writers who were still waiting after
-  all the readers that they first met had let go. READERS is the most that took part in one stall.
-  This is a part of the delay above, and not more of it. One process's threads share a row if they
-  want the same bytes, and so do unidentified writers. Each adds its own DELAY. A stall goes on if its
-  writer or its file is renamed, or the file goes, and all of it is under its latest NAME and FILE.
+  each reader that they first met had been missing from a sample. READERS is the most that took part
+  in one stall. This is a part of the delay above, and not more of it. One process's threads share a
+  row if they want the same bytes, and so do unidentified writers. Each adds its own DELAY. A stall
+  goes on if its writer or its file is renamed, or the file goes, and all of it is under its latest
+  NAME and FILE.
 - **Delay by period** says when the delay fell. The first period begins at a multiple of `--period` on
   the local clock, and the rest follow at equal steps. A sample that crosses from one to another is
   divided in proportion. OBSERVED is how much of the period the samples stand for, and UNEXPLAINED is
@@ -78,11 +80,15 @@ or root was needed to name a holder. That last one also goes to standard error, 
 
 A wait for a new file makes the profiler list its folder again, which takes about 0.4 s for 120,000
 files. It does that between samples, and counts each sample once its files have been found, so a
-report can come two or three searches late. A million files need about 280 MB.
+report can come two or three searches late, or more if folders are renamed meanwhile. A wait for a
+`(gone)` file has it searching all the time, which in such a folder keeps a core busy. A million files
+need about 280 MB.
 
-Memory grows with the number of periods, but not with the number of finished stalls. Eight busy hours
-at `--period 1s` need 30 MB, and their report takes 50 ms. No sample is taken meanwhile, so a report so
-far with half a million rows, which is most of a week of those, leaves a gap that ends any stall.
+Memory grows with the number of periods, and of different ranges and processes, but not with the number
+of finished stalls. A hundred new ranges each second would need some 400 MB in a working day. Eight
+hours of periods at `--period 1s` need 30 MB, and their report takes 50 ms. No sample is taken
+meanwhile, so a report so far with half a million rows, which is most of a week of those, leaves a gap
+that ends any stall.
 
 ## What it can't see
 
@@ -93,6 +99,14 @@ far with half a million rows, which is most of a week of those, leaves a gap tha
   about half of the delay behind locks held for 1 ms, up to 8% at 10 ms and up to 3% at 100 ms.
   The first look at a holder takes about 8 ms for each thousand files that it has open, so that one
   misses a brief lock. Later looks go straight to the file, and read the rest only if it isn't there.
+- Those reads can outlast a short `--interval`, and there's no warning unless a sample takes over
+  100 ms. At `10ms`, half of the delay behind a passed-on flock was lost when its taker had 5,000 files
+  open.
+- A process whose main thread has exited is never named as a holder, though its other threads live on.
+- With `--name`, a holder that can't be confirmed may not be one of the given processes. Its range is
+  shown all the same. A waiter that takes a name that isn't given is no longer counted.
+- A lock that keeps growing has a new range in each sample, so it may not rank as a hot range, though
+  its holder is charged in full.
 - If /proc hides other users' processes altogether (`hidepid=2`), they look as if they had exited, so
   there's no warning that root is needed.
 - It sees only this machine's table. In a container, that leaves out locks that are held outside,
@@ -100,7 +114,8 @@ far with half a million rows, which is most of a week of those, leaves a gap tha
 - A waiter who is found in two samples running is taken to have waited in between. So one who asks
   again between samples looks like one long stall, and can be listed as starved: a loop whose longest
   wait was 15 ms was shown with a stall of 2 s.
-- A crowd of OFD readers, or of one process's threads, is never seen to change.
+- A crowd of OFD readers, of one process's threads, or of children that one process passed its flocks
+  to, is never seen to change.
 - A crowd is seen to change only if each of its first readers is missing from some sample, so readers
   who let go briefly and come back can be missed. Two readers who each let go for 2 ms in every
   200 ms, at different moments, kept a writer out for all of 5 s, and about half of such runs listed
@@ -113,6 +128,11 @@ far with half a million rows, which is most of a week of those, leaves a gap tha
   locks being taken each second, and 7% short with three processes taking them flat out. A blocker
   that's missed leaves its part of that sample to the others. A waiter who is caught changing queues
   in two reads running counts twice in that sample.
+- Each sample that loses a waiter ends its stall: on such a machine, one wait of 20 s was shown as nine
+  stalls. And a reader that's lost seems to have let go, so steady readers can be listed as a changing
+  crowd.
+- If two held locks on a file look the same, as two OFD readers' can, equal requests for that file in
+  different queues may count as one, whichever bytes they want.
 - A wait that's first seen after its file was removed or replaced is left out.
 - A request for a `(gone)` file is over only once it has been missing for three samples running and
   for a second. Until then, an equal request is taken for the same wait, and is shown under the
@@ -122,16 +142,22 @@ far with half a million rows, which is most of a week of those, leaves a gap tha
 - A file that has to be searched for is shown where the search finds it. If it's removed or moved out
   before then, its wait is left out. Among 120,000 files in a busy folder, a new name usually takes
   about 50 ms to find, but a file that's moved in during a wait can take 8 s.
-- If both that file and its folder change before it's found, it looks just like a new file that has
-  got the inode of one outside. So the delay before those changes is left out. So is a sample from
-  within 20 ms of a file's arrival, if the wait has ended when the file is found.
+- If both that file and its folder change before it's found, as they do if it's renamed, it looks just
+  like a new file that has got the inode of one outside. So the delay before those changes is left out.
+  So is a sample from within 20 ms of a file's arrival, if the wait has ended when the file is found.
 - Telling those two apart relies on the disk's times. It can go wrong if they're more than 20 ms
   behind, as on a disk that keeps whole seconds, or if the clock is set forward during a search. And
   if a new file gets the inode within 20 ms of a sample, and has an equal request by the time that
   it's found, it's given that one sample.
+- A file that's moved in along with its folder counts from the search before, which can include time
+  when it was outside. One whose folders are renamed again and again can slip past a search.
+- A file with several names in the folders can be shown under one and then another, which splits its
+  delay between two rows.
+- If a folder is given by a relative path, and the working folder is removed and made again, nothing
+  more is seen there, and there's no warning. An absolute path finds the new folder.
 - Equal shared locks can't be told apart if they're flocks or have no pid. One that a shifting table
   lists twice gets two locks' parts of that sample. If a process took two equal flocks and passed one
-  on, both are put down to it.
+  on, both are put down to it. That's the one way that a parent is charged for its child's lock.
 - The table doesn't tell apart files with one inode number in different btrfs subvolumes.
 
 ## What's proved
@@ -144,8 +170,9 @@ far with half a million rows, which is most of a week of those, leaves a gap tha
   Reading each line is only tested.
 - **A sample.** For each file whose path was found, a sample keeps every waiter in the table, except
   those known not to be among the given processes. It keeps every lock in their way, and no other, and
-  doubles nothing. Finding the paths, and that they lie in the given folders, are only tested. A wait
-  whose file isn't found is in none of the totals below.
+  doubles nothing. Finding the paths, that they lie in the given folders, telling a new file from an
+  earlier one with its inode, and when a wait for a `(gone)` file is over are only tested. A wait whose
+  file isn't found is in none of the totals below.
 - **Owners.** A process is named as a lock's owner exactly when it has the lock's pid and is one of the
   given processes. For a holder, a lock of the same kind and mode, on that file, with every one of the
   sampled bytes, also has to have been read from one of its open files in that sample. A lock with no
@@ -166,8 +193,8 @@ far with half a million rows, which is most of a week of those, leaves a gap tha
   than two intervals and a second have passed. One that fails adds no delay. Samples are counted once
   each, in order, however long their files take to find. The time that's counted, the time that's
   waiting for a search and the time that's unobserved add up to the time watched. That the clock never
-  runs backward is checked at run time. That a search ends, and that a report waits for it, are only
-  tested.
+  runs backward is checked at run time. A pause never ends before it's due, except for a signal. When
+  it's due, that a search ends, and that a report waits for it, are only tested.
 - **Crowds.** A writer is listed as kept waiting by a changing crowd exactly when, in a run of samples
   with only readers in its way, no reader's pid was in every sample. A run goes by the process and the
   lock that it wants, so no new name or path breaks it, and it's listed under those in its latest
@@ -196,3 +223,5 @@ The tests compare the path from /proc to the report's rows, the parents, the cro
 stalls and the search for paths with plain models. They also run the command on a simulated machine,
 and against real processes with real locks, where the reported seconds are set beside waits of known
 length. Devices on btrfs and overlays are tested only against a made-up mount table.
+slow/busy_newsroom.py tries a busy lock table and a large archive. It takes about a minute and needs
+the machine to itself, so run it by hand, in an empty folder, with the built program's path in PROGRAM.
