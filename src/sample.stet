@@ -25,6 +25,11 @@ pub fn request_of(waiter: Entry) -> Request {
   }
 }
 
+pub proof fn a_new_name_is_no_new_request(lock: Lock, process: Process, name: Text) {
+  claim request_of(Entry { lock, owner: :watched(Process { ..process, name }) })
+    == request_of(Entry { lock, owner: :watched(process) })
+}
+
 // A watched file on which somebody is waiting. A sample is a list of these.
 pub data Contest { path: Text, held: List<Entry>, waiting: List<Entry> }
 
