@@ -78,7 +78,7 @@ parent's pid is 0, if it can't be read, or if it isn't one of the given processe
 A warning at the top says if time went unobserved, a folder couldn't be searched, samples were slow,
 or root was needed to name a holder. That last one also goes to standard error, once.
 
-A wait for a new file makes the profiler list its folder again, which takes about 0.4 s for 120,000
+A wait for a new file makes the profiler list its folder again, which takes up to 0.4 s for 120,000
 files. It does that between samples, and counts each sample once its files have been found, so a
 report can come two or three searches late, or more if folders are renamed meanwhile. A wait for a
 `(gone)` file has it searching all the time, which in such a folder keeps a core busy. A million files
@@ -148,7 +148,8 @@ that ends any stall.
 - Telling those two apart relies on the disk's times. It can go wrong if they're more than 20 ms
   behind, as on a disk that keeps whole seconds, or if the clock is set forward during a search. And
   if a new file gets the inode within 20 ms of a sample, and has an equal request by the time that
-  it's found, it's given that one sample.
+  it's found, it's given that one sample. A wait that was in the folders, and whose request goes on, is
+  taken to have been renamed to whichever file there has its inode.
 - A file that's moved in along with its folder counts from the search before, which can include time
   when it was outside. One whose folders are renamed again and again can slip past a search.
 - A file with several names in the folders can be shown under one and then another, which splits its
