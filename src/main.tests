@@ -106,6 +106,47 @@ test "processes are chosen by pid or by name, and the others aren't named" with 
   })
 }
 
+// An editor waits for publish throughout a watch of 4s, and changes its name to saver at 1s.
+fn report_on_renamed_waiter(names: Str) -> Text {
+  set_process(20, "editor")
+  write_file("/news/story", "")
+  set_readers_of(main_host().run_function(() => table_name("/news/story")), [15])
+  set_clock("2027-01-07T17:00:00Z")
+  profiler = start_command("-d 4s {names} /news")
+  wait(1s)
+  set_process(20, "saver")
+  finish(profiler)
+}
+
+test "a waiter that takes a name that isn't given stops being counted" with scenarios {
+  use_exact_times()
+  in_newsroom(() => {
+    shown = report_on_renamed_waiter("-n editor -n publish")
+
+    // The last sample before the rename can be up to one pause earlier.
+    millis = millis_after(shown, "Sampled delay: ")
+    expect 850 <= millis <= 1000
+    delay = "{millis / 1000}.{(millis % 1000).zero_pad(3)}s"
+    expect rows_under("Longest stalls", shown)
+      == ["{delay} {delay} 2027-01-07 18:00:00 +0100 20 editor publish {delay} 50-50 /news/story"]
+    expect not shown.contains("saver")
+  })
+}
+
+test "a waiter that takes another given name has a row for each, and one stall" with scenarios {
+  use_exact_times()
+  in_newsroom(() => {
+    shown = report_on_renamed_waiter("-n editor -n publish -n saver")
+    expect has_row(shown, "Sampled delay: 4.000s")
+    waiters = rows_under("Most delayed waiters", shown)
+    expect waiters.map(row => row.words().list()[2..].join(" ")) == ["20 saver", "20 editor"]
+    expect 3000 <= millis_after(waiters[0], "") <= 3150
+    expect 850 <= millis_after(waiters[1], "") <= 1000
+    expect rows_under("Longest stalls", shown)
+      == ["4.000s+ 4.000s 2027-01-07 18:00:00 +0100 20 saver publish 4.000s 50-50 /news/story"]
+  })
+}
+
 test "a changing crowd is reported" with scenarios {
   use_exact_times()
   in_newsroom(() => {
@@ -475,6 +516,28 @@ test "the need for root is told when it's first met, and in every later report" 
   })
 }
 
+const help = """
+  usage: lockhogs [options] [FOLDER...]
+  Samples the kernel's lock table, and reports whose locks kept others waiting. With no --pid or
+  --name, it watches every process. Ctrl-C ends it early, and SIGUSR1 prints the report so far.
+    FOLDER               watch the files in and below these folders
+    -p, --pid PID        watch this process (at least 1) (can be repeated)
+    -n, --name NAME      watch every process with this name (can be repeated)
+    -d, --duration TIME  how long to watch (28800s by default)
+    -i, --interval TIME  the average pause between samples (100ms by default)
+    --period TIME        how long each period in the report is (900s by default)
+    --top N              how many rows each ranking has (at least 1) (10 by default)
+    --parents            show each costly holder's parent, if that's watched too
+    -h, --help
+
+  """
+
+test "the help gives every option" with scenarios {
+  in_newsroom(() => {
+    expect run_command("--help") == CommandResult { exit_code: 0, stdout: help }
+  })
+}
+
 test "a mistake is refused before the watch begins" with scenarios {
   in_newsroom(() => {
     expect run_command("/news -p 99")
@@ -510,6 +573,11 @@ test "a refusal names the mistake, and prints no report" with scenarios {
       ("-d 50ms news staging/job.lock", "folder"),
       ("-d 0s news", "--duration"),
       ("--top 0 -d 50ms news", "--top"),
+      ("-i 999us -d 50ms news", "1ms"),
+      ("-d 50 news", "--duration"),
+      ("-p editor -d 50ms news", "integer"),
+      ("-d 50ms news --name", "--name"),
+      ("--json -d 50ms news", "--json"),
     )
     result = run_command(arguments)
     expect result.exit_code == 2 and result.stdout == "" and result.stderr.contains(mistake)
