@@ -1,7 +1,8 @@
 // Holds each sample until the paths of its files are known, so that sampling can go on while the
 // folders are searched.
 import io
-import ./folders { Folders, Sighting }
+import ./disk_clock { Dating }
+import ./folders { Folders }
 import ./lock_table
 import ./locks { FileId, Lock }
 
@@ -16,9 +17,6 @@ const max_restarts = 2
 // A busy table loses entries, so a request is over only once it has been missing for both of these.
 const samples_until_over = 3
 const time_until_over = 1s
-
-// Linux takes a file's times from a clock that can be two ticks behind, and a tick can be 10ms.
-const max_disk_lag = 20ms
 
 type Location =
   | inside(path: Text)
@@ -57,18 +55,9 @@ data Found {
 
 type Arrival = before_sample | around_sample | unknown
 
-// When a file was found, and how long it had been there by then, going by the disk's times.
-data Dating { found: MonotonicTime, age: Duration }
-
-fn Dating.of(sighting: Sighting) -> Dating {
-  age = sighting.age()
-  Dating { found: Clock.monotonic(), age }
-}
-
-fn Dating.arrival(self, sampled: MonotonicTime) -> Arrival {
-  since_sample = @found - sampled
-  if since_sample + max_disk_lag < @age { return :before_sample }
-  if since_sample <= max(@age, max_disk_lag) { :around_sample } else { :unknown }
+fn arrival_of(dating: Dating, sampled: MonotonicTime) -> Arrival {
+  if dating.is_surely_before(sampled) { return :before_sample }
+  if dating.is_before_or_around(sampled) { :around_sample } else { :unknown }
 }
 
 // What's known so far of one sample's files.
@@ -128,7 +117,7 @@ pub fn Backlog.add(edit self, take sample: T, requests: [Lock], sampled: Monoton
     if @folders.find(id) is some(sighting) {
       // A file can be made again, with its old name and inode, even while a sample is taken.
       was_there = @last_location(inquiry.requests[id]) is some(:inside(_))
-        or Dating.of(sighting).arrival(sampled) is :before_sample
+        or sighting.date().is_surely_before(sampled)
       inquiry.found[id] = Found { path: sighting.real_path, was_there }
       if not was_there { doubtful.push(id) }
     } else {
@@ -155,11 +144,11 @@ pub fn Backlog.hurry(edit self) { @is_hurried = true }
 
 fn Backlog.look_for(edit self, id: FileId) {
   sighting = @folders.find(id) else return
-  dating = Dating.of(sighting)
+  dating = sighting.date()
   @sought.swap_remove(id)
   for edit inquiry in @inquiries {
     if not inquiry.lacks(id) { continue }
-    arrival = dating.arrival(inquiry.sampled)
+    arrival = arrival_of(dating, inquiry.sampled)
     has_ended = not inquiry.requests[id].any(request => @last_unfound.has(request))
     inquiry.found[id] = Found {
       path: sighting.real_path,

@@ -4,12 +4,9 @@ import file_details
 import io
 import system { FileTime, FsError }
 import unix
+import ./disk_clock { Dating }
 import ./locks { Device, FileId }
 import ./mounts { Mounts }
-
-// A folder that changes twice within one tick of the disk's clock keeps its time, so a listing
-// that's made this soon after a change may go stale unnoticed. FAT has the longest tick.
-const longest_tick = 2s
 
 // `real_path` is absolute and has no links in it. It's what the report shows.
 data Folder { path: Path, real_path: Text }
@@ -55,20 +52,7 @@ fn Folder.still_has(self, id: FileId, name: Str?) -> Bool {
 // Where a file was found. `folder` is the one that it's in, unless it's a folder itself.
 pub data Sighting { path: Path, real_path: Text, folder: Path? = none }
 
-fn last_changed(path: Path) -> Moment? {
-  metadata = file_details.metadata(path, follow: true) catch _ { none }
-  metadata?.changed.moment()
-}
-
-// How long the file has been there at least, by the disk's times. To make it or move it there
-// changes both the file and its folder, so it came no later than either last changed. A time in the
-// future says nothing.
-pub fn Sighting.age(self) -> Duration {
-  now = Clock.now()
-  of_file = last_changed(@path) else now
-  of_folder = if @folder is some(folder) { last_changed(folder) else now } else { now }
-  max(now - min(of_file, of_folder), 0s)
-}
+pub fn Sighting.date(self) -> Dating { Dating.of(@path, @folder) }
 
 fn Listing.find(self, id: FileId) -> Sighting? {
   if @id == id and @folder.still_has(id, none) {
@@ -202,7 +186,7 @@ fn Folders.visit(edit self, folder: Folder) -> FileId? {
     known.folder = folder
     @search.to_visit.append(known.subfolders.map(name => folder.subfolder(name)))
   } else {
-    is_settled = metadata.changed < FileTime.of(Clock.now() - longest_tick)
+    is_settled = disk_clock.is_settled(metadata.changed)
     listing = Listing { folder, id, changed: if is_settled { metadata.changed } else { none } }
     @search.drafts.push(Draft { opened: listing.open(), listing })
   }
