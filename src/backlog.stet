@@ -1,6 +1,5 @@
 // Holds each sample until the paths of its files are known, so that sampling can go on while the
 // folders are searched.
-import io
 import ./disk_clock { Dating }
 import ./folders { Folders }
 import ./lock_table
@@ -75,8 +74,8 @@ fn Inquiry.lacks(self, id: FileId) -> Bool { @requests.has(id) and not @found.ha
 // the sample's file if it's still being waited for.
 fn Inquiry.look_again(edit self, doubtful: [FileId]) {
   if doubtful.is_empty() { return }
-  text = io.read_text("/proc/locks") catch _ { return }
-  waiting = Set.of(lock_table.parse(text).waiting)
+  listed = lock_table.load() catch _ { return }
+  waiting = Set.of(listed.waiting)
   for id in doubtful {
     @found[id].was_there = @requests[id].any(request => waiting.has(request))
   }

@@ -1,10 +1,11 @@
-// Parses the kernel's lock table, /proc/locks. Each held lock has a line, and is followed by the
+// Reads the kernel's lock table, /proc/locks. Each held lock has a line, and is followed by the
 // requests that are queued behind it:
 //
 //     1: POSIX  ADVISORY  READ 2455 fe:00:9977950 0 99
 //     1: -> OFDLCK ADVISORY  WRITE -1 fe:00:9977950 50 EOF
 //
 // A request is listed under just one lock, however many are in its way, so that link isn't kept.
+import io
 import ./locks { Device, FileId, Kind, Lock, Mode, Offset, Pid, Range }
 
 pub data LockTable {
@@ -156,3 +157,5 @@ pub fn parse(text: Str) -> LockTable {
 
   drop_repeats(text.lines().map(parse_line))
 }
+
+pub fn load() -> LockTable { parse(io.read_text("/proc/locks")) }

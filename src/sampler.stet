@@ -1,7 +1,6 @@
 // Takes one sample of the kernel's lock table, and keeps the part that's being watched.
 part proofs/sampler
 
-import io
 import ./lock_table { LockTable }
 import ./locks { FileId, Lock }
 import ./open_files { OpenFiles }
@@ -198,8 +197,8 @@ pub fn Sampler.take_sample(edit self, with_parents: Bool = false) -> RawSample {
   }
 
   // Two waiters will still be there at a second look, but one is seldom caught moving twice.
-  var listed = lock_table.parse(io.read_text("/proc/locks"))
-  if listed.may_have_double { listed = lock_table.parse(io.read_text("/proc/locks")) }
+  var listed = lock_table.load()
+  if listed.may_have_double { listed = lock_table.load() }
   @unreadable_lines += listed.unreadable_lines
 
   var lookup = Lookup.new(@selection)

@@ -1,3 +1,4 @@
+import io
 import sim
 import system { FakeDisk }
 import ./backlog { Backlog }
