@@ -4,6 +4,7 @@ import ./disk_clock { Dating }
 import ./folders { Folders }
 import ./lock_table
 import ./locks { FileId, Lock }
+import ./trails { Trails }
 
 // A wait outside the folders can last all day, and its file may yet be moved in. Searching for it
 // again takes at most one part in this many of the time.
@@ -12,37 +13,6 @@ const search_spacing = 20
 // A folder that's renamed during a search can hide its files from it, so the search starts again.
 // This is enough for a rename and a rename back, and folders that never rest can't stop it ending.
 const max_restarts = 2
-
-// A busy table loses entries, so a request is over only once it has been missing for both of these.
-const samples_until_over = 3
-const time_until_over = 1s
-
-type Location =
-  | inside(path: Text)
-  | gone(last_path: Text)  // no name in the folders leads to it, but a wait for it goes on
-  | outside
-
-fn Location.shown(self) -> Text? {
-  match self {
-    :inside(path) => path
-    :gone(last_path) => "(gone) {last_path}"
-    :outside => none
-  }
-}
-
-// Where a request's file was in the last sample that had the request.
-type Trail { location: Location, misses: Int = 0, first_missed: MonotonicTime? = none }
-
-fn Trail.note_miss(edit self, sampled: MonotonicTime) {
-  @misses += 1
-  if @first_missed is none { @first_missed = sampled }
-}
-
-fn Trail.is_over(self, sampled: MonotonicTime) -> Bool {
-  @misses >= samples_until_over
-    and @first_missed is some(first)
-    and sampled - first >= time_until_over
-}
 
 // A file that has the inode of a sample's file. It may have been moved in since the sample, or made
 // since with the inode of one that was removed.
@@ -85,9 +55,9 @@ pub type Backlog<T: Copy> {
   pub readonly samples: Deque<T> = Deque(),  // the oldest comes first
   pub readonly folders: Folders,
   inquiries: Deque<Inquiry> = Deque(),
-  sought: Set<FileId> = Set(),       // has every file that an inquiry lacks
-  trails: Map<Lock, Trail> = Map(),  // as of the last sample that left
-  last_unfound: Set<Lock> = Set(),   // the newest sample's requests for files that weren't listed
+  sought: Set<FileId> = Set(),      // has every file that an inquiry lacks
+  trails: Trails = Trails.new(),    // as of the last sample that left
+  last_unfound: Set<Lock> = Set(),  // the newest sample's requests for files that weren't listed
   search_began: MonotonicTime,
   restarts: Int = 0,          // of the search that's under way
   rest_until: MonotonicTime,  // a file that was outside isn't searched for before this
@@ -115,8 +85,8 @@ pub fn Backlog.add(edit self, take sample: T, requests: [Lock], sampled: Monoton
   for id in inquiry.requests.keys() {
     if @folders.find(id) is some(sighting) {
       // A file can be made again, with its old name and inode, even while a sample is taken.
-      was_there = @last_location(inquiry.requests[id]) is some(:inside(_))
-        or sighting.date().is_surely_before(sampled)
+      was_there =
+        @trails.was_inside(inquiry.requests[id]) or sighting.date().is_surely_before(sampled)
       inquiry.found[id] = Found { path: sighting.real_path, was_there }
       if not was_there { doubtful.push(id) }
     } else {
@@ -185,19 +155,11 @@ pub fn Backlog.next(edit self, deadline: MonotonicTime?) -> (T, Map<FileId, Text
   }
 }
 
-// It's the same file only if one of its requests goes on from an earlier sample. Otherwise its
-// inode may have been reused. So a newcomer is taken to be outside while the others are missed, and
-// that mustn't hide them when they're back.
-fn Backlog.last_location(self, requests: [Lock]) -> Location? {
-  trails = requests.filter_map(request => @trails.get(request))
-  trails.min_by(trail => (trail.location is :outside, trail.misses))?.location
-}
-
 // A file that's renamed during a long search can slip past it. So one that has only now gone
 // missing gets a second search, unless the first was over before the next sample.
 fn Backlog.is_answered(self, oldest: Inquiry) -> Bool {
   oldest.requests.all(
-    (id, requests) => oldest.found.has(id) or match @last_location(requests) {
+    (id, requests) => oldest.found.has(id) or match @trails.last_location(requests) {
       none | some(:inside(_)) => oldest.searches >= min(@inquiries.size, 2)
       some(:gone(_) | :outside) => oldest.searches >= 1
     }
@@ -209,7 +171,7 @@ fn Backlog.can_rest(self, oldest: Inquiry) -> Bool {
     and not @folders.is_searching()
     and Clock.monotonic() < @rest_until
     and oldest.requests.all(
-      (id, requests) => oldest.found.has(id) or @last_location(requests) is some(:outside)
+      (id, requests) => oldest.found.has(id) or @trails.last_location(requests) is some(:outside)
     )
 }
 
@@ -217,28 +179,14 @@ fn Backlog.release(edit self) -> (T, Map<FileId, Text>) {
   require @samples.size > 0
 
   (sample, inquiry) = (@samples.remove(0), @inquiries.remove(0))
-  var shown = Map<FileId, Text>(), trails = Map<Lock, Trail>()
-  for id, requests in inquiry.requests {
-    location: Location = match (inquiry.found.get(id), @last_location(requests)) {
-      (some(found), _) if found.was_there => :inside(found.path)
-      (some(found), some(:inside(_))) if not found.may_be_newer => :inside(found.path)
-      (_, some(:inside(last) | :gone(last))) => :gone(last)
-      (_, none | some(:outside)) => :outside
+  var paths = Map<FileId, Text>()
+  for id, found in inquiry.found {
+    if found.was_there or (not found.may_be_newer and @trails.was_inside(inquiry.requests[id])) {
+      paths[id] = found.path
     }
-
-    if location.shown() is some(path) { shown[id] = path }
-    for request in requests { trails[request] = Trail { location } }
   }
 
-  // A file that's still inside may be gone by the time that its request is seen again.
-  for request, edit trail in @trails {
-    if trails.has(request) or trail.location is :outside { continue }
-    trail.note_miss(inquiry.sampled)
-    if not trail.is_over(inquiry.sampled) { trails[request] = trail }
-  }
-
-  @trails = trails
-  (sample, shown)
+  (sample, @trails.follow(inquiry.requests, paths, inquiry.sampled))
 }
 
 // A search that began before a sample can't show that its file is missing, so it's started again.
