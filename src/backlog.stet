@@ -1,8 +1,8 @@
 // Holds each sample until the paths of its files are known, so that sampling can go on while the
 // folders are searched.
-import ./disk_clock { Dating }
 import ./folders { Folders }
-import ./lock_table
+import ./identity { Discovery }
+import ./inquiry { Candidate, Inquiry }
 import ./locks { FileId, Lock }
 import ./trails { Trails }
 
@@ -13,43 +13,6 @@ const search_spacing = 20
 // A folder that's renamed during a search can hide its files from it, so the search starts again.
 // This is enough for a rename and a rename back, and folders that never rest can't stop it ending.
 const max_restarts = 2
-
-// A file that has the inode of a sample's file. It may have been moved in since the sample, or made
-// since with the inode of one that was removed.
-data Found {
-  path: Text,
-  was_there: Bool,             // it's known to be the sample's file, and to have been there then
-  may_be_newer: Bool = false,  // it may have come since the sample, and the wait has ended
-}
-
-type Arrival = before_sample | around_sample | unknown
-
-fn arrival_of(dating: Dating, sampled: MonotonicTime) -> Arrival {
-  if dating.is_surely_before(sampled) { return :before_sample }
-  if dating.is_before_or_around(sampled) { :around_sample } else { :unknown }
-}
-
-// What's known so far of one sample's files.
-type Inquiry {
-  sampled: MonotonicTime,
-  requests: Map<FileId, List<Lock>>,
-  found: Map<FileId, Found> = Map(),
-  is_in_search: Bool = false,  // the search that's under way began after the sample
-  searches: Int = 0,           // how many such searches have ended
-}
-
-fn Inquiry.lacks(self, id: FileId) -> Bool { @requests.has(id) and not @found.has(id) }
-
-// For files that were found, but whose times can't show that they came before the sample. Each is
-// the sample's file if it's still being waited for.
-fn Inquiry.look_again(edit self, doubtful: [FileId]) {
-  if doubtful.is_empty() { return }
-  listed = lock_table.load() catch _ { return }
-  waiting = Set.of(listed.waiting)
-  for id in doubtful {
-    @found[id].was_there = @requests[id].any(request => waiting.has(request))
-  }
-}
 
 pub type Backlog<T: Copy> {
   pub readonly samples: Deque<T> = Deque(),  // the oldest comes first
@@ -72,7 +35,6 @@ pub fn Backlog.new<T: Copy>(take watched: Folders) -> Backlog<T> {
   Backlog { folders: watched, search_began: now, rest_until: now }
 }
 
-// A file that's already listed gets its path now, since it may have moved by the sample's turn.
 // `sampled` is a time just before the table was read.
 pub fn Backlog.add(edit self, take sample: T, requests: [Lock], sampled: MonotonicTime) {
   claim identical(@samples.into_list(), (old @samples).into_list() + [old sample])
@@ -80,21 +42,7 @@ pub fn Backlog.add(edit self, take sample: T, requests: [Lock], sampled: Monoton
   // A search would put off the next sample, and that would skew the totals.
   claim Folders.step never called
 
-  var inquiry = Inquiry { sampled, requests: requests.group_by(request => request.file) }
-  var doubtful = List<FileId>()
-  for id in inquiry.requests.keys() {
-    if @folders.find(id) is some(sighting) {
-      // A file can be made again, with its old name and inode, even while a sample is taken.
-      was_there =
-        @trails.was_inside(inquiry.requests[id]) or sighting.date().is_surely_before(sampled)
-      inquiry.found[id] = Found { path: sighting.real_path, was_there }
-      if not was_there { doubtful.push(id) }
-    } else {
-      @sought.add(id)
-    }
-  }
-
-  inquiry.look_again(doubtful)
+  inquiry = Inquiry.open(requests, sampled, @folders, @trails)
 
   // A wait that has just begun may be for a new file, and after one ends its inode may be reused.
   unfound = Set.of(requests.filter(request => inquiry.lacks(request.file)))
@@ -117,15 +65,9 @@ fn Backlog.look_for(edit self, id: FileId) {
   @sought.swap_remove(id)
   for edit inquiry in @inquiries {
     if not inquiry.lacks(id) { continue }
-    arrival = arrival_of(dating, inquiry.sampled)
-    has_ended = not inquiry.requests[id].any(request => @last_unfound.has(request))
-    inquiry.found[id] = Found {
-      path: sighting.real_path,
-      was_there: arrival is :before_sample,
-      may_be_newer: arrival is :unknown and has_ended,
-    }
-
-    if arrival is :around_sample { inquiry.look_again([id]) }
+    goes_on = inquiry.requests[id].any(request => @last_unfound.has(request))
+    discovery: Discovery = if goes_on { :during_wait(dating) } else { :after_wait(dating) }
+    inquiry.consider([Candidate { id, path: sighting.real_path, discovery }])
   }
 }
 
@@ -159,7 +101,7 @@ pub fn Backlog.next(edit self, deadline: MonotonicTime?) -> (T, Map<FileId, Text
 // missing gets a second search, unless the first was over before the next sample.
 fn Backlog.is_answered(self, oldest: Inquiry) -> Bool {
   oldest.requests.all(
-    (id, requests) => oldest.found.has(id) or match @trails.last_location(requests) {
+    (id, requests) => not oldest.lacks(id) or match @trails.last_location(requests) {
       none | some(:inside(_)) => oldest.searches >= min(@inquiries.size, 2)
       some(:gone(_) | :outside) => oldest.searches >= 1
     }
@@ -171,7 +113,7 @@ fn Backlog.can_rest(self, oldest: Inquiry) -> Bool {
     and not @folders.is_searching()
     and Clock.monotonic() < @rest_until
     and oldest.requests.all(
-      (id, requests) => oldest.found.has(id) or @trails.last_location(requests) is some(:outside)
+      (id, requests) => not oldest.lacks(id) or @trails.last_location(requests) is some(:outside)
     )
 }
 
@@ -179,14 +121,7 @@ fn Backlog.release(edit self) -> (T, Map<FileId, Text>) {
   require @samples.size > 0
 
   (sample, inquiry) = (@samples.remove(0), @inquiries.remove(0))
-  var paths = Map<FileId, Text>()
-  for id, found in inquiry.found {
-    if found.was_there or (not found.may_be_newer and @trails.was_inside(inquiry.requests[id])) {
-      paths[id] = found.path
-    }
-  }
-
-  (sample, @trails.follow(inquiry.requests, paths, inquiry.sampled))
+  (sample, @trails.follow(inquiry.requests, inquiry.paths(@trails), inquiry.sampled))
 }
 
 // A search that began before a sample can't show that its file is missing, so it's started again.
