@@ -275,7 +275,7 @@ fn Session.warnings(self) -> List<Text> {
     warnings.push("{lines} of the lock table couldn't be understood")
   }
 
-  unreadable = @pending.folders.unreadable.keys()
+  unreadable = @pending.unreadable_paths()
   if unreadable.first() is some(path) {
     others = if unreadable.size > 1 { " and {unreadable.size - 1} more" } else { "" }
     warnings.push("couldn't look in {path}{others}, so locks there may have been missed")
