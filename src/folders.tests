@@ -1,5 +1,7 @@
 import system { FakeDisk }
+import unix
 import ./examples { id_at }
+import ./locks { Device }
 
 fn newsroom() -> FakeDisk {
   var disk = FakeDisk.new()
