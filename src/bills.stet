@@ -1,6 +1,7 @@
 // Adds up some delay by the names of the holders who were charged for it.
 import system
-import ./blame { Cause, Charge, Micros }
+import ./blame { Cause, Charge }
+import ./micros { Micros }
 
 pub type Account = holder(name: Text) | unexplained
 

@@ -3,8 +3,7 @@ part proofs/blame
 
 import ./locks { Lock, Pid, Range }
 import ./sample { Contest, Entry, Process }
-
-pub type Micros = Int where it >= 0
+import ./micros { Micros }
 
 // The bytes that a held lock covers.
 pub data Region { path: Text, range: Range, is_flock: Bool }
@@ -66,12 +65,12 @@ spec fn count_locks(blockers: [Entry], held: Entry) -> Int {
   max(blockers.count(other => holder_pid(other) == pid), 1)
 }
 
-// One wait, and the locks that were in its way.
-spec data Wait { path: Text, delay: Int, blockers: List<Entry> }
+// One waiter's delay, and the locks that owe it.
+spec data Debt { path: Text, delay: Int, blockers: List<Entry> }
 
 // What `cause` owes for one of the blockers. Each holder owes an equal part of the delay, and each
 // of its locks an equal part of that.
-spec fn Wait.owed_for(self, held: Entry, cause: Cause, rounding: Int) -> Int {
+spec fn Debt.owed_for(self, held: Entry, cause: Cause, rounding: Int) -> Int {
   if not describes(cause, @path, held) { return 0 }
   @delay / max(count_holders(@blockers), 1) / count_locks(@blockers, held) + rounding
 }
@@ -84,8 +83,8 @@ pub spec fn owed(cause: Cause, delay: Int, wanted: Lock, contest: Contest, round
     return if cause is :no_conflict { delay } else { 0 }
   }
 
-  wait = Wait { path: contest.path, delay, blockers }
-  blockers.sum(held => wait.owed_for(held, cause, rounding))
+  debt = Debt { path: contest.path, delay, blockers }
+  blockers.sum(held => debt.owed_for(held, cause, rounding))
 }
 
 pub spec fn charged(cause: Cause, charges: [Charge]) -> Int {
@@ -210,7 +209,7 @@ pub fn divide(delay: Micros, wanted: Lock, contest: Contest) -> List<Charge> {
   holders = group_by_holder(blockers)
   if holders.is_empty() { return [Charge { cause: :no_conflict, delay }] }
 
-  spec wait = Wait { path: contest.path, delay, blockers }
+  spec debt = Debt { path: contest.path, delay, blockers }
   parts = split_evenly(delay, holders.size)
   var charges = List<Charge>()
   for at, holder in holders {
@@ -220,27 +219,27 @@ pub fn divide(delay: Micros, wanted: Lock, contest: Contest) -> List<Charge> {
       }
     }
 
-    invariant every cause: Cause { wait.is_paid_by(charges, holders[..at], cause) }
+    invariant every cause: Cause { debt.is_paid_by(charges, holders[..at], cause) }
 
     more = charge_holder(parts[at], contest.path, holder)
     prove every cause: Cause {
-      wait.owed_for_all(holder, cause, 0)
+      debt.owed_for_all(holder, cause, 0)
         <= charged(cause, more)
-        <= wait.owed_for_all(holder, cause, 1)
+        <= debt.owed_for_all(holder, cause, 1)
     } by {
-      holder_pays_its_part(wait, holder, parts[at], more, cause)
+      holder_pays_its_part(debt, holder, parts[at], more, cause)
     }
 
     charges.append(more)
   }
 
   prove every cause: Cause {
-    wait.owed_for_all(blockers, cause, 0)
+    debt.owed_for_all(blockers, cause, 0)
       <= charged(cause, charges)
-      <= wait.owed_for_all(blockers, cause, 1)
+      <= debt.owed_for_all(blockers, cause, 1)
   } by {
-    adds_up_by_holder(wait, holders, cause, 0)
-    adds_up_by_holder(wait, holders, cause, 1)
+    adds_up_by_holder(debt, holders, cause, 0)
+    adds_up_by_holder(debt, holders, cause, 1)
   }
 
   charges

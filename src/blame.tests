@@ -1,5 +1,6 @@
 import ./examples { process, reading, story, unidentified, unwatched, watched, writing }
 import ./locks { Offset, Pid }
+import ./micros { Micros }
 
 fn bytes(first: Offset, last: Offset) -> Region {
   require first <= last

@@ -1,25 +1,26 @@
 // Finds writers who are kept waiting by a changing crowd of readers. Linux lets a new reader in
 // ahead of a waiting writer, so readers who overlap can hold one off for good, though none stays
 // for long.
-import ./blame { Micros, Region }
+import ./blame { Region }
 import ./locks { Pid }
 import ./sample { Contest, Entry, Owner, Request, request_of }
+import ./micros { Micros }
 
 // A writer and its file, by the names that they have in some sample.
 pub data Writer { owner: Owner, wanted: Region }
 
-// All the stalls in which a crowd kept one writer waiting.
-pub data Starvation { stalls: Int = 0, waited: Int = 0, longest: Int = 0, most_readers: Int = 0 }
+// All the holdoffs in which a crowd kept one writer waiting. The report calls them its STALLS.
+pub data Starvation { holdoffs: Int = 0, waited: Int = 0, longest: Int = 0, most_readers: Int = 0 }
 
 // Readers are told apart by pid. Those with none count as one, since they can't be seen to change.
 type Readers = Set<Pid?>
 
 // An unbroken run of samples in which a writer was blocked by readers alone.
-type Stall {
+type Holdoff {
   writer: Writer,  // as of the latest sample
   length: Int,
-  waited: Int,  // by all of the writer's requests together
-  first_readers_left: Readers,
+  waited: Int,              // by all of the writer's requests together
+  steady_readers: Readers,  // these have been in every one of its samples
   all_readers: Readers,
 }
 
@@ -27,9 +28,9 @@ type Stall {
 type Blocked { writer: Writer, requests: Int = 0, readers: Readers = Set() }
 
 // If no newcomer had been let in, the writer would have its lock by now.
-fn Stall.is_starved(self) -> Bool { @first_readers_left.is_empty() }
+fn Holdoff.is_starved(self) -> Bool { @steady_readers.is_empty() }
 
-pub type Crowds { ongoing: Map<Request, Stall>, ended: Map<Writer, Starvation> }
+pub type Crowds { ongoing: Map<Request, Holdoff>, ended: Map<Writer, Starvation> }
 
 pub fn Crowds.new() -> Crowds { Crowds { ongoing: Map(), ended: Map() } }
 
@@ -132,57 +133,58 @@ fn writers_behind_readers(contests: [Contest]) -> Map<Request, Blocked> {
   writers
 }
 
-fn count_if_starved(edit totals: Map<Writer, Starvation>, stall: Stall) {
-  if not stall.is_starved() { return }
-  edit total = totals.get_or_insert(stall.writer, Starvation {})
-  total.stalls += 1
-  total.waited += stall.waited
-  total.longest = max(total.longest, stall.length)
-  total.most_readers = max(total.most_readers, stall.all_readers.size)
+fn count_if_starved(edit totals: Map<Writer, Starvation>, holdoff: Holdoff) {
+  if not holdoff.is_starved() { return }
+  edit total = totals.get_or_insert(holdoff.writer, Starvation {})
+  total.holdoffs += 1
+  total.waited += holdoff.waited
+  total.longest = max(total.longest, holdoff.length)
+  total.most_readers = max(total.most_readers, holdoff.all_readers.size)
 }
 
-// Says that the reader has been in every sample of the writer's stall, as is true before it begins.
-spec fn has_stayed(ongoing: Map<Request, Stall>, request: Request, reader: Pid?) -> Bool {
-  stall = ongoing.get(request) else return true
-  stall.first_readers_left.has(reader)
+// Says that the reader has been in every sample of the writer's holdoff, as is true before it
+// begins.
+spec fn has_stayed(ongoing: Map<Request, Holdoff>, request: Request, reader: Pid?) -> Bool {
+  holdoff = ongoing.get(request) else return true
+  holdoff.steady_readers.has(reader)
 }
 
-spec fn Stall.starves(self, writer: Writer) -> Bool {
-  @writer == writer and @first_readers_left.size == 0
+spec fn Holdoff.starves(self, writer: Writer) -> Bool {
+  @writer == writer and @steady_readers.size == 0
 }
 
 pub fn Crowds.add_sample(edit self, contests: [Contest], span: Micros) {
-  // A stall goes on just while readers alone are in its request's way, whatever is renamed. It
+  // A holdoff goes on just while readers alone are in its request's way, whatever is renamed. It
   // counts as starved once none of them has been there in every one of its samples.
   claim every request: Request { @ongoing.has(request) == is_held_off(contests, request) }
 
-  claim every request, stall in @ongoing {
-    stall.length == ((old @ongoing).get(request)?.length else 0) + span and every reader: Pid? {
-      stall.first_readers_left.has(reader)
+  claim every request, holdoff in @ongoing {
+    holdoff.length == ((old @ongoing).get(request)?.length else 0) + span and every reader: Pid? {
+      holdoff.steady_readers.has(reader)
         == (holds_off(contests, request, reader) and has_stayed(old @ongoing, request, reader))
     }
   }
 
   // All of it goes under the name and path in this sample.
-  claim every request, stall in @ongoing { shows(contests, request, stall.writer) }
+  claim every request, holdoff in @ongoing { shows(contests, request, holdoff.writer) }
 
   // Each request that's held off adds its own delay, as it does to the totals.
-  claim every request, stall in @ongoing {
-    stall.waited
+  claim every request, holdoff in @ongoing {
+    holdoff.waited
       == ((old @ongoing).get(request)?.waited else 0) + span * times_held_off(contests, request)
   }
 
-  // The stalls that have ended starved are remembered, and no others are.
+  // The holdoffs that have ended starved are remembered, and no others are.
   claim every writer: Writer {
     @ended.has(writer)
-      == ((old @ended).has(writer) or any request, stall in old @ongoing {
-        stall.starves(writer) and not @ongoing.has(request)
+      == ((old @ended).has(writer) or any request, holdoff in old @ongoing {
+        holdoff.starves(writer) and not @ongoing.has(request)
       })
   }
 
   blocked = writers_behind_readers(contests)
   prove every request: Request { blocked.has(request) == is_held_off(contests, request) }
-  for request, stall in @ongoing {
+  for request, holdoff in @ongoing {
     invariant every writer: Writer {
       @ended.has(writer)
         == ((old @ended).has(writer) or any other, done in @ongoing {
@@ -190,7 +192,7 @@ pub fn Crowds.add_sample(edit self, contests: [Contest], span: Micros) {
         })
     }
 
-    if not blocked.has(request) { count_if_starved(edit @ended, stall) }
+    if not blocked.has(request) { count_if_starved(edit @ended, holdoff) }
   }
 
   @ongoing.retain((request, _) => blocked.has(request))
@@ -203,53 +205,53 @@ pub fn Crowds.add_sample(edit self, contests: [Contest], span: Micros) {
       }
     }
 
-    invariant every other, stall in @ongoing {
+    invariant every other, holdoff in @ongoing {
       _rest.has(other)
-        or (stall.writer == blocked.get(other)?.writer
-          and stall.length == ((old @ongoing).get(other)?.length else 0) + span
-          and stall.waited
+        or (holdoff.writer == blocked.get(other)?.writer
+          and holdoff.length == ((old @ongoing).get(other)?.length else 0) + span
+          and holdoff.waited
             == ((old @ongoing).get(other)?.waited else 0) + span * times_held_off(contests, other)
           and every reader: Pid? {
-            stall.first_readers_left.has(reader)
+            holdoff.steady_readers.has(reader)
               == (lists(blocked, other, reader) and has_stayed(old @ongoing, other, reader))
           })
     }
 
-    edit stall = @ongoing.get_or_insert_by(request, () => Stall {
+    edit holdoff = @ongoing.get_or_insert_by(request, () => Holdoff {
       writer: seen.writer,
       length: 0,
       waited: 0,
-      first_readers_left: seen.readers,
+      steady_readers: seen.readers,
       all_readers: Set(),
     })
 
-    stall.writer = seen.writer
-    stall.length += span
-    stall.waited += span * seen.requests
-    stall.first_readers_left.retain(reader => seen.readers.has(reader))
-    stall.all_readers.add_all(seen.readers)
+    holdoff.writer = seen.writer
+    holdoff.length += span
+    holdoff.waited += span * seen.requests
+    holdoff.steady_readers.retain(reader => seen.readers.has(reader))
+    holdoff.all_readers.add_all(seen.readers)
   }
 }
 
 // Call this after a gap in the samples, in which any writer may have had its turn.
-pub fn Crowds.end_stalls(edit self) { @add_sample([], 0) }
+pub fn Crowds.end_all(edit self) { @add_sample([], 0) }
 
-// Includes the stalls that haven't ended. The writer who waited most comes first.
+// Includes the holdoffs that haven't ended. The writer who waited most comes first.
 pub fn Crowds.starved_writers(self) -> List<(Writer, Starvation)> {
   claim every writer: Writer {
     result.any(row => row.0 == writer)
-      == (@ended.has(writer) or any _, stall in @ongoing { stall.starves(writer) })
+      == (@ended.has(writer) or any _, holdoff in @ongoing { holdoff.starves(writer) })
   }
 
   var totals = copy @ended
-  for _, stall in @ongoing {
+  for _, holdoff in @ongoing {
     invariant every writer: Writer {
       totals.has(writer)
         == (@ended.has(writer)
           or any request, done in @ongoing { done.starves(writer) and not _rest.has(request) })
     }
 
-    count_if_starved(edit totals, stall)
+    count_if_starved(edit totals, holdoff)
   }
 
   totals.map((writer, total) => (writer, total)).sorted_by(((_, total)) => -total.waited)

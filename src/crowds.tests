@@ -23,14 +23,14 @@ fn starvation_in(samples: Str) -> List<Starvation> {
 }
 
 test "a writer who outlasts all the first readers is starved, for the whole stall" {
-  starved = Starvation { stalls: 1, waited: 30, longest: 30, most_readers: 4 }
+  starved = Starvation { holdoffs: 1, waited: 30, longest: 30, most_readers: 4 }
   expect starvation_in("12 23 34") == [starved]
   expect starvation_in("- 12 23 34 -") == [starved]
 }
 
 test "a few readers who take turns are a changing crowd too" {
   expect starvation_in("12 2 12 1")
-    == [Starvation { stalls: 1, waited: 40, longest: 40, most_readers: 2 }]
+    == [Starvation { holdoffs: 1, waited: 40, longest: 40, most_readers: 2 }]
 }
 
 test "one slow reader isn't a changing crowd, whoever comes and goes beside it" {
@@ -45,7 +45,7 @@ test "readers with no pid aren't guessed to have changed" { expect starvation_in
 
 test "a writer's stalls add up" {
   expect starvation_in("1 2 3 - 4 4 - 5 6")
-    == [Starvation { stalls: 2, waited: 50, longest: 30, most_readers: 3 }]
+    == [Starvation { holdoffs: 2, waited: 50, longest: 30, most_readers: 3 }]
 }
 
 test "writers who share a row each add their own delay" {
@@ -56,13 +56,13 @@ test "writers who share a row each add their own delay" {
   }
 
   expect crowds.starved_writers().map(((_, total)) => total)
-    == [Starvation { stalls: 1, waited: 60, longest: 20, most_readers: 2 }]
+    == [Starvation { holdoffs: 1, waited: 60, longest: 20, most_readers: 2 }]
 }
 
 test "a gap in the samples ends a stall" {
   var crowds = Crowds.new()
   crowds.add_sample(sample_of("1"), 10)
-  crowds.end_stalls()
+  crowds.end_all()
   crowds.add_sample(sample_of("2"), 10)
   expect crowds.starved_writers() == []
 }
@@ -113,31 +113,31 @@ fn Look.entries(self, writer: Int, names: Names) -> (List<Entry>, List<Entry>) {
   (held, [Entry { lock: writing(30 + writer, start, start + 99), owner: names.owner(writer) }])
 }
 
-// Cuts the writer's whole history into stalls, and then judges each one. This adds up those that
+// Cuts the writer's whole history into holdoffs, and then judges each one. This adds up those that
 // end under the given names.
 fn model_starvation(steps: [Step], writer: Int, last_names: Names) -> Starvation {
-  var stalls: List<List<(List<Reader>, Span, Names)>> = [[]]
+  var holdoffs: List<List<(List<Reader>, Span, Names)>> = [[]]
   for step in steps {
     if step is :sample(first, second, span, names)
         and [first, second][writer] is :behind(readers, false)
         and not readers.is_empty() {
-      stalls[stalls.size - 1].push((readers, span, names))
+      holdoffs[holdoffs.size - 1].push((readers, span, names))
     } else {
-      stalls.push([])
+      holdoffs.push([])
     }
   }
 
-  starved = stalls.filter(
-    stall => stall.last()?.2 == last_names
-      and stall[0].0.all(reader => stall.any(((readers, _, _)) => not readers.has(reader)))
+  starved = holdoffs.filter(
+    holdoff => holdoff.last()?.2 == last_names
+      and holdoff[0].0.all(reader => holdoff.any(((readers, _, _)) => not readers.has(reader)))
   )
 
-  lengths = starved.map(stall => stall.sum(((_, span, _)) => span))
+  lengths = starved.map(holdoff => holdoff.sum(((_, span, _)) => span))
   crowds = starved.map(
-    stall => [0, 1, 2, 3].count(reader => stall.any(((readers, _, _)) => readers.has(reader)))
+    holdoff => [0, 1, 2, 3].count(reader => holdoff.any(((readers, _, _)) => readers.has(reader)))
   )
   Starvation {
-    stalls: starved.size,
+    holdoffs: starved.size,
     waited: lengths.sum(),
     longest: lengths.max() else 0,
     most_readers: crowds.max() else 0,
@@ -152,7 +152,7 @@ fn expect_model_agrees(steps: [Step]) {
   var crowds = Crowds.new()
   for step in steps {
     match step {
-      :gap => crowds.end_stalls()
+      :gap => crowds.end_all()
       :sample(first, second, span, names) => {
         (one, other) = (first.entries(0, names), second.entries(1, names))
         contest = Contest { path: names.path(), held: one.0 + other.0, waiting: one.1 + other.1 }
@@ -169,14 +169,14 @@ fn expect_model_agrees(steps: [Step]) {
       own = found.filter(
         ((who, _)) => who.owner == names.owner(writer) and who.wanted.path == names.path()
       )
-      expect own.map(((_, total)) => total) == if expected.stalls == 0 { [] } else { [expected] }
+      expect own.map(((_, total)) => total) == if expected.holdoffs == 0 { [] } else { [expected] }
     }
   }
 }
 
 test "two writers' stalls match a plain model" (steps: List<Step>) { expect_model_agrees(steps) }
 
-// Generated steps seldom make a long stall.
+// Generated steps seldom make a long holdoff.
 test "every five samples of two readers match the model" {
   looks: List<Look> = [
     :not_waiting,

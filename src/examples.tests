@@ -3,10 +3,10 @@ import io
 import time
 import zone
 import ./bills { Bill }
-import ./blame { Micros }
 import ./locks { Device, FileId, Lock, Offset, Pid, Range }
 import ./sample { Contest, Entry, Process }
 import ./wall_clock { WallClock }
+import ./micros { Micros }
 
 pub fn file(inode: u64) -> FileId { FileId { device: Device { major: 8, minor: 1 }, inode } }
 

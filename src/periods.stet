@@ -1,7 +1,7 @@
 // Divides the watch into periods of equal length, and adds up the delay in each. Times are counted
 // from the watch's start.
 import ./bills { Account, Bill }
-import ./blame { Micros }
+import ./micros { Micros }
 
 pub data Period { observed: Micros = 0, has_gap: Bool = false, bill: Bill = Bill {} }
 

@@ -1,8 +1,9 @@
 // Adds up the samples.
 import ./bills { Account, Bill }
-import ./blame { Cause, Micros }
+import ./blame { Cause }
 import ./locks
 import ./sample { Contest, Entry, Owner }
+import ./micros { Micros }
 
 // One request in one sample, and who was charged for it.
 pub data Wait { waiter: Entry, path: Text, bill: Bill }

@@ -1,7 +1,7 @@
 // Words a profile for people to read.
 import unicode { Align }
 import ./bills { Bill }
-import ./blame { Cause, Micros, Region }
+import ./blame { Cause, Region }
 import ./crowds { Crowds }
 import ./locks
 import ./parents { Parents }
@@ -10,6 +10,7 @@ import ./profile { Profile }
 import ./sample { Owner, Process }
 import ./stalls { Ranking, Stalls }
 import ./wall_clock { WallClock }
+import ./micros { Micros }
 
 const every_row = Int.max_value()
 
@@ -45,11 +46,11 @@ fn worst_holder_cells(bill: Bill) -> List<Text> {
   if bill.worst_holder() is some((name, delay)) { [name, seconds(delay)] } else { ["-", "-"] }
 }
 
-fn holder_of(cause: Cause) -> Process? {
+fn charged_holder(cause: Cause) -> Process? {
   if cause is :holder(process, _) { process } else { none }
 }
 
-fn region_of(cause: Cause) -> Region? {
+fn charged_region(cause: Cause) -> Region? {
   match cause {
     :holder(_, region) | :unidentified_holder(region) => region
     :unwatched_holder | :no_conflict => none
@@ -111,7 +112,7 @@ fn ranges(totals: Profile) -> Section {
   Section {
     title: "Hottest ranges",
     columns: [("BYTES", :left), ("FILE", :left)],
-    rows: totals.totals_by(region_of)
+    rows: totals.totals_by(charged_region)
       .map(((region, delay)) => Row { delay, cells: [bytes_text(region), region.path] }),
   }
 }
@@ -123,7 +124,7 @@ fn holders(totals: Profile, started_by: Parents?) -> Section {
     if cause is :holder(process, region) and not worst.has(process) { worst[process] = region }
   }
 
-  rows = totals.totals_by(holder_of).map(((process, delay)) => {
+  rows = totals.totals_by(charged_holder).map(((process, delay)) => {
     region = worst.get(process) else panic("a holder was charged for some region")
     var cells = owner_cells(:watched(process))
     if started_by is some(known) { cells += parent_cells(known.by_holder[process]) }
@@ -145,7 +146,7 @@ fn programs(totals: Profile) -> Section {
     title: "Costliest holders, by name",
     columns: [("NAME", :left)],
     rows: totals
-      .totals_by(cause => holder_of(cause)?.name)
+      .totals_by(cause => charged_holder(cause)?.name)
       .map(((name, delay)) => Row { delay, cells: [name] }),
   }
 }
@@ -173,7 +174,7 @@ fn starved(crowds: Crowds) -> Section {
     ],
     rows: crowds.starved_writers().map(((writer, total)) => Row {
       delay: total.waited,
-      cells: ["{total.stalls}", seconds(total.longest), "{total.most_readers}"]
+      cells: ["{total.holdoffs}", seconds(total.longest), "{total.most_readers}"]
         + owner_cells(writer.owner)
         + [bytes_text(writer.wanted), writer.wanted.path],
     }),

@@ -4,7 +4,6 @@ import system
 import zone { Zone }
 import ./backlog { Backlog }
 import ./bills { Account }
-import ./blame { Micros }
 import ./crowds { Crowds }
 import ./folders { Folders }
 import ./parents { Parents }
@@ -15,6 +14,7 @@ import ./sample { Contest }
 import ./sampler { RawSample, Sampler }
 import ./stalls { Stalls, Top }
 import ./wall_clock { WallClock }
+import ./micros { Micros }
 
 // The time between samples is a gap if it's this much more than two intervals.
 const max_lateness = 1s
@@ -223,7 +223,7 @@ fn Session.count_next(edit self, deadline: MonotonicTime?) -> Bool {
   if edit @started_by is some(known) { known.add_sample(contests, sample.raw.parents) }
   @by_period.add_sample(profile.joint_bill(waits), sample.began, sample.span)
   if sample.follows_gap {
-    @crowds.end_stalls()
+    @crowds.end_all()
     @by_stall.end_all()
   }
 

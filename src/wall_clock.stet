@@ -1,6 +1,6 @@
 // Tells the local time from how long the watch has run, so that setting the clock changes nothing.
 import zone { Zone }
-import ./blame { Micros }
+import ./micros { Micros }
 
 pub data WallClock { started_at: Moment, zone: Zone }
 
