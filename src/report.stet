@@ -71,10 +71,25 @@ table outcome_of(cause: Cause) -> Outcome {
   :no_conflict            => :no_conflict
 }
 
-fn table_text(title: Str, columns: [(Text, Align)], take rows: List<List<Text>>) -> Text {
+// The rows that didn't make the top. They share one row, which begins with these cells.
+data Rest { count: Int, cells: List<Text> }
+
+fn table_text(
+  title: Str,
+  columns: [(Text, Align)],
+  take rows: List<List<Text>>,
+  rest: Rest,
+) -> Text {
+  if rest.count > 0 {
+    blanks = List.filled(columns.size - rest.cells.size - 1, copy "")
+    rows.push(rest.cells + blanks + ["({rest.count} more)"])
+  }
+
   lines = [columns.map(((heading, _)) => heading)] + rows
   "{title}\n{unicode.format_table(lines, columns.map(((_, align)) => align))}"
 }
+
+fn delay_cells(delay: Int, total: Int) -> List<Text> { [seconds(delay), percent(delay, total)] }
 
 // `delay` is shown first, with its share of all the delay, and then the other cells.
 data Row { delay: Int, cells: List<Text> }
@@ -86,16 +101,12 @@ fn Section.text(self, top: Int, total: Int) -> Text {
   require top > 0
 
   if @rows.is_empty() { return "{@title}: none\n" }
-  var rows = copy @rows.first_items(top)
-  if @rows.size > top {
-    rest = @rows[top..]
-    cells = List.filled(@columns.size - 1, copy "") + ["({rest.size} more)"]
-    rows.push(Row { delay: rest.sum(row => row.delay), cells })
-  }
-
+  listed = @rows.first_items(top)
+  others = @rows[listed.size..]
   columns: List<(Text, Align)> = [("DELAY", :right), ("SHARE", :right)] + @columns
-  lines = rows.map(row => [seconds(row.delay), percent(row.delay, total)] + row.cells)
-  table_text(@title, columns, lines)
+  rows = listed.map(row => delay_cells(row.delay, total) + row.cells)
+  rest = Rest { count: others.size, cells: delay_cells(others.sum(row => row.delay), total) }
+  table_text(@title, columns, rows, rest)
 }
 
 fn overview(totals: Profile) -> Section {
@@ -214,7 +225,7 @@ fn stalls_text(ranking: Ranking, clock: WallClock, now: Micros) -> Text {
     ("BYTES", :left),
     ("FILE", :left),
   ]
-  var rows = ranking.listed.map(stall => {
+  rows = ranking.listed.map(stall => {
     length = seconds(stall.length()) + if stall.until == now { "+" } else { "" }
     [length, seconds(stall.bill.delay), clock.text_at(stall.began)]
       + owner_cells(stall.waiter.owner)
@@ -222,21 +233,8 @@ fn stalls_text(ranking: Ranking, clock: WallClock, now: Micros) -> Text {
       + [bytes_text(blame.region_of(stall.path, stall.waiter.lock)), stall.path]
   })
 
-  if ranking.others > 0 {
-    rows.push([
-      "",
-      seconds(ranking.others_delay),
-      "",
-      "",
-      "",
-      "",
-      "",
-      "",
-      "({ranking.others} more)",
-    ])
-  }
-
-  table_text("Longest stalls", columns, rows)
+  rest = Rest { count: ranking.others, cells: ["", seconds(ranking.others_delay)] }
+  table_text("Longest stalls", columns, rows, rest)
 }
 
 // `now` is how far into the watch the counting has got. A stall that reaches it is still going.
