@@ -8,11 +8,14 @@ import ./parents { Parents }
 import ./periods { Periods }
 import ./profile { Profile }
 import ./sample { Owner, Process }
-import ./stalls { Ranking, Stalls }
+import ./stalls { Ranking, Top }
+import ./tallies { Tallies }
 import ./wall_clock { WallClock }
 import ./micros { Micros }
 
 const every_row = Int.max_value()
+
+pub data Layout { clock: WallClock, top: Top, shows_parents: Bool }
 
 // To the nearest millisecond.
 pub fn seconds(micros: Int) -> Text {
@@ -128,7 +131,7 @@ fn ranges(totals: Profile) -> Section {
   }
 }
 
-fn holders(totals: Profile, started_by: Parents?) -> Section {
+fn holders(totals: Profile, parents: Parents, shows_parents: Bool) -> Section {
   // The largest total comes first, so a holder's first region is its worst.
   var worst = Map<Process, Region>()
   for (cause, _) in profile.largest_first(totals.by_cause) {
@@ -138,12 +141,12 @@ fn holders(totals: Profile, started_by: Parents?) -> Section {
   rows = totals.totals_by(charged_holder).map(((process, delay)) => {
     region = worst.get(process) else panic("a holder was charged for some region")
     var cells = owner_cells(:watched(process))
-    if started_by is some(known) { cells += parent_cells(known.by_holder[process]) }
+    if shows_parents { cells += parent_cells(parents.by_holder[process]) }
     Row { delay, cells: cells + [bytes_text(region), region.path] }
   })
 
   var columns: List<(Text, Align)> = [("PID", :right), ("NAME", :left)]
-  if started_by is not none { columns += [("PPID", :right), ("PARENT", :left)] }
+  if shows_parents { columns += [("PPID", :right), ("PARENT", :left)] }
   Section {
     title: "Costliest holders",
     columns: columns + [("WORST BYTES", :left), ("FILE", :left)],
@@ -238,27 +241,19 @@ fn stalls_text(ranking: Ranking, clock: WallClock, now: Micros) -> Text {
 }
 
 // `now` is how far into the watch the counting has got. A stall that reaches it is still going.
-pub fn text(
-  totals: Profile,
-  started_by: Parents?,
-  crowds: Crowds,
-  by_period: Periods,
-  by_stall: Stalls,
-  clock: WallClock,
-  now: Micros,
-  top: Int,
-) -> Text {
+pub fn text(counted: Tallies, layout: Layout, now: Micros) -> Text {
+  totals = counted.totals
   if totals.total == 0 { return "Nobody was seen waiting for a lock.\n" }
   rankings = [
     ranges(totals),
-    holders(totals, started_by),
+    holders(totals, counted.parents, layout.shows_parents),
     programs(totals),
     waiters(totals),
-    starved(crowds),
+    starved(counted.crowds),
   ]
   parts = [overview(totals).text(Outcome.all.size, totals.total)]
-    + rankings.map(section => section.text(top, totals.total))
-    + [timeline(by_period, clock).text(every_row, totals.total)]
-    + [stalls_text(by_stall.longest(), clock, now)]
+    + rankings.map(section => section.text(layout.top, totals.total))
+    + [timeline(counted.by_period, layout.clock).text(every_row, totals.total)]
+    + [stalls_text(counted.by_stall.longest(), layout.clock, now)]
   parts.join("\n")
 }

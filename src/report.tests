@@ -2,23 +2,18 @@ import ./examples {
   berlin, clock_at, process, reading, story, unidentified, unwatched, watched, writing,
 }
 import ./locks { Lock }
-import ./sample { Contest, Entry }
+import ./sample { Contest, Entry, Slot }
 
 // Each sample stands for a second, and a period is two.
-fn report_on(samples: [Contest], top: stalls.Top = 10) -> Text {
-  var totals = Profile.new()
-  var crowds = Crowds.new()
-  var by_stall = Stalls.new(top)
-  var by_period = Periods.new(2_000_000, lead: 1_000_000)
+fn report_on(samples: [Contest], top: Top = 10) -> Text {
+  var counted = Tallies.new(period: 2_000_000, lead: 1_000_000, top: top)
   for at, contest in samples {
-    waits = totals.add_sample([contest], 1_000_000)
-    by_period.add_sample(profile.joint_bill(waits), began: at * 1_000_000, span: 1_000_000)
-    by_stall.add_sample(waits, began: at * 1_000_000, span: 1_000_000)
-    crowds.add_sample([contest], 1_000_000)
+    slot = Slot { began: at * 1_000_000, span: 1_000_000, follows_gap: false }
+    counted.add_sample([contest], slot)
   }
 
-  clock = clock_at("2027-01-07T16:59:57Z", berlin)
-  text(totals, none, crowds, by_period, by_stall, clock, samples.size * 1_000_000, top)
+  layout = Layout { clock: clock_at("2027-01-07T16:59:57Z", berlin), top, shows_parents: false }
+  text(counted, layout, now: samples.size * 1_000_000)
 }
 
 fn busy_day() -> List<Contest> {

@@ -1,5 +1,6 @@
 // What one look at the lock table found, once its files and owners have been worked out.
 import ./locks { Lock, Pid }
+import ./micros { Micros }
 
 // Pids are reused over a day, so a process is also known by when it started, in ticks since boot.
 pub data Process { pid: Pid, started: u64, name: Text }
@@ -36,3 +37,6 @@ pub data Contest { path: Text, held: List<Entry>, waiting: List<Entry> }
 pub fn Contest.blockers(self, wanted: Lock) -> List<Entry> {
   @held.filter(held => locks.conflicts(wanted, held.lock))
 }
+
+// The time that a sample stands for, which `began` that long after the watch's start.
+pub data Slot { began: Micros, span: Micros, follows_gap: Bool }

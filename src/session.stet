@@ -3,18 +3,16 @@ import printf
 import system
 import zone { Zone }
 import ./backlog { Backlog }
-import ./bills { Account }
 import ./crowds { Crowds }
 import ./folders { Folders }
 import ./parents { Parents }
-import ./periods { Periods }
 import ./profile { Profile }
-import ./report
-import ./sample { Contest }
+import ./report { Layout }
+import ./sample { Contest, Slot }
 import ./sampler { RawSample, Sampler }
-import ./stalls { Stalls, Top }
+import ./stalls { Top }
+import ./tallies { Tallies }
 import ./wall_clock { WallClock }
-import ./micros { Micros }
 
 // The time between samples is a gap if it's this much more than two intervals.
 const max_lateness = 1s
@@ -39,23 +37,17 @@ pub data Settings {
   shows_parents: Bool,
 }
 
-// A sample that has been taken, but not yet counted. Its time `began` that long after the start.
-type Pending { raw: RawSample, began: Micros, span: Micros, follows_gap: Bool }
+// A sample that has been taken, but not yet counted.
+type Pending { raw: RawSample, slot: Slot }
 
 pub type Session {
   sampler: Sampler,
   pending: Backlog<Pending>,
   interval: Interval,
-  top: Top,
-  wall_clock: WallClock,
+  layout: Layout,
   started: MonotonicTime,
   last_sample: MonotonicTime,
-  totals: Profile = Profile.new(),
-  started_by: Parents?,  // none unless they're shown
-  crowds: Crowds = Crowds.new(),
-  by_period: Periods,
-  by_stall: Stalls,
-  samples: Int = 0,
+  tallies: Tallies,
   unobserved: Duration = 0s,
   is_in_gap: Bool = false,
   in_slow_samples: Duration = 0s,
@@ -63,37 +55,25 @@ pub type Session {
   needed_root: Bool = false,
 }
   // Each moment of the watch is counted, waiting to be counted, or owned up to as unobserved.
-  claim @totals.observed
-      + @pending.samples.into_list().sum(sample => sample.span)
+  claim @tallies.totals.observed
+      + @pending.samples.into_list().sum(sample => sample.slot.span)
       + @unobserved.micros()
     == (@last_sample - @started).micros()
   claim @unobserved >= 0s
 
-  // All the delay is in the periods once, and in the stalls once.
-  claim @by_period.delay() == @totals.total and @by_stall.delay() == @totals.total
-
-  // The periods charge each name its total for the watch, and leave just as much unexplained.
-  claim every account: Account {
-    @by_period.charged_to(account) == @totals.charged_to(account)
-  }
-
 pub fn Session.start(take sampler: Sampler, take watched: Folders, settings: Settings) -> Session {
   pending = Backlog<Pending>.new(watched)
   now = Clock.monotonic()
-  wall_clock = WallClock { started_at: Clock.now(), zone: settings.zone }
+  clock = WallClock { started_at: Clock.now(), zone: settings.zone }
   period = settings.period.micros()
-  by_period = Periods.new(period, lead: wall_clock.start_past(period))
   Session {
     sampler,
     pending,
     interval: settings.interval,
-    top: settings.top,
-    wall_clock,
+    layout: Layout { clock, top: settings.top, shows_parents: settings.shows_parents },
     started: now,
     last_sample: now,
-    started_by: if settings.shows_parents { Parents.new() } else { none },
-    by_period,
-    by_stall: Stalls.new(settings.top),
+    tallies: Tallies.new(period, clock.start_past(period), settings.top),
   }
 }
 
@@ -101,11 +81,11 @@ pub fn Session.start(take sampler: Sampler, take watched: Folders, settings: Set
 pub fn Session.covered(self) -> Duration { @last_sample - @started }
 
 // How much of that time a report would cover.
-fn Session.counted(self) -> Duration { @totals.observed * 1us + @unobserved }
+fn Session.counted(self) -> Duration { @tallies.totals.observed * 1us + @unobserved }
 
 // The time from the start to the first sample that has yet to be counted.
 pub fn Session.counted_until(self) -> Duration {
-  if @pending.samples.first() is some(sample) { sample.began * 1us } else { @covered() }
+  if @pending.samples.first() is some(sample) { sample.slot.began * 1us } else { @covered() }
 }
 
 // How much longer the session has to run to be `length` long.
@@ -140,19 +120,19 @@ pub fn Session.take_sample(edit self) {
   claim @started == old @started and @interval == old @interval
 
   // A sample that succeeds is queued once, as it was found, and one that fails adds nothing.
-  claim Sampler.take_sample.calls.size == 1 and identical(@totals, old @totals)
+  claim Sampler.take_sample.calls.size == 1 and identical(@tallies.totals, old @tallies.totals)
   claim Backlog.add.calls.size == if Sampler.take_sample returned _ { 1 } else { 0 }
   claim before Backlog<Pending>.add(_, sample, requests, _) {
     last Sampler.take_sample returned found
       and identical(found, sample.raw)
       and identical(found.requests[..], requests)
       and any Clock.monotonic() returned now {
-        sample.span == span_of(now - old @last_sample, old @interval).micros()
+        sample.slot.span == span_of(now - old @last_sample, old @interval).micros()
       }
   }
 
   now = Clock.monotonic()
-  raw = @sampler.take_sample(with_parents: @started_by is not none) catch e {
+  raw = @sampler.take_sample(with_parents: @layout.shows_parents) catch e {
     @last_failure = "{e}"
     @note_gap(until: now)
     return
@@ -162,12 +142,8 @@ pub fn Session.take_sample(edit self) {
   span = span_of(elapsed, @interval)
   if span < elapsed { @note_gap(until: now - span) }
   requests = copy raw.requests
-  began = @covered().micros()
-  @pending.add(
-    Pending { raw, began, span: span.micros(), follows_gap: @is_in_gap },
-    requests,
-    sampled: now,
-  )
+  slot = Slot { began: @covered().micros(), span: span.micros(), follows_gap: @is_in_gap }
+  @pending.add(Pending { raw, slot }, requests, sampled: now)
   @is_in_gap = false
   @last_sample = now
   @note_if_slow(due: now)
@@ -194,7 +170,7 @@ fn Session.count_next(edit self, deadline: MonotonicTime?) -> Bool {
   // A sample is added once, with its own span and the paths that were found for it.
   claim Profile.add_sample.calls.size == (old @pending.samples).size - @pending.samples.size
   claim before Profile.add_sample(_, contests, span) {
-    span == (old @pending.samples)[0].span
+    span == (old @pending.samples)[0].slot.span
       and any RawSample.located(raw, paths) returned found {
         identical(raw, (old @pending.samples)[0].raw)
           and identical(found, contests)
@@ -219,17 +195,8 @@ fn Session.count_next(edit self, deadline: MonotonicTime?) -> Bool {
 
   (sample, paths) = @pending.next(deadline) else return false
   contests = sample.raw.located(paths)
-  waits = @totals.add_sample(contests, sample.span)
-  if edit @started_by is some(known) { known.add_sample(contests, sample.raw.parents) }
-  @by_period.add_sample(profile.joint_bill(waits), sample.began, sample.span)
-  if sample.follows_gap {
-    @crowds.end_all()
-    @by_stall.end_all()
-  }
-
-  @by_stall.add_sample(waits, sample.began, sample.span)
-  @crowds.add_sample(contests, sample.span)
-  @samples += 1
+  @tallies.add_sample(contests, sample.slot)
+  if @layout.shows_parents { @tallies.add_parents(contests, sample.raw.parents) }
   @note_need_for_root(contests)
   true
 }
@@ -251,7 +218,7 @@ fn Session.note_need_for_root(edit self, contests: [Contest]) {
 fn Session.note_gap(edit self, until: MonotonicTime) {
   require until >= @last_sample
 
-  @by_period.add_gap(began: @covered().micros(), span: (until - @last_sample).micros())
+  @tallies.add_gap(began: @covered().micros(), span: (until - @last_sample).micros())
   @unobserved += until - @last_sample
   @last_sample = until
   @is_in_gap = true
@@ -288,14 +255,11 @@ fn Session.warnings(self) -> List<Text> {
 
 pub fn Session.report(self) -> Text {
   length = report.seconds(@counted().micros())
-  samples = @samples.with_noun("sample", "samples")
-  var text = "Watched for {length} from {@wall_clock.started_at}, in {samples}.\n"
+  samples = @tallies.samples.with_noun("sample", "samples")
+  var text = "Watched for {length} from {@layout.clock.started_at}, in {samples}.\n"
   for warning in @warnings() {
     text.add("Warning: {printf.replace_control_chars(warning)}.\n")
   }
 
-  now = @counted_until().micros()
-  text
-    + "\n"
-    + report.text(@totals, @started_by, @crowds, @by_period, @by_stall, @wall_clock, now, @top)
+  text + "\n" + report.text(@tallies, @layout, now: @counted_until().micros())
 }
