@@ -11,8 +11,9 @@ import ./locks { Pid }
 import ./output
 import ./owners { Selection }
 import ./sampler { Sampler }
-import ./session { Interval, PeriodLength, Session, Settings }
+import ./session { PeriodLength, Session, Settings }
 import ./stalls { Top }
+import ./timekeeper { Interval }
 
 // The profiler only looks.
 claim never uses files except [files.read]
@@ -83,8 +84,8 @@ fn watch(edit run: Session, options: Options) {
 
     // A report waits until the samples before its signal have been counted.
     var asked_at = Deque<Duration>()
-    while run.covered() < options.duration {
-      pause = min(run.next_pause(), run.time_until(options.duration))
+    while run.time.covered() < options.duration {
+      pause = min(run.time.next_pause(), run.time.left_until(options.duration))
       due = Clock.monotonic() + pause
       run.catch_up(deadline: due)
       while asked_at.first() is some(time) and time <= run.counted_until() {
@@ -98,7 +99,7 @@ fn watch(edit run: Session, options: Options) {
       match signal {
         none => {}
         some(:usr1) => {
-          asked_at.push_back(run.covered())
+          asked_at.push_back(run.time.covered())
           run.hurry()
         }
         some(_) => break

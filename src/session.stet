@@ -1,4 +1,4 @@
-// One run of the profiler: decides how much time each sample stands for, and keeps the totals.
+// One run of the profiler: takes each sample, and counts it once its files have been found.
 import printf
 import system
 import zone { Zone }
@@ -12,18 +12,11 @@ import ./sample { Contest, Slot }
 import ./sampler { RawSample, Sampler }
 import ./stalls { Top }
 import ./tallies { Tallies }
+import ./timekeeper { Interval, Timekeeper, span_of }
 import ./wall_clock { WallClock }
-
-// The time between samples is a gap if it's this much more than two intervals.
-const max_lateness = 1s
-
-// A sample is slow if it takes longer than this, and than the interval.
-const max_sample_time = 100ms
 
 const root_warning =
   "some holders couldn't be confirmed without permission; run as root to name them"
-
-pub type Interval = Duration where it >= 1ms, "has to be at least 1ms"
 
 pub type PeriodLength = Duration
   where it > 0s and it.micros() % 1s.micros() == 0 and 1h.micros() % it.micros() == 0,
@@ -41,83 +34,46 @@ pub data Settings {
 type Pending { raw: RawSample, slot: Slot }
 
 pub type Session {
+  pub readonly time: Timekeeper,
   sampler: Sampler,
   pending: Backlog<Pending>,
-  interval: Interval,
-  layout: Layout,
-  started: MonotonicTime,
-  last_sample: MonotonicTime,
   tallies: Tallies,
-  unobserved: Duration = 0s,
-  is_in_gap: Bool = false,
-  in_slow_samples: Duration = 0s,
+  layout: Layout,
   last_failure: Text? = none,
   needed_root: Bool = false,
 }
   // Each moment of the watch is counted, waiting to be counted, or owned up to as unobserved.
   claim @tallies.totals.observed
       + @pending.samples.into_list().sum(sample => sample.slot.span)
-      + @unobserved.micros()
-    == (@last_sample - @started).micros()
-  claim @unobserved >= 0s
+      + @time.unobserved.micros()
+    == (@time.last_sample - @time.started).micros()
 
 pub fn Session.start(take sampler: Sampler, take watched: Folders, settings: Settings) -> Session {
   pending = Backlog<Pending>.new(watched)
-  now = Clock.monotonic()
+  time = Timekeeper.start(settings.interval)
   clock = WallClock { started_at: Clock.now(), zone: settings.zone }
   period = settings.period.micros()
   Session {
+    time,
     sampler,
     pending,
-    interval: settings.interval,
     layout: Layout { clock, top: settings.top, shows_parents: settings.shows_parents },
-    started: now,
-    last_sample: now,
     tallies: Tallies.new(period, clock.start_past(period), settings.top),
   }
 }
 
-// The time from the start to the latest sample.
-pub fn Session.covered(self) -> Duration { @last_sample - @started }
-
-// How much of that time a report would cover.
-fn Session.counted(self) -> Duration { @tallies.totals.observed * 1us + @unobserved }
+// How much of the watch a report would cover.
+fn Session.counted(self) -> Duration { @tallies.totals.observed * 1us + @time.unobserved }
 
 // The time from the start to the first sample that has yet to be counted.
 pub fn Session.counted_until(self) -> Duration {
-  if @pending.samples.first() is some(sample) { sample.slot.began * 1us } else { @covered() }
-}
-
-// How much longer the session has to run to be `length` long.
-pub fn Session.time_until(self, length: Duration) -> Duration {
-  max(length - (Clock.monotonic() - @started), 0s)
-}
-
-// The pause is random, or the samples could fall in step with a periodic job, and always or never
-// see its lock.
-pub fn Session.next_pause(self) -> Duration {
-  claim @interval / 2 <= result <= @interval / 2 + @interval
-
-  @interval / 2 + Random.below(@interval.micros()) * 1us
-}
-
-// A sample stands for the time since the one before. But if the profiler was held up, whoever is
-// waiting when it resumes mustn't be charged for the whole gap.
-fn span_of(elapsed: Duration, interval: Interval) -> Duration {
-  claim result <= elapsed
-  claim if elapsed.micros() <= 2 * interval.micros() + 1_000_000 {
-    result == elapsed
-  } else {
-    result == interval
-  }
-
-  if elapsed > interval * 2 + max_lateness { interval } else { elapsed }
+  if @pending.samples.first() is some(sample) { sample.slot.began * 1us } else { @time.covered() }
 }
 
 // A sample that fails counts as a gap, so that a passing fault doesn't end a day's profile.
 pub fn Session.take_sample(edit self) {
-  claim any Clock.monotonic() returned now { @last_sample == now }
-  claim @started == old @started and @interval == old @interval
+  claim any Clock.monotonic() returned now { @time.last_sample == now }
+  claim @time.started == old @time.started and @time.interval == old @time.interval
 
   // A sample that succeeds is queued once, as it was found, and one that fails adds nothing.
   claim Sampler.take_sample.calls.size == 1 and identical(@tallies.totals, old @tallies.totals)
@@ -127,7 +83,7 @@ pub fn Session.take_sample(edit self) {
       and identical(found, sample.raw)
       and identical(found.requests[..], requests)
       and any Clock.monotonic() returned now {
-        sample.slot.span == span_of(now - old @last_sample, old @interval).micros()
+        sample.slot.span == span_of(now - old @time.last_sample, old @time.interval).micros()
       }
   }
 
@@ -138,25 +94,21 @@ pub fn Session.take_sample(edit self) {
     return
   }
 
-  elapsed = now - @last_sample
-  span = span_of(elapsed, @interval)
-  if span < elapsed { @note_gap(until: now - span) }
+  if @time.gap_before(now) is some(end) { @note_gap(until: end) }
+  slot = @time.note_sample(now)
   requests = copy raw.requests
-  slot = Slot { began: @covered().micros(), span: span.micros(), follows_gap: @is_in_gap }
   @pending.add(Pending { raw, slot }, requests, sampled: now)
-  @is_in_gap = false
-  @last_sample = now
-  @note_if_slow(due: now)
+  @time.note_if_slow(due: now)
 }
 
 // Searches the folders until `deadline` at the latest, and counts each sample once its paths are
 // known. Call it in the pause between samples, so that a search doesn't change when they're taken.
 pub fn Session.catch_up(edit self, deadline: MonotonicTime?) {
-  claim @last_sample == old @last_sample and @unobserved == old @unobserved
+  claim @time.last_sample == old @time.last_sample and @time.unobserved == old @time.unobserved
   claim if deadline is none { @pending.samples.size == 0 }
 
   while @count_next(deadline) {}
-  if deadline is some(due) { @note_if_slow(due) }
+  if deadline is some(due) { @time.note_if_slow(due) }
 }
 
 // Call this when a report is wanted, so that it needn't wait for a search that has been put off.
@@ -164,7 +116,7 @@ pub fn Session.hurry(edit self) { @pending.hurry() }
 
 // Returns false if no sample was ready in time.
 fn Session.count_next(edit self, deadline: MonotonicTime?) -> Bool {
-  claim @last_sample == old @last_sample and @unobserved == old @unobserved
+  claim @time.last_sample == old @time.last_sample and @time.unobserved == old @time.unobserved
   claim if deadline is none and not result { @pending.samples.size == 0 }
 
   // A sample is added once, with its own span and the paths that were found for it.
@@ -201,13 +153,6 @@ fn Session.count_next(edit self, deadline: MonotonicTime?) -> Bool {
   true
 }
 
-// It's seeing a wait that makes a sample or a search slow, so the time that it hides isn't a fair
-// draw.
-fn Session.note_if_slow(edit self, due: MonotonicTime) {
-  late = Clock.monotonic() - due
-  if late > max(@interval, max_sample_time) { @in_slow_samples += late }
-}
-
 fn Session.note_need_for_root(edit self, contests: [Contest]) {
   if not @needed_root and contests.any(contest => contest.held.any(held => held.needs_root)) {
     @needed_root = true
@@ -216,23 +161,21 @@ fn Session.note_need_for_root(edit self, contests: [Contest]) {
 }
 
 fn Session.note_gap(edit self, until: MonotonicTime) {
-  require until >= @last_sample
+  require until >= @time.last_sample
 
-  @tallies.add_gap(began: @covered().micros(), span: (until - @last_sample).micros())
-  @unobserved += until - @last_sample
-  @last_sample = until
-  @is_in_gap = true
+  @tallies.add_gap(began: @time.covered().micros(), span: (until - @time.last_sample).micros())
+  @time.note_gap(until)
 }
 
 // Everything that may have made the profile miss some delay, or its cause.
 fn Session.warnings(self) -> List<Text> {
   var warnings = List<Text>()
-  if @unobserved > 0s {
-    warnings.push("{report.seconds(@unobserved.micros())} went unobserved, and isn't counted")
+  if @time.unobserved > 0s {
+    warnings.push("{report.seconds(@time.unobserved.micros())} went unobserved, and isn't counted")
   }
 
-  if @in_slow_samples > 0s {
-    took = report.seconds(@in_slow_samples.micros())
+  if @time.in_slow_samples > 0s {
+    took = report.seconds(@time.in_slow_samples.micros())
     warnings.push("slow samples took {took}, so waits that ended meanwhile are undercounted")
   }
 

@@ -5,14 +5,6 @@ import tasks
 import ./examples { stat_text, table_name }
 import ./owners { Selection }
 
-test span_of {
-  0s, 100ms           => 0s
-  130ms, 100ms        => 130ms
-  1200ms, 100ms       => 1200ms
-  1200ms + 1us, 100ms => 100ms
-  24h, 1ms            => 1ms
-}
-
 // A small newsroom, in which locks often meet. The profiler is given /news, and the names of the
 // first two processes.
 table Job | pid: Int | program: Str | is_given: Bool {
