@@ -1,6 +1,4 @@
 // One run of the profiler: takes each sample, and counts it once its files have been found.
-import printf
-import system
 import zone { Zone }
 import ./backlog { Backlog }
 import ./crowds { Crowds }
@@ -14,9 +12,7 @@ import ./stalls { Top }
 import ./tallies { Tallies }
 import ./timekeeper { Interval, Timekeeper, span_of }
 import ./wall_clock { WallClock }
-
-const root_warning =
-  "some holders couldn't be confirmed without permission; run as root to name them"
+import ./warnings { Warnings }
 
 pub type PeriodLength = Duration
   where it > 0s and it.micros() % 1s.micros() == 0 and 1h.micros() % it.micros() == 0,
@@ -39,8 +35,7 @@ pub type Session {
   pending: Backlog<Pending>,
   tallies: Tallies,
   layout: Layout,
-  last_failure: Text? = none,
-  needed_root: Bool = false,
+  warnings: Warnings = Warnings.new(),
 }
   // Each moment of the watch is counted, waiting to be counted, or owned up to as unobserved.
   claim @tallies.totals.observed
@@ -89,7 +84,7 @@ pub fn Session.take_sample(edit self) {
 
   now = Clock.monotonic()
   raw = @sampler.take_sample(with_parents: @layout.shows_parents) catch e {
-    @last_failure = "{e}"
+    @warnings.note_failed_sample("{e}")
     @note_gap(until: now)
     return
   }
@@ -149,15 +144,8 @@ fn Session.count_next(edit self, deadline: MonotonicTime?) -> Bool {
   contests = sample.raw.located(paths)
   @tallies.add_sample(contests, sample.slot)
   if @layout.shows_parents { @tallies.add_parents(contests, sample.raw.parents) }
-  @note_need_for_root(contests)
+  @warnings.note_need_for_root(contests)
   true
-}
-
-fn Session.note_need_for_root(edit self, contests: [Contest]) {
-  if not @needed_root and contests.any(contest => contest.held.any(held => held.needs_root)) {
-    @needed_root = true
-    Log.line("Warning: {system.unquoted_line(root_warning)}.")
-  }
 }
 
 fn Session.note_gap(edit self, until: MonotonicTime) {
@@ -167,42 +155,11 @@ fn Session.note_gap(edit self, until: MonotonicTime) {
   @time.note_gap(until)
 }
 
-// Everything that may have made the profile miss some delay, or its cause.
-fn Session.warnings(self) -> List<Text> {
-  var warnings = List<Text>()
-  if @time.unobserved > 0s {
-    warnings.push("{report.seconds(@time.unobserved.micros())} went unobserved, and isn't counted")
-  }
-
-  if @time.in_slow_samples > 0s {
-    took = report.seconds(@time.in_slow_samples.micros())
-    warnings.push("slow samples took {took}, so waits that ended meanwhile are undercounted")
-  }
-
-  if @last_failure is some(failure) { warnings.push("a sample failed: {failure}") }
-  if @sampler.unreadable_lines > 0 {
-    lines = @sampler.unreadable_lines.with_noun("line", "lines")
-    warnings.push("{lines} of the lock table couldn't be understood")
-  }
-
-  unreadable = @pending.unreadable_paths()
-  if unreadable.first() is some(path) {
-    others = if unreadable.size > 1 { " and {unreadable.size - 1} more" } else { "" }
-    warnings.push("couldn't look in {path}{others}, so locks there may have been missed")
-  }
-
-  if @needed_root { warnings.push(root_warning) }
-
-  warnings
-}
-
 pub fn Session.report(self) -> Text {
   length = report.seconds(@counted().micros())
   samples = @tallies.samples.with_noun("sample", "samples")
-  var text = "Watched for {length} from {@layout.clock.started_at}, in {samples}.\n"
-  for warning in @warnings() {
-    text.add("Warning: {printf.replace_control_chars(warning)}.\n")
-  }
-
-  text + "\n" + report.text(@tallies, @layout, now: @counted_until().micros())
+  "Watched for {length} from {@layout.clock.started_at}, in {samples}.\n"
+    + @warnings.text(@time, @sampler.unreadable_lines, @pending.unreadable_paths())
+    + "\n"
+    + report.text(@tallies, @layout, now: @counted_until().micros())
 }
