@@ -1,35 +1,18 @@
 import file_details
 import io
 import sim
-import system { FakeDisk }
+import system
 import tasks
-import ./examples { id_at, name_in_table, request_for }
+import ./examples { id_at, request_for }
+import ./newsroom { set_table }
 
-fn newsroom() -> FakeDisk {
-  var disk = FakeDisk.new()
-  for path in ["/proc/self/mountinfo", "/news/front", "/news/sport/scores", "/other/ledger"] {
-    disk.files[path] = []
-  }
-
-  disk
-}
-
-with Fs, Disk, FileInfo, FileControl = newsroom()
+with Fs, Disk, FileInfo, FileControl = newsroom.new_disk()
 
 type Released = List<(Int, List<Text>)>
 
-fn set_table(requests: [Lock]) {
-  lines = requests.map(request => {
-    pid = request.pid else panic("these requests have pids")
-    "1: -> POSIX ADVISORY WRITE {pid} {name_in_table(request.file)} 0 9\n"
-  })
-
-  Fs.files["/proc/locks"] = lines.join("").into_bytes()
-}
-
 // The requests stay in the table until the next sample.
 fn Backlog.add_now(edit self, take sample: T, requests: [Lock]) {
-  set_table(requests)
+  set_table(waiting: requests)
   @add(sample, requests, sampled: Clock.monotonic())
 }
 
@@ -221,7 +204,7 @@ test "a file that's made just after the table is read isn't taken for the sample
   path: Path = each("/news/front", "/news/story")
   io.save(path, "")
   expect id_at(path) == front.file
-  set_table([])
+  set_table(waiting: [])
   backlog.add(0, [front], sampled)
   expect finish(edit backlog) == [(0, [])]
 }
@@ -233,7 +216,7 @@ test "a file that's made just before a sample counts if it's still waited for wh
   backlog.add_now(0, [request_for(id_at("/news/story"))])
   _ = tasks.sleep(1s)
   goes_on = each(true, false)
-  if not goes_on { set_table([]) }
+  if not goes_on { set_table(waiting: []) }
   expect finish(edit backlog) == [(0, if goes_on { ["/news/story"] } else { [] })]
 }
 
@@ -244,7 +227,7 @@ test "a listed file counts, though it and its folder never stop changing" {
   io.append_lines("/news/front", "more\n")
   io.save("/news/extra", "")
   front = request_for(id_at("/news/front"))
-  set_table([front])
+  set_table(waiting: [front])
   backlog.add(0, [front], sampled)
   expect finish(edit backlog) == [(0, ["/news/front"])]
 }

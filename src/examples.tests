@@ -22,6 +22,8 @@ pub fn writing(pid: Pid?, first: Offset, last: Offset) -> Lock {
   Lock { ..reading(pid, first, last), mode: :exclusive }
 }
 
+pub fn flock_by(pid: Pid) -> Lock { Lock { ..writing(pid, 0, locks.end_of_file), kind: :flock } }
+
 pub fn process(pid: Pid) -> Process { Process { pid, started: 1, name: "job" } }
 
 pub fn watched(lock: Lock) -> Entry {

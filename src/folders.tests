@@ -1,18 +1,8 @@
-import system { FakeDisk }
-import unix
 import ./examples { id_at }
 import ./locks { Device }
+import ./newsroom
 
-fn newsroom() -> FakeDisk {
-  var disk = FakeDisk.new()
-  for path in ["/proc/self/mountinfo", "/news/front", "/news/sport/scores", "/other/ledger"] {
-    disk.files[path] = []
-  }
-
-  disk
-}
-
-with Fs, Disk, FileInfo, FileControl = newsroom()
+with Fs, Disk, FileInfo, FileControl = newsroom.new_disk()
 
 fn Folders.path_of(edit self, id: FileId) -> Text? {
   if @find(id) is none { @refresh() }

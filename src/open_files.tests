@@ -1,23 +1,23 @@
-import system { FakeDisk }
 import ./examples { reading }
+import ./newsroom { set_open_file }
 
-with Fs, Disk, FileInfo, FileControl = FakeDisk.new()
+with Fs, Disk, FileInfo, FileControl = newsroom.new_disk()
 
-fn open_story(pid: Pid, descriptor: Int, has_lock: Bool, inode_line: Str = "ino:\t7\n") {
-  lock = if has_lock { "lock:\t1: POSIX  ADVISORY  READ {pid} 08:01:7 0 9\n" } else { "" }
-  Fs.files["/proc/{pid}/fdinfo/{descriptor}"] = concat([inode_line, lock])
+fn open_story(pid: Pid, descriptor: Int, has_lock: Bool, inode: u64? = 7) {
+  set_open_file(pid, descriptor, if has_lock { [reading(pid, 0, 9)] } else { [] }, inode)
 }
 
 test "the file that last had the lock is read first, even after a miss or on an old kernel" {
-  (inode_line, used) = (each("ino:\t7\n", ""), each(0..5))
+  inode: u64? = each(7, none)
+  used = each(0..5)
   var files = OpenFiles.new()
-  for descriptor in 0..5 { open_story(1, descriptor, false, inode_line) }
+  for descriptor in 0..5 { open_story(1, descriptor, false, inode) }
   for has_lock in [true, false] {
-    open_story(1, used, has_lock, inode_line)
+    open_story(1, used, has_lock, inode)
     expect files.confirm([reading(1, 0, 9)]).confirmed.has(reading(1, 0, 9)) == has_lock
   }
 
-  open_story(1, used, true, inode_line)
+  open_story(1, used, true, inode)
   reads = Fs.read.calls.size
   expect files.confirm([reading(1, 0, 9)]).confirmed.has(reading(1, 0, 9))
   expect Fs.read.calls.size == reads + 1

@@ -1,12 +1,12 @@
-import system { FakeDisk }
-import ./examples { process, reading, stat_text, writing }
+import ./examples { file, flock_by, process, reading, writing }
+import ./newsroom { set_open_file, set_process }
 
-with Fs, Disk, FileInfo, FileControl = FakeDisk.new()
+with Fs, Disk, FileInfo, FileControl = newsroom.new_disk()
 
 // The process reads bytes 0 to 9.
 fn start(pid: Pid, name: Str = "job", started: Int = 1, parent: Int = 1) {
-  Fs.files["/proc/{pid}/fdinfo/3"] = concat(["lock:\t1: POSIX  ADVISORY  READ {pid} 08:01:7 0 9\n"])
-  Fs.files["/proc/{pid}/stat"] = stat_text(pid, name, started, parent).into_bytes()
+  set_open_file(pid, 3, [reading(pid, 0, 9)])
+  set_process(pid, name, started, parent)
 }
 
 fn holder_of(lock: Lock, selection: Selection = Selection {}) -> Owner {
@@ -15,12 +15,9 @@ fn holder_of(lock: Lock, selection: Selection = Selection {}) -> Owner {
   lookup.holder(lock)
 }
 
-fn flock_by(pid: Pid) -> Lock { Lock { ..writing(pid, 0, locks.end_of_file), kind: :flock } }
-
-fn give_open_flock(pid: Pid, inode: Int) {
-  Fs.files["/proc/{pid}/fdinfo/0"] = copy "pos:\t0\n".bytes
-  Fs.files["/proc/{pid}/fdinfo/9"] =
-    concat(["pos:\t0\nlock:\t1: FLOCK  ADVISORY  WRITE {pid} 08:01:{inode} 0 EOF\n"])
+fn give_open_flock(pid: Pid, inode: u64) {
+  set_open_file(pid, 0, [])
+  set_open_file(pid, 9, [Lock { ..flock_by(pid), file: file(inode) }])
 }
 
 test "a name can't pass itself off as the other fields" {
