@@ -153,6 +153,51 @@ test "a replaced file is shown as gone, and only for as long as somebody waits f
   expect path_of(edit backlog, id) is none
 }
 
+// Takes a sample in which these processes wait for the file, and returns the paths that it shows.
+fn paths_with(edit backlog: Backlog<Int>, id: FileId, waiters: [Int]) -> List<Text> {
+  backlog.locate(0, waiters.map(pid => Lock { ..request_for(id), pid })).values()
+}
+
+test "a removed file's path isn't given to the next file that has its inode" {
+  id = id_at("/news/front")
+  var backlog = Backlog<Int>.new(Folders.open(["/news"]))
+  expect paths_with(edit backlog, id, waiters: [1]) == ["/news/front"]
+  io.remove("/news/front")
+  expect paths_with(edit backlog, id, waiters: [2]) == []
+}
+
+test "a file that's moved in is found, though somebody is waiting for it all the time" {
+  sim.set_max_delay(0ms)
+  id = id_at("/other/ledger")
+  var backlog = Backlog<Int>.new(Folders.open(["/news"]))
+  expect paths_with(edit backlog, id, waiters: [1]) == []
+  io.rename("/other/ledger", "/news/ledger")
+  expect paths_with(edit backlog, id, waiters: [1]) == ["/news/ledger"]
+}
+
+// Moving the file while its waiters change is just how a reused inode looks. No time passes, so no
+// request is ever over.
+type Editor = Int where 1 <= it <= 3
+data Glimpse { is_inside: Bool, waiters: List<Editor> }
+
+test "a wait is shown just if its file is in the folders, or it goes on from one that was shown" (
+  glimpses: List<Glimpse>,
+) {
+  sim.set_max_delay(0ms)
+  id = id_at("/news/front")
+  var backlog = Backlog<Int>.new(Folders.open(["/news"]))
+  var was_inside = true, shown = List<Editor>()
+  for now in glimpses {
+    if was_inside and not now.is_inside { io.rename("/news/front", "/other/front") }
+    if now.is_inside and not was_inside { io.rename("/other/front", "/news/front") }
+    is_shown = now.waiters.any(pid => now.is_inside or shown.has(pid))
+    path = if now.is_inside { "/news/front" } else { "(gone) /news/front" }
+    expect paths_with(edit backlog, id, now.waiters) == if is_shown { [path] } else { [] }
+    was_inside = now.is_inside
+    if is_shown { shown += now.waiters }
+  }
+}
+
 // A search for the ledger has just taken a second, and found that it's outside.
 fn resting_backlog() -> Backlog<Int> {
   sim.set_max_delay(0ms)

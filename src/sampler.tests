@@ -1,7 +1,4 @@
-import io
-import sim
 import system { FakeDisk }
-import ./backlog { Backlog }
 import ./examples { fdinfo_text, process, stat_text, table_name }
 import ./folders { Folders }
 import ./sample { Owner }
@@ -23,19 +20,12 @@ fn newsroom() -> FakeDisk {
 
 with Fs, Disk, FileInfo, FileControl = newsroom()
 
-// Samples /news, and finds each sample's paths at once.
-type Watch { sampler: Sampler, backlog: Backlog<RawSample> }
-
-fn Watch.new(selection: Selection) -> Watch {
-  Watch { sampler: Sampler.new(selection), backlog: Backlog.new(Folders.open(["/news"])) }
-}
-
-fn Watch.take_sample(edit self) -> List<Contest> {
-  sampled = Clock.monotonic()
-  taken = @sampler.take_sample()
-  @backlog.add(taken, taken.requests, sampled)
-  (raw, paths) = @backlog.next(none) else panic("a sample was added")
-  raw.located(paths)
+// Takes a sample, and gives it the paths of the files that are in /news.
+fn Sampler.sample_news(edit self) -> List<Contest> {
+  raw = @take_sample()
+  news = Folders.open(["/news"])
+  paths = raw.requests.filter_map(request => (request.file, try news.find(request.file)?.real_path))
+  raw.located(Map.of_pairs(paths))
 }
 
 // Returns each contest's path, holders and waiters.
@@ -45,8 +35,8 @@ fn sample_jobs(lines: Str) -> List<(Text, List<Owner>, List<Owner>)> {
     Fs.files["/proc/{pid}/fdinfo/3"] = fdinfo_text(pid, lines).into_bytes()
   }
 
-  var sampler = Watch.new(Selection { names: ["job"] })
-  sampler.take_sample().map(
+  var sampler = Sampler.new(Selection { names: ["job"] })
+  sampler.sample_news().map(
     contest => (
       contest.path,
       contest.held.map(entry => entry.owner),
@@ -111,13 +101,13 @@ test "an owner that was confirmed in one sample has to be confirmed again in the
   flock = "1: FLOCK ADVISORY WRITE 1 {front} 0 EOF\n"
   Fs.files["/proc/locks"] = concat([flock, "1: -> FLOCK ADVISORY WRITE 2 {front} 0 EOF\n"])
   Fs.files["/proc/1/fdinfo/9"] = concat(["lock:\t", flock])
-  var sampler = Watch.new(Selection {})
-  expect sampler.take_sample()[0].held[0].owner == :watched(process(1))
+  var sampler = Sampler.new(Selection {})
+  expect sampler.sample_news()[0].held[0].owner == :watched(process(1))
 
   // The flock has been passed on, and its first taker's pid has been reused.
   Fs.files["/proc/1/fdinfo/9"] = []
   Fs.files["/proc/1/stat"] = stat_text(1, "job", started: 2).into_bytes()
-  expect sampler.take_sample()[0].held[0].owner == :unidentified
+  expect sampler.sample_news()[0].held[0].owner == :unidentified
 }
 
 test "a request in two queues counts twice only if a second look finds it there again" {
@@ -127,63 +117,17 @@ test "a request in two queues counts twice only if a second look finds it there 
   )
   expect sample_jobs(queues.join(""))[0].2.size == 2
 
-  var sampler = Watch.new(Selection {})
+  var sampler = Sampler.new(Selection {})
   Fs.files["/proc/locks"] = copy queues[1].bytes
   Fs.read.answer_next(:ok(queues.join("").into_bytes()))
-  expect sampler.take_sample()[0].waiting.size == 1
-}
-
-// Takes a sample in which these processes wait for the file, and returns the paths that it shows.
-fn Watch.paths_with(edit self, file: Str, waiters: [Int]) -> List<Text> {
-  lines = waiters.map(pid => "1: -> POSIX ADVISORY WRITE {pid} {file} 0 9\n")
-  Fs.files["/proc/locks"] = lines.join("").into_bytes()
-  @take_sample().map(contest => contest.path)
-}
-
-test "a removed file's path isn't given to the next file that has its inode" {
-  inode = table_name("/news/front")
-  var sampler = Watch.new(Selection {})
-  expect sampler.paths_with(inode, waiters: [1]) == ["/news/front"]
-  io.remove("/news/front")
-  expect sampler.paths_with(inode, waiters: [2]) == []
-}
-
-test "a file that's moved in is found, though somebody is waiting for it all the time" {
-  sim.set_max_delay(0ms)
-  inode = table_name("/other/ledger")
-  var sampler = Watch.new(Selection {})
-  expect sampler.paths_with(inode, waiters: [1]) == []
-  io.rename("/other/ledger", "/news/ledger")
-  expect sampler.paths_with(inode, waiters: [1]) == ["/news/ledger"]
-}
-
-// Moving the file while its waiters change is just how a reused inode looks. No time passes, so no
-// request is ever over.
-type Waiter = Int where 1 <= it <= 3
-data Sighting { is_inside: Bool, waiters: List<Waiter> }
-
-test "a wait is shown just if its file is in the folders, or it goes on from one that was shown" (
-  sightings: List<Sighting>,
-) {
-  sim.set_max_delay(0ms)
-  inode = table_name("/news/front")
-  var sampler = Watch.new(Selection {})
-  var was_inside = true, shown = List<Waiter>()
-  for now in sightings {
-    if was_inside and not now.is_inside { io.rename("/news/front", "/other/front") }
-    if now.is_inside and not was_inside { io.rename("/other/front", "/news/front") }
-    is_shown = now.waiters.any(pid => now.is_inside or shown.has(pid))
-    path = if now.is_inside { "/news/front" } else { "(gone) /news/front" }
-    expect sampler.paths_with(inode, now.waiters) == if is_shown { [path] } else { [] }
-    was_inside = now.is_inside
-    if is_shown { shown += now.waiters }
-  }
+  expect sampler.sample_news()[0].waiting.size == 1
 }
 
 // `story` is the descriptor that it locks through.
 type Descriptor = Int where 0 <= it <= 20
 data Server { others: List<Descriptor>, story: Descriptor, was_caught: Bool }
 type Servers = List<Server> where 1 <= it.size <= 3
+type ServerPid = Int where 1 <= it <= 3
 
 fn reader_line(pid: Int) -> Text {
   "1: POSIX ADVISORY READ {pid} {table_name("/news/front")} 0 9\n"
@@ -202,18 +146,18 @@ fn Server.write_to_proc(self, pid: Int, has_lock: Bool) {
 // A lock can go at any moment, so each file that's read before it makes it likelier to be missed.
 test "a holder that was met before is confirmed before any unrelated file is looked at" (
   servers: Servers,
-  letting_go: Waiter?,
+  letting_go: ServerPid?,
 ) {
   waiter = "1: -> POSIX ADVISORY WRITE 4 {table_name("/news/front")} 0 9\n"
   readers = List.filled_by(servers.size, at => reader_line(at + 1))
   Fs.files["/proc/locks"] = concat([readers.join(""), waiter])
-  var sampler = Watch.new(Selection {})
+  var sampler = Sampler.new(Selection {})
   for at, server in servers { server.write_to_proc(at + 1, server.was_caught) }
-  _ = sampler.take_sample()
+  _ = sampler.sample_news()
 
   for at, server in servers { server.write_to_proc(at + 1, has_lock: letting_go != at + 1) }
   earlier = Fs.read.calls.size
-  for at, held in sampler.take_sample()[0].held {
+  for at, held in sampler.sample_news()[0].held {
     expect held.owner
       == if letting_go == at + 1 { :unidentified } else { :watched(process(at + 1)) }
   }
@@ -231,10 +175,10 @@ test "a holder is named just when it has the lock, whichever file it locked thro
 ) {
   waiter = "1: -> POSIX ADVISORY WRITE 4 {table_name("/news/front")} 0 9\n"
   Fs.files["/proc/locks"] = concat([reader_line(1), waiter])
-  var sampler = Watch.new(Selection {})
+  var sampler = Sampler.new(Selection {})
   for server in turns {
     server.write_to_proc(1, server.was_caught)
-    expect (sampler.take_sample()[0].held[0].owner is :watched(_)) == server.was_caught
+    expect (sampler.sample_news()[0].held[0].owner is :watched(_)) == server.was_caught
     server.write_to_proc(1, has_lock: false)
   }
 }
@@ -284,8 +228,8 @@ fn holder_when_found_with(sampled: Str, found: [Text]) -> Entry {
     Fs.files["/proc/1/fdinfo/{descriptor}"] = concat(["lock:\t1: {lock}\n"])
   }
 
-  var sampler = Watch.new(Selection {})
-  sampler.take_sample()[0].held[0]
+  var sampler = Sampler.new(Selection {})
+  sampler.sample_news()[0].held[0]
 }
 
 test "a holder whose lock has grown is named, for the range that was sampled" {
