@@ -24,6 +24,8 @@ pub fn writing(pid: Pid?, first: Offset, last: Offset) -> Lock {
 
 pub fn flock_by(pid: Pid) -> Lock { Lock { ..writing(pid, 0, locks.end_of_file), kind: :flock } }
 
+pub fn ofd(lock: Lock) -> Lock { Lock { ..lock, kind: :open_file } }
+
 pub fn process(pid: Pid) -> Process { Process { pid, started: 1, name: "job" } }
 
 pub fn watched(lock: Lock) -> Entry {
@@ -66,6 +68,8 @@ pub fn id_at(path: Path) -> FileId {
   device = Device { major: u32(stat.device >> 8), minor: u32(stat.device & 0xff) }
   FileId { device, inode: u64(stat.inode) }
 }
+
+pub fn on_file(path: Path, lock: Lock) -> Lock { Lock { ..lock, file: id_at(path) } }
 
 pub fn request_for(id: FileId) -> Lock { Lock { ..writing(1, 0, 9), file: id } }
 

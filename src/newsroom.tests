@@ -3,11 +3,15 @@ import system { FakeDisk }
 import ./locks { Lock, Pid }
 import ./proc_text { fdinfo_text, stat_text, table_text }
 
-// /news is the folder to watch, and /other is outside it. No process is running.
-pub fn new_disk() -> FakeDisk {
+// /news is the folder to watch, and /other is outside it. The processes have pids from 1 up.
+pub fn new_disk(process_names: [Str] = []) -> FakeDisk {
   var disk = FakeDisk.new()
   for path in ["/proc/self/mountinfo", "/news/front", "/news/sport/scores", "/other/ledger"] {
     disk.files[path] = []
+  }
+
+  for at, name in process_names {
+    disk.files["/proc/{at + 1}/stat"] = stat_text(at + 1, name).into_bytes()
   }
 
   disk

@@ -1,24 +1,14 @@
-import system { FakeDisk }
-import ./examples { fdinfo_text, process, stat_text, table_name }
+import ./examples { flock_by, ofd, on_file, process, reading, writing }
 import ./folders { Folders }
+import ./newsroom { set_open_file, set_process, set_table }
+import ./proc_text { fdinfo_text, stat_text, table_text }
 import ./sample { Owner }
 
-// Pids 1 to 3 are named job, and 4 is named backup.
-fn newsroom() -> FakeDisk {
-  var disk = FakeDisk.new()
-  for path in ["/proc/self/mountinfo", "/news/front", "/news/back", "/other/ledger"] {
-    disk.files[path] = []
-  }
+with Fs, Disk, FileInfo, FileControl = newsroom.new_disk(["job", "job", "job", "backup"])
 
-  for pid in 1..=4 {
-    name = if pid == 4 { "backup" } else { "job" }
-    disk.files["/proc/{pid}/stat"] = stat_text(pid, name).into_bytes()
-  }
-
-  disk
-}
-
-with Fs, Disk, FileInfo, FileControl = newsroom()
+fn front(lock: Lock) -> Lock { on_file("/news/front", lock) }
+fn scores(lock: Lock) -> Lock { on_file("/news/sport/scores", lock) }
+fn ledger(lock: Lock) -> Lock { on_file("/other/ledger", lock) }
 
 // Takes a sample, and gives it the paths of the files that are in /news.
 fn Sampler.sample_news(edit self) -> List<Contest> {
@@ -28,12 +18,13 @@ fn Sampler.sample_news(edit self) -> List<Contest> {
   raw.located(Map.of_pairs(paths))
 }
 
-// Returns each contest's path, holders and waiters.
-fn sample_jobs(lines: Str) -> List<(Text, List<Owner>, List<Owner>)> {
-  Fs.files["/proc/locks"] = copy lines.bytes
-  for pid in 1..=4 {
-    Fs.files["/proc/{pid}/fdinfo/3"] = fdinfo_text(pid, lines).into_bytes()
-  }
+// Takes each held lock with its queue, and returns each contest's path, holders and waiters. The
+// processes' open files have their POSIX locks, and no others.
+fn sample_jobs(queues: [(Lock, List<Lock>)]) -> List<(Text, List<Owner>, List<Owner>)> {
+  Fs.files["/proc/locks"] =
+    queues.map(((held, waiting)) => table_text([held], waiting)).join("").into_bytes()
+  posix = queues.map(((held, _)) => held).filter(lock => lock.kind is :posix)
+  for pid in 1..=4 { set_open_file(pid, 3, posix.filter(lock => lock.pid == pid)) }
 
   var sampler = Sampler.new(Selection { names: ["job"] })
   sampler.sample_news().map(
@@ -46,80 +37,68 @@ fn sample_jobs(lines: Str) -> List<(Text, List<Owner>, List<Owner>)> {
 }
 
 test "only waits by the given processes, in the given folders, are kept" {
-  lines = """
-    1: POSIX ADVISORY WRITE 1 {table_name("/other/ledger")} 0 9
-    1: -> POSIX ADVISORY WRITE 2 {table_name("/other/ledger")} 0 9
-    2: POSIX ADVISORY WRITE 1 {table_name("/news/back")} 0 9
-    2: -> POSIX ADVISORY WRITE 4 {table_name("/news/back")} 0 9
-    3: POSIX ADVISORY WRITE 3 {table_name("/news/front")} 10 19
-    4: POSIX ADVISORY WRITE 1 {table_name("/news/front")} 0 9
-    4: -> POSIX ADVISORY WRITE 2 {table_name("/news/front")} 0 9
-    4:  -> POSIX ADVISORY WRITE 4 {table_name("/news/front")} 0 9
-    """
+  contests = sample_jobs([
+    (ledger(writing(1, 0, 9)), [ledger(writing(2, 0, 9))]),
+    (scores(writing(1, 0, 9)), [scores(writing(4, 0, 9))]),
+    (front(writing(3, 10, 19)), []),
+    (front(writing(1, 0, 9)), [front(writing(2, 0, 9)), front(writing(4, 0, 9))]),
+  ])
 
-  expect sample_jobs(lines) == [("/news/front", [:watched(process(1))], [:watched(process(2))])]
+  expect contests == [("/news/front", [:watched(process(1))], [:watched(process(2))])]
 }
 
 test "outsiders and strangers who are in the way are kept, without names" {
-  front = table_name("/news/front")
-  lines = """
-    1: POSIX ADVISORY READ 4 {front} 0 9
-    1: -> OFDLCK ADVISORY WRITE -1 {front} 0 9
-    2: OFDLCK ADVISORY READ -1 {front} 0 9
-    3: POSIX ADVISORY READ 99 {front} 0 9
-    """
+  contests = sample_jobs([
+    (front(reading(4, 0, 9)), [front(ofd(writing(none, 0, 9)))]),
+    (front(ofd(reading(none, 0, 9))), []),
+    (front(reading(99, 0, 9)), []),
+  ])
 
-  expect sample_jobs(lines)
-    == [("/news/front", [:unwatched, :unidentified, :unidentified], [:unidentified])]
+  expect contests == [("/news/front", [:unwatched, :unidentified, :unidentified], [:unidentified])]
 }
 
 test "an flock's pid isn't taken on trust" {
-  front = table_name("/news/front")
-  lines = "1: FLOCK ADVISORY WRITE 1 {front} 0 EOF\n1: -> FLOCK ADVISORY WRITE 2 {front} 0 EOF\n"
-  expect sample_jobs(lines) == [("/news/front", [:unidentified], [:watched(process(2))])]
+  expect sample_jobs([(front(flock_by(1)), [front(flock_by(2))])])
+    == [("/news/front", [:unidentified], [:watched(process(2))])]
 }
 
 test "each file has one contest, however its entries are mixed with another's" {
-  (front, back) = (table_name("/news/front"), table_name("/news/back"))
-  lines = """
-    1: POSIX ADVISORY READ 1 {front} 0 9
-    1: -> POSIX ADVISORY WRITE 3 {front} 0 99
-    2: POSIX ADVISORY WRITE 2 {back} 0 9
-    2: -> POSIX ADVISORY READ 1 {back} 0 9
-    3: POSIX ADVISORY READ 2 {front} 50 59
-    3: -> POSIX ADVISORY WRITE 1 {front} 55 55
-    """
+  contests = sample_jobs([
+    (front(reading(1, 0, 9)), [front(writing(3, 0, 99))]),
+    (scores(writing(2, 0, 9)), [scores(reading(1, 0, 9))]),
+    (front(reading(2, 50, 59)), [front(writing(1, 55, 55))]),
+  ])
 
   [one, two, three] =
     [1, 2, 3].map(pid => Owner.watched(process(pid))) else panic("there are three")
-  expect sample_jobs(lines)
-    == [("/news/front", [one, two], [three, one]), ("/news/back", [two], [one])]
+  expect contests
+    == [("/news/front", [one, two], [three, one]), ("/news/sport/scores", [two], [one])]
 }
 
 test "an owner that was confirmed in one sample has to be confirmed again in the next" {
-  front = table_name("/news/front")
-  flock = "1: FLOCK ADVISORY WRITE 1 {front} 0 EOF\n"
-  Fs.files["/proc/locks"] = concat([flock, "1: -> FLOCK ADVISORY WRITE 2 {front} 0 EOF\n"])
-  Fs.files["/proc/1/fdinfo/9"] = concat(["lock:\t", flock])
+  flock = front(flock_by(1))
+  set_table([flock], [front(flock_by(2))])
+  set_open_file(1, 9, [flock])
   var sampler = Sampler.new(Selection {})
   expect sampler.sample_news()[0].held[0].owner == :watched(process(1))
 
   // The flock has been passed on, and its first taker's pid has been reused.
-  Fs.files["/proc/1/fdinfo/9"] = []
-  Fs.files["/proc/1/stat"] = stat_text(1, "job", started: 2).into_bytes()
+  set_open_file(1, 9, [])
+  set_process(1, started: 2)
   expect sampler.sample_news()[0].held[0].owner == :unidentified
 }
 
 test "a request in two queues counts twice only if a second look finds it there again" {
-  front = table_name("/news/front")
-  queues = [1, 2].map(
-    pid => "1: POSIX ADVISORY READ {pid} {front} 0 9\n1: -> POSIX ADVISORY WRITE 3 {front} 0 9\n"
-  )
-  expect sample_jobs(queues.join(""))[0].2.size == 2
+  (first, second, request) =
+    (front(reading(1, 0, 9)), front(reading(2, 0, 9)), front(writing(3, 0, 9)))
+  expect sample_jobs([(first, [request]), (second, [request])])[0].2.size == 2
 
   var sampler = Sampler.new(Selection {})
-  Fs.files["/proc/locks"] = copy queues[1].bytes
-  Fs.read.answer_next(:ok(queues.join("").into_bytes()))
+  set_table([second], [request])
+  Fs.read.answer_next(:ok(concat([
+    table_text([first], [request]),
+    table_text([second], [request]),
+  ])))
   expect sampler.sample_news()[0].waiting.size == 1
 }
 
@@ -129,18 +108,10 @@ data Server { others: List<Descriptor>, story: Descriptor, was_caught: Bool }
 type Servers = List<Server> where 1 <= it.size <= 3
 type ServerPid = Int where 1 <= it <= 3
 
-fn reader_line(pid: Int) -> Text {
-  "1: POSIX ADVISORY READ {pid} {table_name("/news/front")} 0 9\n"
-}
-
 fn Server.write_to_proc(self, pid: Int, has_lock: Bool) {
-  for other in @others {
-    Fs.files["/proc/{pid}/fdinfo/{other}"] = concat(["ino:\t999\n"])
-  }
-
-  inode = table_name("/news/front").cut_last(':').1 else panic("the name ends with an inode")
-  lock = if has_lock { "lock:\t{reader_line(pid)}" } else { "" }
-  Fs.files["/proc/{pid}/fdinfo/{@story}"] = concat(["ino:\t{inode}\n{lock}"])
+  for other in @others { set_open_file(pid, other, [], inode: 999) }
+  lock = front(reading(pid, 0, 9))
+  set_open_file(pid, @story, if has_lock { [lock] } else { [] }, lock.file.inode)
 }
 
 // A lock can go at any moment, so each file that's read before it makes it likelier to be missed.
@@ -148,9 +119,8 @@ test "a holder that was met before is confirmed before any unrelated file is loo
   servers: Servers,
   letting_go: ServerPid?,
 ) {
-  waiter = "1: -> POSIX ADVISORY WRITE 4 {table_name("/news/front")} 0 9\n"
-  readers = List.filled_by(servers.size, at => reader_line(at + 1))
-  Fs.files["/proc/locks"] = concat([readers.join(""), waiter])
+  readers = List.filled_by(servers.size, at => front(reading(at + 1, 0, 9)))
+  set_table(readers, [front(writing(4, 0, 9))])
   var sampler = Sampler.new(Selection {})
   for at, server in servers { server.write_to_proc(at + 1, server.was_caught) }
   _ = sampler.sample_news()
@@ -165,7 +135,7 @@ test "a holder that was met before is confirmed before any unrelated file is loo
   var has_strayed = false
   for call in Fs.read.calls[earlier..] {
     :ok(text) = call.result else continue
-    if text == "ino:\t999\n".bytes { has_strayed = true }
+    if text == fdinfo_text([], inode: 999).bytes { has_strayed = true }
     expect not (has_strayed and text.contains("lock:"))
   }
 }
@@ -173,8 +143,7 @@ test "a holder that was met before is confirmed before any unrelated file is loo
 test "a holder is named just when it has the lock, whichever file it locked through before" (
   turns: List<Server>,
 ) {
-  waiter = "1: -> POSIX ADVISORY WRITE 4 {table_name("/news/front")} 0 9\n"
-  Fs.files["/proc/locks"] = concat([reader_line(1), waiter])
+  set_table([front(reading(1, 0, 9))], [front(writing(4, 0, 9))])
   var sampler = Sampler.new(Selection {})
   for server in turns {
     server.write_to_proc(1, server.was_caught)
@@ -185,11 +154,10 @@ test "a holder is named just when it has the lock, whichever file it locked thro
 
 // Processes 1 and 2 are in the way of 3. Process 4 started 1, and 2 has no parent.
 fn hold_with_parents() {
-  waiter = "1: -> POSIX ADVISORY WRITE 3 {table_name("/news/front")} 0 9\n"
-  Fs.files["/proc/locks"] = concat([reader_line(1), reader_line(2), waiter])
+  set_table([front(reading(1, 0, 9)), front(reading(2, 0, 9))], [front(writing(3, 0, 9))])
   for (pid, parent) in [(1, 4), (2, 0)] {
-    Fs.files["/proc/{pid}/stat"] = stat_text(pid, "job", parent: parent).into_bytes()
-    Fs.files["/proc/{pid}/fdinfo/3"] = fdinfo_text(pid, reader_line(pid)).into_bytes()
+    set_process(pid, parent: parent)
+    set_open_file(pid, 3, [front(reading(pid, 0, 9))])
   }
 }
 
@@ -221,26 +189,22 @@ test "a parent is read only if it's asked for, and then after everything else" {
 
 // Process 3 waits for bytes 0 to 9, behind the sampled lock. By the time that process 1's open
 // files are read, they have the other locks.
-fn holder_when_found_with(sampled: Str, found: [Text]) -> Entry {
-  waiter = "1: -> POSIX ADVISORY WRITE 3 {table_name("/news/front")} 0 9\n"
-  Fs.files["/proc/locks"] = concat(["1: {sampled}\n", waiter])
-  for descriptor, lock in found {
-    Fs.files["/proc/1/fdinfo/{descriptor}"] = concat(["lock:\t1: {lock}\n"])
-  }
+fn holder_when_found_with(sampled: Lock, found: [Lock]) -> Entry {
+  set_table([sampled], [front(writing(3, 0, 9))])
+  for descriptor, lock in found { set_open_file(1, descriptor, [lock]) }
 
   var sampler = Sampler.new(Selection {})
   sampler.sample_news()[0].held[0]
 }
 
 test "a holder whose lock has grown is named, for the range that was sampled" {
-  front = table_name("/news/front")
   (found, owner) = each(
-    ("WRITE 1 {front} 0 299", Owner.watched(process(1))),
-    ("WRITE 1 {front} 0 99", Owner.unidentified),
-    ("WRITE 1 {front} 100 299", Owner.unidentified),
-    ("READ 1 {front} 0 299", Owner.unidentified),
+    (writing(1, 0, 299), Owner.watched(process(1))),
+    (writing(1, 0, 99), Owner.unidentified),
+    (writing(1, 100, 299), Owner.unidentified),
+    (reading(1, 0, 299), Owner.unidentified),
   )
-  held = holder_when_found_with("POSIX ADVISORY WRITE 1 {front} 0 199", ["POSIX ADVISORY {found}"])
+  held = holder_when_found_with(front(writing(1, 0, 199)), [front(found)])
   expect held.owner == owner and held.lock.range == locks.Range { first: 0, last: 199 }
 }
 
@@ -249,11 +213,11 @@ type Byte = Int where 0 <= it <= 3
 data Held { is_ofd: Bool, is_write: Bool, is_own: Bool, is_on_front: Bool, first: Byte, last: Byte }
   where first <= last
 
-fn Held.line(self) -> Text {
-  kind = if @is_ofd { "OFDLCK" } else { "POSIX" }
-  mode = if @is_write { "WRITE" } else { "READ" }
-  file = table_name(if @is_on_front { "/news/front" } else { "/news/back" })
-  "{kind} ADVISORY {mode} {if @is_own { 1 } else { 2 }} {file} {@first} {@last}"
+fn Held.lock(self) -> Lock {
+  pid = if @is_own { 1 } else { 2 }
+  posix = if @is_write { writing(pid, @first, @last) } else { reading(pid, @first, @last) }
+  lock = if @is_ofd { ofd(posix) } else { posix }
+  if @is_on_front { front(lock) } else { scores(lock) }
 }
 
 fn Held.bytes(self) -> Set<Int> { Set.of([0, 1, 2, 3].filter(byte => @first <= byte <= @last)) }
@@ -264,7 +228,7 @@ fn expect_named_just_if_covered(sampled: Held, found: [Held]) {
       and lock.bytes().has_all(sampled.bytes())
   })
 
-  held = holder_when_found_with(sampled.line(), found.map(lock => lock.line()))
+  held = holder_when_found_with(sampled.lock(), found.map(other => other.lock()))
   expect held.owner == if is_covered { :watched(process(1)) } else { :unidentified }
   expect held.lock.range == locks.Range { first: sampled.first, last: sampled.last }
 }
