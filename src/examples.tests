@@ -57,11 +57,6 @@ pub fn clock_at(start: Str, rule: Str) -> WallClock {
   }
 }
 
-// The text of /proc/PID/stat.
-pub fn stat_text(pid: Pid, name: Str, started: Int = 1, parent: Int = 1) -> Text {
-  "{pid} ({name}) S {parent} 1 1 0 -1 4194368 237 0 0 0 0 0 0 0 20 0 1 0 {started} 17207296 2613\n"
-}
-
 // The fake disk's device numbers are small enough for this.
 pub fn id_at(path: Path) -> FileId {
   stat = io.stat(path) else panic("the test made this file")
@@ -72,18 +67,3 @@ pub fn id_at(path: Path) -> FileId {
 pub fn on_file(path: Path, lock: Lock) -> Lock { Lock { ..lock, file: id_at(path) } }
 
 pub fn request_for(id: FileId) -> Lock { Lock { ..writing(1, 0, 9), file: id } }
-
-// How the lock table names a file.
-pub fn table_name(path: Path) -> Text { name_in_table(id_at(path)) }
-
-pub fn name_in_table(id: FileId) -> Text {
-  "{Int(id.device.major).hex(2)}:{Int(id.device.minor).hex(2)}:{id.inode}"
-}
-
-// The text of a file in /proc/PID/fdinfo that shows all of the process's POSIX locks in the table.
-pub fn fdinfo_text(pid: Pid, lock_table: Str) -> Text {
-  lock_table.lines()
-    .filter(line => line.words().get(1) == "POSIX" and line.words().get(4) == "{pid}")
-    .map(line => "lock:\t{line}\n")
-    .join("")
-}

@@ -4,7 +4,9 @@ import server/scenarios {
   CommandResult, HostProcess, main_host, move_clock, remove_file, run_command, start_command, wait,
   write_file,
 }
-import ./examples { berlin, fdinfo_text, moment, stat_text, table_name }
+import ./examples { berlin, id_at, moment, reading, writing }
+import ./locks { FileId, Lock }
+import ./proc_text { fdinfo_text, stat_text, table_text }
 
 // The simulated clock adds a few microseconds, so it could never be set to a period's start.
 type WholeMilliseconds {}
@@ -49,20 +51,27 @@ fn in_newsroom(time_zone: Str = "CET-1", scene: fn()) {
 // Fakes normally take a little time, which would show in the report's last digits.
 fn use_exact_times() { sim.set_max_delay(0ms) }
 
+fn id_of(path: Path) -> FileId { main_host().run_function(() => id_at(path)) }
+
 // These processes read bytes 0 to 99 of the front page, and process 20 waits to write byte 50.
 fn set_readers(pids: [Int], requests: Size = 1) {
-  set_readers_of(main_host().run_function(() => table_name("/news/front")), pids, requests)
+  set_readers_of(id_of("/news/front"), pids, requests)
 }
 
-fn set_readers_of(file: Str, pids: [Int], requests: Size = 1) {
-  var lines = pids.map(pid => "1: POSIX ADVISORY READ {pid} {file} 0 99\n")
-  lines.insert(1, "1: -> POSIX ADVISORY WRITE 20 {file} 50 50\n".repeat(requests))
-  for pid in pids {
-    write_file("/proc/{pid}/fdinfo/3", fdinfo_text(pid, lines.join("")))
-  }
-
-  write_file("/proc/locks", lines.join(""))
+fn set_readers_of(file: FileId, pids: [Int], requests: Size = 1) {
+  held = pids.map(pid => Lock { ..reading(pid, 0, 99), file })
+  waiting = List.filled(requests, Lock { ..writing(20, 50, 50), file })
+  for at, pid in pids { write_file("/proc/{pid}/fdinfo/3", fdinfo_text([held[at]])) }
+  write_file("/proc/locks", table_text(held[..1], waiting) + table_text(held[1..]))
 }
+
+// Process 20 waits for bytes 0 to 9, with nothing in its way.
+fn set_lone_waiter(path: Path, requests: Size = 1) {
+  request = Lock { ..writing(20, 0, 9), file: id_of(path) }
+  write_file("/proc/locks", table_text(waiting: List.filled(requests, request)))
+}
+
+fn release_locks() { write_file("/proc/locks", "") }
 
 // Compares words, and not the spaces between them.
 fn has_row(report: Str, row: Str) -> Bool {
@@ -110,7 +119,7 @@ test "processes are chosen by pid or by name, and the others aren't named" with 
 fn report_on_renamed_waiter(names: Str) -> Text {
   set_process(20, "editor")
   write_file("/news/story", "")
-  set_readers_of(main_host().run_function(() => table_name("/news/story")), [15])
+  set_readers_of(id_of("/news/story"), [15])
   set_clock("2027-01-07T17:00:00Z")
   profiler = start_command("-d 4s {names} /news")
   wait(1s)
@@ -240,7 +249,7 @@ test "a job that runs once in each interval is charged about what it costs" with
       wait(10ms)
       set_readers([11])
       wait(30ms)
-      write_file("/proc/locks", "")
+      release_locks()
       wait(60ms)
     }
 
@@ -296,7 +305,7 @@ fn report_after_slow_search(length: Duration) -> Text {
   profiler.signal(:usr1)
   wait(length)
   main_host().edit_disk(disk => { _ = disk.stall(none) })
-  write_file("/proc/locks", "")
+  release_locks()
   finish(profiler).split_text("Watched for").last() else panic("a split has a part")
 }
 
@@ -379,8 +388,7 @@ test "a report so far has every sample before its signal, though a gap comes nex
     profiler = start_command("/news -d 10s")
     sample_after(profiler, 1s)
     write_file("/news/desk/story", "")
-    story = main_host().run_function(() => table_name("/news/desk/story"))
-    write_file("/proc/locks", "1: -> POSIX ADVISORY WRITE 20 {story} 0 9\n")
+    set_lone_waiter("/news/desk/story")
 
     // The search is held up for long enough to make a gap, and then for one more pause.
     main_host().edit_disk(disk => { _ = disk.stall("/news") })
@@ -456,7 +464,7 @@ test "a wait behind a crowd goes on whatever is renamed, under its latest names"
     (seconds, change_at, readers) = each((3, 15, 7), (4, 30, 9))
     set_process(20, "editor")
     write_file("/news/desk/story", "")
-    story = main_host().run_function(() => table_name("/news/desk/story"))
+    story = id_of("/news/desk/story")
     set_readers_of(story, [100])
     profiler = start_command("/news -d {seconds}s")
 
@@ -627,7 +635,7 @@ fn rows_under(title: Str, shown: Str) -> List<Text> {
 
 // One request is made at 17:59:58.5, and another holder takes over at 18:00:00.5.
 fn report_at_deadline(period: Str, clock_change: Duration = 0s) -> Text {
-  write_file("/proc/locks", "")
+  release_locks()
   set_clock("2027-01-07T16:59:57Z")
   profiler = start_command("/news -d 6s --period {period}")
   sample_after(profiler, 1500ms)
@@ -675,14 +683,13 @@ test "a sample is divided at a period's end, however late its file is found" wit
     profiler = start_command("/news -d 20s -i 1h")
     sample_after(profiler, 930ms)
     write_file("/news/story", "")
-    story = main_host().run_function(() => table_name("/news/story"))
-    write_file("/proc/locks", "1: -> POSIX ADVISORY WRITE 20 {story} 0 9\n".repeat(2))
+    set_lone_waiter("/news/story", requests: 2)
     if each(false, true) {
       main_host().edit_disk(disk => { _ = disk.stall("/news") })
     }
 
     sample_after(profiler, 99ms)
-    write_file("/proc/locks", "")
+    release_locks()
     wait(5s)
     main_host().edit_disk(disk => { _ = disk.stall(none) })
     expect rows_under("Delay by period", finish(profiler)) == [
@@ -713,7 +720,7 @@ fn hours_with_waits(start: Str, waits: Int) -> List<Text> {
     sample_after(profiler, 1ms)
     set_readers([14])
     sample_after(profiler, 999ms)
-    write_file("/proc/locks", "")
+    release_locks()
     wait(1h)
   }
 
@@ -793,7 +800,7 @@ test "threads share a stall, which goes on whatever becomes of its file" with sc
     end_of_wait = Clock.monotonic() + 999ms
     fate.befall_front_page()
     sample_after(profiler, end_of_wait - Clock.monotonic())
-    write_file("/proc/locks", "")
+    release_locks()
     shown = finish(profiler)
     expect rows_under("Longest stalls", shown)
       == ["2.000s 6.000s 2027-01-07 18:00:00 +0100 20 save preview 3.000s 50-50 {fate.later_path}"]
@@ -824,7 +831,7 @@ test "stalls past the top share a row, and a report so far splits none" with sce
         sample_after(profiler, length - 1ms)
       }
 
-      write_file("/proc/locks", "")
+      release_locks()
       sample_after(profiler, 999ms)
     }
 

@@ -1,9 +1,12 @@
 import io
 import sim
-import system { FakeDisk }
+import system
 import tasks
-import ./examples { stat_text, table_name }
+import ./examples { id_at }
+import ./locks { Kind, Lock, Range }
+import ./newsroom { set_open_file, set_process, set_table }
 import ./owners { Selection }
+import ./proc_text { stat_text }
 
 // A small newsroom, in which locks often meet. The profiler is given /news, and the names of the
 // first two processes.
@@ -20,12 +23,12 @@ table Story | path: Str {
   ledger    | "/other/ledger"
 }
 
-table Method | word: Str {
-  posix      | "POSIX"
-  ofd        | "OFDLCK"
-  flock      | "FLOCK"
-  passed_on  | "FLOCK"  // an flock whose file the process has closed
-  orphaned   | "POSIX"  // a POSIX lock that an earlier process with this pid took
+table Method | kind: Kind {
+  posix      | :posix
+  ofd        | :open_file
+  flock      | :flock
+  passed_on  | :flock  // an flock whose file the process has closed
+  orphaned   | :posix  // a POSIX lock that an earlier process with this pid took
 }
 
 table Part | first: Int | last: Int {
@@ -36,45 +39,38 @@ table Part | first: Int | last: Int {
 
 data Taken { job: Job, file: Story, method: Method, is_write: Bool, bytes: Part }
 
-fn Taken.is_flock(self) -> Bool { @method.word == "FLOCK" }
-fn Taken.is_posix(self) -> Bool { @method.word == "POSIX" }
+fn Taken.is_flock(self) -> Bool { @method.kind is :flock }
+fn Taken.is_posix(self) -> Bool { @method.kind is :posix }
 
-fn Taken.line(self) -> Text {
-  mode = if @is_write { "WRITE" } else { "READ" }
-  pid = if @method is :ofd { -1 } else { @job.pid }
-  range = if @is_flock() { "0 EOF" } else { "{@bytes.first} {@bytes.last}" }
-  "{@method.word}  ADVISORY  {mode} {pid} {table_name(system.any_path(@file.path))} {range}\n"
+fn Taken.lock(self) -> Lock {
+  (first, last) = if @is_flock() { (0, locks.end_of_file) } else { (@bytes.first, @bytes.last) }
+  Lock {
+    kind: @method.kind,
+    mode: if @is_write { :exclusive } else { :shared },
+    pid: if @method is :ofd { none } else { @job.pid },
+    file: id_at(system.any_path(@file.path)),
+    range: Range { first, last },
+  }
 }
+
+fn locks_of(taken: [Taken]) -> List<Lock> { taken.map(one => one.lock()) }
 
 // Each sample's locks look different in the table, or they'd be taken for repeats.
 type Few = List<Taken> where it.size <= 4
 data Scene { held: Few, waiting: Few }
 
 fn Scene.distinct_held(self) -> List<Taken> {
-  @held.group_by(lock => lock.line()).map((_, equal) => equal[0])
+  @held.group_by(taken => taken.lock()).map((_, equal) => equal[0])
 }
 
-fn newsroom() -> FakeDisk {
-  var disk = FakeDisk.new()
-  disk.files["/proc/self/mountinfo"] = []
-  for file in Story.all { disk.files[file.path] = [] }
-  for job in [Job.layout, :render, :backup] {
-    disk.files["/proc/{job.pid}/stat"] = stat_text(job.pid, job.program).into_bytes()
-  }
-
-  disk
-}
-
-with Fs, Disk, FileInfo, FileControl = newsroom()
+with Fs, Disk, FileInfo, FileControl = newsroom.new_disk(["layout", "render", "backup"])
 
 fn Scene.write_to_proc(self) {
   held = @distinct_held()
-  lines = held.map(lock => "1: {lock.line()}") + @waiting.map(lock => "1: -> {lock.line()}")
-  Fs.files["/proc/locks"] = lines.join("").into_bytes()
+  set_table(locks_of(held), locks_of(@waiting))
   for job in [Job.layout, :render, :backup] {
     open = held.filter(lock => lock.job == job and lock.method is not :passed_on | :orphaned)
-    Fs.files["/proc/{job.pid}/fdinfo/3"] =
-      open.map(lock => "lock:\t1: {lock.line()}").join("").into_bytes()
+    set_open_file(job.pid, 3, locks_of(open))
   }
 }
 
@@ -318,8 +314,7 @@ test "each holder has its parent as of its first charge, and the report is other
   for (scene, of_layout, of_render) in scenes {
     scene.write_to_proc()
     for (job, parent) in [(Job.layout, of_layout), (Job.render, of_render)] {
-      Fs.files["/proc/{job.pid}/stat"] =
-        stat_text(job.pid, job.program, parent: parent?.pid else 0).into_bytes()
+      set_process(job.pid, job.program, parent: parent?.pid else 0)
       if scene.charges(job) and not cells_by_name.has(job.program) {
         cells_by_name[job.program] = match parent {
           some(known) if known.is_given => ["{known.pid}", known.program]
@@ -347,12 +342,11 @@ fn report_on_removed_story(missed: [Int]) -> Text {
   sim.set_max_delay(0ms)
   held = Taken { job: :render, file: :front, method: :posix, is_write: true, bytes: :low }
   Scene { held: [held], waiting: [] }.write_to_proc()
-  holding = "1: {held.line()}"
-  waiting = "1: -> {Taken { ..held, job: :layout }.line()}"
+  (holding, waiting) = (held.lock(), Taken { ..held, job: :layout }.lock())
   var run = start_session()
   for number in 1..=100 {
     if number == 10 { io.remove("/news/front") }
-    Fs.files["/proc/locks"] = concat([holding, if missed.has(number) { "" } else { waiting }])
+    set_table([holding], if missed.has(number) { [] } else { [waiting] })
     _ = tasks.sleep(100ms)
     run.take_sample()
     run.catch_up(none)
