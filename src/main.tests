@@ -7,6 +7,9 @@ import server/scenarios {
 import ./examples { berlin, id_at, moment, reading, writing }
 import ./locks { FileId, Lock }
 import ./proc_text { fdinfo_text, stat_text, table_text }
+import ./report_reader {
+  has_row, millis_after, millis_in, rows_under, samples_in, without_sections, words_under,
+}
 
 // The simulated clock adds a few microseconds, so it could never be set to a period's start.
 type WholeMilliseconds {}
@@ -72,11 +75,6 @@ fn set_lone_waiter(path: Path, requests: Size = 1) {
 }
 
 fn release_locks() { write_file("/proc/locks", "") }
-
-// Compares words, and not the spaces between them.
-fn has_row(report: Str, row: Str) -> Bool {
-  report.lines().any(line => line.words().list().join(" ") == row)
-}
 
 fn finish(profiler: HostProcess) -> Text {
   expect profiler.wait_for_exit(1h) == 0
@@ -147,10 +145,10 @@ test "a waiter that takes another given name has a row for each, and one stall" 
   in_newsroom(() => {
     shown = report_on_renamed_waiter("-n editor -n publish -n saver")
     expect has_row(shown, "Sampled delay: 4.000s")
-    waiters = rows_under("Most delayed waiters", shown)
-    expect waiters.map(row => row.words().list()[2..].join(" ")) == ["20 saver", "20 editor"]
-    expect 3000 <= millis_after(waiters[0], "") <= 3150
-    expect 850 <= millis_after(waiters[1], "") <= 1000
+    waiters = words_under("Most delayed waiters", shown)
+    expect waiters.map(row => row[2..].join(" ")) == ["20 saver", "20 editor"]
+    expect 3000 <= millis_in(waiters[0][0]) <= 3150
+    expect 850 <= millis_in(waiters[1][0]) <= 1000
     expect rows_under("Longest stalls", shown)
       == ["4.000s+ 4.000s 2027-01-07 18:00:00 +0100 20 saver publish 4.000s 50-50 /news/story"]
   })
@@ -192,12 +190,6 @@ test "time in which the profiler was stopped is charged to nobody" with scenario
     shown = finish(profiler)
     expect has_row(shown, "Sampled delay: 0.100s") and shown.contains("went unobserved")
   })
-}
-
-// The milliseconds in a time such as 1.250s, which comes just after `before` in the report.
-fn millis_after(report: Str, before: Str) -> Int {
-  (_, some(rest)) = report.cut_text(before) else panic("the report has no {before}")
-  rest.cut('s').0.replace(".", "").to_int() else panic("that isn't a time")
 }
 
 type Gap = stopped | failing
@@ -256,11 +248,6 @@ test "a job that runs once in each interval is charged about what it costs" with
     // The true delay is 9s, and the estimate's standard deviation is under 1s.
     expect 5000 <= millis_after(finish(profiler), "Sampled delay: ") <= 13_000
   })
-}
-
-fn samples_in(report: Str) -> Int {
-  report.cut_text(", in ").1?.words().first()?.replace(",", "").to_int()
-    else panic("the report counts its samples")
 }
 
 test "a watch doesn't end in a burst of samples" with scenarios {
@@ -626,13 +613,6 @@ fn sample_after(profiler: HostProcess, time: Duration) {
   wait(1ms)
 }
 
-// The rows of the last section with this title, with one space between words.
-fn rows_under(title: Str, shown: Str) -> List<Text> {
-  expect shown.contains("\n{title}\n")
-  rest = shown.split_text("\n{title}\n").last() else panic("a split has a part")
-  rest.cut_text("\n\n").0.lines()[1..].map(line => line.words().list().join(" "))
-}
-
 // One request is made at 17:59:58.5, and another holder takes over at 18:00:00.5.
 fn report_at_deadline(period: Str, clock_change: Duration = 0s) -> Text {
   release_locks()
@@ -663,15 +643,9 @@ test "a wait is shown when it fell, even if the clock is set meanwhile" with sce
 test "the choice of a period changes no other section" with scenarios {
   use_exact_times()
   in_newsroom(() => {
-    others = ["1s", "3s", "1h"].map(period => {
-      shown = report_at_deadline(period)
-      shown.split_text("\n\n")
-        .filter(
-          part => not part.starts_with("Watched for") and not part.starts_with("Delay by period")
-        )
-        .join("\n")
-    })
-
+    others = ["1s", "3s", "1h"].map(period => without_sections(report_at_deadline(period), [
+      "Watched for", "Delay by period",
+    ]))
     expect others[0].contains("Sampled delay: 4.500s") and others.all(text => text == others[0])
   })
 }
@@ -725,7 +699,7 @@ fn hours_with_waits(start: Str, waits: Int) -> List<Text> {
   }
 
   profiler.signal(:int)
-  rows_under("Delay by period", finish(profiler)).map(row => row.words().list()[2..5].join(" "))
+  words_under("Delay by period", finish(profiler)).map(row => row[2..5].join(" "))
 }
 
 test "periods begin on the local clock, and an unknown zone is UTC" with scenarios {

@@ -7,6 +7,7 @@ import ./locks { Kind, Lock, Range }
 import ./newsroom { set_open_file, set_process, set_table }
 import ./owners { Selection }
 import ./proc_text { stat_text }
+import ./report_reader { rows_under, sections_in, without_sections, words_under }
 
 // A small newsroom, in which locks often meet. The profiler is given /news, and the names of the
 // first two processes.
@@ -174,20 +175,22 @@ fn add_wait(edit rows: Rows, wanted: Taken, held: [Taken]) {
   }
 }
 
+fn whole_seconds(cell: Str) -> Int {
+  cell.trim_suffix(".000s").to_int() else panic("{cell} isn't in whole seconds")
+}
+
 // Reads the sections of totals, and checks that each has its largest delay first.
-fn rows_in(shown: Str) -> Rows {
+fn totals_in(shown: Str) -> Rows {
   var rows = Rows()
-  for section in shown.split_text("\n\n") {
-    [heading, _, ..] = section.lines() else continue
-    title = heading.cut(':').0
+  for section in sections_in(shown) {
+    title = section.title.cut(':').0
     if title.starts_with("Writers kept waiting") or title is "Delay by period" | "Longest stalls" {
       continue
     }
 
     var above = Int.max_value()
-    for line in section.lines()[2..] {
-      words = line.words().list()
-      seconds = words[0].trim_suffix(".000s").to_int() else panic("{line} isn't in whole seconds")
+    for words in section.rows {
+      seconds = whole_seconds(words[0])
       expect seconds <= above
       above = seconds
       cells = if title == "Costliest holders" { words[2..4] } else { words[2..] }
@@ -197,15 +200,6 @@ fn rows_in(shown: Str) -> Rows {
   }
 
   rows
-}
-
-// Adds up the whole seconds in one cell of each of a section's rows.
-fn column_total(shown: Str, title: Str, cell_of: fn([Str]) -> Text) -> Int {
-  rest = shown.cut_text("\n{title}\n").1 else return 0
-  rest.cut_text("\n\n").0.lines()[1..].sum(line => {
-    cell = cell_of(line.words().list())
-    cell.trim_suffix(".000s").to_int() else panic("{cell} isn't in whole seconds")
-  })
 }
 
 test "from /proc to the report, every row matches a plain model" (
@@ -224,17 +218,15 @@ test "from /proc to the report, every row matches a plain model" (
 
   run.catch_up(none)
   shown = run.report()
-  expect rows_in(shown) == expected
+  expect totals_in(shown) == expected
 
   total = span * scenes.sum(scene => scene.waiting.count(wanted => wanted.is_counted()))
   charged = expected.get(("Sampled delay", "charged to holders")) else 0
-  expect column_total(shown, "Delay by period", words => words[0]) == total
-  expect column_total(shown, "Delay by period", words => words[6]) == total - charged
-  expect column_total(
-    shown,
-    "Longest stalls",
-    words => words[if words.last() == "more)" { 0 } else { 1 }],
-  ) == total
+  (periods, stalls) = (words_under("Delay by period", shown), words_under("Longest stalls", shown))
+  expect periods.sum(words => whole_seconds(words[0])) == total
+  expect periods.sum(words => whole_seconds(words[6])) == total - charged
+  expect stalls.sum(words => whole_seconds(words[if words.last() == "more)" { 0 } else { 1 }]))
+    == total
   expect shown.starts_with("Watched for {span * scenes.size}.000s")
     and shown.contains(", in {scenes.size} sample")
   expect not shown.contains("backup")
@@ -287,16 +279,6 @@ test "root is asked for just when it might have named a holder in a counted wait
   }
 }
 
-// The words in each row of the costliest holders.
-fn holder_rows(shown: Str) -> List<List<Text>> {
-  rest = shown.cut_text("\nCostliest holders\n").1 else return []
-  rest.cut_text("\n\n").0.lines()[1..].map(line => line.words().map(word => copy word))
-}
-
-fn other_sections(shown: Str) -> Text {
-  shown.split_text("\n\n").filter(part => not part.starts_with("Costliest holders\n")).join("\n\n")
-}
-
 fn Scene.charges(self, job: Job) -> Bool {
   @distinct_held().any(held => {
     held.known_holder() == job
@@ -332,9 +314,10 @@ test "each holder has its parent as of its first charge, and the report is other
 
   for edit run in runs { run.catch_up(none) }
   (plain, wider) = (runs[0].report(), runs[1].report())
-  expect other_sections(wider) == other_sections(plain)
-  expect holder_rows(wider)
-    == holder_rows(plain).map(row => row[..4] + cells_by_name[row[3]] + row[4..])
+  holders = "Costliest holders"
+  expect without_sections(wider, ["{holders}\n"]) == without_sections(plain, ["{holders}\n"])
+  expect words_under(holders, wider)
+    == words_under(holders, plain).map(row => row[..4] + cells_by_name[row[3]] + row[4..])
 }
 
 // Samples come every 100ms for 10s, and are numbered from 1. The front page is removed at 0.95s.
@@ -352,15 +335,15 @@ fn report_on_removed_story(missed: [Int]) -> Text {
     run.catch_up(none)
   }
 
-  run.report().lines().map(line => line.words().list().join(" ")).join("\n")
+  run.report()
 }
 
 test "a wait for a removed file goes on after three samples miss it, in a new stall" {
   shown = report_on_removed_story(missed: [30, 31, 32])
   expect shown.contains("Sampled delay: 9.700s")
-  expect shown.contains("8.800s 90.7% 0-9 (gone) /news/front\n0.900s 9.3% 0-9 /news/front\n")
-  expect shown.cut_text("Longest stalls\n").1?.lines().filter_map(line => line.words().first())
-    == ["LENGTH", "6.800s+", "2.900s"]
+  expect rows_under("Hottest ranges", shown)
+    == ["8.800s 90.7% 0-9 (gone) /news/front", "0.900s 9.3% 0-9 /news/front"]
+  expect words_under("Longest stalls", shown).map(words => words[0]) == ["6.800s+", "2.900s"]
 }
 
 test "a wait for a removed file is over once it has been missing for two seconds" {
