@@ -23,7 +23,9 @@ fn main_on_exact_clock() -> u8 {
   with Clock = WholeMilliseconds {} { main() }
 }
 
-fn in_newsroom(time_zone: Str = "CET-1", scene: fn()) {
+// Without exact times, fakes take a little time, which shows in the report's last digits.
+fn in_newsroom(time_zone: Str = "CET-1", has_exact_times: Bool = true, scene: fn()) {
+  if has_exact_times { sim.set_max_delay(0ms) }
   files: List<(Str, [u8])> = [
     ("/proc/locks", ""),
     ("/proc/self/mountinfo", ""),
@@ -51,8 +53,21 @@ fn in_newsroom(time_zone: Str = "CET-1", scene: fn()) {
   )
 }
 
-// Fakes normally take a little time, which would show in the report's last digits.
-fn use_exact_times() { sim.set_max_delay(0ms) }
+// Holds up every call on this folder until the disk is resumed, or stalled somewhere else.
+fn stall_disk(folder: Str) {
+  main_host().edit_disk(disk => { _ = disk.stall(folder) })
+}
+
+fn resume_disk() {
+  main_host().edit_disk(disk => { _ = disk.stall(none) })
+}
+
+// Refuses the profiler these paths, and no others.
+fn deny(paths: List<Text>) {
+  main_host().edit_disk(disk => { disk.denied = paths })
+}
+
+fn rename(from: Path, to: Path) { main_host().run_function(() => io.rename(from, to)) }
 
 fn id_of(path: Path) -> FileId { main_host().run_function(() => id_at(path)) }
 
@@ -82,7 +97,6 @@ fn finish(profiler: HostProcess) -> Text {
 }
 
 test "a steady wait is charged for the whole time" with scenarios {
-  use_exact_times()
   in_newsroom(() => {
     set_readers([11, 12])
     result = run_command("/news --duration 10s")
@@ -99,7 +113,6 @@ test "a steady wait is charged for the whole time" with scenarios {
 }
 
 test "processes are chosen by pid or by name, and the others aren't named" with scenarios {
-  use_exact_times()
   in_newsroom(() => {
     set_readers([11, 12])
     shown = run_command("/news -d 10s --pid 20 --name render").stdout
@@ -126,7 +139,6 @@ fn report_on_renamed_waiter(names: Str) -> Text {
 }
 
 test "a waiter that takes a name that isn't given stops being counted" with scenarios {
-  use_exact_times()
   in_newsroom(() => {
     shown = report_on_renamed_waiter("-n editor -n publish")
 
@@ -141,7 +153,6 @@ test "a waiter that takes a name that isn't given stops being counted" with scen
 }
 
 test "a waiter that takes another given name has a row for each, and one stall" with scenarios {
-  use_exact_times()
   in_newsroom(() => {
     shown = report_on_renamed_waiter("-n editor -n publish -n saver")
     expect has_row(shown, "Sampled delay: 4.000s")
@@ -155,7 +166,6 @@ test "a waiter that takes another given name has a row for each, and one stall" 
 }
 
 test "a changing crowd is reported" with scenarios {
-  use_exact_times()
   in_newsroom(() => {
     set_readers([11, 12])
     profiler = start_command("/news -d 10s")
@@ -166,7 +176,6 @@ test "a changing crowd is reported" with scenarios {
 }
 
 test "a signal ends the watch with a report, and SIGUSR1 doesn't end it" with scenarios {
-  use_exact_times()
   in_newsroom(() => {
     set_readers([11])
     profiler = start_command("/news")
@@ -180,7 +189,7 @@ test "a signal ends the watch with a report, and SIGUSR1 doesn't end it" with sc
 }
 
 test "time in which the profiler was stopped is charged to nobody" with scenarios {
-  in_newsroom(() => {
+  in_newsroom(has_exact_times: false, () => {
     profiler = start_command("/news -d 10s")
     wait(1s)
     profiler.signal(:stop)
@@ -202,7 +211,6 @@ fn leave_gap(profiler: HostProcess, gap: Gap, next_readers: [Int]) {
 }
 
 test "a steady wait and a gap add up to the time watched, and the gap ends a stall" with scenarios {
-  use_exact_times()
   in_newsroom(() => {
     set_readers([11])
     profiler = start_command("/news -d 10s")
@@ -220,7 +228,6 @@ test "a steady wait and a gap add up to the time watched, and the gap ends a sta
 }
 
 test "a stall that's first seen after a gap doesn't include the gap" with scenarios {
-  use_exact_times()
   in_newsroom(() => {
     profiler = start_command("/news")
     wait(1s)
@@ -234,7 +241,6 @@ test "a stall that's first seen after a gap doesn't include the gap" with scenar
 
 // Samples that were evenly spaced would see this job's lock always, or never.
 test "a job that runs once in each interval is charged about what it costs" with scenarios {
-  use_exact_times()
   in_newsroom(() => {
     profiler = start_command("/news -d 30s -i 100ms")
     for _ in 0..300 {
@@ -251,14 +257,12 @@ test "a job that runs once in each interval is charged about what it costs" with
 }
 
 test "a watch doesn't end in a burst of samples" with scenarios {
-  use_exact_times()
   in_newsroom(() => {
     expect samples_in(run_command("/news -d 2000900us").stdout) <= 41
   })
 }
 
 test "a watch has at most a sample for each half interval, and one more" with scenarios {
-  use_exact_times()
   in_newsroom(() => {
     (interval, length) = (each(1000, 1500, 3000, 100_000), each(300, 1000, 2700, 50_400, 200_000))
     shown = run_command("/news -i {interval}us -d {length}us").stdout
@@ -267,7 +271,7 @@ test "a watch has at most a sample for each half interval, and one more" with sc
 }
 
 test "samples that fail or make no sense are owned up to, and the watch goes on" with scenarios {
-  in_newsroom(() => {
+  in_newsroom(has_exact_times: false, () => {
     profiler = start_command("/news -d 10s")
     wait(1s)
     remove_file("/proc/locks")
@@ -288,21 +292,19 @@ fn report_after_slow_search(length: Duration) -> Text {
   profiler = start_command("/news -d 10s")
   wait(1s)
   set_readers([11])
-  main_host().edit_disk(disk => { _ = disk.stall("/news") })
+  stall_disk("/news")
   profiler.signal(:usr1)
   wait(length)
-  main_host().edit_disk(disk => { _ = disk.stall(none) })
+  resume_disk()
   release_locks()
   finish(profiler).split_text("Watched for").last() else panic("a split has a part")
 }
 
 test "a search that hides most of a wait is owned up to" with scenarios {
-  use_exact_times()
   in_newsroom(() => { expect report_after_slow_search(500ms).contains("Warning") })
 }
 
 test "however slow a search is, a wait is right to one pause, or else warned of" with scenarios {
-  use_exact_times()
   in_newsroom(() => {
     millis = each(0..=30) * 50
     shown = report_after_slow_search(millis * 1ms)
@@ -324,13 +326,13 @@ test "however slow a search is, a wait is right to one pause, or else warned of"
 // so the next is put off until 4s. This returns at 1.15s.
 fn start_with_search_put_off() -> HostProcess {
   set_readers([11])
-  main_host().run_function(() => io.rename("/news/front", "/front"))
+  rename("/news/front", "/front")
   profiler = start_command("/news -d 10s")
   wait(1s)
-  main_host().edit_disk(disk => { _ = disk.stall("/news") })
+  stall_disk("/news")
   profiler.signal(:usr1)
   wait(150ms)
-  main_host().edit_disk(disk => { _ = disk.stall(none) })
+  resume_disk()
   profiler
 }
 
@@ -338,19 +340,16 @@ fn start_with_search_put_off() -> HostProcess {
 fn delay_if_moved_in(at: Duration) -> Int {
   profiler = start_with_search_put_off()
   wait(at - 1150ms)
-  main_host().run_function(() => io.rename("/front", "/news/front"))
+  rename("/front", "/news/front")
   millis_after(finish(profiler), "Sampled delay: ")
 }
 
 test "a wait for a file that's moved in is counted, though the search is put off" with scenarios {
-  use_exact_times()
-
   // The first sample after the move also stands for the pause before it.
   in_newsroom(() => { expect 7850 <= delay_if_moved_in(at: 2150ms) <= 8000 })
 }
 
 test "a wait counts from when its file was moved in, whenever that was" with scenarios {
-  use_exact_times()
   in_newsroom(() => {
     millis = each(3..20) * 500
     expect 0 <= delay_if_moved_in(at: millis * 1ms) - (10_000 - millis) <= 150
@@ -359,7 +358,6 @@ test "a wait counts from when its file was moved in, whenever that was" with sce
 
 test "a report so far has every sample before its signal, though a search was put off"
     with scenarios {
-  use_exact_times()
   in_newsroom(() => {
     profiler = start_with_search_put_off()
     wait(850ms)
@@ -370,7 +368,6 @@ test "a report so far has every sample before its signal, though a search was pu
 }
 
 test "a report so far has every sample before its signal, though a gap comes next" with scenarios {
-  use_exact_times()
   in_newsroom(() => {
     profiler = start_command("/news -d 10s")
     sample_after(profiler, 1s)
@@ -378,12 +375,12 @@ test "a report so far has every sample before its signal, though a gap comes nex
     set_lone_waiter("/news/desk/story")
 
     // The search is held up for long enough to make a gap, and then for one more pause.
-    main_host().edit_disk(disk => { _ = disk.stall("/news") })
+    stall_disk("/news")
     profiler.signal(:usr1)
     wait(2s)
-    main_host().edit_disk(disk => { _ = disk.stall("/news/desk") })
+    stall_disk("/news/desk")
     wait(1s)
-    main_host().edit_disk(disk => { _ = disk.stall(none) })
+    resume_disk()
     expect finish(profiler).split_text("Watched for").map(report => report.contains("story"))
       == [false, false, true, true]
   })
@@ -406,7 +403,6 @@ fn Fate.befall_front_page(self) {
 }
 
 test "a wait is shown under a path only for as long as its file is there" with scenarios {
-  use_exact_times()
   in_newsroom(() => {
     fate = each(Fate.all)
     set_readers([11])
@@ -435,17 +431,16 @@ table Change     | name_shown: Str | path_shown: Str {
 fn Change.make(self) {
   story: Path = "/news/desk/story"
   match self {
-    :file_renamed => main_host().run_function(() => io.rename(story, "/news/desk/final"))
-    :folder_renamed => main_host().run_function(() => io.rename("/news/desk", "/news/late"))
+    :file_renamed => rename(story, "/news/desk/final")
+    :folder_renamed => rename("/news/desk", "/news/late")
     :writer_renamed => set_process(20, "saver")
-    :replaced => main_host().run_function(() => io.rename("/news/front", story))
+    :replaced => rename("/news/front", story)
     :removed => main_host().run_function(() => io.remove(story))
-    :moved_out => main_host().run_function(() => io.rename(story, "/story"))
+    :moved_out => rename(story, "/story")
   }
 }
 
 test "a wait behind a crowd goes on whatever is renamed, under its latest names" with scenarios {
-  use_exact_times()
   in_newsroom(() => {
     change = each(Change.all)
     (seconds, change_at, readers) = each((3, 15, 7), (4, 30, 9))
@@ -470,9 +465,9 @@ test "a wait behind a crowd goes on whatever is renamed, under its latest names"
 }
 
 test "a folder that can't be searched is owned up to" with scenarios {
-  in_newsroom(() => {
+  in_newsroom(has_exact_times: false, () => {
     write_file("/news/legal/memo", "")
-    main_host().edit_disk(disk => { disk.denied = ["/news/legal"] })
+    deny(["/news/legal"])
     expect run_command("/news -d 1s").stdout.contains("Warning: couldn't look in /news/legal, so")
   })
 }
@@ -481,9 +476,9 @@ const needs_root =
   "Warning: some holders couldn't be confirmed without permission; run as root to name them.\n"
 
 test "a holder that can't be confirmed without permission is owned up to, once" with scenarios {
-  in_newsroom(() => {
+  in_newsroom(has_exact_times: false, () => {
     set_readers([11])
-    main_host().edit_disk(disk => { disk.denied = ["/proc/11/fdinfo"] })
+    deny(["/proc/11/fdinfo"])
     result = run_command("/news -d 1s")
     expect result.stdout.contains("100.0%  unexplained: the lock has no identifiable owner")
     expect result.stdout.count(needs_root) == 1 and result.stderr.count(needs_root) == 1
@@ -495,17 +490,17 @@ test "a holder that can't be confirmed without permission is owned up to, once" 
 }
 
 test "the need for root is told when it's first met, and in every later report" with scenarios {
-  in_newsroom(() => {
+  in_newsroom(has_exact_times: false, () => {
     set_readers([12])
     profiler = start_command("/news -d 5s")
     wait(1s)
     profiler.signal(:usr1)
     wait(1s)
     expect not (profiler.stdout() + profiler.stderr()).contains("Warning")
-    main_host().edit_disk(disk => { disk.denied = ["/proc/12/fdinfo"] })
+    deny(["/proc/12/fdinfo"])
     wait(1s)
     expect profiler.stderr().count(needs_root) == 1
-    main_host().edit_disk(disk => { disk.denied = [] })
+    deny([])
     profiler.signal(:usr1)
     expect finish(profiler).count(needs_root) == 2 and profiler.stderr().count(needs_root) == 1
   })
@@ -528,13 +523,13 @@ const help = """
   """
 
 test "the help gives every option" with scenarios {
-  in_newsroom(() => {
+  in_newsroom(has_exact_times: false, () => {
     expect run_command("--help") == CommandResult { exit_code: 0, stdout: help }
   })
 }
 
 test "a mistake is refused before the watch begins" with scenarios {
-  in_newsroom(() => {
+  in_newsroom(has_exact_times: false, () => {
     expect run_command("/news -p 99")
       == CommandResult { exit_code: 2, stderr: "lockhogs: there's no process 99\n" }
     expect run_command("/sport")
@@ -549,7 +544,7 @@ test "a mistake is refused before the watch begins" with scenarios {
 }
 
 test "a refusal names the mistake, and prints no report" with scenarios {
-  in_newsroom(() => {
+  in_newsroom(has_exact_times: false, () => {
     for path in ["news/story", "news/desk/archive/story", "staging/job.lock"] {
       write_file(path, "x\n")
     }
@@ -580,7 +575,7 @@ test "a refusal names the mistake, and prints no report" with scenarios {
 }
 
 test "a report that can't be written is an error" with scenarios {
-  in_newsroom(() => {
+  in_newsroom(has_exact_times: false, () => {
     profiler = start_command("/news -d 1s")
     profiler.close_output()
     expect profiler.wait_for_exit(1m) == 1
@@ -588,7 +583,7 @@ test "a report that can't be written is an error" with scenarios {
 }
 
 test "a period has to be whole seconds that divide an hour" with scenarios {
-  in_newsroom(() => {
+  in_newsroom(has_exact_times: false, () => {
     write_file("news/story", "x\n")
     for period in ["0s", "1500ms", "7m", "2h", "500ms"] {
       result = run_command("--period {period} -d 50ms news")
@@ -627,7 +622,6 @@ fn report_at_deadline(period: Str, clock_change: Duration = 0s) -> Text {
 }
 
 test "a wait is shown when it fell, even if the clock is set meanwhile" with scenarios {
-  use_exact_times()
   in_newsroom(() => {
     shown = report_at_deadline("2s", clock_change: each(0s, 1h, -90s))
     expect rows_under("Delay by period", shown) == [
@@ -641,7 +635,6 @@ test "a wait is shown when it fell, even if the clock is set meanwhile" with sce
 }
 
 test "the choice of a period changes no other section" with scenarios {
-  use_exact_times()
   in_newsroom(() => {
     others = ["1s", "3s", "1h"].map(period => without_sections(report_at_deadline(period), [
       "Watched for", "Delay by period",
@@ -651,21 +644,17 @@ test "the choice of a period changes no other section" with scenarios {
 }
 
 test "a sample is divided at a period's end, however late its file is found" with scenarios {
-  use_exact_times()
   in_newsroom(() => {
     set_clock("2027-01-07T16:59:59Z")
     profiler = start_command("/news -d 20s -i 1h")
     sample_after(profiler, 930ms)
     write_file("/news/story", "")
     set_lone_waiter("/news/story", requests: 2)
-    if each(false, true) {
-      main_host().edit_disk(disk => { _ = disk.stall("/news") })
-    }
-
+    if each(false, true) { stall_disk("/news") }
     sample_after(profiler, 99ms)
     release_locks()
     wait(5s)
-    main_host().edit_disk(disk => { _ = disk.stall(none) })
+    resume_disk()
     expect rows_under("Delay by period", finish(profiler)) == [
       "0.140s 70.0% 2027-01-07 17:45:00 +0100 1.000s 0.140s - -",
       "0.060s 30.0% 2027-01-07 18:00:00 +0100 19.000s 0.060s - -",
@@ -674,7 +663,6 @@ test "a sample is divided at a period's end, however late its file is found" wit
 }
 
 test "samples that are longer than a period fill each one, whatever the top" with scenarios {
-  use_exact_times()
   in_newsroom(() => {
     set_readers([14])
     set_clock("2027-01-07T17:00:00Z")
@@ -703,7 +691,6 @@ fn hours_with_waits(start: Str, waits: Int) -> List<Text> {
 }
 
 test "periods begin on the local clock, and an unknown zone is UTC" with scenarios {
-  use_exact_times()
   (time_zone, from) =
     each(("NPT-5:45", "2027-01-07 18:00:00 +0545"), ("Mars/Olympus", "2027-01-07 12:00:00 +0000"))
   in_newsroom(time_zone, () => {
@@ -712,7 +699,6 @@ test "periods begin on the local clock, and an unknown zone is UTC" with scenari
 }
 
 test "an hour that the clocks repeat has two rows" with scenarios {
-  use_exact_times()
   in_newsroom(berlin, () => {
     expect hours_with_waits("2027-10-31T00:20:00Z", waits: 2)
       == ["2027-10-31 02:00:00 +0200", "2027-10-31 02:00:00 +0100"]
@@ -720,7 +706,6 @@ test "an hour that the clocks repeat has two rows" with scenarios {
 }
 
 test "a gap can't pass for a quiet spell" with scenarios {
-  use_exact_times()
   in_newsroom(() => {
     set_readers([14])
     set_clock("2027-01-07T17:00:00Z")
@@ -747,7 +732,6 @@ test "a gap can't pass for a quiet spell" with scenarios {
 }
 
 test "a stall isn't still going if the samples after it failed" with scenarios {
-  use_exact_times()
   in_newsroom(() => {
     set_readers([14])
     set_clock("2027-01-07T17:00:00Z")
@@ -763,7 +747,6 @@ test "a stall isn't still going if the samples after it failed" with scenarios {
 }
 
 test "threads share a stall, which goes on whatever becomes of its file" with scenarios {
-  use_exact_times()
   in_newsroom(() => {
     fate = each(Fate.all)
     set_readers([16, 14], requests: 3)
@@ -787,7 +770,6 @@ test "threads share a stall, which goes on whatever becomes of its file" with sc
 }
 
 test "stalls past the top share a row, and a report so far splits none" with scenarios {
-  use_exact_times()
   in_newsroom(() => {
     set_clock("2027-01-07T16:59:59Z")
     profiler = start_command("/news -d 12s --top 2")
@@ -836,7 +818,6 @@ fn end_nightly() {
 }
 
 test "--parents adds two columns to the costliest holders, and nothing else" with scenarios {
-  use_exact_times()
   in_newsroom(() => {
     start_nightly()
     names = each("", " -n editor -n python3 -n nightly")
@@ -863,7 +844,6 @@ test "--parents adds two columns to the costliest holders, and nothing else" wit
 }
 
 test "holders with one name each have their own parent, and the rest have none" with scenarios {
-  use_exact_times()
   in_newsroom(() => {
     set_process(400, "nightly")
     set_process(410, "flock", parent: 400)
@@ -886,7 +866,6 @@ test "holders with one name each have their own parent, and the rest have none" 
 
 test "a parent stays though it's renamed and exits, and a later watch has the adopter"
     with scenarios {
-  use_exact_times()
   in_newsroom(() => {
     start_nightly()
     profiler = start_command("/news -d 2s --parents")
@@ -905,19 +884,18 @@ test "a parent stays though it's renamed and exits, and a later watch has the ad
 }
 
 test "a parent is as of its sample, however late that's counted" with scenarios {
-  use_exact_times()
   in_newsroom(() => {
     remove_file("/news/front")
     profiler = start_command("/news -d 3s -i 1h --parents")
     sample_after(profiler, 1s)
     write_file("/news/front", "")
     start_nightly()
-    main_host().edit_disk(disk => { _ = disk.stall("/news") })
+    stall_disk("/news")
     sample_after(profiler, 99ms)
     end_nightly()
     wait(500ms)
     expect not profiler.stdout().contains("python3")
-    main_host().edit_disk(disk => { _ = disk.stall(none) })
+    resume_disk()
     expect rows_under("Costliest holders", finish(profiler))
       == ["2.000s 100.0% 410 python3 400 nightly 0-99 /news/front"]
   })
@@ -925,7 +903,6 @@ test "a parent is as of its sample, however late that's counted" with scenarios 
 
 test "a holder's new name has a row of its own, with the parent that it has by then"
     with scenarios {
-  use_exact_times()
   in_newsroom(() => {
     start_nightly()
     profiler = start_command("/news -d 4s --parents")
@@ -939,7 +916,6 @@ test "a holder's new name has a row of its own, with the parent that it has by t
 }
 
 test "a parent and its child are each charged for their own lock" with scenarios {
-  use_exact_times()
   in_newsroom(() => {
     set_process(90, "cron")
     set_process(500, "publish", parent: 90)
@@ -955,14 +931,13 @@ test "a parent and its child are each charged for their own lock" with scenarios
 type MissingParent = pid_zero | gone | hidden | not_given
 
 test "a parent that can't be shown has dashes, and brings no warning" with scenarios {
-  use_exact_times()
   in_newsroom(() => {
     start_nightly()
     var command = "/news -d 2s --parents"
     match each(MissingParent.all) {
       :pid_zero => set_process(410, "python3", parent: 0)
       :gone => remove_file("/proc/400/stat")
-      :hidden => main_host().edit_disk(disk => { disk.denied = ["/proc/400/stat"] })
+      :hidden => deny(["/proc/400/stat"])
       :not_given => command += " -n editor -n python3"
     }
 
@@ -974,7 +949,7 @@ test "a parent that can't be shown has dashes, and brings no warning" with scena
 }
 
 test "a parent's name can't forge a row or send the terminal an escape" with scenarios {
-  in_newsroom(() => {
+  in_newsroom(has_exact_times: false, () => {
     start_nightly()
     set_process(400, "a\nb\u{1b}c")
     expect run_command("/news -d 1s --parents").stdout.contains(" 400  a\u{fffd}b\u{fffd}c ")
