@@ -386,39 +386,6 @@ test "a report so far has every sample before its signal, though a gap comes nex
   })
 }
 
-table Fate  | later_path: Str {
-  moved_out | "(gone) /news/front"
-  removed   | "(gone) /news/front"
-  replaced  | "(gone) /news/front"
-  renamed   | "/news/final"
-}
-
-fn Fate.befall_front_page(self) {
-  main_host().run_function(() => match self {
-    :moved_out => io.rename("/news/front", "/front")
-    :removed => io.remove("/news/front")
-    :replaced => io.rename("/news/draft", "/news/front")
-    :renamed => io.rename("/news/front", "/news/final")
-  })
-}
-
-test "a wait is shown under a path only for as long as its file is there" with scenarios {
-  in_newsroom(() => {
-    fate = each(Fate.all)
-    set_readers([11])
-    write_file("/news/draft", "")
-    profiler = start_command("/news -d 3s")
-    wait(1s)
-    profiler.signal(:usr1)  // This takes a sample, which makes the times exact.
-    wait(1ms)
-    fate.befall_front_page()
-    shown = finish(profiler)
-    expect has_row(shown, "2.000s 66.7% 0-99 {fate.later_path}")
-    expect has_row(shown, "1.000s 33.3% 0-99 /news/front")
-    expect has_row(shown, "3.000s 100.0% 11 layout 0-99 {fate.later_path}")
-  })
-}
-
 table Change     | name_shown: Str | path_shown: Str {
   file_renamed   | "editor"        | "/news/desk/final"
   folder_renamed | "editor"        | "/news/late/story"
@@ -426,6 +393,15 @@ table Change     | name_shown: Str | path_shown: Str {
   replaced       | "editor"        | "(gone) /news/desk/story"
   removed        | "editor"        | "(gone) /news/desk/story"
   moved_out      | "editor"        | "(gone) /news/desk/story"
+}
+
+fn changes_to_file() -> List<Change> { Change.all.filter(change => change is not :writer_renamed) }
+
+// Makes the story and the editor that a change befalls.
+fn start_story() -> FileId {
+  set_process(20, "editor")
+  write_file("/news/desk/story", "")
+  id_of("/news/desk/story")
 }
 
 fn Change.make(self) {
@@ -440,13 +416,25 @@ fn Change.make(self) {
   }
 }
 
+test "a wait is shown under a path only for as long as its file is there" with scenarios {
+  in_newsroom(() => {
+    change = each(changes_to_file())
+    set_readers_of(start_story(), [11])
+    profiler = start_command("/news -d 3s")
+    sample_after(profiler, 1s)
+    change.make()
+    shown = finish(profiler)
+    expect has_row(shown, "2.000s 66.7% 0-99 {change.path_shown}")
+    expect has_row(shown, "1.000s 33.3% 0-99 /news/desk/story")
+    expect has_row(shown, "3.000s 100.0% 11 layout 0-99 {change.path_shown}")
+  })
+}
+
 test "a wait behind a crowd goes on whatever is renamed, under its latest names" with scenarios {
   in_newsroom(() => {
     change = each(Change.all)
     (seconds, change_at, readers) = each((3, 15, 7), (4, 30, 9))
-    set_process(20, "editor")
-    write_file("/news/desk/story", "")
-    story = id_of("/news/desk/story")
+    story = start_story()
     set_readers_of(story, [100])
     profiler = start_command("/news -d {seconds}s")
 
@@ -748,19 +736,19 @@ test "a stall isn't still going if the samples after it failed" with scenarios {
 
 test "threads share a stall, which goes on whatever becomes of its file" with scenarios {
   in_newsroom(() => {
-    fate = each(Fate.all)
-    set_readers([16, 14], requests: 3)
-    write_file("/news/draft", "")
+    change = each(changes_to_file())
+    set_readers_of(start_story(), [16, 14], requests: 3)
     set_clock("2027-01-07T17:00:00Z")
-    profiler = start_command("/news -d 3s --period 1s -n save -n preview")
+    profiler = start_command("/news -d 3s --period 1s -n editor -n preview")
     sample_after(profiler, 1s)
     end_of_wait = Clock.monotonic() + 999ms
-    fate.befall_front_page()
+    change.make()
     sample_after(profiler, end_of_wait - Clock.monotonic())
     release_locks()
     shown = finish(profiler)
-    expect rows_under("Longest stalls", shown)
-      == ["2.000s 6.000s 2027-01-07 18:00:00 +0100 20 save preview 3.000s 50-50 {fate.later_path}"]
+    expect rows_under("Longest stalls", shown) == [
+      "2.000s 6.000s 2027-01-07 18:00:00 +0100 20 editor preview 3.000s 50-50 {change.path_shown}",
+    ]
     expect rows_under("Delay by period", shown) == [
       "3.000s 50.0% 2027-01-07 18:00:00 +0100 1.000s 1.500s preview 1.500s",
       "3.000s 50.0% 2027-01-07 18:00:01 +0100 1.000s 1.500s preview 1.500s",
