@@ -4,11 +4,15 @@ import server/scenarios {
   CommandResult, HostProcess, main_host, move_clock, remove_file, run_command, start_command, wait,
   write_file,
 }
-import ./examples { berlin, id_at, moment, reading, writing }
-import ./locks { FileId, Lock }
-import ./proc_text { fdinfo_text, stat_text, table_text }
+import ./examples { berlin, story }
+import ./locks { FileId }
+import ./proc_text { stat_text }
 import ./report_reader {
   has_row, millis_after, millis_in, rows_under, samples_in, without_sections, words_under,
+}
+import ./scenes/stage {
+  deny, finish, id_of, release_locks, rename, resume_disk, sample_after, set_clock, set_lone_waiter,
+  set_process, set_readers, set_readers_of, stall_disk,
 }
 
 // The simulated clock adds a few microseconds, so it could never be set to a period's start.
@@ -24,7 +28,7 @@ fn main_on_exact_clock() -> u8 {
 }
 
 // Without exact times, fakes take a little time, which shows in the report's last digits.
-fn in_newsroom(time_zone: Str = "CET-1", has_exact_times: Bool = true, scene: fn()) {
+pub fn in_newsroom(time_zone: Str = "CET-1", has_exact_times: Bool = true, scene: fn()) {
   if has_exact_times { sim.set_max_delay(0ms) }
   files: List<(Str, [u8])> = [
     ("/proc/locks", ""),
@@ -51,49 +55,6 @@ fn in_newsroom(time_zone: Str = "CET-1", has_exact_times: Bool = true, scene: fn
       scene()
     },
   )
-}
-
-// Holds up every call on this folder until the disk is resumed, or stalled somewhere else.
-fn stall_disk(folder: Str) {
-  main_host().edit_disk(disk => { _ = disk.stall(folder) })
-}
-
-fn resume_disk() {
-  main_host().edit_disk(disk => { _ = disk.stall(none) })
-}
-
-// Refuses the profiler these paths, and no others.
-fn deny(paths: List<Text>) {
-  main_host().edit_disk(disk => { disk.denied = paths })
-}
-
-fn rename(from: Path, to: Path) { main_host().run_function(() => io.rename(from, to)) }
-
-fn id_of(path: Path) -> FileId { main_host().run_function(() => id_at(path)) }
-
-// These processes read bytes 0 to 99 of the front page, and process 20 waits to write byte 50.
-fn set_readers(pids: [Int], requests: Size = 1) {
-  set_readers_of(id_of("/news/front"), pids, requests)
-}
-
-fn set_readers_of(file: FileId, pids: [Int], requests: Size = 1) {
-  held = pids.map(pid => Lock { ..reading(pid, 0, 99), file })
-  waiting = List.filled(requests, Lock { ..writing(20, 50, 50), file })
-  for at, pid in pids { write_file("/proc/{pid}/fdinfo/3", fdinfo_text([held[at]])) }
-  write_file("/proc/locks", table_text(held[..1], waiting) + table_text(held[1..]))
-}
-
-// Process 20 waits for bytes 0 to 9, with nothing in its way.
-fn set_lone_waiter(path: Path, requests: Size = 1) {
-  request = Lock { ..writing(20, 0, 9), file: id_of(path) }
-  write_file("/proc/locks", table_text(waiting: List.filled(requests, request)))
-}
-
-fn release_locks() { write_file("/proc/locks", "") }
-
-fn finish(profiler: HostProcess) -> Text {
-  expect profiler.wait_for_exit(1h) == 0
-  profiler.stdout()
 }
 
 test "a steady wait is charged for the whole time" with scenarios {
@@ -585,17 +546,6 @@ test "a period has to be whole seconds that divide an hour" with scenarios {
   })
 }
 
-fn set_clock(to: Str) {
-  move_clock(moment(to) - main_host().run_function(() => Clock.now().round_down(1ms)))
-}
-
-// Takes a sample at that time from now, which makes the figures exact, and returns 1ms after it.
-fn sample_after(profiler: HostProcess, time: Duration) {
-  wait(time)
-  profiler.signal(:usr1)
-  wait(1ms)
-}
-
 // One request is made at 17:59:58.5, and another holder takes over at 18:00:00.5.
 fn report_at_deadline(period: Str, clock_change: Duration = 0s) -> Text {
   release_locks()
@@ -784,162 +734,5 @@ test "stalls past the top share a row, and a report so far splits none" with sce
       "2.000s 2.000s 2027-01-07 18:00:07 +0100 20 save backup 2.000s 50-50 /news/front",
       "1.500s (2 more)",
     ]
-  })
-}
-
-fn set_process(pid: Pid, name: Str, parent: Int = 0) {
-  write_file("/proc/{pid}/stat", stat_text(pid, name, parent: parent))
-}
-
-// Its child keeps an editor waiting.
-fn start_nightly() {
-  set_process(20, "editor")
-  set_process(300, "keeper")
-  set_process(400, "nightly", parent: 300)
-  set_process(410, "python3", parent: 400)
-  set_readers([410])
-}
-
-fn end_nightly() {
-  remove_file("/proc/400/stat")
-  set_process(410, "python3", parent: 300)
-}
-
-test "--parents adds two columns to the costliest holders, and nothing else" with scenarios {
-  in_newsroom(() => {
-    start_nightly()
-    names = each("", " -n editor -n python3 -n nightly")
-    reports = ["", " --parents"].map(option => {
-      set_clock("2027-01-07T17:00:00Z")
-      run_command("/news -d 2s -i 1h{names}{option}").stdout
-    })
-
-    plain = """
-      Costliest holders
-       DELAY   SHARE  PID  NAME     WORST BYTES  FILE
-      2.000s  100.0%  410  python3  0-99         /news/front
-      """
-
-    wider = """
-      Costliest holders
-       DELAY   SHARE  PID  NAME     PPID  PARENT   WORST BYTES  FILE
-      2.000s  100.0%  410  python3   400  nightly  0-99         /news/front
-      """
-
-    expect reports[0].contains(plain) and not reports[0].contains("nightly")
-    expect reports[1] == reports[0].replace(plain, wider)
-  })
-}
-
-test "holders with one name each have their own parent, and the rest have none" with scenarios {
-  in_newsroom(() => {
-    set_process(400, "nightly")
-    set_process(410, "flock", parent: 400)
-    set_process(500, "publish")
-    set_process(510, "flock", parent: 500)
-    (top, second_row) = each(
-      (10, "1.000s 25.0% 510 flock 500 publish 0-99 /news/front"),
-      (1, "1.000s 25.0% (1 more)"),
-    )
-    set_readers([410])
-    profiler = start_command("/news -d 4s --parents --top {top}")
-    sample_after(profiler, 3s)
-    set_readers([510])
-    shown = finish(profiler)
-    expect rows_under("Costliest holders", shown)
-      == ["3.000s 75.0% 410 flock 400 nightly 0-99 /news/front", second_row]
-    expect rows_under("Costliest holders, by name", shown) == ["4.000s 100.0% flock"]
-  })
-}
-
-test "a parent stays though it's renamed and exits, and a later watch has the adopter"
-    with scenarios {
-  in_newsroom(() => {
-    start_nightly()
-    profiler = start_command("/news -d 2s --parents")
-    wait(500ms)
-    set_process(400, "done", parent: 300)
-    wait(500ms)
-    end_nightly()
-    sample_after(profiler, 500ms)
-    expect rows_under("Costliest holders", profiler.stdout())
-      == ["1.500s 100.0% 410 python3 400 nightly 0-99 /news/front"]
-    expect rows_under("Costliest holders", run_command("/news -d 500ms --parents").stdout)
-      == ["0.500s 100.0% 410 python3 300 keeper 0-99 /news/front"]
-    expect rows_under("Costliest holders", finish(profiler))
-      == ["2.000s 100.0% 410 python3 400 nightly 0-99 /news/front"]
-  })
-}
-
-test "a parent is as of its sample, however late that's counted" with scenarios {
-  in_newsroom(() => {
-    remove_file("/news/front")
-    profiler = start_command("/news -d 3s -i 1h --parents")
-    sample_after(profiler, 1s)
-    write_file("/news/front", "")
-    start_nightly()
-    stall_disk("/news")
-    sample_after(profiler, 99ms)
-    end_nightly()
-    wait(500ms)
-    expect not profiler.stdout().contains("python3")
-    resume_disk()
-    expect rows_under("Costliest holders", finish(profiler))
-      == ["2.000s 100.0% 410 python3 400 nightly 0-99 /news/front"]
-  })
-}
-
-test "a holder's new name has a row of its own, with the parent that it has by then"
-    with scenarios {
-  in_newsroom(() => {
-    start_nightly()
-    profiler = start_command("/news -d 4s --parents")
-    sample_after(profiler, 3s)
-    set_process(410, "indexer", parent: 300)
-    expect rows_under("Costliest holders", finish(profiler)) == [
-      "3.000s 75.0% 410 python3 400 nightly 0-99 /news/front",
-      "1.000s 25.0% 410 indexer 300 keeper 0-99 /news/front",
-    ]
-  })
-}
-
-test "a parent and its child are each charged for their own lock" with scenarios {
-  in_newsroom(() => {
-    set_process(90, "cron")
-    set_process(500, "publish", parent: 90)
-    set_process(510, "render", parent: 500)
-    set_readers([500, 510])
-    expect rows_under("Costliest holders", run_command("/news -d 2s --parents").stdout) == [
-      "1.000s 50.0% 500 publish 90 cron 0-99 /news/front",
-      "1.000s 50.0% 510 render 500 publish 0-99 /news/front",
-    ]
-  })
-}
-
-type MissingParent = pid_zero | gone | hidden | not_given
-
-test "a parent that can't be shown has dashes, and brings no warning" with scenarios {
-  in_newsroom(() => {
-    start_nightly()
-    var command = "/news -d 2s --parents"
-    match each(MissingParent.all) {
-      :pid_zero => set_process(410, "python3", parent: 0)
-      :gone => remove_file("/proc/400/stat")
-      :hidden => deny(["/proc/400/stat"])
-      :not_given => command += " -n editor -n python3"
-    }
-
-    result = run_command(command)
-    expect rows_under("Costliest holders", result.stdout)
-      == ["2.000s 100.0% 410 python3 - - 0-99 /news/front"]
-    expect result.exit_code == 0 and not (result.stdout + result.stderr).contains("Warning")
-  })
-}
-
-test "a parent's name can't forge a row or send the terminal an escape" with scenarios {
-  in_newsroom(has_exact_times: false, () => {
-    start_nightly()
-    set_process(400, "a\nb\u{1b}c")
-    expect run_command("/news -d 1s --parents").stdout.contains(" 400  a\u{fffd}b\u{fffd}c ")
   })
 }
