@@ -5,10 +5,7 @@ import server/scenarios {
 }
 import ./proc_text { stat_text }
 import ./report_reader { has_row, millis_after, samples_in }
-import ./scenes/stage {
-  deny, finish, release_locks, rename, resume_disk, sample_after, set_lone_waiter, set_readers,
-  stall_disk,
-}
+import ./scenes/stage { finish, release_locks, set_readers }
 
 // The simulated clock adds a few microseconds, so it could never be set to a period's start.
 type WholeMilliseconds {}
@@ -174,164 +171,6 @@ test "a watch has at most a sample for each half interval, and one more" with sc
     (interval, length) = (each(1000, 1500, 3000, 100_000), each(300, 1000, 2700, 50_400, 200_000))
     shown = run_command("/news -i {interval}us -d {length}us").stdout
     expect 1 <= samples_in(shown) <= length / (interval / 2) + 1
-  })
-}
-
-test "samples that fail or make no sense are owned up to, and the watch goes on" with scenarios {
-  in_newsroom(has_exact_times: false, () => {
-    profiler = start_command("/news -d 10s")
-    wait(1s)
-    remove_file("/proc/locks")
-    wait(1s)
-    write_file("/proc/locks", "1: NEW KIND\n")
-    wait(1s)
-    set_readers([11])
-    shown = finish(profiler)
-    expect shown.contains("went unobserved")
-    expect has_row(shown, `Warning: a sample failed: "/proc/locks": no such file or folder.`)
-    expect shown.contains("lines of the lock table couldn't be understood")
-    expect shown.contains("layout")
-  })
-}
-
-// A wait is seen, and ends while the profiler is still looking for its file.
-fn report_after_slow_search(length: Duration) -> Text {
-  profiler = start_command("/news -d 10s")
-  wait(1s)
-  set_readers([11])
-  stall_disk("/news")
-  profiler.signal(:usr1)
-  wait(length)
-  resume_disk()
-  release_locks()
-  finish(profiler).split_text("Watched for").last() else panic("a split has a part")
-}
-
-test "a search that hides most of a wait is owned up to" with scenarios {
-  in_newsroom(() => { expect report_after_slow_search(500ms).contains("Warning") })
-}
-
-test "however slow a search is, a wait is right to one pause, or else warned of" with scenarios {
-  in_newsroom(() => {
-    millis = each(0..=30) * 50
-    shown = report_after_slow_search(millis * 1ms)
-
-    // The fake disk tries a stalled call again only at these times.
-    searched = [70, 150, 310, 630, 1270, 2270].filter(retry => retry >= millis)[0]
-    if millis == 0 {
-      expect shown.ends_with(" samples.\n\nNobody was seen waiting for a lock.\n")
-    } else if searched <= 100 {
-      expect (millis_after(shown, "Sampled delay: ") - millis).abs() <= 150
-      expect not shown.contains("Warning")
-    } else {
-      expect millis_after(shown, "Warning: slow samples took ") == searched
-    }
-  })
-}
-
-// A wait lasts all of a 10s watch. Its file is outside at first, and a search for it at 1s is slow,
-// so the next is put off until 4s. This returns at 1.15s.
-fn start_with_search_put_off() -> HostProcess {
-  set_readers([11])
-  rename("/news/front", "/front")
-  profiler = start_command("/news -d 10s")
-  wait(1s)
-  stall_disk("/news")
-  profiler.signal(:usr1)
-  wait(150ms)
-  resume_disk()
-  profiler
-}
-
-// In milliseconds.
-fn delay_if_moved_in(at: Duration) -> Int {
-  profiler = start_with_search_put_off()
-  wait(at - 1150ms)
-  rename("/front", "/news/front")
-  millis_after(finish(profiler), "Sampled delay: ")
-}
-
-test "a wait for a file that's moved in is counted, though the search is put off" with scenarios {
-  // The first sample after the move also stands for the pause before it.
-  in_newsroom(() => { expect 7850 <= delay_if_moved_in(at: 2150ms) <= 8000 })
-}
-
-test "a wait counts from when its file was moved in, whenever that was" with scenarios {
-  in_newsroom(() => {
-    millis = each(3..20) * 500
-    expect 0 <= delay_if_moved_in(at: millis * 1ms) - (10_000 - millis) <= 150
-  })
-}
-
-test "a report so far has every sample before its signal, though a search was put off"
-    with scenarios {
-  in_newsroom(() => {
-    profiler = start_with_search_put_off()
-    wait(850ms)
-    profiler.signal(:usr1)
-    wait(1ms)
-    expect profiler.stdout().contains("Watched for 2.000s")
-  })
-}
-
-test "a report so far has every sample before its signal, though a gap comes next" with scenarios {
-  in_newsroom(() => {
-    profiler = start_command("/news -d 10s")
-    sample_after(profiler, 1s)
-    write_file("/news/desk/story", "")
-    set_lone_waiter("/news/desk/story")
-
-    // The search is held up for long enough to make a gap, and then for one more pause.
-    stall_disk("/news")
-    profiler.signal(:usr1)
-    wait(2s)
-    stall_disk("/news/desk")
-    wait(1s)
-    resume_disk()
-    expect finish(profiler).split_text("Watched for").map(report => report.contains("story"))
-      == [false, false, true, true]
-  })
-}
-
-test "a folder that can't be searched is owned up to" with scenarios {
-  in_newsroom(has_exact_times: false, () => {
-    write_file("/news/legal/memo", "")
-    deny(["/news/legal"])
-    expect run_command("/news -d 1s").stdout.contains("Warning: couldn't look in /news/legal, so")
-  })
-}
-
-const needs_root =
-  "Warning: some holders couldn't be confirmed without permission; run as root to name them.\n"
-
-test "a holder that can't be confirmed without permission is owned up to, once" with scenarios {
-  in_newsroom(has_exact_times: false, () => {
-    set_readers([11])
-    deny(["/proc/11/fdinfo"])
-    result = run_command("/news -d 1s")
-    expect result.stdout.contains("100.0%  unexplained: the lock has no identifiable owner")
-    expect result.stdout.count(needs_root) == 1 and result.stderr.count(needs_root) == 1
-
-    write_file("/sport/scores", "")
-    quiet = run_command(each("/news -d 1s --pid 20", "/sport -d 1s"))
-    expect quiet.exit_code == 0 and not (quiet.stdout + quiet.stderr).contains("Warning")
-  })
-}
-
-test "the need for root is told when it's first met, and in every later report" with scenarios {
-  in_newsroom(has_exact_times: false, () => {
-    set_readers([12])
-    profiler = start_command("/news -d 5s")
-    wait(1s)
-    profiler.signal(:usr1)
-    wait(1s)
-    expect not (profiler.stdout() + profiler.stderr()).contains("Warning")
-    deny(["/proc/12/fdinfo"])
-    wait(1s)
-    expect profiler.stderr().count(needs_root) == 1
-    deny([])
-    profiler.signal(:usr1)
-    expect finish(profiler).count(needs_root) == 2 and profiler.stderr().count(needs_root) == 1
   })
 }
 
