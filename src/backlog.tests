@@ -8,16 +8,21 @@ import ./newsroom { set_table }
 
 with Fs, Disk, FileInfo, FileControl = newsroom.new_disk()
 
-type Released = List<(Int, List<Text>)>
+pub type Released = List<(Int, List<Text>)>
+
+pub type Few = Int where 0 <= it <= 4
+
+// Its samples are just numbers.
+pub fn news_backlog() -> Backlog<Int> { Backlog.new(Folders.open(["/news"])) }
 
 // The requests stay in the table until the next sample.
-fn Backlog.add_now(edit self, take sample: T, requests: [Lock]) {
+pub fn add_now(edit backlog: Backlog<Int>, number: Int, requests: [Lock]) {
   set_table(waiting: requests)
-  @add(sample, requests, sampled: Clock.monotonic())
+  backlog.add(number, requests, sampled: Clock.monotonic())
 }
 
 // A deadline that has passed lets the search take about one step.
-fn work(edit backlog: Backlog<Int>, steps: Int) -> Released {
+pub fn work(edit backlog: Backlog<Int>, steps: Int) -> Released {
   var released = Released()
   for _ in 0..steps {
     if backlog.next(Clock.monotonic()) is some((number, paths)) {
@@ -28,40 +33,63 @@ fn work(edit backlog: Backlog<Int>, steps: Int) -> Released {
   released
 }
 
-fn finish(edit backlog: Backlog<Int>) -> Released {
+pub fn finish(edit backlog: Backlog<Int>) -> Released {
   var released = Released()
   while backlog.next(none) is some((number, paths)) { released.push((number, paths.values())) }
   released
 }
 
+// Takes a sample, and searches for as long as it needs.
+pub fn locate(edit backlog: Backlog<Int>, requests: [Lock]) -> Map<FileId, Text> {
+  add_now(edit backlog, 0, requests)
+  (_, paths) = backlog.next(none) else panic("a sample was added")
+  paths
+}
+
+// Takes a sample in which these processes wait for the file, and returns the paths that it shows.
+pub fn paths_with(edit backlog: Backlog<Int>, id: FileId, waiters: [Int]) -> List<Text> {
+  locate(edit backlog, waiters.map(pid => Lock { ..request_for(id), pid })).values()
+}
+
+// A search for the ledger has just taken a second, and found that it's outside.
+pub fn resting_backlog() -> Backlog<Int> {
+  sim.set_max_delay(0ms)
+  var backlog = news_backlog()
+  add_now(edit backlog, 0, [request_for(id_at("/other/ledger"))])
+  expect work(edit backlog, 1) == []
+  _ = tasks.sleep(1s)
+  expect work(edit backlog, 100) == [(0, [])]
+  backlog
+}
+
 test "a sample that's held up keeps the path that its file had when it was taken" {
-  var backlog = Backlog<Int>.new(Folders.open(["/news"]))
+  var backlog = news_backlog()
   front = request_for(id_at("/news/front"))
-  backlog.add_now(0, [request_for(id_at("/other/ledger"))])
-  backlog.add_now(1, [front])
+  add_now(edit backlog, 0, [request_for(id_at("/other/ledger"))])
+  add_now(edit backlog, 1, [front])
   io.remove("/news/front")
-  backlog.add_now(2, [front])
+  add_now(edit backlog, 2, [front])
   expect finish(edit backlog) == [(0, []), (1, ["/news/front"]), (2, ["(gone) /news/front"])]
 }
 
 test "a new file is found, at whatever point of a long search it's renamed" {
-  var backlog = Backlog<Int>.new(Folders.open(["/news"]))
+  var backlog = news_backlog()
   io.save("/news/sport/draft", "")
   draft = request_for(id_at("/news/sport/draft"))
-  backlog.add_now(0, [draft])
+  add_now(edit backlog, 0, [draft])
   early = work(edit backlog, each(0..16))
-  backlog.add_now(1, [draft])
+  add_now(edit backlog, 1, [draft])
   io.rename("/news/sport/draft", "/news/final")
   expect (early + finish(edit backlog)).map(((_, paths)) => paths.size) == [1, 1]
 }
 
 test "a wait that has ended isn't shown under the next file to get its inode" {
-  var backlog = Backlog<Int>.new(Folders.open(["/news"]))
+  var backlog = news_backlog()
   front = request_for(id_at("/news/front"))
-  backlog.add_now(0, [front])
+  add_now(edit backlog, 0, [front])
   io.remove("/news/front")
-  backlog.add_now(1, [front])
-  backlog.add_now(2, [])
+  add_now(edit backlog, 1, [front])
+  add_now(edit backlog, 2, [])
   _ = tasks.sleep(1s)
   io.save("/news/extra", "")
   expect id_at("/news/extra") == front.file
@@ -69,20 +97,20 @@ test "a wait that has ended isn't shown under the next file to get its inode" {
 }
 
 test "a renamed file is known by a wait that goes on, or by not having been written since" {
-  var backlog = Backlog<Int>.new(Folders.open(["/news"]))
+  var backlog = news_backlog()
   (front, goes_on) = (request_for(id_at("/news/front")), each(true, false))
-  backlog.add_now(0, [front])
+  add_now(edit backlog, 0, [front])
   io.rename("/news/front", "/news/final")
-  backlog.add_now(1, [front])
+  add_now(edit backlog, 1, [front])
   _ = tasks.sleep(1s)
-  if goes_on { io.append_lines("/news/final", "more\n") } else { backlog.add_now(2, []) }
+  if goes_on { io.append_lines("/news/final", "more\n") } else { add_now(edit backlog, 2, []) }
   expect finish(edit backlog)[1] == (1, ["/news/final"])
 }
 
 test "the backlog stays short, though every sample has a new wait outside the folders" {
-  var backlog = Backlog<Int>.new(Folders.open(["/news"]))
+  var backlog = news_backlog()
   for number in 0..200 {
-    backlog.add_now(number, [request_for(examples.file(u64(1000 + number)))])
+    add_now(edit backlog, number, [request_for(examples.file(u64(1000 + number)))])
     while backlog.next(Clock.monotonic()) is not none {}
 
     // A search takes eleven steps, and a sample may sit through one before it gets its own two.
@@ -91,8 +119,8 @@ test "the backlog stays short, though every sample has a new wait outside the fo
 }
 
 // A sample has a wait for each of the latest files.
-type Few = Int where 0 <= it <= 4
 type Event = make(Desk) | sample(files: Few) | search(steps: Few)
+
 type Events = List<Event> where it.size <= 30
 
 table Desk | path: Path         | shown: Str? {
@@ -106,7 +134,7 @@ test "each sample leaves once, in turn and with its paths, however little is sea
   events: Events,
 ) {
   sim.set_max_delay(0ms)
-  var backlog = Backlog<Int>.new(Folders.open(["/news"]))
+  var backlog = news_backlog()
   var made = List<(FileId, Text?)>(), expected = Released(), released = Released()
   for number, event in events {
     match event {
@@ -118,7 +146,7 @@ test "each sample leaves once, in turn and with its paths, however little is sea
       }
       :sample(count) => {
         files = made.last_items(count)
-        backlog.add_now(number, files.map(((id, _)) => request_for(id)))
+        add_now(edit backlog, number, files.map(((id, _)) => request_for(id)))
         expected.push((number, files.filter_map(((_, path)) => path)))
       }
       :search(steps) => released += work(edit backlog, steps)
@@ -128,39 +156,27 @@ test "each sample leaves once, in turn and with its paths, however little is sea
   expect released + finish(edit backlog) == expected
 }
 
-// Takes a sample, and searches for as long as it needs.
-fn Backlog.locate(edit self, take sample: T, requests: [Lock]) -> Map<FileId, Text> {
-  @add_now(sample, requests)
-  (_, paths) = @next(none) else panic("a sample was added")
-  paths
-}
-
 fn path_of(edit backlog: Backlog<Int>, id: FileId) -> Text? {
-  backlog.locate(0, [request_for(id)]).get(id)
+  locate(edit backlog, [request_for(id)]).get(id)
 }
 
 test "a replaced file is shown as gone, and only for as long as somebody waits for it" {
-  var backlog = Backlog<Int>.new(Folders.open(["/news"]))
+  var backlog = news_backlog()
   id = id_at("/news/front")
   expect path_of(edit backlog, id) == "/news/front"
   io.save("/news/front", "new")
   expect path_of(edit backlog, id) == "(gone) /news/front"
   for _ in 0..3 {
     _ = tasks.sleep(500ms)
-    expect backlog.locate(0, []).is_empty()
+    expect locate(edit backlog, []).is_empty()
   }
 
   expect path_of(edit backlog, id) is none
 }
 
-// Takes a sample in which these processes wait for the file, and returns the paths that it shows.
-fn paths_with(edit backlog: Backlog<Int>, id: FileId, waiters: [Int]) -> List<Text> {
-  backlog.locate(0, waiters.map(pid => Lock { ..request_for(id), pid })).values()
-}
-
 test "a removed file's path isn't given to the next file that has its inode" {
   id = id_at("/news/front")
-  var backlog = Backlog<Int>.new(Folders.open(["/news"]))
+  var backlog = news_backlog()
   expect paths_with(edit backlog, id, waiters: [1]) == ["/news/front"]
   io.remove("/news/front")
   expect paths_with(edit backlog, id, waiters: [2]) == []
@@ -169,7 +185,7 @@ test "a removed file's path isn't given to the next file that has its inode" {
 test "a file that's moved in is found, though somebody is waiting for it all the time" {
   sim.set_max_delay(0ms)
   id = id_at("/other/ledger")
-  var backlog = Backlog<Int>.new(Folders.open(["/news"]))
+  var backlog = news_backlog()
   expect paths_with(edit backlog, id, waiters: [1]) == []
   io.rename("/other/ledger", "/news/ledger")
   expect paths_with(edit backlog, id, waiters: [1]) == ["/news/ledger"]
@@ -178,6 +194,7 @@ test "a file that's moved in is found, though somebody is waiting for it all the
 // Moving the file while its waiters change is just how a reused inode looks. No time passes, so no
 // request is ever over.
 type Editor = Int where 1 <= it <= 3
+
 data Glimpse { is_inside: Bool, waiters: List<Editor> }
 
 test "a wait is shown just if its file is in the folders, or it goes on from one that was shown" (
@@ -185,7 +202,7 @@ test "a wait is shown just if its file is in the folders, or it goes on from one
 ) {
   sim.set_max_delay(0ms)
   id = id_at("/news/front")
-  var backlog = Backlog<Int>.new(Folders.open(["/news"]))
+  var backlog = news_backlog()
   var was_inside = true, shown = List<Editor>()
   for now in glimpses {
     if was_inside and not now.is_inside { io.rename("/news/front", "/other/front") }
@@ -198,21 +215,10 @@ test "a wait is shown just if its file is in the folders, or it goes on from one
   }
 }
 
-// A search for the ledger has just taken a second, and found that it's outside.
-fn resting_backlog() -> Backlog<Int> {
-  sim.set_max_delay(0ms)
-  var backlog = Backlog<Int>.new(Folders.open(["/news"]))
-  backlog.add_now(0, [request_for(id_at("/other/ledger"))])
-  expect work(edit backlog, 1) == []
-  _ = tasks.sleep(1s)
-  expect work(edit backlog, 100) == [(0, [])]
-  backlog
-}
-
 test "a slow search for an outside file puts off the next by 20 times as long, and loses nothing" {
   var backlog = resting_backlog()
   io.rename("/other/ledger", "/news/ledger")
-  backlog.add_now(1, [request_for(id_at("/news/ledger"))])
+  add_now(edit backlog, 1, [request_for(id_at("/news/ledger"))])
   _ = tasks.sleep(19s - 1ms)
   expect work(edit backlog, 100) == []
   _ = tasks.sleep(1ms)
@@ -222,21 +228,21 @@ test "a slow search for an outside file puts off the next by 20 times as long, a
 test "a wait outside the folders isn't charged to a new file inside that gets its inode" {
   var backlog = resting_backlog()
   ledger = request_for(id_at("/other/ledger"))
-  backlog.add_now(1, [ledger])
+  add_now(edit backlog, 1, [ledger])
   _ = tasks.sleep(100ms)
-  backlog.add_now(2, [ledger])
+  add_now(edit backlog, 2, [ledger])
   _ = tasks.sleep(50ms)
   io.remove("/other/ledger")
   io.save("/news/story", "new")
   expect id_at("/news/story") == ledger.file
   _ = tasks.sleep(50ms)
-  backlog.add_now(3, [])
+  add_now(edit backlog, 3, [])
   expect finish(edit backlog) == [(1, []), (2, []), (3, [])]
 }
 
 test "a file that's made just after the table is read isn't taken for the sample's" {
   sim.set_max_delay(0ms)
-  var backlog = Backlog<Int>.new(Folders.open(["/news"]))
+  var backlog = news_backlog()
   front = request_for(id_at("/news/front"))
   io.remove("/news/front")
   io.save("/other/job", "")
@@ -256,9 +262,9 @@ test "a file that's made just after the table is read isn't taken for the sample
 
 test "a file that's made just before a sample counts if it's still waited for when it's found" {
   sim.set_max_delay(0ms)
-  var backlog = Backlog<Int>.new(Folders.open(["/news"]))
+  var backlog = news_backlog()
   io.save("/news/story", "")
-  backlog.add_now(0, [request_for(id_at("/news/story"))])
+  add_now(edit backlog, 0, [request_for(id_at("/news/story"))])
   _ = tasks.sleep(1s)
   goes_on = each(true, false)
   if not goes_on { set_table(waiting: []) }
@@ -266,7 +272,7 @@ test "a file that's made just before a sample counts if it's still waited for wh
 }
 
 test "a listed file counts, though it and its folder never stop changing" {
-  var backlog = Backlog<Int>.new(Folders.open(["/news"]))
+  var backlog = news_backlog()
   sampled = Clock.monotonic()
   _ = tasks.sleep(50ms)
   io.append_lines("/news/front", "more\n")
@@ -283,12 +289,12 @@ test "a rest is cut short just for a new file, the end of the wait or a report" 
   var backlog = resting_backlog()
   (ledger, news) = (request_for(id_at("/other/ledger")), each(News.all))
   io.save("/news/extra", "")
-  backlog.add_now(1, [ledger])
+  add_now(edit backlog, 1, [ledger])
   match news {
-    :nothing => backlog.add_now(2, [ledger, request_for(id_at("/news/front"))])
-    :another_waiter => backlog.add_now(2, [ledger, Lock { ..ledger, pid: 2 }])
-    :new_file => backlog.add_now(2, [ledger, request_for(id_at("/news/extra"))])
-    :wait_ended => backlog.add_now(2, [])
+    :nothing => add_now(edit backlog, 2, [ledger, request_for(id_at("/news/front"))])
+    :another_waiter => add_now(edit backlog, 2, [ledger, Lock { ..ledger, pid: 2 }])
+    :new_file => add_now(edit backlog, 2, [ledger, request_for(id_at("/news/extra"))])
+    :wait_ended => add_now(edit backlog, 2, [])
     :report_wanted => backlog.hurry()
   }
 
@@ -351,7 +357,7 @@ test "a file is named by its place in the folders, or as gone from the last that
   io.make_folders("/news/late")
   io.make_folders("/newsletter")
   var files = Map.of([Place.front, :scores, :ledger], place => (place, id_at(place.path)))
-  var backlog = Backlog<Int>.new(Folders.open(["/news"]))
+  var backlog = news_backlog()
   var ever = Set.of(files.values())
   var last = Map<FileId, Text?>(), misses = Map<FileId, List<MonotonicTime>>()
   for step in steps + [:sample(none)] {
@@ -359,7 +365,7 @@ test "a file is named by its place in the folders, or as gone from the last that
     ever.extend(files.values())
     :sample(skipped) = step else continue
     asked = ever.keys().filter(id => skipped is not some(place) or files.get(place) != id)
-    paths = backlog.locate(0, asked.map(request_for))
+    paths = locate(edit backlog, asked.map(request_for))
     expect paths.all((id, _) => asked.has(id))
     for id in asked {
       now = files.filter_map((place, file) => if file == id { place.shown } else { none }).first()
@@ -388,6 +394,7 @@ table Pause | length: Duration {
 
 // A sample, and the pause before it.
 type Waiter = Int where 1 <= it <= 2
+
 data Look { pause: Pause, waiters: List<Waiter> }
 
 // Goes by the whole history. The file is removed just before the sample at `removed_at`.
@@ -414,12 +421,12 @@ fn model_paths(looks: [Look], removed_at: Int) -> List<Text?> {
 fn expect_model_agrees(looks: [Look], removed_at: Int, is_counted_late: Bool) {
   sim.set_max_delay(0ms)
   io.save("/news/front", "")
-  var backlog = Backlog<Int>.new(Folders.open(["/news"])), released = Released()
+  var backlog = news_backlog(), released = Released()
   front = request_for(id_at("/news/front"))
   for at, look in looks {
     if at == removed_at { io.remove("/news/front") }
     _ = tasks.sleep(look.pause.length)
-    backlog.add_now(at, look.waiters.map(pid => Lock { ..front, pid }))
+    add_now(edit backlog, at, look.waiters.map(pid => Lock { ..front, pid }))
     if not is_counted_late { released += finish(edit backlog) }
   }
 
@@ -495,7 +502,7 @@ fn expect_each_wait_keeps_to_its_file(turns: [Turn]) {
       }
       :sample(has_wait) => {
         expect id_at(path) == request.file
-        backlog.add_now(at, if has_wait { [request] } else { [] })
+        add_now(edit backlog, at, if has_wait { [request] } else { [] })
         if has_wait { waits[at] = is_inside }
       }
       :search(steps) => released += work(edit backlog, 3 * steps)
@@ -555,7 +562,7 @@ fn expect_renames_hide_nothing(away_at: Tick, away_for: Tick, waits_at: Tick, is
   var backlog = backlog_with_archive(), released = Released()
   names = ["a", "b", "c", "new"]
   requests = names.map(name => request_for(id_at("/news/desk/archive/{name}")))
-  backlog.add_now(-1, [request_for(id_at("/other/ledger"))])
+  add_now(edit backlog, -1, [request_for(id_at("/other/ledger"))])
   end = max(away_at + away_for, waits_at) + 3
   for tick in 0..end {
     if tick == away_at {
@@ -568,7 +575,7 @@ fn expect_renames_hide_nothing(away_at: Tick, away_for: Tick, waits_at: Tick, is
       io.rename("/news/desk.tmp", "/news/desk")
     }
 
-    backlog.add_now(tick, if tick < waits_at { [] } else { requests })
+    add_now(edit backlog, tick, if tick < waits_at { [] } else { requests })
     while backlog.next(Clock.monotonic()) is some((number, paths)) {
       released.push((number, paths.values()))
     }
@@ -599,7 +606,7 @@ test "a wait that's being searched for is counted, at whichever two steps the re
 
 test "a search ends, though a folder is renamed at every step of it" {
   var backlog = backlog_with_archive(), released = Released()
-  backlog.add_now(0, [request_for(id_at("/other/ledger"))])
+  add_now(edit backlog, 0, [request_for(id_at("/other/ledger"))])
   io.rename("/news/desk", "/news/0")
   for step in 0..100 {
     released += work(edit backlog, 1)
