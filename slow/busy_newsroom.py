@@ -5,19 +5,16 @@ These tests are slow, and they'd disturb any others that ran beside them.
 """
 import fcntl
 import os
-import re
 import signal
-import subprocess
+import sys
 import time
 import unittest
 
+sys.path.append(os.path.join(os.path.dirname(__file__), "..", "test"))
+from harness import create, delays_by_path, last_report, start_profiler
+
 NEWS, STAGING = os.path.realpath("news"), os.path.realpath("staging")
 ARCHIVE = f"{NEWS}/desk/archive"
-
-
-def create(path):
-    open(path, "w").close()
-    return path
 
 
 def hold(path):
@@ -76,20 +73,11 @@ class BusyNewsroom(unittest.TestCase):
                     return [holder, self.start(hold, path)]
 
     def watch(self, *options):
-        command = [os.environ["PROGRAM"], NEWS, *options]
-        self.profiler = subprocess.Popen(command, text=True, stdout=-1, stderr=-1)
-        self.addCleanup(self.profiler.kill)
-        self.assertIn("watching", self.profiler.stderr.readline())
+        self.profiler = start_profiler(self, NEWS, *options)
         self.began = time.monotonic()
 
     def sleep_until(self, seconds):
         time.sleep(max(self.began + seconds - time.monotonic(), 0))
-
-    def delays(self):
-        """Returns the seconds under each path in the hottest ranges."""
-        report, _ = self.profiler.communicate()
-        rows = re.findall(r"^ *([\d.]+)s +[\d.]+% +0-end +(.*)$", report, re.MULTILINE)
-        return {path: float(delay) for delay, path in rows}
 
     def test_a_wait_for_a_replaced_file_lasts_while_other_locks_come_and_go(self):
         def churn(path):
@@ -107,7 +95,7 @@ class BusyNewsroom(unittest.TestCase):
         self.watch("-d", "20s")
         self.sleep_until(1)
         os.rename(create(f"{NEWS}/draft"), story)
-        delays = self.delays()
+        delays = delays_by_path(last_report(self.profiler))
         self.assertCountEqual(delays, [story, f"(gone) {story}"])
         self.assertAlmostEqual(delays[story], 1, delta=0.5)
         self.assertGreaterEqual(sum(delays.values()), 18)
@@ -130,13 +118,13 @@ class BusyNewsroom(unittest.TestCase):
         with open(f"{NEWS}/story", "w") as story:
             story.write("new")
         self.assertEqual(os.stat(story.name).st_ino, inode)
-        self.assertIn("Nobody was seen waiting for a lock.", self.profiler.communicate()[0])
+        self.assertIn("Nobody was seen waiting for a lock.", last_report(self.profiler))
 
     def test_a_wait_counts_from_when_its_file_is_moved_in(self):
         job, _ = self.watch_a_wait_outside()
         self.sleep_until(2)
         os.rename(job, f"{NEWS}/wire")
-        delays = self.delays()
+        delays = delays_by_path(last_report(self.profiler))
         self.assertCountEqual(delays, [f"{NEWS}/wire"])
         self.assertAlmostEqual(delays[f"{NEWS}/wire"], 6, delta=0.3)
 
@@ -156,7 +144,7 @@ class BusyNewsroom(unittest.TestCase):
         waits = [pid for path in paths for pid in self.start_wait(path)]
         self.sleep_until(7.2)
         self.stop(waits)
-        delays = self.delays()
+        delays = delays_by_path(last_report(self.profiler))
         self.assertCountEqual(delays, paths + [f"{NEWS}/new"])
         for path, delay in delays.items():
             self.assertAlmostEqual(delay, 3 if path in paths else 0.3, delta=0.2)

@@ -2,18 +2,12 @@
 """Runs the built program, $PROGRAM, on real waits for new files in a folder of 120,000."""
 import fcntl
 import os
-import re
-import signal
-import subprocess
 import time
 import unittest
 
+from harness import create, delays_by_path, finish, start_profiler
+
 NEWS = os.path.realpath("news")
-
-
-def create(path):
-    open(path, "w").close()
-    return path
 
 
 def wait_for(path):
@@ -39,19 +33,14 @@ class LargeFolder(unittest.TestCase):
             os.mknod(f"{NEWS}/old-{number}")
 
     def setUp(self):
-        command = [os.environ["PROGRAM"], NEWS, "-d", "120s", "--top", "100"]
-        self.profiler = subprocess.Popen(command, text=True, stdout=-1, stderr=-1)
-        self.addCleanup(self.profiler.kill)
-        self.assertIn("watching", self.profiler.stderr.readline())
+        self.profiler = start_profiler(self, NEWS, "-d", "120s", "--top", "100")
 
     def check(self, waits):
         """The report has to give these paths' waits to within a fifth, and no others."""
-        self.profiler.send_signal(signal.SIGINT)
-        report, _ = self.profiler.communicate()
-        rows = re.findall(r"^ *([\d.]+)s +[\d.]+% +0-end +(.*)$", report, re.MULTILINE)
-        self.assertLessEqual({path for _, path in rows}, set(waits))
+        delays = delays_by_path(finish(self.profiler))
+        self.assertLessEqual(set(delays), set(waits))
         total = sum(waits.values())
-        self.assertAlmostEqual(sum(float(delay) for delay, _ in rows), total, delta=total / 5)
+        self.assertAlmostEqual(sum(delays.values()), total, delta=total / 5)
 
     def test_waits_for_new_files_are_counted_in_full(self):
         waits = {}

@@ -10,7 +10,6 @@ import datetime
 import fcntl
 import itertools
 import os
-import re
 import resource
 import signal
 import struct
@@ -21,10 +20,14 @@ import time
 import unittest
 import unittest.mock
 
+from harness import create, delays, finish, rows, run_profiler, seconds, section, start_profiler
+
 READ, WRITE = fcntl.F_RDLCK, fcntl.F_WRLCK
 
 # How far a time in the report can be from the true one, in seconds.
 ROUNDING = 0.0005
+
+BRIEF_WATCH = ["-d", "200ms", "-i", "20ms"]
 
 
 def posix(mode, first, last, command=fcntl.F_SETLKW):
@@ -67,38 +70,10 @@ def entries(path):
         return table.read().count(f":{os.stat(path).st_ino} ")
 
 
-def rows(report, title):
-    """Returns the rows under a title, as lists of words."""
-    (part,) = [part for part in report.split("\n\n") if part.startswith(title)]
-    return [line.split() for line in part.splitlines()[2:]]
-
-
-def section(report, title):
-    """Returns the rows without their first cell, the delay."""
-    return [row[1:] for row in rows(report, title)]
-
-
-def delays(report, title):
-    """Returns the seconds in each row, by the cell after its share."""
-    return {row[2]: float(row[0].rstrip("s")) for row in rows(report, title)}
-
-
-def seconds(report, pattern):
-    """Returns the time that stands where `pattern` has {}, or 0 if the report has no such line."""
-    found = re.search(pattern.format(r"(\d+\.\d{3})s"), report)
-    return float(found[1]) if found else 0
-
-
 class RealLocks(unittest.TestCase):
     def setUp(self):
         self.folder = os.path.realpath(tempfile.mkdtemp(dir="."))
-        self.story = self.create("story")
-
-    def create(self, name):
-        path = os.path.join(self.folder, name)
-        os.makedirs(os.path.dirname(path), exist_ok=True)
-        open(path, "w").close()
-        return path
+        self.story = create(f"{self.folder}/story")
 
     def start(self, take_lock, path=None):
         """Starts a process that takes a lock, and returns its pid once it holds it or is queued."""
@@ -126,21 +101,10 @@ class RealLocks(unittest.TestCase):
                 os.waitpid(pid, 0)
 
     def profile(self, *options, folder=None):
-        command = [os.environ["PROGRAM"], folder or self.folder, "-d", "200ms", "-i", "20ms"]
-        return subprocess.check_output([*command, *options], text=True, stderr=subprocess.DEVNULL)
+        return run_profiler(folder or self.folder, *BRIEF_WATCH, *options).stdout
 
-    def start_profiler(self, *options, stdout=subprocess.PIPE):
-        command = [os.environ["PROGRAM"], self.folder, "-d", "120s", "-i", "20ms", *options]
-        profiler = subprocess.Popen(command, text=True, stdout=stdout, stderr=subprocess.PIPE)
-        self.addCleanup(profiler.kill)
-        self.assertIn("watching", profiler.stderr.readline())
-        return profiler
-
-    def finish(self, profiler):
-        profiler.send_signal(signal.SIGINT)
-        report, _ = profiler.communicate()
-        self.assertEqual(profiler.returncode, 0)
-        return report[report.rindex("Watched for") :]
+    def watch(self, *options, **streams):
+        return start_profiler(self, self.folder, "-d", "120s", "-i", "20ms", *options, **streams)
 
     def sample_now(self, profiler):
         """Returns once the profiler has taken another sample, which SIGUSR1 makes it do."""
@@ -152,7 +116,7 @@ class RealLocks(unittest.TestCase):
 
     def test_a_wait_of_known_length_is_reported_in_seconds(self):
         holder = self.start(posix(WRITE, 0, 9))
-        profiler = self.start_profiler()
+        profiler = self.watch()
         time.sleep(0.5)
 
         # A sample just outside the wait's start and one just inside its end make the limits exact.
@@ -167,7 +131,7 @@ class RealLocks(unittest.TestCase):
         after_end = time.monotonic()
 
         time.sleep(0.5)
-        report = self.finish(profiler)
+        report = finish(profiler)
         delay = seconds(report, "Sampled delay: {}")
         unobserved = seconds(report, "{} went unobserved")
         self.assertGreaterEqual(delay + unobserved, before_end - after_start - 2 * ROUNDING)
@@ -210,13 +174,13 @@ class RealLocks(unittest.TestCase):
     def test_stopping_the_profiler_empties_a_period_and_ends_a_stall(self):
         self.start(flock)
         self.start(flock)
-        profiler = self.start_profiler("--period", "1s")
+        profiler = self.watch("--period", "1s")
         self.sample_now(profiler)
         profiler.send_signal(signal.SIGSTOP)
         time.sleep(3)
         profiler.send_signal(signal.SIGCONT)
         time.sleep(1)
-        report = self.finish(profiler)
+        report = finish(profiler)
         periods, stalls = rows(report, "Delay by period"), rows(report, "Longest stalls")
         self.assertIn(["0.000s"] * 3 + ["-"] * 2, [row[:1] + row[5:] for row in periods])
         self.assertCountEqual([row[0].endswith("+") for row in stalls], [True, False])
@@ -293,19 +257,19 @@ class RealLocks(unittest.TestCase):
             flock(fd)
 
         adopt_orphans()
-        pid_file = self.create("render.pid")
+        pid_file = create(f"{self.folder}/render.pid")
         parent = self.start(nightly, pid_file)
         with open(pid_file) as pid, open("/proc/self/comm") as name:
             holder, adopter = pid.read(), [str(os.getpid()), name.read().strip()]
         self.addCleanup(self.stop, int(holder))
         self.start(flock)
 
-        profiler = self.start_profiler("--parents")
+        profiler = self.watch("--parents")
         self.sample_now(profiler)
         self.stop(parent)
         row = ["100.0%", holder, "render"]
         self.assertEqual(family(self.profile("--parents")), [row + adopter])
-        self.assertEqual(family(self.finish(profiler)), [row + [str(parent), "nightly"]])
+        self.assertEqual(family(finish(profiler)), [row + [str(parent), "nightly"]])
 
     def test_other_processes_and_folders_are_left_out(self):
         given = self.start(posix(READ, 0, 9))
@@ -314,7 +278,7 @@ class RealLocks(unittest.TestCase):
         report = self.profile("-p", str(given), "-p", str(writer))
         self.assertEqual(self.holders(report), {given: "50.0%"})
         self.assertIn("Nobody was seen waiting", self.profile("-p", str(given)))
-        elsewhere = os.path.dirname(self.create("other/page"))
+        elsewhere = os.path.dirname(create(f"{self.folder}/other/page"))
         self.assertIn("Nobody was seen waiting", self.profile(folder=elsewhere))
 
     def test_only_a_pid_that_the_table_can_name_is_accepted(self):
@@ -328,11 +292,11 @@ class RealLocks(unittest.TestCase):
                     self.profile("-p", task)
 
     def test_a_file_that_is_made_during_the_watch_is_found(self):
-        profiler = self.start_profiler()
-        late = self.create("late/extra")
+        profiler = self.watch()
+        late = create(f"{self.folder}/late/extra")
         self.start(posix(WRITE, 0, 9), late)
         self.start(posix(WRITE, 0, 9), late)
-        self.assertEqual(section(self.finish(profiler), "Hottest"), [["100.0%", "0-9", late]])
+        self.assertEqual(section(finish(profiler), "Hottest"), [["100.0%", "0-9", late]])
 
     def test_a_wait_is_reported_whatever_kind_of_file_it_is_for(self):
         for make in [os.mknod, os.mkdir, os.mkfifo]:
@@ -346,18 +310,18 @@ class RealLocks(unittest.TestCase):
     def test_a_writer_is_starved_by_readers_who_overlap(self):
         reader = self.start(posix(READ, 0, 99))
         writer = self.start(posix(WRITE, 0, 9))
-        profiler = self.start_profiler()
+        profiler = self.watch()
         for _ in range(6):
             time.sleep(0.2)
             earlier, reader = reader, self.start(posix(READ, 0, 99))
             self.stop(earlier)
-        (row,) = section(self.finish(profiler), "Writers kept waiting")
+        (row,) = section(finish(profiler), "Writers kept waiting")
         self.assertEqual((row[4], row[-2:]), (str(writer), ["0-9", self.story]))
 
     def test_a_table_of_many_pages(self):
         readers = [self.start(posix(READ, 0, 99)) for _ in range(60)]
         writers = [self.start(posix(WRITE, byte, byte)) for byte in range(60)]
-        with open(self.create("index"), "w") as index:
+        with open(create(f"{self.folder}/index"), "w") as index:
             for byte in range(0, 6000, 2):
                 posix(WRITE, byte, byte)(index)
             report = self.profile("--top", "100", "-d", "1s")
@@ -371,7 +335,7 @@ class RealLocks(unittest.TestCase):
         for later_room, status in [(unlimited, 0), (40, 1)]:
             with self.subTest(status=status), tempfile.TemporaryFile("w+", dir=".") as output:
                 began = time.monotonic()
-                profiler = self.start_profiler("-d", "3s", stdout=output)
+                profiler = self.watch("-d", "3s", stdout=output)
                 resource.prlimit(profiler.pid, resource.RLIMIT_FSIZE, (40, unlimited))
                 time.sleep(1)
                 profiler.send_signal(signal.SIGUSR1)
@@ -406,7 +370,7 @@ class RealLocks(unittest.TestCase):
 
         for room, has_stderr in itertools.product([0, 1, 40, 1000], [True, False]):
             with self.subTest(room=room), tempfile.TemporaryFile("w+", dir=".") as output:
-                profiler = self.start_profiler(stdout=output)
+                profiler = self.watch(stdout=output)
                 if not has_stderr:
                     profiler.stderr.close()
                 for limit in [room, 2 * room, unlimited]:
@@ -418,7 +382,7 @@ class RealLocks(unittest.TestCase):
                 check(profiler, output.read())
 
         with self.subTest("a pipe that isn't being read"):
-            profiler = self.start_profiler()
+            profiler = self.watch()
             fcntl.fcntl(profiler.stdout, fcntl.F_SETPIPE_SZ, 4096)
             ask_for_reports(profiler, 40)
             profiler.send_signal(signal.SIGINT)
@@ -438,7 +402,7 @@ class RealLocks(unittest.TestCase):
                     posix(fcntl.F_UNLCK, 0, 99)(fd)
                     time.sleep(0.00025)
 
-            ready = self.create("ready")
+            ready = create(f"{self.folder}/ready")
             servers = [self.start(take_turns, ready) for _ in range(4)]
             report = self.profile("-d", "3s")
             for server in servers:
@@ -451,8 +415,7 @@ class RealLocks(unittest.TestCase):
     def test_a_holder_that_is_hidden_for_lack_of_permission_is_owned_up_to(self):
         self.start(lambda fd: (hide_open_files(), flock(fd)))
         self.start(flock)
-        command = [os.environ["PROGRAM"], self.folder, "-d", "200ms", "-i", "20ms"]
-        result = subprocess.run(command, text=True, capture_output=True, preexec_fn=give_up_tracing)
+        result = run_profiler(self.folder, *BRIEF_WATCH, preexec_fn=give_up_tracing)
         self.assertIn("100.0%  unexplained: the lock has no identifiable owner", result.stdout)
         for stream in [result.stdout, result.stderr]:
             self.assertEqual(stream.count("run as root to name them.\n"), 1)
