@@ -1,19 +1,82 @@
 # Who Hogs the Locks
 
-`lockhogs` is a profiler for file locks on Linux. It samples the kernel's lock table over a working
-day, works out which held ranges are in each waiter's way, and charges the waiting time to them. Its
-report shows the hottest ranges, the costliest holders, writers who were kept waiting by a changing
-crowd of readers, when the delay fell, and the longest stalls.
+When a reporter's save hangs near deadline, it's often waiting for a lock that another process holds
+on the same file. `lockhogs` tells you which process that is, which part of which file it locks, and
+how much waiting it causes.
 
-## Running it
+It runs on Linux. About ten times a second it takes a *sample* of the kernel's lock table, which lists
+the *holders*, who have a lock, and the *waiters*, who want one. It charges each waiter's time to the
+locks that are in its way, and prints a report at the end. It takes no lock and changes no file, so you
+can leave it running all day.
 
-Build it with `stet release -o out/lockhogs`. Run it as root, or as the user whose processes it
-watches. Here it watches two commands that want one file:
+## Try it
 
-    mkdir -p /tmp/news
-    flock /tmp/news/front sleep 3 &
-    flock /tmp/news/front sleep 3 &
-    out/lockhogs --name flock --duration 2s /tmp/news
+Build it in this folder:
+
+    stet release -o out/lockhogs
+
+This example runs the `flock` command under two names. As `publish` it locks a file for five seconds,
+and as `editor` it waits for that file. `lockhogs` watches them for two seconds.
+
+    mkdir -p /tmp/demo/news
+    ln -sf "$(command -v flock)" /tmp/demo/publish
+    ln -sf "$(command -v flock)" /tmp/demo/editor
+    /tmp/demo/publish /tmp/demo/news/front sleep 5 &
+    sleep 1
+    /tmp/demo/editor /tmp/demo/news/front true &
+    out/lockhogs --duration 2s /tmp/demo/news
+
+It prints this report, though your dates, pids and number of samples will differ:
+
+    Watched for 2.000s from 2027-01-08T01:51:24.397029Z, in 18 samples.
+
+    Sampled delay: 2.000s
+     DELAY   SHARE  OUTCOME
+    2.000s  100.0%  charged to holders
+
+    Hottest ranges
+     DELAY   SHARE  BYTES  FILE
+    2.000s  100.0%  flock  /tmp/demo/news/front
+
+    Costliest holders
+     DELAY   SHARE   PID  NAME     WORST BYTES  FILE
+    2.000s  100.0%  9886  publish  flock        /tmp/demo/news/front
+
+    Costliest holders, by name
+     DELAY   SHARE  NAME
+    2.000s  100.0%  publish
+
+    Most delayed waiters
+     DELAY   SHARE   PID  NAME
+    2.000s  100.0%  9889  editor
+
+    Writers kept waiting by a changing crowd of readers: none
+
+    Delay by period
+     DELAY   SHARE  FROM                       OBSERVED  UNEXPLAINED  WORST HOLDER  ITS DELAY
+    2.000s  100.0%  2027-01-08 01:45:00 +0000    2.000s       0.000s  publish          2.000s
+
+    Longest stalls
+     LENGTH   DELAY  BEGAN                       PID  NAME    WORST HOLDER  ITS DELAY  BYTES  FILE
+    2.000s+  2.000s  2027-01-08 01:51:24 +0000  9889  editor  publish          2.000s  flock  /tmp/demo/news/front
+
+## Finding the culprit
+
+1. Look at the first row of **Costliest holders**. That's the process that caused the most waiting.
+   Here it's `publish`, with pid 9886, which caused all of it. If a job starts many short processes,
+   look for it under **Costliest holders, by name**, or add `--parents` to see who started them.
+2. Look at **Hottest ranges** to see which locks did the harm. Here it's an flock on all of `front`.
+3. Look at **Most delayed waiters** to see who suffered. Here it's `editor`.
+4. If somebody complains of one hang, find its time in **Longest stalls** or **Delay by period**, and
+   read that row's WORST HOLDER.
+5. Check **Sampled delay** and any warnings before you blame anyone. If much of the delay is
+   unexplained, the real culprit may be one that the report can't name, and its rows say why.
+
+## Watching a working day
+
+Run it as root, or as the user whose processes it watches. This watches for eight hours:
+
+    out/lockhogs /tmp/demo/news > /tmp/demo/report.txt
 
 It watches the files in and below each folder that you name, including those made later.
 
@@ -22,18 +85,19 @@ It watches the files in and below each folder that you name, including those mad
 | `-p`, `--pid PID` | Watch this process, but not its children. May be repeated. |
 | `-n`, `--name NAME` | Watch every process with this name, as `ps -e` shows it. May be repeated. |
 | `-d`, `--duration TIME` | How long to watch. The default is `8h`. |
-| `-i`, `--interval TIME` | The average pause between samples. The default is `100ms`. |
+| `-i`, `--interval TIME` | The average pause between samples, at least `1ms`. The default is `100ms`. |
 | `--period TIME` | How long each period in the report is: whole seconds that divide an hour. The default is `15m`. |
 | `--top N` | How many rows each ranking has. The default is 10. |
 | `--parents` | Show who started each of the costliest holders. |
 
 With no `--pid` or `--name`, it watches every process. Otherwise name both the processes that stall
 and those that you suspect. Ctrl-C, SIGTERM or SIGHUP ends the watch early with its report, and
-SIGUSR1 prints the report so far. If that one can't be written, it says so on standard error and goes
-on. It exits with 0 after the last report, 1 if that couldn't be written, and 2 if it couldn't start.
-Send no signal before it says that it's watching, since even SIGUSR1 kills it until then.
+SIGUSR1 takes a sample at once and prints the report so far. If that one can't be written, it says so
+on standard error and goes on. It exits with 0 after the last report, 1 if that couldn't be written,
+and 2 if it couldn't start. Send no signal before it says that it's watching, since even SIGUSR1 kills
+it until then.
 
-## Reading the report
+## The report in detail
 
 Delay is an estimate: a waiter that's seen in a sample is taken to have waited since the sample
 before. Two waiters in one second make two seconds of delay. SHARE is a row's part of all the delay.
@@ -60,7 +124,8 @@ before. Two waiters in one second make two seconds of delay. SHARE is a row's pa
   of samples in which one waiter wants the same lock, whoever is in its way and whatever its file is
   renamed to. Unobserved time ends it, and a `+` after its LENGTH means that it's still going. One
   process's equal requests share a stall, and so do unidentified waiters'. Each adds its own DELAY, so
-  that can be more than the LENGTH. FILE is the path in the stall's latest sample.
+  that can be more than the LENGTH. A waiter that changes its name keeps its stall, and NAME and FILE
+  are those in the stall's latest sample.
 
 In those two, WORST HOLDER is the name that was charged most of the row's delay, and ITS DELAY is how
 much. A tie is judged in microseconds, so either of two names may be shown when their figures look the
@@ -76,7 +141,11 @@ parent's pid is 0, if it can't be read, or if it isn't one of the given processe
 `--name`, give the likely parents too. Each parent makes a sample take about 0.02 ms longer.
 
 A warning at the top says if time went unobserved, a folder couldn't be searched, samples were slow,
-or root was needed to name a holder. That last one also goes to standard error, once.
+or root was needed to name a holder. That last one also goes to standard error, once. Time goes
+unobserved when a sample fails, or when the profiler is held up for more than two intervals and a
+second.
+
+## Time and memory
 
 A wait for a new file makes the profiler list its folder again, which takes up to 0.4 s for 120,000
 files. It does that between samples, and counts each sample once its files have been found, so a
@@ -161,7 +230,19 @@ that ends any stall.
   on, both are put down to it. That's the one way that a parent is charged for its child's lock.
 - The table doesn't tell apart files with one inode number in different btrfs subvolumes.
 
-## What's proved
+## What's proved, and what's only tested
+
+The program is written in Stet, whose compiler proves that stated rules hold for every input. A test
+tries only some inputs.
+
+The sharing out of blame is proved. Two shared locks never conflict, and neither do ranges that don't
+overlap. Every delay that's counted is divided among the locks in its way, or marked unexplained, with
+nothing lost or doubled. No process is charged unless the lock was read from one of its own open files.
+
+The steps before and after that are only tested. They are reading /proc, finding a locked file in the
+folders, and turning the totals into the report's text.
+
+Here is where that line falls for each part of the program.
 
 - **Conflicts.** Two shared locks never conflict, and neither do ranges with no byte in common, locks
   on different files, an flock and a range lock, or one process's POSIX locks. Every other pair does.
