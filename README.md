@@ -161,37 +161,62 @@ that ends any stall.
 
 ## What it can't see
 
+The limits that a newsroom is likely to meet come first, and the rare ones last.
+
+### Holders that it can't name
+
 - The kernel names no owner for an OFD lock, and keeps a stale pid for a lock that was passed on,
   as by a shell's `flock 9`. Their ranges are charged, and the delay is marked unexplained.
-- So is any lock that can't be confirmed on its process's open files, a moment after the sample.
-  Another user's can't, unless you're root, and neither can one that's just been released. That was
-  about half of the delay behind locks held for 1 ms, up to 8% at 10 ms and up to 3% at 100 ms.
-  The first look at a holder takes about 8 ms for each thousand files that it has open, so that one
-  misses a brief lock. Later looks go straight to the file, and read the rest only if it isn't there.
-- Those reads can outlast a short `--interval`, and there's no warning unless a sample takes over
-  100 ms. At `10ms`, half of the delay behind a passed-on flock was lost when its taker had 5,000 files
-  open.
-- A process whose main thread has exited is never named as a holder, though its other threads live on.
+- Delay is also unexplained behind any lock that can't be confirmed on its process's open files, a
+  moment after the sample. Another user's can't, unless you're root, and neither can one that's just
+  been released. That was about half of the delay behind locks held for 1 ms, up to 8% at 10 ms and up
+  to 3% at 100 ms. The first look at a holder takes about 8 ms for each thousand files that it has
+  open, so that one misses a brief lock. Later looks go straight to the file, and read the rest only
+  if it isn't there.
 - With `--name`, a holder that can't be confirmed may not be one of the given processes. Its range is
   shown all the same. A waiter that takes a name that isn't given is no longer counted.
-- A lock that keeps growing has a new range in each sample, so it may not rank as a hot range, though
-  its holder is charged in full.
-- If /proc hides other users' processes altogether (`hidepid=2`), they look as if they had exited, so
-  there's no warning that root is needed.
-- It sees only this machine's table. In a container, that leaves out locks that are held outside,
-  along with their waiters. Leases, and programs that poll for a lock, aren't counted.
+
+### Brief waits and changing locks
+
 - A waiter who is found in two samples running is taken to have waited in between. So one who asks
   again between samples looks like one long stall, and can be listed as starved: a loop whose longest
   wait was 15 ms was shown with a stall of 2 s.
-- A crowd of OFD readers, of one process's threads, or of children that one process passed its flocks
-  to, is never seen to change.
+- Even a file that was listed long ago can lose brief waits, if both it and its folder change
+  constantly. Behind 1 ms locks with a journal file, where each request was for different bytes, the
+  report had 82% and 87% of the true delay at `-i 5ms`, against 92% and 95% with no journal.
+- A lock that keeps growing has a new range in each sample, so it may not rank as a hot range, though
+  its holder is charged in full.
+- When the reader that a writer is queued behind lets go, the writer leaves the table for a moment. A
+  sample that's taken just then splits its stall in two.
+
+### Files that are replaced, renamed or moved
+
+- A wait that's first seen after its file was removed or replaced is left out.
+- A file that has to be searched for is shown where the search finds it. If it's removed or moved out
+  before then, its wait is left out. Among 120,000 files in a busy folder, a new name usually takes
+  about 50 ms to find, but a file that's moved in during a wait can take 8 s.
+- If both a file and its folder change before a search finds it, as they do if it's renamed, it looks
+  just like a new file that has got the inode of one outside. So the delay before those changes is
+  left out. So is a sample from within 20 ms of a file's arrival, if the wait has ended when the file
+  is found.
+
+### Waits that never reach this machine's table
+
+- It sees only this machine's table. In a container, that leaves out locks that are held outside,
+  along with their waiters. Leases, and programs that poll for a lock, aren't counted.
+
+### Crowds of readers
+
 - A crowd is seen to change only if each of its first readers is missing from some sample, so readers
   who let go briefly and come back can be missed. Two readers who each let go for 2 ms in every
   200 ms, at different moments, kept a writer out for all of 5 s, and about half of such runs listed
   no changing crowd. The delay is still charged to the readers. A shorter `--interval` helps: at
   `10ms`, three runs out of three listed it.
-- When the reader that a writer is queued behind lets go, the writer leaves the table for a moment. A
-  sample that's taken just then splits its stall in two.
+- A crowd of OFD readers, of one process's threads, or of children that one process passed its flocks
+  to, is never seen to change.
+
+### A very busy machine
+
 - The kernel hands over the table about 70 entries at a time. If locks are released meanwhile, a
   longer table loses entries, and there's no warning. Steady waits came out 1% short with about 3,000
   locks being taken each second, and 7% short with three processes taking them flat out. A blocker
@@ -200,34 +225,39 @@ that ends any stall.
 - Each sample that loses a waiter ends its stall: on such a machine, one wait of 20 s was shown as nine
   stalls. And a reader that's lost seems to have let go, so steady readers can be listed as a changing
   crowd.
+- Reading a holder's open files can outlast a short `--interval`, and there's no warning unless a
+  sample takes over 100 ms. At `10ms`, half of the delay behind a passed-on flock was lost when its
+  taker had 5,000 files open.
+
+### Rare cases: processes and locks
+
+- A process whose main thread has exited is never named as a holder, though its other threads live on.
+- If /proc hides other users' processes altogether (`hidepid=2`), they look as if they had exited, so
+  there's no warning that root is needed.
 - If two held locks on a file look the same, as two OFD readers' can, equal requests for that file in
   different queues may count as one, whichever bytes they want.
-- A wait that's first seen after its file was removed or replaced is left out.
+- Equal shared locks can't be told apart if they're flocks or have no pid. One that a shifting table
+  lists twice gets two locks' parts of that sample. If a process took two equal flocks and passed one
+  on, both are put down to it. That's the one way that a parent is charged for its child's lock.
+
+### Rare cases: files and disks
+
+- A file with several names in the folders can be shown under one and then another, which splits its
+  delay between two rows.
+- A file that's moved in along with its folder counts from the search before, which can include time
+  when it was outside. One whose folders are renamed again and again can slip past a search.
+- If a folder is given by a relative path, and the working folder is removed and made again, nothing
+  more is seen there, and there's no warning. An absolute path finds the new folder.
 - A request for a `(gone)` file is over only once it has been missing for three samples running and
   for a second. Until then, an equal request is taken for the same wait, and is shown under the
   `(gone)` path for as long as it lasts. It may really be a new wait for that file, or a wait for
   another, outside the folders, that has reused its inode. Equal means the same inode, kind, mode,
   bytes and pid, and OFD requests have no pid to tell them apart.
-- A file that has to be searched for is shown where the search finds it. If it's removed or moved out
-  before then, its wait is left out. Among 120,000 files in a busy folder, a new name usually takes
-  about 50 ms to find, but a file that's moved in during a wait can take 8 s.
-- If both that file and its folder change before it's found, as they do if it's renamed, it looks just
-  like a new file that has got the inode of one outside. So the delay before those changes is left out.
-  So is a sample from within 20 ms of a file's arrival, if the wait has ended when the file is found.
-- Telling those two apart relies on the disk's times. It can go wrong if they're more than 20 ms
-  behind, as on a disk that keeps whole seconds, or if the clock is set forward during a search. And
-  if a new file gets the inode within 20 ms of a sample, and has an equal request by the time that
-  it's found, it's given that one sample. A wait that was in the folders, and whose request goes on, is
-  taken to have been renamed to whichever file there has its inode.
-- A file that's moved in along with its folder counts from the search before, which can include time
-  when it was outside. One whose folders are renamed again and again can slip past a search.
-- A file with several names in the folders can be shown under one and then another, which splits its
-  delay between two rows.
-- If a folder is given by a relative path, and the working folder is removed and made again, nothing
-  more is seen there, and there's no warning. An absolute path finds the new folder.
-- Equal shared locks can't be told apart if they're flocks or have no pid. One that a shifting table
-  lists twice gets two locks' parts of that sample. If a process took two equal flocks and passed one
-  on, both are put down to it. That's the one way that a parent is charged for its child's lock.
+- Telling a new file from an earlier one with its inode relies on the disk's times. It can go wrong if
+  they're more than 20 ms behind, as on a disk that keeps whole seconds, or if the clock is set
+  forward during a search. And if a new file gets the inode within 20 ms of a sample, and has an equal
+  request by the time that it's found, it's given that one sample. A wait that was in the folders, and
+  whose request goes on, is taken to have been renamed to whichever file there has its inode.
 - The table doesn't tell apart files with one inode number in different btrfs subvolumes.
 
 ## What's proved, and what's only tested
