@@ -335,5 +335,22 @@ The tests compare the path from /proc to the report's rows, the parents, the cro
 stalls and the search for paths with plain models. They also run the command on a simulated machine,
 and against real processes with real locks, where the reported seconds are set beside waits of known
 length. Devices on btrfs and overlays are tested only against a made-up mount table.
+
+## Working on it
+
+A sample passes through four stages, which src/session.stet joins up.
+
+| Stage | Start at | It's helped by |
+|-|-|-|
+| Take the sample | `sampler` | `timekeeper`, `lock_table`, `owners`, `open_files` |
+| Find its files | `backlog` | `searcher`, `inquiry`, `identity`, `trails`, `folders`, `listings`, `disk_clock` |
+| Count it | `tallies` | `blame`, `profile`, `periods`, `stalls`, `crowds`, `parents` |
+| Show it | `report` | `warnings`, `output` |
+
+Each module's tests are beside it. src/main.tests and src/scenes/ run the whole command on a simulated
+machine, with a file for each subject. The tests share the helpers in `examples`, `newsroom`,
+`proc_text`, `report_reader` and `scenes/stage`, and the scripts share test/harness.py.
+
+A change has to pass `stet prove --thorough`, and then `stet test --thorough --scripts`.
 slow/busy_newsroom.py tries a busy lock table and a large archive. It takes about a minute and needs
 the machine to itself, so run it by hand, in an empty folder, with the built program's path in PROGRAM.
