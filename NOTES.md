@@ -47,6 +47,7 @@ These are the ones that neither SPEC.md nor README.md gives.
   as of that row's first sample. A row whose parent couldn't be shown then keeps its `-`.
 - A blocker that isn't one of the given processes keeps its share, which is marked unexplained. Its
   range isn't shown, once it's known not to be given.
+- A holder whose lock has grown by the time that it's confirmed is charged for the sampled range.
 - When a delay is divided, each lock with no identifiable owner counts as a holder of its own.
 - Root is asked for if a holder that may be one of the given processes is in a counted waiter's way, and
   can't be confirmed for lack of permission. Every report from then on has the warning. A holder that's
@@ -58,7 +59,7 @@ These are the ones that neither SPEC.md nor README.md gives.
 - A sample counts for a file that's found later only if the file or its folder was last changed more
   than 20 ms before the sample. If that's too close to call, or the file was already listed, the table
   is read again, and the sample counts if its request is still there. A wait that was already in the
-  folders needs neither, unless it ended before the search found the file.
+  folders needs neither, unless the file looks newer and the wait ended before a search found it.
 - A file that's moved in during a wait is found by the next search, which is put off for at most 20
   times as long as the last one took, and never past the wait's end or a report. Its delay counts from
   the move.
