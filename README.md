@@ -267,7 +267,8 @@ tries only some inputs.
 
 The sharing out of blame is proved. Two shared locks never conflict, and neither do ranges that don't
 overlap. Every delay that's counted is divided among the locks in its way, or marked unexplained, with
-nothing lost or doubled. No process is charged unless the lock was read from one of its own open files.
+nothing lost or doubled. No process is charged unless a lock on those bytes was read from one of its own
+open files.
 
 The steps before and after that are only tested. They are reading /proc, finding a locked file in the
 folders, and turning the totals into the report's text.
