@@ -2,8 +2,8 @@
 part proofs/blame
 
 import ./locks { Lock, Pid, Range }
-import ./sample { Contest, Entry, Process }
 import ./micros { Micros }
+import ./sample { Contest, Entry, Process }
 
 // The bytes that a held lock covers.
 pub data Region { path: Text, range: Range, is_flock: Bool }

@@ -3,8 +3,8 @@
 // for long.
 import ./blame { Region }
 import ./locks { Pid }
-import ./sample { Contest, Entry, Owner, Request, request_of }
 import ./micros { Micros }
+import ./sample { Contest, Entry, Owner, Request, request_of }
 
 // A writer and its file, by the names that they have in some sample.
 pub data Writer { owner: Owner, wanted: Region }

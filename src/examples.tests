@@ -4,9 +4,9 @@ import time
 import zone
 import ./bills { Bill }
 import ./locks { Device, FileId, Lock, Offset, Pid, Range }
+import ./micros { Micros }
 import ./sample { Contest, Entry, Process }
 import ./wall_clock { WallClock }
-import ./micros { Micros }
 
 pub fn file(inode: u64) -> FileId { FileId { device: Device { major: 8, minor: 1 }, inode } }
 

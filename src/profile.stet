@@ -2,8 +2,8 @@
 import ./bills { Account, Bill }
 import ./blame { Cause }
 import ./locks
-import ./sample { Contest, Entry, Owner }
 import ./micros { Micros }
+import ./sample { Contest, Entry, Owner }
 
 // One request in one sample, and who was charged for it.
 pub data Wait { waiter: Entry, path: Text, bill: Bill }

@@ -4,6 +4,7 @@ import ./bills { Bill }
 import ./blame { Cause, Region }
 import ./crowds { Crowds }
 import ./locks
+import ./micros { Micros }
 import ./parents { Parents }
 import ./periods { Periods }
 import ./profile { Profile }
@@ -11,7 +12,6 @@ import ./sample { Owner, Process }
 import ./stalls { Ranking, Top }
 import ./tallies { Tallies }
 import ./wall_clock { WallClock }
-import ./micros { Micros }
 
 const every_row = Int.max_value()
 

@@ -1,9 +1,9 @@
 // Follows each wait from sample to sample, and keeps the longest. Times are counted from the
 // watch's start.
 import ./bills { Bill }
+import ./micros { Micros }
 import ./profile { Wait }
 import ./sample { Entry, Request, request_of }
-import ./micros { Micros }
 
 // An unbroken run of samples in which one waiter wanted the same lock. Its waiter and its path are
 // those of the latest one.
